@@ -1,0 +1,21 @@
+# Notes
+
+## Open questions
+- **What gives way when promises on their last week can't all be kept?** SPEC.md doesn't say. The
+  cap and one book to a slot hold, as many promises as possible are kept, and the rest are reported.
+- **May a promise take a slot that's reserved for trials?** Here it may, since a trial is a
+  discretionary choice, but only when the ordinary slots can't hold the promises.
+- **Does a higher slot keep a promise of a lower one?** Here it doesn't. A promise names one level.
+- **Is a newcomer a book or an author?** Here it's a book that has never been featured, and books
+  by authors who have never been featured go first.
+- **Should a slot stay empty if no book has earned its level?** Here it does, and the lineup says
+  so. On a new site, only promises and trials fill the upper levels at first.
+
+## Rules that must always hold
+1. A slot holds one book, of a genre that it takes, and no book is in two slots.
+2. No author has more slots in a week than the cap.
+3. My promised feature, on its last week, never loses its place to a discretionary choice.
+4. My book's performance is only compared with books that were featured at the same level.
+5. A trial slot goes to a waiting newcomer before any other book, unless a promise needs it.
+6. Nobody skips a rung: without a promise or a trial, a book climbs one level, by a strong result.
+7. Every author is told what happened to each of their books and promises, and the reason is true.
