@@ -1,0 +1,3 @@
+# feature-slots
+
+Shares a fiction site's few featured slots among its serial novels. SPEC.md describes it.

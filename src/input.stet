@@ -1,0 +1,47 @@
+// What the editors supply for one week. These types are also the format of the JSON file.
+import json { Json }
+
+// Names are compared exactly, so they should be the ids that the site's own database uses.
+pub type Name = Text where not it.is_empty(), "can't be empty"
+
+// Weeks are numbered consecutively, from any start that the site likes.
+pub type Week = Int where it >= 0
+pub type Count = Int where it >= 0
+pub type Positive = Int where it >= 1
+pub type Percent = Int where 0 <= it <= 100
+
+pub data Input {
+  week: Week,            // the week to plan
+  weekly_cap: Positive,  // the most slots that one author may have
+  levels: List<Name>,    // the ladder, from its lowest rung to its highest
+  genres: List<Name> = [],
+  slots: List<Slot>,
+  books: List<Book>,
+  promises: List<Promise> = [],
+  features: List<Feature> = [],
+  policy: Policy = Policy {},
+}
+
+pub Input is Json
+
+// A slot that lists no genres takes any book.
+pub data Slot { id: Name, level: Name, genres: List<Name> = [], is_trial: Bool = false }
+
+pub data Book { id: Name, author: Name, genres: List<Name> = [], chapter_weeks: List<Week> = [] }
+
+// A contract's promise of one feature at this level, in any week from the first to the last.
+pub data Promise { id: Name, book: Name, level: Name, first_week: Week, last_week: Week }
+  where first_week <= last_week, "first_week is after last_week"
+
+// A feature in an earlier week. It has no `readers` until they've been counted.
+pub data Feature { book: Name, level: Name, week: Week, readers: Readers? = none }
+
+// How many readers a feature brought to a book, and how many of those stayed.
+pub data Readers { reached: Count, kept: Count } where kept <= reached, "kept is more than reached"
+
+pub data Policy {
+  active_weeks: Count = 4,       // how old a book's latest chapter may be
+  lookback_weeks: Count = 12,    // how long a feature counts on the ladder
+  min_readers: Positive = 100,   // a feature that reached fewer isn't compared
+  strong_percent: Percent = 50,  // how many of the others at its level a strong book has to beat
+}

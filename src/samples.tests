@@ -1,0 +1,36 @@
+// Short ways to write the inputs of tests.
+import ./input { Book, Feature, Input, Name, Promise, Readers, Slot, Week }
+
+// Week 20 of a site that has three levels, two genres and a cap of 1.
+pub fn week_20(
+  slots: List<Slot> = [],
+  books: List<Book> = [],
+  promises: List<Promise> = [],
+  features: List<Feature> = [],
+) -> Input {
+  Input {
+    week: 20,
+    weekly_cap: 1,
+    levels: ["low", "mid", "top"],
+    genres: ["fantasy", "romance"],
+    slots,
+    books,
+    promises,
+    features,
+  }
+}
+
+pub fn slot(id: Name, level: Name, genres: List<Name> = []) -> Slot { Slot { id, level, genres } }
+
+// A book whose author is named by the first letter of its id, so "a1" and "a2" share one.
+pub fn book(id: Name, genres: List<Name> = [], chapter_weeks: List<Week> = [1, 19]) -> Book {
+  Book { id, author: id.first_bytes(1), genres, chapter_weeks }
+}
+
+pub fn promise(book: Name, level: Name, first_week: Week, last_week: Week) -> Promise {
+  Promise { id: "{book}/{level}/{first_week}-{last_week}", book, level, first_week, last_week }
+}
+
+pub fn feature(book: Name, level: Name, week: Week, kept: Int = 0, reached: Int = 1000) -> Feature {
+  Feature { book, level, week, readers: Readers { reached, kept } }
+}

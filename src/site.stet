@@ -1,0 +1,92 @@
+// The editors' input, once it's known that every name in it means exactly one thing.
+import ./input { Book, Input, Name }
+
+pub type Site { pub readonly input: Input, books: Map<Text, Frozen<Book>> }
+
+// Something wrong in the input. `place` is a path into it, such as "slots[2].level".
+pub data Mistake { place: Text, problem: Problem }
+
+pub type Problem = repeated(Text) | unknown(Text) | not_in_the_past | featured_twice
+
+pub Mistake is Shown {
+  fn text(self) -> Text {
+    match @problem {
+      :repeated(name) => "{@place}: \"{name}\" is listed twice"
+      :unknown(name) => "{@place}: \"{name}\" isn't listed"
+      :not_in_the_past => "{@place}: must be before the week that's being planned"
+      :featured_twice => "{@place}: this book already has a feature in that week"
+    }
+  }
+}
+
+// Fails with the first Mistake that it finds.
+pub fn Site.new(take input: Input) -> Site {
+  claim if succeeds { identical(result.input, old input) }
+
+  check_names(input)
+  check_history(input)
+  books = Map.of(input.books, book => (Text(book.id), Frozen.of(book)))
+  Site { input, books }
+}
+
+// The id has to come from this site's input.
+pub fn Site.book(self, id: Str) -> Frozen<Book> {
+  @books.get(id) else panic("Site.new checked every book that the input names")
+}
+
+fn check_names(input: Input) {
+  levels = distinct_names("levels", input.levels)
+  genres = distinct_names("genres", input.genres)
+  books = distinct_names("books", input.books.map(book => book.id))
+  _ = distinct_names("slots", input.slots.map(slot => slot.id))
+  _ = distinct_names("promises", input.promises.map(promise => promise.id))
+
+  for at, slot in input.slots {
+    check_listed("slots[{at}].level", slot.level, levels)
+    for genre in slot.genres { check_listed("slots[{at}].genres", genre, genres) }
+  }
+
+  for at, book in input.books {
+    for genre in book.genres { check_listed("books[{at}].genres", genre, genres) }
+  }
+
+  for at, promise in input.promises {
+    check_listed("promises[{at}].book", promise.book, books)
+    check_listed("promises[{at}].level", promise.level, levels)
+  }
+
+  for at, feature in input.features {
+    check_listed("features[{at}].book", feature.book, books)
+    check_listed("features[{at}].level", feature.level, levels)
+  }
+}
+
+// A feature that's recorded twice would keep two promises, and one in the week that's being planned
+// wouldn't count toward its author's cap.
+fn check_history(input: Input) {
+  var seen = Set<(Text, Int)>()
+  for at, feature in input.features {
+    if feature.week >= input.week {
+      fail Mistake { place: "features[{at}].week", problem: :not_in_the_past }
+    }
+
+    if not seen.add((feature.book, feature.week)) {
+      fail Mistake { place: "features[{at}]", problem: :featured_twice }
+    }
+  }
+}
+
+fn distinct_names(list: Str, names: [Name]) -> Set<Text> {
+  var seen = Set<Text>()
+  for at, name in names {
+    if not seen.add(name) {
+      fail Mistake { place: "{list}[{at}]", problem: :repeated(name) }
+    }
+  }
+
+  seen
+}
+
+fn check_listed(place: Str, name: Str, listed: Set<Text>) {
+  if not listed.has(name) { fail Mistake { place, problem: :unknown(name) } }
+}
