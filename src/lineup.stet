@@ -1,0 +1,222 @@
+// One week's slots, and the books that hold them. Books are admitted one at a time, so the order of
+// admission is the order of priority. An admitted book may be moved to make room for a later one,
+// but it's never dropped.
+import graph
+import ./input { Book, Positive, Slot }
+
+// Why a book is asking for a slot, from the strongest ground to the weakest.
+pub type Ground = due_promise | trial | promotion
+
+// The slots that it's asking for. All the slots of a level count as equally good.
+pub type Target = level(Text) | trial_slot
+
+pub data Request { book: Frozen<Book>, ground: Ground, target: Target }
+
+pub type Refusal = already_placed | no_such_slot | at_cap | slots_taken
+
+pub type Lineup {
+  pub readonly slots: List<Slot>,
+  pub readonly cap: Positive,
+  pub readonly holders: List<Request?>,  // one for each slot
+
+  // A slot is settled once a search has found that no moves can free it. Its holder then stays put,
+  // and later searches skip it.
+  is_settled: List<Bool>,
+}
+  claim @holders.size == @slots.size and @is_settled.size == @slots.size
+  claim every at, holder in @holders {
+    if holder is some(request) { request.fits(@slots[at]) }
+  }
+  claim every at, holder in @holders {
+    if @is_settled[at] { holder is not none }
+  }
+
+  // No book is in two slots, and no author exceeds the cap.
+  claim every id: Text {
+    @holders.count(holder => holder is some(r) and r.book.id == id) <= 1
+  }
+  claim every author: Text {
+    @holders.count(holder => holder is some(r) and r.book.author == author) <= @cap
+  }
+
+pub fn Request.fits(self, slot: Slot) -> Bool {
+  claim if result and not slot.genres.is_empty() {
+    any genre in @book.genres { slot.genres.has(genre) }
+  }
+
+  claim if result and @target is :level(level) { slot.level == level }
+  claim if result and @target is :trial_slot { slot.is_trial }
+
+  is_wanted = match @target {
+    :level(level) => slot.level == level
+    :trial_slot => slot.is_trial
+  }
+
+  is_wanted and (slot.genres.is_empty() or @book.genres.any(genre => slot.genres.has(genre)))
+}
+
+pub fn Lineup.new(slots: [Slot], cap: Positive) -> Lineup {
+  claim result.slots == slots and result.cap == cap
+  claim every holder in result.holders { holder is none }
+
+  Lineup {
+    slots: copy slots,
+    cap,
+    holders: List.filled(slots.size, none),
+    is_settled: List.filled(slots.size, false),
+  }
+}
+
+// Whether a slot is held on this ground or a stronger one.
+pub spec fn is_as_strong(holder: Request?, ground: Ground) -> Bool {
+  holder is some(r) and Int(r.ground) <= Int(ground)
+}
+
+// Whether every slot that's held is held on this ground or a stronger one.
+pub spec fn Lineup.has_none_weaker(self, ground: Ground) -> Bool {
+  every holder in @holders { holder is none or is_as_strong(holder, ground) }
+}
+
+// Whether a request has lost nothing to a weaker one. Either its book has a slot, or its author's
+// cap is used up, or all the slots that it fits are taken, in each case on grounds as strong as
+// its.
+pub spec fn Lineup.respects(self, request: Request) -> Bool {
+  @book_slots(request.book.id, request.ground) >= 1
+    or @author_slots(request.book.author, request.ground) >= @cap
+    or every at, slot in @slots {
+      if request.fits(slot) {
+        @is_settled[at] and is_as_strong(@holders[at], request.ground)
+      }
+    }
+}
+
+pub spec fn Lineup.book_slots(self, id: Text, ground: Ground) -> Int {
+  @holders.count(holder => is_as_strong(holder, ground) and holder is some(r) and r.book.id == id)
+}
+
+pub spec fn Lineup.author_slots(self, author: Text, ground: Ground) -> Int {
+  @holders.count(
+    holder => is_as_strong(holder, ground) and holder is some(r) and r.book.author == author
+  )
+}
+
+// Whether this lineup has the same books as an earlier one, with none moved out of a settled slot.
+spec fn Lineup.rearranges(self, earlier: Lineup) -> Bool {
+  @slots == earlier.slots
+    and @cap == earlier.cap
+    and is_permutation(@holders, earlier.holders)
+    and every at in 0..@slots.size {
+      if earlier.is_settled[at] { @is_settled[at] and @holders[at] == earlier.holders[at] }
+    }
+}
+
+// The position of the slot that this book holds.
+pub fn Lineup.find_book(self, id: Str) -> Size? {
+  @holders.find_where(holder => holder is some(r) and r.book.id == id)
+}
+
+// Gives the book a slot, or says why it can't have one.
+pub fn Lineup.admit(edit self, request: Request) -> Refusal? {
+  claim @slots == old @slots and @cap == old @cap
+
+  // Nobody loses a place, and only this request gains one.
+  claim every other: Request {
+    @holders.has(other) == ((old @holders).has(other) or (other == request and result is none))
+  }
+
+  // A request that comes in its turn is respected, whatever is admitted afterward.
+  claim if (old self).has_none_weaker(request.ground) { @respects(request) }
+  claim every other: Request {
+    if (old self).respects(other) { @respects(other) }
+  }
+
+  if @find_book(request.book.id) is not none { return :already_placed }
+  if not @slots.any(slot => request.fits(slot)) { return :no_such_slot }
+  if @holders.count(holder => holder is some(r) and r.book.author == request.book.author) >= @cap {
+    return :at_cap
+  }
+
+  at = @make_room(request) else return :slots_taken
+  @holders[at] = request
+  none
+}
+
+// Returns an empty slot that the request fits, after moving as few other books as possible. If
+// there can't be one, it settles the slots that it tried.
+fn Lineup.make_room(edit self, request: Request) -> Size? {
+  claim @rearranges(old self)
+  claim if result is some(at) {
+    at < @slots.size and @holders[at] is none and request.fits(@slots[at])
+  }
+
+  claim if result is none {
+    every at, slot in @slots {
+      if request.fits(slot) { @is_settled[at] }
+    }
+  }
+
+  choices = @choices(request)
+  if choices.is_empty() { return none }
+  if choices.first_where(at => @holders[at] is none) is some(at) { return at }
+
+  // Each slot leads to those that its holder could move to. One more node stands for the request.
+  start = @slots.size
+  moves = graph.Graph.filled_by(start + 1, (edges, at) => {
+    if at == start {
+      edges.add_all(choices)
+    } else if @holders[at] is some(holder) {
+      edges.add_all(@choices(holder))
+    }
+  })
+
+  path = moves.shortest_path(start, at => at != start and @holders[at] is none) else {
+    is_reached = moves.reached([start])
+    for at in 0..start {
+      invariant @rearranges(old self)
+      invariant every done in 0..at {
+        if choices.has(done) { @is_settled[done] }
+      }
+
+      if choices.has(at) or is_reached[at] { @settle(at) }
+    }
+
+    return none
+  }
+
+  for step in reverse 2..path.size {
+    invariant @rearranges(old self)
+
+    @move(path[step - 1], path[step])
+  }
+
+  choices.first_where(at => @holders[at] is none) else panic("the moves free one of the choices")
+}
+
+// The positions of the slots that a request fits, apart from those that are settled.
+fn Lineup.choices(self, request: Request) -> List<Int> {
+  claim every at in result { 0 <= at < @slots.size and request.fits(@slots[at]) }
+  claim every at, slot in @slots {
+    if request.fits(slot) and not @is_settled[at] { result.has(at) }
+  }
+
+  var choices = List<Int>()
+  for at, slot in @slots {
+    if not @is_settled[at] and request.fits(slot) { choices.push(at) }
+  }
+
+  choices
+}
+
+fn Lineup.move(edit self, from: Int, to: Int) {
+  claim @rearranges(old self)
+
+  is_legal = @holders[from] is some(holder) and holder.fits(@slots[to]) and @holders[to] is none
+  if not is_legal or @is_settled[from] { panic("the search only finds legal moves") }
+  @holders.swap(from, to)
+}
+
+fn Lineup.settle(edit self, at: Int) {
+  require @holders[at] is not none
+
+  @is_settled[at] = true
+}
