@@ -33,6 +33,8 @@ pub data Book { id: Name, author: Name, genres: List<Name> = [], chapter_weeks: 
 pub data Promise { id: Name, book: Name, level: Name, first_week: Week, last_week: Week }
   where first_week <= last_week, "first_week is after last_week"
 
+pub fn Promise.is_open(self, week: Week) -> Bool { @first_week <= week <= @last_week }
+
 // A feature in an earlier week. It has no `readers` until they've been counted.
 pub data Feature { book: Name, level: Name, week: Week, readers: Readers? = none }
 

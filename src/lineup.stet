@@ -2,7 +2,7 @@
 // admission is the order of priority. An admitted book may be moved to make room for a later one,
 // but it's never dropped.
 import graph
-import ./input { Book, Positive, Slot }
+import ./input { Book, Feature, Positive, Slot, Week }
 
 // Why a book is asking for a slot, from the strongest ground to the weakest.
 pub type Ground = due_promise | trial | promotion
@@ -113,6 +113,18 @@ spec fn Lineup.rearranges(self, earlier: Lineup) -> Bool {
 // The position of the slot that this book holds.
 pub fn Lineup.find_book(self, id: Str) -> Size? {
   @holders.find_where(holder => holder is some(r) and r.book.id == id)
+}
+
+// The lineup as next week's input will record it, before its readers have been counted.
+pub fn Lineup.features(self, week: Week) -> List<Feature> {
+  var features = List<Feature>()
+  for at, holder in @holders {
+    if holder is some(r) {
+      features.push(Feature { book: r.book.id, level: @slots[at].level, week })
+    }
+  }
+
+  features
 }
 
 // Gives the book a slot, or says why it can't have one.

@@ -1,0 +1,54 @@
+// Plans a week. Books ask for slots in rounds, one round for each Ground, strongest first.
+import ./lineup { Ground, Lineup, Refusal, Request }
+import ./promises
+import ./site { Site }
+
+// A request that was made, and its answer. It has no refusal if the book was placed.
+pub data Attempt { request: Request, refusal: Refusal? }
+
+pub data Plan {
+  lineup: Lineup,
+  attempts: List<Attempt>,  // in the order that they were made
+  promises: List<promises.Outcome>,
+}
+
+type Draft { lineup: Lineup, attempts: List<Attempt> = [] }
+
+pub fn plan(site: Site) -> Plan {
+  claim result.lineup.slots == site.input.slots and result.lineup.cap == site.input.weekly_cap
+
+  // A promise on its last week can only lose to other promises on their last week.
+  claim every promise in promises.owed(site) {
+    if promise.last_week == site.input.week {
+      result.lineup.respects(promises.request_for(site, promise, :due_promise))
+    }
+  }
+
+  week = site.input.week
+  owed = promises.owed(site)
+  var draft = Draft { lineup: Lineup(site.input.slots, site.input.weekly_cap) }
+
+  due = owed.filter(promise => promise.last_week == week)
+  draft.run_round(:due_promise, due.map(p => promises.request_for(site, p, :due_promise)))
+
+  outcomes = promises.outcomes(owed, draft.lineup, week)
+  Plan { lineup: take draft.lineup, attempts: take draft.attempts, promises: outcomes }
+}
+
+fn Draft.run_round(edit self, ground: Ground, requests: [Request]) {
+  // Rounds can't be run out of order.
+  proved require @lineup.has_none_weaker(ground)
+  proved require every request in requests { request.ground == ground }
+
+  claim @lineup.slots == old @lineup.slots and @lineup.cap == old @lineup.cap
+  claim @lineup.has_none_weaker(ground)
+  claim every request in requests { @lineup.respects(request) }
+  claim every other: Request {
+    if (old @lineup).respects(other) { @lineup.respects(other) }
+  }
+
+  for request in requests {
+    refusal = @lineup.admit(request)
+    @attempts.push(Attempt { request, refusal })
+  }
+}

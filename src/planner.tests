@@ -1,0 +1,59 @@
+import ./input { Input }
+import ./samples { book, feature, promise, slot, week_20 }
+
+// Each slot's book and ground, or "-" if it's empty.
+fn lineup_of(input: Input) -> Text {
+  plan(Site(input)).lineup.holders
+    .map(holder => if holder is some(r) { "{r.book.id}:{r.ground.name}" } else { "-" })
+    .join(" ")
+}
+
+fn statuses_of(input: Input) -> Text {
+  plan(Site(input)).promises
+    .map(each_one => "{each_one.promise.book}:{each_one.status.name}")
+    .join(" ")
+}
+
+test "a promise on its last week is placed, even if the book has stalled" {
+  input = week_20(
+    [slot("s1", "low"), slot("s2", "top")],
+    [book("a", chapter_weeks: [1])],
+    [promise("a", "top", 10, 20)],
+  )
+
+  expect lineup_of(input) == "- a:due_promise"
+  expect statuses_of(input) == "a:kept"
+}
+
+test "a promise that was kept, has lapsed or hasn't begun isn't placed" {
+  input = week_20(
+    [slot("s", "top")],
+    ["a", "b", "c"].map(id => book(id, chapter_weeks: [1])),
+    [promise("a", "top", 10, 20), promise("b", "top", 10, 19), promise("c", "top", 21, 21)],
+    [feature("a", "top", 10)],
+  )
+
+  expect lineup_of(input) == "-"
+  expect statuses_of(input) == "b:lapsed c:upcoming"
+}
+
+test "of two promises for one slot, the one that opened first is kept" {
+  input = week_20(
+    [slot("s", "top")],
+    [book("a"), book("b")],
+    [promise("a", "top", 15, 20), promise("b", "top", 10, 20)],
+  )
+
+  expect statuses_of(input) == "b:kept a:missed"
+}
+
+test "the cap holds even against promises" {
+  input = week_20(
+    [slot("s1", "top"), slot("s2", "top")],
+    [book("a1"), book("a2")],
+    [promise("a1", "top", 20, 20), promise("a2", "top", 20, 20)],
+  )
+
+  expect statuses_of(input) == "a1:kept a2:missed"
+  expect statuses_of(Input { ..input, weekly_cap: 2 }) == "a1:kept a2:kept"
+}
