@@ -1,15 +1,20 @@
-// The command that drives the library. It reads the editors' JSON and checks it.
+// The command that drives the library. It reads the editors' JSON, and prints the week's plan.
 import cli
 import io
 import json
 import system
 import ./input { Input }
+import ./planner
+import ./report { Report }
 import ./site { Site }
 
 // Plans a week of featured slots, from a JSON file or from standard input.
-data Options { file: cli.File? }
+data Options {
+  file: cli.File?,
+  as_json: Bool,  // print JSON in place of text
+}
 
-Options is cli.Cli { file as "FILE" }
+Options is cli.Cli { file as "FILE", as_json as "--json" }
 
 fn read_site(file: cli.File?) -> Site {
   source = io.reader_or_stdin(file?.path()).read_all()
@@ -24,6 +29,18 @@ fn report_error(exit_code: u8, message: Str) -> u8 {
 
 fn main() -> u8 {
   options = cli.read<Options>("feature-slots") catch e { return cli.report(e) }
-  _ = read_site(options.file) catch e { return report_error(2, "{e}") }
+  site = read_site(options.file) catch e { return report_error(2, "{e}") }
+  report = Report(site, planner.plan(site))
+
+  output = if options.as_json { json.pretty(json.encode(report)) + "\n" } else { report.text() }
+  io.with_stdout(add => add(output)) catch e {
+    return report_error(3, "the output is incomplete: {e}")
+  }
+
+  missed = report.missed_promises.size
+  if missed > 0 {
+    return report_error(1, "{missed.with_noun("promise")} can't be kept")
+  }
+
   0
 }

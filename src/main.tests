@@ -1,4 +1,5 @@
 // These tests run the real main on a simulated machine.
+import json
 import server/scenarios { CommandResult, run_command }
 
 const small_site = """
@@ -11,6 +12,15 @@ const small_site = """
       \{"book": "salt", "level": "low", "week": 15, "readers": \{"reached": 200, "kept": 50}}
     ]
   }
+  """
+
+const small_plan = """
+  Week 20
+
+  SLOT    LEVEL  BOOK     AUTHOR  WHY
+  banner  top    salt     ann     due promise
+  shelf   low    (empty)
+
   """
 
 fn with_tool(scene: fn()) {
@@ -26,8 +36,8 @@ fn complaint(from: Str, to: Str) -> Text {
 
 test "a file or standard input is read" with scenarios {
   with_tool(() => {
-    expect run_command("week.json") == CommandResult {}
-    expect run_command("", input: small_site) == CommandResult {}
+    expect run_command("week.json") == CommandResult { stdout: small_plan }
+    expect run_command("", input: small_site) == CommandResult { stdout: small_plan }
     expect run_command("x")
       == CommandResult { exit_code: 2, stderr: "feature-slots: \"x\": no such file or folder\n" }
   })
@@ -43,5 +53,37 @@ test "a mistake in the input is refused, with its place" with scenarios {
     expect complaint(`"first_week": 18`, `"first_week": 21`)
       == `"promises[0]": first_week is after last_week`
     expect complaint(`"id": "salt"`, `"id": "sand"`) == `promises[0].book: "salt" isn't listed`
+  })
+}
+
+test "--json prints the lineup as data" with scenarios {
+  with_tool(() => {
+    report = json.parse(run_command("week.json --json").stdout)
+    expect report.at("lineup").item(0).at("holder").at("book").text() == "salt"
+    expect report.at("lineup").item(0).at("holder").at("ground").text() == "due_promise"
+    expect report.at("lineup").item(1).at("slot").text() == "shelf"
+  })
+}
+
+test "a missed promise is reported with the lineup, and the exit code is 1" with scenarios {
+  with_tool(() => {
+    run = run_command("", input: small_site.replace(`"level": "top"}`, `"level": "low"}`))
+    expect run.exit_code == 1 and run.stderr == "feature-slots: 1 promise can't be kept\n"
+    expect run.stdout.contains("\nMISSED: promise p1, of top for salt by week 20\n")
+  })
+}
+
+test "a promise that lapsed earlier is reported, and the exit code is 0" with scenarios {
+  with_tool(() => {
+    run = run_command("", input: small_site.replace(`"last_week": 20`, `"last_week": 19`))
+    expect run.exit_code == 0
+    expect run.stdout.contains("\nLAPSED: promise p1, of top for salt by week 19\n")
+  })
+}
+
+test "a name can't forge a line of the text, or control the terminal" with scenarios {
+  with_tool(() => {
+    text = run_command("", input: small_site.replace(`"salt"`, `"x\n\u001by"`)).stdout
+    expect text.lines().size == small_plan.lines().size and not text.bytes.has(27)
   })
 }

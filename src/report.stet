@@ -1,0 +1,65 @@
+// A plan as it's given to the editors, in JSON or in plain text.
+import json { Json }
+import printf
+import unicode
+import ./input { Promise, Slot }
+import ./lineup { Ground, Request }
+import ./planner { Plan }
+import ./promises { Status }
+import ./site { Site }
+
+pub data Report {
+  week: Int,
+  lineup: List<Entry>,             // in the order of the input's slots
+  missed_promises: List<Promise>,  // their last week is this one, and they have no slot
+  lapsed_promises: List<Promise>,  // their last week has passed, and no feature kept them
+}
+
+pub Report is Json
+
+// A slot, which has no `holder` if it's empty.
+pub data Entry { slot: Text, level: Text, holder: Holder? }
+pub data Holder { book: Text, author: Text, ground: Ground }
+
+pub fn Report.new(site: Site, plan: Plan) -> Report {
+  lineup = plan.lineup
+  Report {
+    week: site.input.week,
+    lineup: List.filled_by(lineup.slots.size, at => entry(lineup.slots[at], lineup.holders[at])),
+    missed_promises: promises_that_are(plan, :missed),
+    lapsed_promises: promises_that_are(plan, :lapsed),
+  }
+}
+
+fn entry(slot: Slot, request: Request?) -> Entry {
+  holder = request.map(r => Holder { book: r.book.id, author: r.book.author, ground: r.ground })
+  Entry { slot: slot.id, level: slot.level, holder }
+}
+
+fn promises_that_are(plan: Plan, status: Status) -> List<Promise> {
+  plan.promises.filter(outcome => outcome.status == status).map(outcome => outcome.promise)
+}
+
+// Names come from authors, so their control characters are replaced.
+pub fn Report.text(self) -> Text {
+  header: List<Text> = ["SLOT", "LEVEL", "BOOK", "AUTHOR", "WHY"]
+  var text = "Week {@week}\n\n" + unicode.format_table([header] + @lineup.map(row), [])
+
+  warnings = @missed_promises.map(promise => warning("MISSED", promise))
+    + @lapsed_promises.map(promise => warning("LAPSED", promise))
+  if not warnings.is_empty() { text.add("\n" + safe_lines(warnings)) }
+  text
+}
+
+fn row(entry: Entry) -> List<Text> {
+  holder = entry.holder else return [entry.slot, entry.level, "(empty)"]
+  [entry.slot, entry.level, holder.book, holder.author, holder.ground.name.replace("_", " ")]
+}
+
+fn warning(label: Str, promise: Promise) -> Text {
+  "{label}: promise {promise.id}, of {promise.level} for {promise.book} by week {promise.last_week}"
+}
+
+fn safe_lines(lines: [Text]) -> Text {
+  lines.map(line => printf.replace_control_chars(line) + "\n").join("")
+}
