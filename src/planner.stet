@@ -1,4 +1,5 @@
 // Plans a week. Books ask for slots in rounds, one round for each Ground, strongest first.
+import ./contest
 import ./lineup { Ground, Lineup, Refusal, Request }
 import ./promises
 import ./site { Site }
@@ -28,8 +29,10 @@ pub fn plan(site: Site) -> Plan {
   owed = promises.owed(site)
   var draft = Draft { lineup: Lineup(site.input.slots, site.input.weekly_cap) }
 
-  due = owed.filter(promise => promise.last_week == week)
-  draft.run_round(:due_promise, due.map(p => promises.request_for(site, p, :due_promise)))
+  due = owed
+    .filter(promise => promise.last_week == week)
+    .map(promise => promises.request_for(site, promise, :due_promise))
+  draft.run_round(:due_promise, contest.winners_first(due, site.input.slots, site.input.weekly_cap))
 
   outcomes = promises.outcomes(owed, draft.lineup, week)
   Plan { lineup: take draft.lineup, attempts: take draft.attempts, promises: outcomes }

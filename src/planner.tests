@@ -57,3 +57,23 @@ test "the cap holds even against promises" {
   expect statuses_of(input) == "a1:kept a2:missed"
   expect statuses_of(Input { ..input, weekly_cap: 2 }) == "a1:kept a2:kept"
 }
+
+test "an author with more promises than the cap doesn't cost another author theirs" {
+  input = week_20(
+    [slot("s1", "low"), slot("s2", "top")],
+    [book("a1"), book("a2"), book("b")],
+    [promise("a1", "top", 1, 20), promise("a2", "low", 2, 20), promise("b", "top", 3, 20)],
+  )
+
+  expect lineup_of(input) == "a2:due_promise b:due_promise"
+}
+
+test "nor does a book with promises at two levels" {
+  input = week_20(
+    [slot("s1", "low"), slot("s2", "top")],
+    [book("a"), book("b")],
+    [promise("a", "top", 1, 20), promise("a", "low", 2, 20), promise("b", "top", 3, 20)],
+  )
+
+  expect lineup_of(Input { ..input, weekly_cap: 2 }) == "a:due_promise b:due_promise"
+}
