@@ -1,4 +1,5 @@
 // Plans a week. Books ask for slots in rounds, one round for each Ground, strongest first.
+import ./careers
 import ./contest
 import ./lineup { Ground, Lineup, Refusal, Request }
 import ./promises
@@ -25,7 +26,13 @@ pub fn plan(site: Site) -> Plan {
     }
   }
 
+  // A newcomer can only lose a trial to a promise, or to another newcomer.
+  claim every request in careers.trial_requests(careers.by_longest_wait(site)) {
+    result.lineup.respects(request)
+  }
+
   week = site.input.week
+  waiting = careers.by_longest_wait(site)
   owed = promises.owed(site)
   var draft = Draft { lineup: Lineup(site.input.slots, site.input.weekly_cap) }
 
@@ -33,6 +40,7 @@ pub fn plan(site: Site) -> Plan {
     .filter(promise => promise.last_week == week)
     .map(promise => promises.request_for(site, promise, :due_promise))
   draft.run_round(:due_promise, contest.winners_first(due, site.input.slots, site.input.weekly_cap))
+  draft.run_round(:trial, careers.trial_requests(waiting))
 
   outcomes = promises.outcomes(owed, draft.lineup, week)
   Plan { lineup: take draft.lineup, attempts: take draft.attempts, promises: outcomes }

@@ -1,5 +1,5 @@
 import ./input { Input }
-import ./samples { book, feature, promise, slot, week_20 }
+import ./samples { book, feature, promise, slot, trial_slot, week_20 }
 
 // Each slot's book and ground, or "-" if it's empty.
 fn lineup_of(input: Input) -> Text {
@@ -76,4 +76,30 @@ test "nor does a book with promises at two levels" {
   )
 
   expect lineup_of(Input { ..input, weekly_cap: 2 }) == "a:due_promise b:due_promise"
+}
+
+test "a trial goes to the newcomer that has waited longest" {
+  books = [book("a", chapter_weeks: [19, 9]), book("b", chapter_weeks: [19, 8]), book("c")]
+  expect lineup_of(week_20([trial_slot("t")], books, features: [feature("c", "low", 2)]))
+    == "b:trial"
+}
+
+test "an author's first chance comes before another author's second book" {
+  books = [book("a1"), book("a2"), book("b", chapter_weeks: [19])]
+  expect lineup_of(week_20([trial_slot("t")], books, features: [feature("a1", "low", 2)]))
+    == "b:trial"
+}
+
+test "a newcomer needs a chapter in the last four weeks, and a scheduled one doesn't count" {
+  expect lineup_of(week_20([trial_slot("t")], [book("a", chapter_weeks: [each(16, 20)])]))
+    == "a:trial"
+  expect lineup_of(week_20([trial_slot("t")], [book("a", chapter_weeks: [15, 21])])) == "-"
+  expect lineup_of(week_20([trial_slot("t")], [book("a", chapter_weeks: [])])) == "-"
+}
+
+test "a due promise takes a trial slot only if there's no other" {
+  input = week_20([trial_slot("t")], [book("a"), book("b")], [promise("b", "low", 1, 20)])
+  expect lineup_of(input) == "b:due_promise"
+  expect lineup_of(Input { ..input, slots: [trial_slot("t"), slot("s", "low")] })
+    == "a:trial b:due_promise"
 }

@@ -22,6 +22,10 @@ pub fn week_20(
 
 pub fn slot(id: Name, level: Name, genres: List<Name> = []) -> Slot { Slot { id, level, genres } }
 
+pub fn trial_slot(id: Name, genres: List<Name> = []) -> Slot {
+  Slot { id, level: "low", genres, is_trial: true }
+}
+
 // A book whose author is named by the first letter of its id, so "a1" and "a2" share one.
 pub fn book(id: Name, genres: List<Name> = [], chapter_weeks: List<Week> = [1, 19]) -> Book {
   Book { id, author: id.first_bytes(1), genres, chapter_weeks }
