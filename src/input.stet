@@ -47,3 +47,8 @@ pub data Policy {
   min_readers: Positive = 100,   // a feature that reached fewer isn't compared
   strong_percent: Percent = 50,  // how many of the others at its level a strong book has to beat
 }
+
+// Whether a feature still counts on the ladder in this week.
+pub fn Policy.is_recent(self, feature: Feature, week: Week) -> Bool {
+  week - feature.week <= @lookback_weeks
+}
