@@ -1,6 +1,7 @@
 // Plans a week. Books ask for slots in rounds, one round for each Ground, strongest first.
 import ./careers
 import ./contest
+import ./ladder
 import ./lineup { Ground, Lineup, Refusal, Request }
 import ./promises
 import ./site { Site }
@@ -33,6 +34,7 @@ pub fn plan(site: Site) -> Plan {
 
   week = site.input.week
   waiting = careers.by_longest_wait(site)
+  assessments = ladder.assess(site, waiting)
   owed = promises.owed(site)
   var draft = Draft { lineup: Lineup(site.input.slots, site.input.weekly_cap) }
 
@@ -41,6 +43,7 @@ pub fn plan(site: Site) -> Plan {
     .map(promise => promises.request_for(site, promise, :due_promise))
   draft.run_round(:due_promise, contest.winners_first(due, site.input.slots, site.input.weekly_cap))
   draft.run_round(:trial, careers.trial_requests(waiting))
+  draft.run_round(:promotion, ladder.promotion_requests(site, waiting, assessments))
 
   outcomes = promises.outcomes(owed, draft.lineup, week)
   Plan { lineup: take draft.lineup, attempts: take draft.attempts, promises: outcomes }

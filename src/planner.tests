@@ -103,3 +103,13 @@ test "a due promise takes a trial slot only if there's no other" {
   expect lineup_of(Input { ..input, slots: [trial_slot("t"), slot("s", "low")] })
     == "a:trial b:due_promise"
 }
+
+test "a due promise goes before an earned promotion" {
+  input = week_20([slot("s", "mid")], [book("a"), book("b")], features: [
+    feature("a", "low", 19, 900),
+    feature("b", "low", 19, 1),
+  ])
+
+  expect lineup_of(input) == "a:promotion"
+  expect lineup_of(Input { ..input, promises: [promise("b", "mid", 1, 20)] }) == "b:due_promise"
+}

@@ -34,6 +34,12 @@ pub fn Site.book(self, id: Str) -> Frozen<Book> {
   @books.get(id) else panic("Site.new checked every book that the input names")
 }
 
+// A level's position on the ladder, where 0 is the lowest. The level has to come from this input.
+pub fn Site.rung(self, level: Str) -> Size {
+  @input.levels.find_where(name => name == level)
+    else panic("Site.new checked every level that the input names")
+}
+
 fn check_names(input: Input) {
   levels = distinct_names("levels", input.levels)
   genres = distinct_names("genres", input.genres)
