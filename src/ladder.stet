@@ -67,3 +67,32 @@ pub fn promotion_requests(
 }
 
 type Climber { book: Frozen<Book>, level: Text, beaten: Size }
+
+// Spare slots go round the active books in the order of `careers`, whatever their results. The top
+// level is filled first.
+pub fn rotation_requests(site: Site, careers: [Career]) -> List<Request> {
+  claim every request in result { request.ground == :rotation }
+
+  var requests = List<Request>()
+  for rung, level in reverse site.input.levels {
+    for career in careers {
+      if career.is_active and highest_recent_rung(site, career) >= rung {
+        requests.push(Request { book: career.book, ground: :rotation, target: :level(level) })
+      }
+    }
+  }
+
+  requests
+}
+
+// Every book may have the lowest rung.
+fn highest_recent_rung(site: Site, career: Career) -> Int {
+  var highest = 0
+  for feature in career.features {
+    if site.input.policy.is_recent(feature, site.input.week) {
+      highest = max(highest, site.rung(feature.level))
+    }
+  }
+
+  highest
+}

@@ -51,3 +51,9 @@ test "the top level is filled first" {
   features = three_at("low") + [feature("d", "mid", 10, 2), feature("c", "mid", 10, 1)]
   expect promotions(site_with(features)) == "d:top b:mid a:mid"
 }
+
+test "the rotation offers a book the levels up to the highest that it was recently at" {
+  site = site_with([feature("a", "mid", 8), feature("b", "top", 7)], stalled: "d")
+  expect summary(rotation_requests(site, careers.by_longest_wait(site)))
+    == "a:mid b:low a:low c:low"
+}

@@ -38,12 +38,12 @@ pub fn plan(site: Site) -> Plan {
   owed = promises.owed(site)
   var draft = Draft { lineup: Lineup(site.input.slots, site.input.weekly_cap) }
 
-  due = owed
-    .filter(promise => promise.last_week == week)
-    .map(promise => promises.request_for(site, promise, :due_promise))
+  due = promises.due_requests(site, owed)
   draft.run_round(:due_promise, contest.winners_first(due, site.input.slots, site.input.weekly_cap))
   draft.run_round(:trial, careers.trial_requests(waiting))
   draft.run_round(:promotion, ladder.promotion_requests(site, waiting, assessments))
+  draft.run_round(:open_promise, promises.open_requests(site, owed, waiting))
+  draft.run_round(:rotation, ladder.rotation_requests(site, waiting))
 
   outcomes = promises.outcomes(owed, draft.lineup, week)
   Plan { lineup: take draft.lineup, attempts: take draft.attempts, promises: outcomes }

@@ -113,3 +113,43 @@ test "a due promise goes before an earned promotion" {
   expect lineup_of(input) == "a:promotion"
   expect lineup_of(Input { ..input, promises: [promise("b", "mid", 1, 20)] }) == "b:due_promise"
 }
+
+test "a promise that can wait goes after a promotion and before the rotation" {
+  input = week_20(
+    [slot("s", "mid")],
+    [book("a"), book("b"), book("c")],
+    [promise("c", "mid", 20, 21)],
+    [feature("a", "low", 19, 900), feature("b", "low", 19, 1), feature("b", "mid", 10)],
+  )
+
+  expect lineup_of(input) == "a:promotion"
+  expect statuses_of(input) == "c:open"
+  expect lineup_of(Input { ..input, slots: [slot("s1", "mid"), slot("s2", "mid")] })
+    == "a:promotion c:open_promise"
+}
+
+test "a promotion to the promised level keeps the promise" {
+  input = week_20(
+    [slot("s", "mid")],
+    [book("a"), book("b")],
+    [promise("a", "mid", 20, 25)],
+    [feature("a", "low", 19, 900), feature("b", "low", 19, 1)],
+  )
+
+  expect lineup_of(input) == "a:promotion" and statuses_of(input) == "a:kept"
+}
+
+test "a stalled book's promise waits while it can" {
+  books = [book("a", chapter_weeks: [1])]
+  expect lineup_of(week_20([slot("s", "mid")], books, [promise("a", "mid", 20, 21)])) == "-"
+}
+
+test "a trial slot that no newcomer can use is released, and an unearned level stays empty" {
+  input = week_20(
+    [trial_slot("t", ["romance"]), slot("s", "top")],
+    [book("a", ["fantasy"]), book("b", ["romance"])],
+    features: [feature("b", "low", 19)],
+  )
+
+  expect lineup_of(input) == "b:rotation -"
+}

@@ -1,5 +1,6 @@
 // Which contract promises are still owed. A feature keeps one promise of its book and level whose
 // weeks include it, whatever ground the book was placed on.
+import ./careers { Career }
 import ./input { Feature, Promise, Week }
 import ./lineup { Ground, Lineup, Request }
 import ./site { Site }
@@ -22,6 +23,25 @@ pub fn owed_after(owed: [Promise], lineup: Lineup, week: Week) -> List<Promise> 
 
 pub fn request_for(site: Site, promise: Promise, ground: Ground) -> Request {
   Request { book: site.book(promise.book), ground, target: :level(promise.level) }
+}
+
+// The promises whose last week this is.
+pub fn due_requests(site: Site, owed: [Promise]) -> List<Request> {
+  owed
+    .filter(promise => promise.last_week == site.input.week)
+    .map(promise => request_for(site, promise, :due_promise))
+}
+
+// The promises that could be kept now or later. A stalled book's is left for later, when the book
+// may have a new chapter for its readers.
+pub fn open_requests(site: Site, owed: [Promise], careers: [Career]) -> List<Request> {
+  claim every request in result { request.ground == :open_promise }
+
+  week = site.input.week
+  active = Set.of(careers.filter(career => career.is_active).map(career => career.book.id))
+  owed
+    .filter(p => p.first_week <= week < p.last_week and active.has(p.book))
+    .map(promise => request_for(site, promise, :open_promise))
 }
 
 pub fn outcomes(owed: [Promise], lineup: Lineup, week: Week) -> List<Outcome> {
