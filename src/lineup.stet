@@ -5,7 +5,7 @@ import graph
 import ./input { Book, Feature, Positive, Slot, Week }
 
 // Why a book is asking for a slot, from the strongest ground to the weakest.
-pub type Ground = due_promise | trial | promotion | open_promise | rotation
+pub type Ground = due_promise | pressing_promise | trial | promotion | open_promise | rotation
 
 // The slots that it's asking for. All the slots of a level count as equally good.
 pub type Target = level(Text) | trial_slot
@@ -151,6 +151,11 @@ pub fn Lineup.admit(edit self, request: Request) -> Refusal? {
   at = @make_room(request) else return :slots_taken
   @holders[at] = request
   none
+}
+
+pub fn Lineup.could_admit(self, request: Request) -> Bool {
+  var scratch = copy self
+  scratch.admit(request) is none
 }
 
 // Returns an empty slot that the request fits, after moving as few other books as possible. If

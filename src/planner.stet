@@ -1,8 +1,10 @@
 // Plans a week. Books ask for slots in rounds, one round for each Ground, strongest first.
 import ./careers
 import ./contest
+import ./input { Promise }
 import ./ladder
 import ./lineup { Ground, Lineup, Refusal, Request }
+import ./outlook
 import ./promises
 import ./site { Site }
 
@@ -40,6 +42,7 @@ pub fn plan(site: Site) -> Plan {
 
   due = promises.due_requests(site, owed)
   draft.run_round(:due_promise, contest.winners_first(due, site.input.slots, site.input.weekly_cap))
+  draft.run_pressing_rounds(site, owed)
   draft.run_round(:trial, careers.trial_requests(waiting))
   draft.run_round(:promotion, ladder.promotion_requests(site, waiting, assessments))
   draft.run_round(:open_promise, promises.open_requests(site, owed, waiting))
@@ -47,6 +50,24 @@ pub fn plan(site: Site) -> Plan {
 
   outcomes = promises.outcomes(owed, draft.lineup, week)
   Plan { lineup: take draft.lineup, attempts: take draft.attempts, promises: outcomes }
+}
+
+// Placing one pressing promise can shut out another, which then needs a place in a later week and
+// may displace a third. So this looks ahead again until none is left. Every pass fills a slot.
+fn Draft.run_pressing_rounds(edit self, site: Site, owed: [Promise]) {
+  proved require @lineup.has_none_weaker(:pressing_promise)
+
+  claim @lineup.slots == old @lineup.slots and @lineup.cap == old @lineup.cap
+  claim @lineup.has_none_weaker(:pressing_promise)
+  claim every other: Request {
+    if (old @lineup).respects(other) { @lineup.respects(other) }
+  }
+
+  loop {
+    pressing = outlook.pressing_requests(site, owed, @lineup)
+    if pressing.is_empty() { return }
+    @run_round(:pressing_promise, pressing)
+  }
 }
 
 fn Draft.run_round(edit self, ground: Ground, requests: [Request]) {

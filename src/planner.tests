@@ -1,4 +1,4 @@
-import ./input { Input }
+import ./input { Input, Slot }
 import ./samples { book, feature, promise, slot, trial_slot, week_20 }
 
 // Each slot's book and ground, or "-" if it's empty.
@@ -152,4 +152,40 @@ test "a trial slot that no newcomer can use is released, and an unearned level s
   )
 
   expect lineup_of(input) == "b:rotation -"
+}
+
+// A week in which y and z have both earned the middle level.
+fn with_two_climbers(slots: List<Slot>, promises: List<Promise>) -> Input {
+  week_20(slots, ["a1", "a2", "b", "c", "x", "y", "z"].map(id => book(id)), promises, [
+    feature("x", "low", 19, 1),
+    feature("y", "low", 19, 3),
+    feature("z", "low", 19, 2),
+  ])
+}
+
+test "a promise goes before a promotion if the later weeks have no room for it" {
+  slots = [slot("s", "mid")]
+  expect lineup_of(with_two_climbers(slots, [
+    promise("b", "mid", 1, 22),
+    promise("c", "mid", 1, 21),
+  ])) == "y:promotion"
+  expect lineup_of(with_two_climbers(slots, [
+    promise("b", "mid", 1, 21),
+    promise("c", "mid", 2, 21),
+  ])) == "b:pressing_promise"
+  expect lineup_of(with_two_climbers(slots, [
+    promise("b", "mid", 21, 21),
+    promise("c", "mid", 1, 21),
+  ])) == "c:pressing_promise"
+}
+
+test "looking ahead respects the cap, this week and later" {
+  promises = ["a1", "a2", "b", "c"].map(id => promise(id, "mid", 1, 21))
+  expect lineup_of(with_two_climbers([slot("s1", "mid"), slot("s2", "mid")], promises))
+    == "a1:pressing_promise b:pressing_promise"
+}
+
+test "a deadline in the far future presses nobody, even if its promise fits no slot" {
+  never_ending = ["mid", "top"].map(level => promise("b", level, 0, Int.max_value()))
+  expect lineup_of(with_two_climbers([slot("s", "mid")], never_ending)) == "y:promotion"
 }
