@@ -15,6 +15,8 @@ pub data Plan {
   lineup: Lineup,
   attempts: List<Attempt>,  // in the order that they were made
   promises: List<promises.Outcome>,
+  careers: List<careers.Career>,
+  assessments: Map<Text, List<ladder.Assessment>>,  // by book
 }
 
 type Draft { lineup: Lineup, attempts: List<Attempt> = [] }
@@ -49,7 +51,13 @@ pub fn plan(site: Site) -> Plan {
   draft.run_round(:rotation, ladder.rotation_requests(site, waiting))
 
   outcomes = promises.outcomes(owed, draft.lineup, week)
-  Plan { lineup: take draft.lineup, attempts: take draft.attempts, promises: outcomes }
+  Plan {
+    lineup: take draft.lineup,
+    attempts: take draft.attempts,
+    promises: outcomes,
+    careers: waiting,
+    assessments,
+  }
 }
 
 // Placing one pressing promise can shut out another, which then needs a place in a later week and

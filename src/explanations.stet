@@ -1,0 +1,157 @@
+// Tells each author what happened to their books. An explanation is built from the record of the
+// planner's own attempts, and names no other author's book, figures or contract.
+import json { Json }
+import ./careers { Career }
+import ./input { Feature, Input, Policy, Readers }
+import ./ladder { Assessment }
+import ./lineup { Ground, Refusal, Request, Target }
+import ./planner { Attempt, Plan }
+import ./promises { Outcome }
+import ./site { Site }
+
+pub data Explanation { author: Text, books: List<BookExplanation> }
+
+pub Explanation is Json
+
+// `slot` is none if the book isn't featured. The reasons are whole sentences.
+pub data BookExplanation { book: Text, slot: Text?, reasons: List<Text> }
+
+// One explanation for each author, with the authors and their books in order of id.
+pub fn explain(site: Site, plan: Plan) -> List<Explanation> {
+  setbacks = setbacks_by_book(plan.attempts, site.input.weekly_cap)
+  outcomes = plan.promises.group_by(outcome => outcome.promise.book)
+
+  var by_author = Map<Text, List<BookExplanation>>()
+  for career in plan.careers.sorted_by(career => (career.book.author[..], career.book.id[..])) {
+    id = career.book.id
+    var slot: Text? = none, reasons = List<Text>()
+    if plan.lineup.find_book(id) is some(at) and plan.lineup.holders[at] is some(request) {
+      slot = plan.lineup.slots[at].id
+      reasons.push(why_featured(request.ground, plan.lineup.slots[at].level))
+    }
+
+    if not career.is_active { reasons.push(why_inactive(career, site.input.policy)) }
+    for assessment in plan.assessments.get(id) else [] { reasons.push(comparison(assessment)) }
+    if why_not_compared(career, site.input) is some(reason) { reasons.push(reason) }
+    reasons.extend(setbacks.get(id) else [])
+    for outcome in outcomes.get(id) else [] { reasons.push(promise_news(outcome)) }
+
+    by_author.get_or_insert(career.book.author, [])
+      .push(BookExplanation { book: id, slot, reasons })
+  }
+
+  by_author.map((author, books) => Explanation { author, books })
+}
+
+fn why_featured(ground: Ground, level: Str) -> Text {
+  match ground {
+    :due_promise => "It's at level {level} because a promise was on its last week."
+    :pressing_promise =>
+      "It's at level {level} for a promise that later weeks may have no room for."
+    :trial => "It has a newcomer's trial, at level {level}."
+    :promotion => "It earned level {level} by the readers that it kept one level down."
+    :open_promise => "It's at level {level} because there was room to keep a promise early."
+    :rotation => "Its turn came for a spare slot at level {level}."
+  }
+}
+
+fn why_inactive(career: Career, policy: Policy) -> Text {
+  latest =
+    career.latest_chapter else return "It has no chapters yet, so only a promise can place it."
+  limit = policy.active_weeks.with_noun("week")
+  "Its latest chapter, in week {latest}, is more than {limit} old, so only a promise can place it."
+}
+
+fn comparison(assessment: Assessment) -> Text {
+  standing = assessment.standing
+  score = standing.score
+  result = "At level {score.level} in week {score.week}, it kept {share(score.readers)}"
+  if standing.others == 0 {
+    return "{result}. No other book there has a result to compare with."
+  }
+
+  verdict = match assessment.verdict {
+    :not_strong => "That isn't a strong result."
+    :earned(level) => "That earns it a place in line for level {level}."
+    :rewarded => "It has been featured higher up since."
+    :at_the_top => "That's a strong result, and there's no higher level."
+  }
+
+  "{result}, beating {standing.beaten} of {standing.others.with_noun("other book")} there. {verdict}"
+}
+
+fn share(readers: Readers) -> Text {
+  percent = 100.0 * F64(readers.kept) / F64(readers.reached)
+  "{readers.kept.with_commas()} of {readers.reached.with_noun("reader")} ({percent.to_fixed(1)}%)"
+}
+
+// Says why the book's latest feature has no standing, if it has none.
+fn why_not_compared(career: Career, input: Input) -> Text? {
+  feature = try career.features.max_by(feature => feature.week)
+  policy = input.policy
+  cause = if not policy.is_recent(feature, input.week) {
+    "it's more than {policy.lookback_weeks.with_noun("week")} old"
+  } else if feature.readers is some(readers) {
+    if readers.reached >= policy.min_readers { return none }
+    "it reached fewer than {policy.min_readers.with_noun("reader")}"
+  } else {
+    "its readers haven't been counted"
+  }
+
+  "Its feature in week {feature.week} isn't compared, since {cause}."
+}
+
+// A sentence for each request that was refused while its book still had no slot.
+fn setbacks_by_book(attempts: [Attempt], cap: Int) -> Map<Text, List<Text>> {
+  var setbacks = Map<Text, List<Text>>(), line_lengths = Map<(Ground, Target), Int>()
+  for attempt in attempts {
+    request = attempt.request
+    edit place_in_line = line_lengths.get_or_insert((request.ground, request.target), 0)
+    if attempt.refusal is none or attempt.refusal == :slots_taken { place_in_line += 1 }
+
+    cause = match attempt.refusal else continue {
+      :already_placed => continue
+      :no_such_slot => "there's no such slot for its genres this week"
+      :at_cap => "your other books had reached your cap of {cap.with_noun("slot")} a week"
+      :slots_taken => why_taken(request.ground, place_in_line)
+    }
+
+    sentence = "It didn't get {asked_for(request)}: {cause}."
+    _ = setbacks.get_or_insert(request.book.id, []).push_unique(sentence)
+  }
+
+  setbacks
+}
+
+// A place in a line of promises would give away how many contracts there are.
+fn why_taken(ground: Ground, place_in_line: Int) -> Text {
+  match ground {
+    :due_promise => "other promises on their last week took every slot that suits it"
+    :pressing_promise | :open_promise => "every slot that suits it was taken"
+    :trial | :promotion | :rotation =>
+      "every slot that suits it was taken before its turn, at number {place_in_line} in line"
+  }
+}
+
+fn asked_for(request: Request) -> Text {
+  :level(level) = request.target else return "a trial"
+  match request.ground {
+    :due_promise | :pressing_promise | :open_promise => "its promised slot at level {level}"
+    :promotion => "its promotion to level {level}"
+    :trial => "a trial at level {level}"
+    :rotation => "a spare slot at level {level}"
+  }
+}
+
+fn promise_news(outcome: Outcome) -> Text {
+  promise = outcome.promise
+  news = match outcome.status {
+    :kept => "is kept this week"
+    :missed => "ends this week, and couldn't be kept. Please contact the editors"
+    :lapsed => "ended in week {promise.last_week} without being kept. Please contact the editors"
+    :open => "is still owed, by week {promise.last_week}"
+    :upcoming => "is for weeks {promise.first_week} to {promise.last_week}"
+  }
+
+  "Promise {promise.id}, of level {promise.level}, {news}."
+}
