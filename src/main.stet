@@ -1,7 +1,7 @@
 // The command that drives the library. It reads the editors' JSON, and prints the week's plan.
 import cli
 import io
-import json
+import json { Json }
 import system
 import ./input { Input }
 import ./planner
@@ -12,9 +12,12 @@ import ./site { Site }
 data Options {
   file: cli.File?,
   as_json: Bool,  // print JSON in place of text
+  author: Text?,  // print only this author's explanation
 }
 
-Options is cli.Cli { file as "FILE", as_json as "--json" }
+Options is cli.Cli {
+  file as "FILE", as_json as "--json", author as "--author NAME"
+}
 
 fn read_site(file: cli.File?) -> Site {
   source = io.reader_or_stdin(file?.path()).read_all()
@@ -23,6 +26,15 @@ fn read_site(file: cli.File?) -> Site {
   Site(json.decode_strict<Input>(source))
 }
 
+// Returns none if the options name an author who has no books.
+fn render(week: Report, options: Options) -> Text? {
+  author = options.author else return if options.as_json { as_json(week) } else { week.text() }
+  explanation = try week.explanations.first_where(explanation => explanation.author == author)
+  if options.as_json { as_json(explanation) } else { report.letter(week.week, explanation) }
+}
+
+fn as_json<T: Json>(value: T) -> Text { json.pretty(json.encode(value)) + "\n" }
+
 fn report_error(exit_code: u8, message: Str) -> u8 {
   io.report(exit_code, "feature-slots: {system.unquoted_line(message)}")
 }
@@ -30,14 +42,14 @@ fn report_error(exit_code: u8, message: Str) -> u8 {
 fn main() -> u8 {
   options = cli.read<Options>("feature-slots") catch e { return cli.report(e) }
   site = read_site(options.file) catch e { return report_error(2, "{e}") }
-  report = Report(site, planner.plan(site))
+  week = Report(site, planner.plan(site))
 
-  output = if options.as_json { json.pretty(json.encode(report)) + "\n" } else { report.text() }
+  output = render(week, options) else return report_error(2, "no book has that author")
   io.with_stdout(add => add(output)) catch e {
     return report_error(3, "the output is incomplete: {e}")
   }
 
-  missed = report.missed_promises.size
+  missed = week.missed_promises.size
   if missed > 0 {
     return report_error(1, "{missed.with_noun("promise")} can't be kept")
   }

@@ -14,13 +14,23 @@ const small_site = """
   }
   """
 
-const small_plan = """
+const anns_letter = """
+  For ann, week 20
+    salt: featured in banner
+      It's at level top because a promise was on its last week.
+      At level low in week 15, it kept 50 of 200 readers (25.0%). No other book there has a result to compare with.
+      Promise p1, of level top, is kept this week.
+
+  """
+
+const small_plan: Text = """
   Week 20
 
   SLOT    LEVEL  BOOK     AUTHOR  WHY
   banner  top    salt     ann     due promise
   shelf   low    (empty)
 
+  {anns_letter}
   """
 
 fn with_tool(scene: fn()) {
@@ -85,5 +95,16 @@ test "a name can't forge a line of the text, or control the terminal" with scena
   with_tool(() => {
     text = run_command("", input: small_site.replace(`"salt"`, `"x\n\u001by"`)).stdout
     expect text.lines().size == small_plan.lines().size and not text.bytes.has(27)
+  })
+}
+
+test "--author prints one explanation and nothing else" with scenarios {
+  with_tool(() => {
+    expect run_command("week.json --author ann") == CommandResult { stdout: anns_letter }
+    expect run_command("week.json --author bo")
+      == CommandResult { exit_code: 2, stderr: "feature-slots: no book has that author\n" }
+
+    explanation = json.parse(run_command("week.json --author ann --json").stdout)
+    expect explanation.at("books").item(0).at("slot").text() == "banner"
   })
 }

@@ -2,6 +2,7 @@
 import json { Json }
 import printf
 import unicode
+import ./explanations { Explanation }
 import ./input { Promise, Slot }
 import ./lineup { Ground, Request }
 import ./planner { Plan }
@@ -13,6 +14,7 @@ pub data Report {
   lineup: List<Entry>,             // in the order of the input's slots
   missed_promises: List<Promise>,  // their last week is this one, and they have no slot
   lapsed_promises: List<Promise>,  // their last week has passed, and no feature kept them
+  explanations: List<Explanation>,
 }
 
 pub Report is Json
@@ -28,6 +30,7 @@ pub fn Report.new(site: Site, plan: Plan) -> Report {
     lineup: List.filled_by(lineup.slots.size, at => entry(lineup.slots[at], lineup.holders[at])),
     missed_promises: promises_that_are(plan, :missed),
     lapsed_promises: promises_that_are(plan, :lapsed),
+    explanations: explanations.explain(site, plan),
   }
 }
 
@@ -40,7 +43,6 @@ fn promises_that_are(plan: Plan, status: Status) -> List<Promise> {
   plan.promises.filter(outcome => outcome.status == status).map(outcome => outcome.promise)
 }
 
-// Names come from authors, so their control characters are replaced.
 pub fn Report.text(self) -> Text {
   header: List<Text> = ["SLOT", "LEVEL", "BOOK", "AUTHOR", "WHY"]
   var text = "Week {@week}\n\n" + unicode.format_table([header] + @lineup.map(row), [])
@@ -48,7 +50,20 @@ pub fn Report.text(self) -> Text {
   warnings = @missed_promises.map(promise => warning("MISSED", promise))
     + @lapsed_promises.map(promise => warning("LAPSED", promise))
   if not warnings.is_empty() { text.add("\n" + safe_lines(warnings)) }
+  for explanation in @explanations { text.add("\n" + letter(@week, explanation)) }
   text
+}
+
+// One author's explanation, which can be sent to them as it is.
+pub fn letter(week: Int, explanation: Explanation) -> Text {
+  var lines: List<Text> = ["For {explanation.author}, week {week}"]
+  for book in explanation.books {
+    placing = if book.slot is some(slot) { "featured in {slot}" } else { "not featured" }
+    lines.push("  {book.book}: {placing}")
+    for reason in book.reasons { lines.push("    {reason}") }
+  }
+
+  safe_lines(lines)
 }
 
 fn row(entry: Entry) -> List<Text> {
@@ -60,6 +75,7 @@ fn warning(label: Str, promise: Promise) -> Text {
   "{label}: promise {promise.id}, of {promise.level} for {promise.book} by week {promise.last_week}"
 }
 
+// Names come from authors, so their control characters are replaced.
 fn safe_lines(lines: [Text]) -> Text {
   lines.map(line => printf.replace_control_chars(line) + "\n").join("")
 }
