@@ -21,6 +21,12 @@ expect_text() {
 echo '{"week": 1, "weekly_cap": 1, "levels": [], "slots": [], "books": []}' > in
 expect_exit 0 "$PROGRAM" in
 
+demo="$(dirname "$0")/../demo/week.json"
+expect_exit 0 "$PROGRAM" "$demo"
+expect_text out 'banner        front-page   night-ferry  bo      due promise'
+expect_exit 0 "$PROGRAM" "$demo" --author ann
+expect_text out 'salt-crown: featured in fantasy-pick'
+
 expect_exit 2 "$PROGRAM" missing
 expect_text err 'no such file or folder'
 
