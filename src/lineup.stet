@@ -40,12 +40,11 @@ pub type Lineup {
   }
 
 pub fn Request.fits(self, slot: Slot) -> Bool {
-  claim if result and not slot.genres.is_empty() {
-    any genre in @book.genres { slot.genres.has(genre) }
-  }
+  spec is_right_genre = slot.genres.size == 0
+    or any genre in slot.genres { @book.genres.has(genre) }
 
-  claim if result and @target is :level(level) { slot.level == level }
-  claim if result and @target is :trial_slot { slot.is_trial }
+  claim if @target is :level(level) { result == (is_right_genre and slot.level == level) }
+  claim if @target is :trial_slot { result == (is_right_genre and slot.is_trial) }
 
   is_wanted = match @target {
     :level(level) => slot.level == level
@@ -77,9 +76,9 @@ pub spec fn Lineup.has_none_weaker(self, ground: Ground) -> Bool {
   every holder in @holders { holder is none or is_as_strong(holder, ground) }
 }
 
-// Whether a request has lost nothing to a weaker one. Either its book has a slot, or its author's
-// cap is used up, or all the slots that it fits are taken, in each case on grounds as strong as
-// its.
+// Whether a request has lost nothing to a weaker one. Counting only the slots that are held on its
+// ground or a stronger one, either its book has a slot, or its author's cap is used up, or all the
+// slots that it fits are taken.
 pub spec fn Lineup.respects(self, request: Request) -> Bool {
   @book_slots(request.book.id, request.ground) >= 1
     or @author_slots(request.book.author, request.ground) >= @cap
@@ -194,6 +193,7 @@ fn Lineup.make_room(edit self, request: Request) -> Size? {
         if choices.has(done) { @is_settled[done] }
       }
 
+      // Every choice is reached. Naming them spares the proof from following the graph.
       if choices.has(at) or is_reached[at] { @settle(at) }
     }
 

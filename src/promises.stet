@@ -22,6 +22,9 @@ pub fn owed_after(owed: [Promise], lineup: Lineup, week: Week) -> List<Promise> 
 }
 
 pub fn request_for(site: Site, promise: Promise, ground: Ground) -> Request {
+  claim result.book.id == promise.book and result.target == :level(promise.level)
+  claim result.ground == ground
+
   Request { book: site.book(promise.book), ground, target: :level(promise.level) }
 }
 

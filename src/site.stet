@@ -2,6 +2,7 @@
 import ./input { Book, Input, Name }
 
 pub type Site { pub readonly input: Input, books: Map<Text, Frozen<Book>> }
+  claim every id, book in @books { book.id == id and @input.books.any(listed => listed == book) }
 
 // Something wrong in the input. `place` is a path into it, such as "slots[2].level".
 pub data Mistake { place: Text, problem: Problem }
@@ -31,6 +32,8 @@ pub fn Site.new(take input: Input) -> Site {
 
 // The id has to come from this site's input.
 pub fn Site.book(self, id: Str) -> Frozen<Book> {
+  claim result.id == id and @input.books.any(listed => listed == result)
+
   @books.get(id) else panic("Site.new checked every book that the input names")
 }
 
