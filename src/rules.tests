@@ -187,7 +187,13 @@ test "nobody skips a rung" (seed: u32) {
 }
 
 test "a book that earned a level isn't passed over for a weaker one" (seed: u32) {
-  input = random_site(seed)
+  // Few sites have more climbers than slots, so each run tries many.
+  for offset in 0..50 {
+    check_climbers(random_site(u32.wrap(Int(seed) * 50 + offset)))
+  }
+}
+
+fn check_climbers(input: Input) {
   report = report_for(input)
   for book in input.books.filter(book => is_passed_over(book, input, report)) {
     for at, slot in input.slots {
