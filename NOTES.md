@@ -19,3 +19,20 @@
 5. A trial slot goes to a waiting newcomer before any other book, unless a promise needs it.
 6. Nobody skips a rung: without a promise or a trial, a book climbs one level, by a strong result.
 7. Every author is told what happened to each of their books and promises, and the reason is true.
+
+## Other rules
+- Any feature of the promised book, at the promised level and within its weeks, keeps a promise, even
+  one that the book earned. One feature keeps one promise: the one with the nearest deadline.
+- A promise whose last week has passed isn't placed. It's reported as lapsed every week, until the
+  editors extend or remove it.
+- A trial slot that no waiting newcomer can use goes to the later rounds.
+- Any feature counts as a book's first chance, so a newcomer that gets a spare slot has no trial.
+- A book waits from its latest feature, or else from its first chapter. Remaining ties go by id, and
+  the order in which books, promises and features are listed never matters.
+- A tie beats nobody, and a book has to beat at least one other to be strong.
+- A strong result earns one feature higher up, and expires with the look-back. Nobody is demoted.
+- A stalled book's result is still compared with the others'.
+- A chapter in a later week than the planned one doesn't count yet.
+- Names are compared exactly, so two spellings of an author are two authors, with a cap each.
+- The input is refused for an unknown field, an unlisted or repeated name, a feature that isn't in
+  the past, or two features of one book in one week.
