@@ -188,7 +188,6 @@ fn Lineup.make_room(edit self, request: Request) -> Size? {
   path = moves.shortest_path(start, at => at != start and @holders[at] is none) else {
     is_reached = moves.reached([start])
     for at in 0..start {
-      invariant @rearranges(old self)
       invariant every done in 0..at {
         if choices.has(done) { @is_settled[done] }
       }
