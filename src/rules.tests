@@ -1,53 +1,12 @@
 // Checks the rules in NOTES.md on small, crowded sites. The models here are slow and plain, and
 // share no code with the planner.
 import random
-import ./input { Book, Feature, Input, Name, Promise, Readers, Slot, Week }
+import ./input { Book, Feature, Input, Promise, Slot }
 import ./lineup { Ground }
 import ./planner
+import ./random_sites { random_site, random_sites }
 import ./report { Holder, Report, letter }
-import ./samples { week_20 }
 import ./site { Site }
-
-const levels: List<Name> = ["low", "mid", "top"]
-const genre_sets: List<List<Name>> = [[], ["fantasy"], ["romance"], ["fantasy", "romance"]]
-
-fn random_site(seed: u32) -> Input {
-  var rng = random.new(seed), input = week_20()
-  input.weekly_cap = 1 + rng.below(2)
-  for number in 0..rng.below(9) {
-    level = levels[rng.below(3)]
-    genres = genre_sets[rng.below(3)]
-    input.slots.push(Slot { id: "s{number}", level, genres, is_trial: rng.below(3) == 0 })
-  }
-
-  for number in 0..rng.below(14) {
-    id = Name("book{number.zero_pad(2)}")
-    chapter_weeks: List<Week> = [rng.below(20), 14 + rng.below(8)]
-    genres = genre_sets[rng.below(4)]
-    input.books.push(Book { id, author: "author{rng.below(7)}", genres, chapter_weeks })
-
-    for week in [7, 8, 17, 18, 19] {
-      if rng.below(4) > 0 { continue }
-      readers = Readers { reached: [99, 100, 200, 200][rng.below(4)], kept: 10 * rng.below(5) }
-      input.features.push(Feature { book: id, level: levels[rng.below(3)], week, readers })
-    }
-
-    while rng.below(3) == 0 {
-      last_week = [19, 20, 20, 20, 21, 22][rng.below(6)]
-      first_week = last_week - rng.below(4)
-      level = levels[rng.below(3)]
-      input.promises.push(Promise {
-        id: "p{input.promises.size}",
-        book: id,
-        level,
-        first_week,
-        last_week,
-      })
-    }
-  }
-
-  input
-}
 
 fn report_for(input: Input) -> Report {
   site = Site(input)
@@ -60,8 +19,18 @@ fn Input.book(self, id: Str) -> Book {
 
 fn Input.history(self, id: Str) -> List<Feature> { @features.filter(feature => feature.book == id) }
 fn Report.holders(self) -> List<Holder> { @lineup.filter_map(entry => entry.holder) }
-fn rung(level: Name) -> Int { levels.find(level) else panic("no level") }
-fn is_active(book: Book) -> Bool { book.chapter_weeks.any(week => 16 <= week <= 20) }
+
+fn Input.rung(self, level: Str) -> Int {
+  @levels.find_where(l => l == level) else panic("no level")
+}
+
+fn Input.is_active(self, book: Book) -> Bool {
+  book.chapter_weeks.any(week => @week - @policy.active_weeks <= week <= @week)
+}
+
+fn Input.is_recent(self, feature: Feature) -> Bool {
+  feature.week >= @week - @policy.lookback_weeks
+}
 
 fn suits(slot: Slot, book: Book) -> Bool {
   slot.genres.is_empty() or slot.genres.any(genre => book.genres.has(genre))
@@ -89,7 +58,7 @@ test "slots take their own genres, no book has two, and no author exceeds the ca
 // Replays the past, a week at a time.
 fn due_promises(input: Input) -> List<Promise> {
   var owed = copy input.promises
-  for week in 0..20 {
+  for week in Set.of(input.features.map(feature => feature.week)).keys().sorted() {
     for feature in input.features.filter(feature => feature.week == week) {
       kept = owed
           .filter(p => p.book == feature.book and p.level == feature.level)
@@ -100,7 +69,7 @@ fn due_promises(input: Input) -> List<Promise> {
     }
   }
 
-  owed.filter(promise => promise.last_week == 20)
+  owed.filter(promise => promise.last_week == input.week)
 }
 
 // Tries every way to place the promises in the free slots.
@@ -135,7 +104,8 @@ test "as many due promises are kept as any lineup could, and the rest are report
 test "only newcomers have trials, and only a promise takes a trial slot from one" (seed: u32) {
   input = random_site(seed)
   report = report_for(input)
-  newcomers = input.books.filter(book => is_active(book) and input.history(book.id).is_empty())
+  newcomers =
+    input.books.filter(book => input.is_active(book) and input.history(book.id).is_empty())
   for at, slot in input.slots {
     holder = report.lineup[at].holder
     if holder is some(h) and h.ground == :trial {
@@ -149,7 +119,8 @@ test "only newcomers have trials, and only a promise takes a trial slot from one
 // The book's latest feature at this level that can be compared.
 fn counted(input: Input, id: Str, level: Int) -> Feature? {
   input.history(id)
-    .filter(f => rung(f.level) == level and f.week >= 8 and (f.readers?.reached else 0) >= 100)
+    .filter(f => input.rung(f.level) == level and input.is_recent(f))
+    .filter(f => f.readers is some(readers) and readers.reached >= input.policy.min_readers)
     .max_by(feature => feature.week)
 }
 
@@ -163,34 +134,53 @@ fn earning_rate(input: Input, book: Book, level: Int) -> F64? {
   own = try counted(input, book.id, level - 1)
   others = input.books.filter(b => b != book).filter_map(b => counted(input, b.id, level - 1))
   beaten = others.count(other => rate(other) < rate(own))
-  is_rewarded = input.history(book.id).any(f => f.week > own.week and rung(f.level) >= level)
-  is_strong = beaten > 0 and 2 * beaten >= others.size
-  if is_active(book) and is_strong and not is_rewarded { rate(own) } else { none }
+  is_rewarded = input.history(book.id).any(f => f.week > own.week and input.rung(f.level) >= level)
+  is_strong = beaten > 0 and 100 * beaten >= input.policy.strong_percent * others.size
+  if input.is_active(book) and is_strong and not is_rewarded { rate(own) } else { none }
+}
+
+// Whether the rotation may give this book a slot at this level.
+fn may_rotate(input: Input, book: Book, level: Int) -> Bool {
+  has_been_there =
+    input.history(book.id).any(f => input.is_recent(f) and input.rung(f.level) >= level)
+  input.is_active(book) and (level == 0 or has_been_there)
 }
 
 test "nobody skips a rung" (seed: u32) {
-  input = random_site(seed)
+  for input in random_sites(seed) { check_grounds(input) }
+}
+
+fn check_grounds(input: Input) {
   for entry in report_for(input).lineup {
     holder = entry.holder else continue
     book = input.book(holder.book)
-    level = rung(entry.level)
+    level = input.rung(entry.level)
     expect match holder.ground {
       :due_promise | :pressing_promise | :open_promise => input.promises.any(p => {
-        p.book == book.id and p.level == entry.level and p.first_week <= 20 <= p.last_week
+        p.book == book.id and p.level == entry.level and p.first_week <= input.week <= p.last_week
       })
       :trial => input.history(book.id).is_empty()
       :promotion => earning_rate(input, book, level) is not none
-      :rotation => is_active(book)
-        and (level == 0 or input.history(book.id).any(f => f.week >= 8 and rung(f.level) >= level))
+      :rotation => may_rotate(input, book, level)
+    }
+  }
+}
+
+test "no slot stays empty while the rotation has a book for it" (seed: u32) {
+  for input in random_sites(seed) {
+    report = report_for(input)
+    for at, slot in input.slots {
+      if report.lineup[at].holder is not none { continue }
+      for book in input.books.filter(book => may_rotate(input, book, input.rung(slot.level))) {
+        expect not (suits(slot, book) and is_passed_over(book, input, report))
+      }
     }
   }
 }
 
 test "a book that earned a level isn't passed over for a weaker one" (seed: u32) {
   // Few sites have more climbers than slots, so each run tries many.
-  for offset in 0..50 {
-    check_climbers(random_site(u32.wrap(Int(seed) * 50 + offset)))
-  }
+  for input in random_sites(seed, 50) { check_climbers(input) }
 }
 
 fn check_climbers(input: Input) {
@@ -198,11 +188,11 @@ fn check_climbers(input: Input) {
   for book in input.books.filter(book => is_passed_over(book, input, report)) {
     for at, slot in input.slots {
       if not suits(slot, book) { continue }
-      own = earning_rate(input, book, rung(slot.level)) else continue
+      own = earning_rate(input, book, input.rung(slot.level)) else continue
       holder = report.lineup[at].holder else panic("the slot was left empty")
       expect holder.ground is not :open_promise | :rotation
       if holder.ground == :promotion {
-        expect earning_rate(input, input.book(holder.book), rung(slot.level)) is some(r)
+        expect earning_rate(input, input.book(holder.book), input.rung(slot.level)) is some(r)
           and r >= own
       }
     }
@@ -220,7 +210,7 @@ test "every book is explained to its own author, truly, and to nobody else" (see
     expect not told.reasons.is_empty()
 
     for other in report.explanations.filter(e => e.author != book.author) {
-      expect not letter(20, other).contains(book.id)
+      expect not letter(input.week, other).contains(book.id)
     }
 
     for reason in told.reasons.filter(reason => reason.starts_with("It didn't get")) {

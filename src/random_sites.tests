@@ -1,0 +1,85 @@
+// Small, crowded sites for the tests to plan. Every setting varies, so that code which ignores one
+// can't pass, and chapters and features fall on both sides of each of the policy's limits.
+import random
+import ./input { Book, Feature, Input, Name, Policy, Promise, Readers, Slot, Week }
+import ./samples { week_20 }
+
+// These aren't in alphabetical order, forward or backward.
+const ladder: List<Name> = ["low", "mid", "high", "top", "peak"]
+const genre_sets: List<List<Name>> = [[], ["fantasy"], ["romance"], ["fantasy", "romance"]]
+
+// Several sites for one run of a test, since one site seldom meets the case that a test is about.
+pub fn random_sites(seed: u32, count: Int = 20) -> List<Input> {
+  List.filled_by(count, offset => random_site(u32.wrap(Int(seed) * count + offset)))
+}
+
+pub fn random_site(seed: u32) -> Input {
+  var rng = random.new(seed), input = week_20()
+  input.week = pick(edit rng, [3, 20, 20, 500, Int.max_value() - 10])
+  input.weekly_cap = pick(edit rng, [1, 1, 2, 2, 3])
+  input.levels = copy ladder[..pick(edit rng, [1, 2, 3, 3, 3, 4, 5])]
+  input.policy = Policy {
+    active_weeks: pick(edit rng, [0, 2, 4, 4, 9]),
+    lookback_weeks: pick(edit rng, [0, 2, 12, 12, 30]),
+    min_readers: pick(edit rng, [1, 100, 100, 200]),
+    strong_percent: pick(edit rng, [0, 34, 50, 50, 100]),
+  }
+
+  for number in 0..rng.below(9) {
+    level = pick(edit rng, input.levels)
+    genres = pick(edit rng, genre_sets[..3])
+    input.slots.push(Slot { id: "s{number}", level, genres, is_trial: rng.below(3) == 0 })
+  }
+
+  for number in 0..rng.below(14) {
+    book = random_book(edit rng, input, "book{number.zero_pad(2)}")
+    input.features.append(random_history(edit rng, input, book))
+    while rng.below(3) == 0 { input.promises.push(random_promise(edit rng, input, book)) }
+    input.books.push(book)
+  }
+
+  input
+}
+
+fn pick<T: Copy>(edit rng: random.Rng, choices: [T]) -> T { choices[rng.below(choices.size)] }
+
+fn random_book(edit rng: random.Rng, input: Input, id: Name) -> Book {
+  limit = input.policy.active_weeks
+  ages = [1 + rng.below(20), pick(edit rng, [-1, 0, 0, rng.below(limit + 1), limit, limit + 1])]
+  Book {
+    id,
+    author: "author{rng.below(7)}",
+    genres: pick(edit rng, genre_sets),
+    chapter_weeks: ages.filter_map(age => Week.of(input.week - age)),
+  }
+}
+
+fn random_history(edit rng: random.Rng, input: Input, book: Book) -> List<Feature> {
+  limit = input.policy.lookback_weeks
+  least = input.policy.min_readers
+  var features = List<Feature>()
+  for age in Set.of([limit + 1, limit, 3, 2, 1]) {
+    if not (1 <= age <= input.week) or rng.below(4) > 0 { continue }
+    reached = pick(edit rng, [least - 1, least, 2 * least, 2 * least])
+    readers = Readers { reached, kept: min(10 * rng.below(5), reached) }
+    features.push(Feature {
+      book: book.id,
+      level: pick(edit rng, input.levels),
+      week: input.week - age,
+      readers: if rng.below(10) == 0 { none } else { readers },
+    })
+  }
+
+  features
+}
+
+fn random_promise(edit rng: random.Rng, input: Input, book: Book) -> Promise {
+  last_week = input.week + pick(edit rng, [-1, 0, 0, 0, 1, 1, 2, 3])
+  Promise {
+    id: "p{input.promises.size}",
+    book: book.id,
+    level: pick(edit rng, input.levels),
+    first_week: max(last_week - rng.below(5), 0),
+    last_week,
+  }
+}
