@@ -128,6 +128,12 @@ test "a promise that can wait goes after a promotion and before the rotation" {
     == "a:promotion c:open_promise"
 }
 
+test "of two promises that can wait, the one with the nearer deadline is kept first" {
+  promises = [promise("a", "mid", 1, 30), promise("b", "mid", 20, 29)]
+  expect lineup_of(week_20([slot("s", "mid")], [book("a"), book("b")], promises))
+    == "b:open_promise"
+}
+
 test "a promotion to the promised level keeps the promise" {
   input = week_20(
     [slot("s", "mid")],

@@ -1,8 +1,11 @@
-// Checks the rules in NOTES.md on small, crowded sites. The models here are slow and plain, and
-// share no code with the planner.
+// Checks the rules in NOTES.md on small, crowded sites. The models here and in model.tests are slow
+// and plain, and share no code with the planner.
 import random
-import ./input { Book, Feature, Input, Promise, Slot }
+import ./input { Book, Input, Promise, Slot }
 import ./lineup { Ground }
+import ./model {
+  book_named, earning_rate, history, is_active, may_rotate, owed, rung, suits, whole_week,
+}
 import ./planner
 import ./random_sites { random_site, random_sites }
 import ./report { Holder, Report, letter }
@@ -13,28 +16,7 @@ fn report_for(input: Input) -> Report {
   Report(site, planner.plan(site))
 }
 
-fn Input.book(self, id: Str) -> Book {
-  @books.first_where(book => book.id == id) else panic("no book")
-}
-
-fn Input.history(self, id: Str) -> List<Feature> { @features.filter(feature => feature.book == id) }
 fn Report.holders(self) -> List<Holder> { @lineup.filter_map(entry => entry.holder) }
-
-fn Input.rung(self, level: Str) -> Int {
-  @levels.find_where(l => l == level) else panic("no level")
-}
-
-fn Input.is_active(self, book: Book) -> Bool {
-  book.chapter_weeks.any(week => @week - @policy.active_weeks <= week <= @week)
-}
-
-fn Input.is_recent(self, feature: Feature) -> Bool {
-  feature.week >= @week - @policy.lookback_weeks
-}
-
-fn suits(slot: Slot, book: Book) -> Bool {
-  slot.genres.is_empty() or slot.genres.any(genre => book.genres.has(genre))
-}
 
 // Whether the book has no slot, and its author could have had another.
 fn is_passed_over(book: Book, input: Input, report: Report) -> Bool {
@@ -47,35 +29,18 @@ test "slots take their own genres, no book has two, and no author exceeds the ca
   report = report_for(input)
   expect report.lineup.map(entry => entry.slot) == input.slots.map(slot => Text(slot.id))
   for at, entry in report.lineup {
-    book = input.book(entry.holder?.book else continue)
+    book = book_named(input, entry.holder?.book else continue)
     expect suits(input.slots[at], book)
     expect report.holders().count(holder => holder.book == book.id) == 1
-    expect report.holders().count(holder => input.book(holder.book).author == book.author)
+    expect report.holders().count(holder => book_named(input, holder.book).author == book.author)
       <= input.weekly_cap
   }
-}
-
-// Replays the past, a week at a time.
-fn due_promises(input: Input) -> List<Promise> {
-  var owed = copy input.promises
-  for week in Set.of(input.features.map(feature => feature.week)).keys().sorted() {
-    for feature in input.features.filter(feature => feature.week == week) {
-      kept = owed
-          .filter(p => p.book == feature.book and p.level == feature.level)
-          .filter(p => p.first_week <= week <= p.last_week)
-          .min_by(p => p.last_week)?.id
-        else continue
-      owed.retain(promise => promise.id != kept)
-    }
-  }
-
-  owed.filter(promise => promise.last_week == input.week)
 }
 
 // Tries every way to place the promises in the free slots.
 fn most_keepable(input: Input, promises: [Promise], free: [Slot], placed: [Book]) -> Int {
   promise = promises.first() else return 0
-  book = input.book(promise.book)
+  book = book_named(input, promise.book)
   var most = most_keepable(input, promises[1..], free, placed)
   is_capped = placed.count(other => other.author == book.author) == input.weekly_cap
   if placed.has(book) or is_capped { return most }
@@ -93,7 +58,7 @@ fn most_keepable(input: Input, promises: [Promise], free: [Slot], placed: [Book]
 test "as many due promises are kept as any lineup could, and the rest are reported" (seed: u32) {
   input = random_site(seed)
   report = report_for(input)
-  due = due_promises(input)
+  due = owed(input).filter(promise => promise.last_week == input.week)
   kept = report.lineup.count(
     entry => due.any(p => entry.holder?.book == p.book and entry.level == p.level)
   )
@@ -105,45 +70,15 @@ test "only newcomers have trials, and only a promise takes a trial slot from one
   input = random_site(seed)
   report = report_for(input)
   newcomers =
-    input.books.filter(book => input.is_active(book) and input.history(book.id).is_empty())
+    input.books.filter(book => is_active(input, book) and history(input, book.id).is_empty())
   for at, slot in input.slots {
     holder = report.lineup[at].holder
     if holder is some(h) and h.ground == :trial {
-      expect slot.is_trial and newcomers.has(input.book(h.book))
+      expect slot.is_trial and newcomers.has(book_named(input, h.book))
     } else if slot.is_trial and holder?.ground is not some(:due_promise | :pressing_promise) {
       expect not newcomers.any(book => suits(slot, book) and is_passed_over(book, input, report))
     }
   }
-}
-
-// The book's latest feature at this level that can be compared.
-fn counted(input: Input, id: Str, level: Int) -> Feature? {
-  input.history(id)
-    .filter(f => input.rung(f.level) == level and input.is_recent(f))
-    .filter(f => f.readers is some(readers) and readers.reached >= input.policy.min_readers)
-    .max_by(feature => feature.week)
-}
-
-fn rate(feature: Feature) -> F64 {
-  readers = feature.readers else panic("not counted")
-  F64(readers.kept) / F64(readers.reached)
-}
-
-// The share that earned this book this level, if one did.
-fn earning_rate(input: Input, book: Book, level: Int) -> F64? {
-  own = try counted(input, book.id, level - 1)
-  others = input.books.filter(b => b != book).filter_map(b => counted(input, b.id, level - 1))
-  beaten = others.count(other => rate(other) < rate(own))
-  is_rewarded = input.history(book.id).any(f => f.week > own.week and input.rung(f.level) >= level)
-  is_strong = beaten > 0 and 100 * beaten >= input.policy.strong_percent * others.size
-  if input.is_active(book) and is_strong and not is_rewarded { rate(own) } else { none }
-}
-
-// Whether the rotation may give this book a slot at this level.
-fn may_rotate(input: Input, book: Book, level: Int) -> Bool {
-  has_been_there =
-    input.history(book.id).any(f => input.is_recent(f) and input.rung(f.level) >= level)
-  input.is_active(book) and (level == 0 or has_been_there)
 }
 
 test "nobody skips a rung" (seed: u32) {
@@ -153,13 +88,13 @@ test "nobody skips a rung" (seed: u32) {
 fn check_grounds(input: Input) {
   for entry in report_for(input).lineup {
     holder = entry.holder else continue
-    book = input.book(holder.book)
-    level = input.rung(entry.level)
+    book = book_named(input, holder.book)
+    level = rung(input, entry.level)
     expect match holder.ground {
       :due_promise | :pressing_promise | :open_promise => input.promises.any(p => {
         p.book == book.id and p.level == entry.level and p.first_week <= input.week <= p.last_week
       })
-      :trial => input.history(book.id).is_empty()
+      :trial => history(input, book.id).is_empty()
       :promotion => earning_rate(input, book, level) is not none
       :rotation => may_rotate(input, book, level)
     }
@@ -171,7 +106,7 @@ test "no slot stays empty while the rotation has a book for it" (seed: u32) {
     report = report_for(input)
     for at, slot in input.slots {
       if report.lineup[at].holder is not none { continue }
-      for book in input.books.filter(book => may_rotate(input, book, input.rung(slot.level))) {
+      for book in input.books.filter(book => may_rotate(input, book, rung(input, slot.level))) {
         expect not (suits(slot, book) and is_passed_over(book, input, report))
       }
     }
@@ -188,12 +123,49 @@ fn check_climbers(input: Input) {
   for book in input.books.filter(book => is_passed_over(book, input, report)) {
     for at, slot in input.slots {
       if not suits(slot, book) { continue }
-      own = earning_rate(input, book, input.rung(slot.level)) else continue
+      own = earning_rate(input, book, rung(input, slot.level)) else continue
       holder = report.lineup[at].holder else panic("the slot was left empty")
       expect holder.ground is not :open_promise | :rotation
       if holder.ground == :promotion {
-        expect earning_rate(input, input.book(holder.book), input.rung(slot.level)) is some(r)
+        expect earning_rate(input, book_named(input, holder.book), rung(input, slot.level))
+            is some(r)
           and r >= own
+      }
+    }
+  }
+}
+
+test "the rounds after the pressing promises go as they do in the plain model" (seed: u32) {
+  for input in random_sites(seed) {
+    report = report_for(input)
+    expected = whole_week(input, report.lineup).placed()
+    expect report.holders().size == expected.size
+    for ask in expected {
+      holder = Holder { book: ask.book.id, author: ask.book.author, ground: ask.ground }
+      at = report.lineup.find_where(entry => entry.holder == holder)
+      expect at is some(position) and ask.fits(input.slots[position])
+    }
+  }
+}
+
+test "an open promise doesn't wait while a later deadline has a slot that suits it" (seed: u32) {
+  for input in random_sites(seed, 50) {
+    report = report_for(input)
+    open = owed(input).filter(promise => promise.first_week <= input.week < promise.last_week)
+    for promise in open {
+      book = book_named(input, promise.book)
+      if not is_active(input, book) or not is_passed_over(book, input, report) { continue }
+      for at, slot in input.slots {
+        if slot.level != promise.level or not suits(slot, book) { continue }
+        holder = report.lineup[at].holder else panic("the slot was left empty")
+        expect holder.ground != :rotation
+        if holder.ground == :open_promise {
+          expect open.any(
+            p => p.book == holder.book
+              and p.level == slot.level
+              and p.last_week <= promise.last_week
+          )
+        }
       }
     }
   }

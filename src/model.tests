@@ -1,0 +1,176 @@
+// A slow, plain version of the rules in README.md and NOTES.md. It calls none of the planner's
+// code.
+import ./input { Book, Feature, Input, Promise, Slot, Week }
+import ./lineup { Ground, Refusal }
+import ./report { Entry }
+
+pub fn book_named(input: Input, id: Str) -> Book {
+  input.books.first_where(book => book.id == id) else panic("no book")
+}
+
+pub fn history(input: Input, id: Str) -> List<Feature> { input.features.filter(f => f.book == id) }
+
+pub fn rung(input: Input, level: Str) -> Int {
+  input.levels.find_where(name => name == level) else panic("no level")
+}
+
+pub fn is_active(input: Input, book: Book) -> Bool {
+  book.chapter_weeks.any(week => input.week - input.policy.active_weeks <= week <= input.week)
+}
+
+pub fn is_recent(input: Input, feature: Feature) -> Bool {
+  feature.week >= input.week - input.policy.lookback_weeks
+}
+
+pub fn suits(slot: Slot, book: Book) -> Bool {
+  slot.genres.is_empty() or slot.genres.any(genre => book.genres.has(genre))
+}
+
+// Replays the past, a feature at a time. The nearest deadline comes first.
+pub fn owed(input: Input) -> List<Promise> {
+  var left = input.promises.sorted_by(p => (p.last_week, p.first_week, p.id[..]))
+  for feature in input.features.sorted_by(feature => feature.week) {
+    keep_one(edit left, feature.book, feature.level, feature.week)
+  }
+
+  left
+}
+
+pub fn keep_one(edit promises: List<Promise>, book: Str, level: Str, week: Week) {
+  at = promises.find_where(
+    p => p.book == book and p.level == level and p.first_week <= week <= p.last_week
+  )
+  if at is some(position) { _ = promises.remove(position) }
+}
+
+// The book's latest feature at this level that can be compared.
+pub fn counted(input: Input, id: Str, level: Int) -> Feature? {
+  history(input, id)
+    .filter(f => rung(input, f.level) == level and is_recent(input, f))
+    .filter(f => f.readers is some(readers) and readers.reached >= input.policy.min_readers)
+    .max_by(feature => feature.week)
+}
+
+fn rate(feature: Feature) -> F64 {
+  readers = feature.readers else panic("not counted")
+  F64(readers.kept) / F64(readers.reached)
+}
+
+// The share that earned this book this level, if one did.
+pub fn earning_rate(input: Input, book: Book, level: Int) -> F64? {
+  own = try counted(input, book.id, level - 1)
+  others = input.books.filter(b => b != book).filter_map(b => counted(input, b.id, level - 1))
+  beaten = others.count(other => rate(other) < rate(own))
+  is_rewarded =
+    history(input, book.id).any(f => f.week > own.week and rung(input, f.level) >= level)
+  is_strong = beaten > 0 and 100 * beaten >= input.policy.strong_percent * others.size
+  if is_active(input, book) and is_strong and not is_rewarded { rate(own) } else { none }
+}
+
+// Whether the rotation may give this book a slot at this level.
+pub fn may_rotate(input: Input, book: Book, level: Int) -> Bool {
+  has_been_there =
+    history(input, book.id).any(f => is_recent(input, f) and rung(input, f.level) >= level)
+  is_active(input, book) and (level == 0 or has_been_there)
+}
+
+// A book's request for a level, or if it has none, for a trial slot.
+pub data Ask { book: Book, ground: Ground, level: Text? }
+
+pub fn Ask.fits(self, slot: Slot) -> Bool {
+  suits(slot, @book) and if @level is some(level) { slot.level == level } else { slot.is_trial }
+}
+
+// Everyone can have a slot unless some set of slots is all that more books than that could use.
+fn can_all_fit(asks: [Ask], slots: [Slot]) -> Bool {
+  choices = asks.map(ask => {
+    List.filled_by(slots.size, at => if ask.fits(slots[at]) { 1 << at } else { 0 }).sum()
+  })
+
+  for set in 0..(1 << slots.size) {
+    if choices.count(each_one => (each_one | set) == set) > u64(set).count_ones() { return false }
+  }
+
+  true
+}
+
+pub data Turn { ask: Ask, refusal: Refusal? }
+
+// One week's requests, and their answers. It doesn't say which book is in which slot.
+pub data Queue { slots: List<Slot>, cap: Int, turns: List<Turn> = [] }
+
+pub fn Queue.placed(self) -> List<Ask> {
+  @turns.filter(turn => turn.refusal is none).map(turn => turn.ask)
+}
+
+pub fn Queue.refusal(self, ask: Ask) -> Refusal? {
+  placed = @placed()
+  if placed.any(other => other.book == ask.book) { return :already_placed }
+  if not @slots.any(slot => ask.fits(slot)) { return :no_such_slot }
+  if placed.count(other => other.book.author == ask.book.author) >= @cap { return :at_cap }
+  if can_all_fit(placed + [ask], @slots) { none } else { :slots_taken }
+}
+
+pub fn Queue.serve(edit self, asks: [Ask]) {
+  for ask in asks {
+    refusal = @refusal(ask)
+    @turns.push(Turn { ask, refusal })
+  }
+}
+
+pub fn ask_for(input: Input, promise: Promise, ground: Ground) -> Ask {
+  Ask { book: book_named(input, promise.book), ground, level: Text(promise.level) }
+}
+
+// The whole week. Which due and pressing promises have slots is taken from the planner's `lineup`.
+pub fn whole_week(input: Input, lineup: [Entry]) -> Queue {
+  var queue = Queue { slots: input.slots, cap: input.weekly_cap }
+  for entry in lineup {
+    if entry.holder is some(h) and h.ground is :due_promise | :pressing_promise {
+      queue.serve([Ask { book: book_named(input, h.book), ground: h.ground, level: entry.level }])
+    }
+  }
+
+  waiting = input.books
+    .filter(book => is_active(input, book))
+    .sorted_by(book => (waiting_since(input, book), book.id[..]))
+  queue.serve(trials(input, waiting))
+  for level in reverse 0..input.levels.size { queue.serve(promotions(input, waiting, level)) }
+  queue.serve(open_promises(input))
+  for level in reverse 0..input.levels.size { queue.serve(rotation(input, waiting, level)) }
+  queue
+}
+
+fn waiting_since(input: Input, book: Book) -> Week {
+  latest_feature = history(input, book.id).max_by(feature => feature.week)
+  latest_feature?.week else book.chapter_weeks.min() else panic("an active book has a chapter")
+}
+
+fn trials(input: Input, waiting: [Book]) -> List<Ask> {
+  known = input.features.map(feature => book_named(input, feature.book).author)
+  newcomers = waiting.filter(book => history(input, book.id).is_empty())
+  (newcomers.filter(b => not known.has(b.author)) + newcomers.filter(b => known.has(b.author))).map(
+    book => Ask { book, ground: :trial, level: none }
+  )
+}
+
+fn promotions(input: Input, waiting: [Book], level: Int) -> List<Ask> {
+  waiting
+    .filter_map(book => earning_rate(input, book, level).map(share => (book, share)))
+    .sorted_by(((_, share)) => -share)
+    .map(((book, _)) => Ask { book, ground: :promotion, level: Text(input.levels[level]) })
+}
+
+fn open_promises(input: Input) -> List<Ask> {
+  owed(input)
+    .filter(
+      p => p.first_week <= input.week < p.last_week and is_active(input, book_named(input, p.book))
+    )
+    .map(promise => ask_for(input, promise, :open_promise))
+}
+
+fn rotation(input: Input, waiting: [Book], level: Int) -> List<Ask> {
+  waiting
+    .filter(book => may_rotate(input, book, level))
+    .map(book => Ask { book, ground: :rotation, level: Text(input.levels[level]) })
+}
