@@ -122,13 +122,16 @@ pub fn ask_for(input: Input, promise: Promise, ground: Ground) -> Ask {
   Ask { book: book_named(input, promise.book), ground, level: Text(promise.level) }
 }
 
-// The whole week. Which due and pressing promises have slots is taken from the planner's `lineup`.
+// The whole week. Which of the due promises win is taken from the planner's `lineup`, since
+// rules.tests checks that by brute force.
 pub fn whole_week(input: Input, lineup: [Entry]) -> Queue {
   var queue = Queue { slots: input.slots, cap: input.weekly_cap }
-  for entry in lineup {
-    if entry.holder is some(h) and h.ground is :due_promise | :pressing_promise {
-      queue.serve([Ask { book: book_named(input, h.book), ground: h.ground, level: entry.level }])
-    }
+  due = owed(input).filter(promise => promise.last_week == input.week)
+  queue.serve(due.sorted_by(p => not wins(p, lineup)).map(p => ask_for(input, p, :due_promise)))
+  loop {
+    asks = pressing(input, queue)
+    if asks.is_empty() { break }
+    queue.serve(asks)
   }
 
   waiting = input.books
@@ -139,6 +142,52 @@ pub fn whole_week(input: Input, lineup: [Entry]) -> Queue {
   queue.serve(open_promises(input))
   for level in reverse 0..input.levels.size { queue.serve(rotation(input, waiting, level)) }
   queue
+}
+
+fn wins(promise: Promise, lineup: [Entry]) -> Bool {
+  lineup.any(entry => {
+    entry.level == promise.level
+      and entry.holder is some(h)
+      and h.book == promise.book
+      and h.ground == :due_promise
+  })
+}
+
+// The promises with a later deadline that aren't kept by the promises in this queue.
+pub fn still_to_keep(input: Input, queue: Queue) -> List<Promise> {
+  var left = owed(input)
+  for ask in queue.placed() {
+    if ask.level is some(level) { keep_one(edit left, ask.book.id, level, input.week) }
+  }
+
+  left.filter(promise => promise.last_week > input.week)
+}
+
+pub fn can_run_now(input: Input, queue: Queue, promise: Promise) -> Bool {
+  promise.first_week <= input.week
+    and queue.refusal(ask_for(input, promise, :pressing_promise)) is none
+}
+
+// Fills the later weeks' ordinary slots, from the last week back. In each, the promises that can't
+// run now go first, then those that open latest, and then those that end latest.
+fn pressing(input: Input, queue: Queue) -> List<Ask> {
+  var left = still_to_keep(input, queue)
+  last_week = left.map(promise => promise.last_week).max() else return []
+  for week in reverse input.week + 1..=last_week {
+    var later = Queue { slots: input.slots.filter(s => not s.is_trial), cap: input.weekly_cap }
+    line = left
+      .filter(promise => promise.first_week <= week <= promise.last_week)
+      .reversed()
+      .sorted_by(p => (can_run_now(input, queue, p), -max(p.first_week, input.week)))
+    later.serve(line.map(promise => ask_for(input, promise, :pressing_promise)))
+    for at, turn in later.turns {
+      if turn.refusal is none { left.retain(promise => promise != line[at]) }
+    }
+  }
+
+  left
+    .filter(promise => can_run_now(input, queue, promise))
+    .map(promise => ask_for(input, promise, :pressing_promise))
 }
 
 fn waiting_since(input: Input, book: Book) -> Week {

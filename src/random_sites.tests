@@ -41,6 +41,41 @@ pub fn random_site(seed: u32) -> Input {
   input
 }
 
+// Sites whose few slots are nearly all under contract for the next three weeks.
+pub fn booked_sites(seed: u32) -> List<Input> {
+  var rng = random.new(seed)
+  List.filled_by(20, _ => booked_site(edit rng))
+}
+
+fn booked_site(edit rng: random.Rng) -> Input {
+  var input = week_20()
+  input.weekly_cap = 1 + rng.below(3)
+  levels = ladder[..1 + rng.below(2)]
+  for number in 0..1 + rng.below(4) {
+    level = pick(edit rng, levels)
+    genres = if rng.below(3) == 0 { pick(edit rng, genre_sets) } else { [] }
+    input.slots.push(Slot { id: "s{number}", level, genres, is_trial: rng.below(4) == 0 })
+  }
+
+  for number in 0..6 {
+    book = random_book(edit rng, input, "book{number.zero_pad(2)}")
+    input.books.push(Book { ..book, author: "author{rng.below(3)}" })
+  }
+
+  for number in 0..rng.below(8) {
+    last_week = input.week + pick(edit rng, [0, 1, 1, 1, 2, 2, 3])
+    input.promises.push(Promise {
+      id: "p{number}",
+      book: pick(edit rng, input.books).id,
+      level: pick(edit rng, levels),
+      first_week: last_week - rng.below(5),
+      last_week,
+    })
+  }
+
+  input
+}
+
 fn pick<T: Copy>(edit rng: random.Rng, choices: [T]) -> T { choices[rng.below(choices.size)] }
 
 fn random_book(edit rng: random.Rng, input: Input, id: Name) -> Book {

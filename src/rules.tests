@@ -7,7 +7,7 @@ import ./model {
   book_named, earning_rate, history, is_active, may_rotate, owed, rung, suits, whole_week,
 }
 import ./planner
-import ./random_sites { random_site, random_sites }
+import ./random_sites { booked_sites, random_site, random_sites }
 import ./report { Holder, Report, letter }
 import ./site { Site }
 
@@ -135,8 +135,8 @@ fn check_climbers(input: Input) {
   }
 }
 
-test "the rounds after the pressing promises go as they do in the plain model" (seed: u32) {
-  for input in random_sites(seed) {
+test "every round goes as it does in the plain model" (seed: u32) {
+  for input in random_sites(seed) + booked_sites(seed) {
     report = report_for(input)
     expected = whole_week(input, report.lineup).placed()
     expect report.holders().size == expected.size

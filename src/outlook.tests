@@ -1,0 +1,102 @@
+// The look-ahead can do two kinds of harm: let a promise wait that later has no room, or take a
+// slot from a newcomer or a climber for a promise that could have waited. These tests judge it by
+// trying every schedule, and know nothing of how it makes its own.
+import ./input { Book, Input, Name }
+import ./lineup { Ground }
+import ./model { Ask, Queue, ask_for, can_run_now, still_to_keep }
+import ./planner
+import ./random_sites { booked_sites }
+import ./samples { book, promise, slot, trial_slot, week_20 }
+
+// The books that the planner placed on this ground.
+fn placed_as(ground: Ground, input: Input) -> List<Ask> {
+  planner.plan(Site(input)).lineup.holders.filter_map(holder => {
+    request = try holder
+    :level(level) = request.target else return none
+    if request.ground == ground { Ask { book: request.book, ground, level } } else { none }
+  })
+}
+
+fn queue_of(input: Input, asks: [Ask]) -> Queue {
+  var queue = Queue { slots: input.slots, cap: input.weekly_cap }
+  queue.serve(asks)
+  queue
+}
+
+// Whether some schedule keeps all of these promises in the next three weeks' ordinary slots.
+fn can_all_wait(input: Input, promises: [Promise]) -> Bool {
+  week = Queue {
+    slots: input.slots.filter(each_slot => not each_slot.is_trial),
+    cap: input.weekly_cap,
+  }
+
+  can_add(input, promises, List.filled(3, week))
+}
+
+fn can_add(input: Input, promises: [Promise], weeks: [Queue]) -> Bool {
+  first = promises.first() else return true
+  ask = ask_for(input, first, :open_promise)
+  for at, queue in weeks {
+    if first.first_week <= input.week + 1 + at <= first.last_week and queue.refusal(ask) is none {
+      var fuller = copy weeks
+      fuller[at].serve([ask])
+      if can_add(input, promises[1..], fuller) { return true }
+    }
+  }
+
+  false
+}
+
+test "the promises that are left to wait all have room later, outside the trial slots" (seed: u32) {
+  for input in booked_sites(seed) {
+    queue = queue_of(input, placed_as(:due_promise, input) + placed_as(:pressing_promise, input))
+    waiting = still_to_keep(input, queue).filter(p => can_run_now(input, queue, p))
+    expect can_all_wait(input, waiting)
+  }
+}
+
+// The same site with no genres, one promise to a book, and no author with more books than the cap.
+// Only the slots are then scarce, and there the look-ahead has to be exact.
+fn with_only_slots_scarce(take input: Input) -> Input {
+  for edit each_slot in input.slots { each_slot.genres = [] }
+  input.books.clear()
+  for at, edit each_promise in input.promises {
+    each_promise.book = "book{at}"
+    input.books.push(Book { id: each_promise.book, author: "author{at / input.weekly_cap}" })
+  }
+
+  input
+}
+
+test "where only slots are scarce, no promise is pressing if all could wait" (seed: u32) {
+  for input in booked_sites(seed).map(with_only_slots_scarce) {
+    queue = queue_of(input, placed_as(:due_promise, input))
+    if can_all_wait(input, still_to_keep(input, queue)) {
+      expect placed_as(:pressing_promise, input).is_empty()
+    }
+  }
+}
+
+fn pressing_books(input: Input) -> Text {
+  placed_as(:pressing_promise, input).map(ask => ask.book.id).join(" ")
+}
+
+test "the later weeks have the same cap as this one" {
+  ids: List<Name> = ["a1", "a2", "a3"]
+  slots = ids.map(id => slot(id, "low"))
+  input = week_20(slots, ids.map(id => book(id)), ids.map(id => promise(id, "low", 1, 21)))
+  expect pressing_books(Input { ..input, weekly_cap: 2 }) == "a1"
+  expect pressing_books(Input { ..input, weekly_cap: 3 }) == ""
+}
+
+test "the look-ahead doesn't count on the later weeks' trial slots" {
+  promises = [promise("a", "low", 1, 21), promise("b", "low", 1, 21)]
+  input = week_20([slot("s", "low"), trial_slot("t")], [book("a"), book("b")], promises)
+  expect pressing_books(input) == "a"
+}
+
+// So that the tests above can't pass for want of cases.
+test "the booked sites often have a pressing promise, and often have none" {
+  sites = List.filled_by(10, seed => booked_sites(u32(seed))).flat_map(some_sites => some_sites)
+  expect 30 <= sites.count(input => pressing_books(input) != "") <= 150
+}
