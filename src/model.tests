@@ -56,15 +56,31 @@ fn rate(feature: Feature) -> F64 {
   F64(readers.kept) / F64(readers.reached)
 }
 
+// How a feature compares with the other books' at its level.
+pub data Comparison { beaten: Int, others: Int, is_strong: Bool, is_rewarded: Bool }
+
+pub fn compared(input: Input, own: Feature) -> Comparison {
+  level = rung(input, own.level)
+  others = input.books.filter(b => b.id != own.book).filter_map(b => counted(input, b.id, level))
+  beaten = others.count(other => rate(other) < rate(own))
+  Comparison {
+    beaten,
+    others: others.size,
+    is_strong: beaten > 0 and 100 * beaten >= input.policy.strong_percent * others.size,
+    is_rewarded: history(input, own.book)
+      .any(f => f.week > own.week and rung(input, f.level) > level),
+  }
+}
+
 // The share that earned this book this level, if one did.
 pub fn earning_rate(input: Input, book: Book, level: Int) -> F64? {
   own = try counted(input, book.id, level - 1)
-  others = input.books.filter(b => b != book).filter_map(b => counted(input, b.id, level - 1))
-  beaten = others.count(other => rate(other) < rate(own))
-  is_rewarded =
-    history(input, book.id).any(f => f.week > own.week and rung(input, f.level) >= level)
-  is_strong = beaten > 0 and 100 * beaten >= input.policy.strong_percent * others.size
-  if is_active(input, book) and is_strong and not is_rewarded { rate(own) } else { none }
+  result = compared(input, own)
+  if is_active(input, book) and result.is_strong and not result.is_rewarded {
+    rate(own)
+  } else {
+    none
+  }
 }
 
 // Whether the rotation may give this book a slot at this level.

@@ -1,0 +1,163 @@
+// Checks every sentence that an author is told against the plain model of the week.
+import ./input { Book, Input, Promise }
+import ./model { Queue, book_named, compared, counted, history, is_active, is_recent, keep_one }
+import ./planner
+import ./random_sites { booked_sites, random_sites }
+import ./report { Entry, Report }
+import ./site { Site }
+
+// The phrases that one sentence has to contain.
+type Sentence = List<Text>
+
+test "each book is told all that happened to it, and nothing else" (seed: u32) {
+  for input in random_sites(seed, 10) + booked_sites(seed) {
+    site = Site(input)
+    report = Report(site, planner.plan(site))
+    queue = model.whole_week(input, report.lineup)
+    unkept = unkept_promises(input, report.lineup)
+    expect report.missed_promises == unkept.filter(promise => promise.last_week == input.week)
+    expect report.lapsed_promises == unkept.filter(promise => promise.last_week < input.week)
+
+    for told in report.explanations.flat_map(explanation => explanation.books) {
+      book = book_named(input, told.book)
+      expected = placing(report.lineup, book)
+        + stalling(input, book)
+        + results(input, book)
+        + uncounted(input, book)
+        + setbacks(queue, book)
+        + promise_news(input, unkept, book)
+      expect told.reasons.size == expected.size
+      for at, phrases in expected {
+        for phrase in phrases { expect told.reasons[at].contains(phrase) }
+      }
+    }
+  }
+}
+
+fn unkept_promises(input: Input, lineup: [Entry]) -> List<Promise> {
+  var left = model.owed(input)
+  for entry in lineup {
+    if entry.holder is some(holder) { keep_one(edit left, holder.book, entry.level, input.week) }
+  }
+
+  left
+}
+
+fn placing(lineup: [Entry], book: Book) -> List<Sentence> {
+  entry = lineup.first_where(each_entry => each_entry.holder?.book == book.id) else return []
+  why: Text = match entry.holder?.ground else panic("no holder") {
+    :due_promise => "a promise was on its last week"
+    :pressing_promise => "later weeks may have no room"
+    :trial => "a newcomer's trial"
+    :promotion => "It earned"
+    :open_promise => "keep a promise early"
+    :rotation => "a spare slot"
+  }
+
+  [[why, "level {entry.level}"]]
+}
+
+fn stalling(input: Input, book: Book) -> List<Sentence> {
+  if is_active(input, book) { return [] }
+  latest = book.chapter_weeks.filter(week => week <= input.week).max() else return [["no chapters"]]
+  [["chapter, in week {latest}, is more than {input.policy.active_weeks} week"]]
+}
+
+fn results(input: Input, book: Book) -> List<Sentence> {
+  var sentences = List<Sentence>()
+  for rung, level in input.levels {
+    own = counted(input, book.id, rung) else continue
+    readers = own.readers else panic("not counted")
+    result = compared(input, own)
+    var phrases: Sentence = [
+      "At level {level} in week {own.week}, it kept {readers.kept} of {readers.reached} reader",
+    ]
+    if result.others > 0 {
+      phrases.push("beating {result.beaten} of {result.others} other book")
+    }
+
+    phrases.push(
+      if result.others == 0 {
+        "No other book"
+      } else if not result.is_strong {
+        "isn't a strong result"
+      } else if rung == input.levels.size - 1 {
+        "no higher level"
+      } else if result.is_rewarded {
+        "featured higher up since"
+      } else {
+        "in line for level {input.levels[rung + 1]}."
+      }
+    )
+
+    sentences.push(phrases)
+  }
+
+  sentences
+}
+
+fn uncounted(input: Input, book: Book) -> List<Sentence> {
+  latest = history(input, book.id).max_by(feature => feature.week) else return []
+  if counted(input, book.id, model.rung(input, latest.level)) == latest { return [] }
+  cause: Text = if not is_recent(input, latest) {
+    "more than {input.policy.lookback_weeks} week"
+  } else if latest.readers is none {
+    "haven't been counted"
+  } else {
+    "fewer than {input.policy.min_readers} reader"
+  }
+
+  [["week {latest.week} isn't compared", cause]]
+}
+
+fn setbacks(queue: Queue, book: Book) -> List<Sentence> {
+  var sentences = List<Sentence>()
+  for at, turn in queue.turns {
+    ask = turn.ask
+    if ask.book != book { continue }
+    level = ask.level else ""
+    wanted: Text = match ask.ground {
+      :trial => "a trial"
+      :promotion => "its promotion to level {level}"
+      :rotation => "a spare slot at level {level}"
+      :due_promise | :pressing_promise | :open_promise => "its promised slot at level {level}"
+    }
+
+    ahead = queue.turns[..at]
+      .filter(other => other.ask.ground == ask.ground and other.ask.level == ask.level)
+      .count(other => other.refusal is none or other.refusal == :slots_taken)
+    cause: Text = match turn.refusal else continue {
+      :already_placed => continue
+      :no_such_slot => "no such slot"
+      :at_cap => "your cap of {queue.cap} slot"
+      :slots_taken => match ask.ground {
+        :due_promise => "other promises on their last week"
+        :pressing_promise | :open_promise => "every slot that suits it was taken."
+        :trial | :promotion | :rotation => "at number {ahead + 1} in line"
+      }
+    }
+
+    _ = sentences.push_unique(["It didn't get {wanted}: ", cause])
+  }
+
+  sentences
+}
+
+fn promise_news(input: Input, unkept: [Promise], book: Book) -> List<Sentence> {
+  model.owed(input).filter(promise => promise.book == book.id).map(promise => {
+    news: Text = if not unkept.has(promise) {
+      "is kept this week"
+    } else if promise.last_week < input.week {
+      "ended in week {promise.last_week} without being kept"
+    } else if promise.last_week == input.week {
+      "couldn't be kept"
+    } else if promise.first_week <= input.week {
+      "still owed, by week {promise.last_week}."
+    } else {
+      "for weeks {promise.first_week} to {promise.last_week}."
+    }
+
+    phrases: Sentence = ["Promise {promise.id}, of level {promise.level},", news]
+    phrases
+  })
+}
