@@ -1,5 +1,5 @@
 // Each book's chapters and features so far, and who is in line for a trial.
-import ./input { Book, Feature, Week }
+import ./input { Book, Feature, Input, Week }
 import ./lineup { Request }
 import ./site { Site }
 
@@ -15,8 +15,36 @@ pub data Career {
   is_active: Bool,
 }
 
+// Whether the book has a chapter that's out, and that's no older than the policy allows.
+pub spec fn is_active(input: Input, book: Book) -> Bool {
+  any week in book.chapter_weeks { input.week - input.policy.active_weeks <= week <= input.week }
+}
+
+// Whether this is a newcomer's request for a trial.
+pub spec fn is_due_a_trial(input: Input, request: Request) -> Bool {
+  input.books.has(request.book)
+    and request.ground == :trial
+    and request.target == :trial_slot
+    and is_active(input, request.book)
+    and every feature in input.features { feature.book != request.book.id }
+}
+
+// Whether these are the true careers of all the site's books.
+pub spec fn are_true(careers: [Career], input: Input) -> Bool {
+  (every book in input.books {
+    any career in careers { career.book == book }
+  })
+    and every career in careers {
+      input.books.has(career.book)
+        and career.is_active == is_active(input, career.book)
+        and career.features == input.features.filter(feature => feature.book == career.book.id)
+    }
+}
+
 // Every book's career, with the longest wait first. Ties go by id, so the input's order is ignored.
 pub fn by_longest_wait(site: Site) -> List<Career> {
+  claim are_true(result, site.input)
+
   histories = site.input.features.group_by(feature => feature.book)
   var careers = site.input.books.map(book => career_of(site, book, histories.get(book.id) else []))
   careers.sort_by(career => (career.waiting_since else site.input.week, career.book.id[..]))
@@ -24,6 +52,9 @@ pub fn by_longest_wait(site: Site) -> List<Career> {
 }
 
 fn career_of(site: Site, book: Book, features: [Feature]) -> Career {
+  claim if site.input.books.has(book) { result.book == book }
+  claim result.features == features and result.is_active == is_active(site.input, book)
+
   week = site.input.week
 
   // A chapter that's scheduled for a later week doesn't count yet.
@@ -40,15 +71,27 @@ fn career_of(site: Site, book: Book, features: [Feature]) -> Career {
 
 // The active books that have never been featured. Those by authors who have never been featured
 // either go first, and otherwise they keep their order.
-pub fn trial_requests(careers: [Career]) -> List<Request> {
-  claim every request in result { request.ground == :trial and request.target == :trial_slot }
+pub fn trial_requests(site: Site, careers: [Career]) -> List<Request> {
+  proved require are_true(careers, site.input)
+
+  claim every request in result { is_due_a_trial(site.input, request) }
+  claim every request: Request {
+    if is_due_a_trial(site.input, request) { result.has(request) }
+  }
 
   featured_authors = Set.of(careers.filter_map(career => {
     if career.features.is_empty() { none } else { career.book.author }
   }))
 
-  careers
-    .filter(career => career.is_active and career.features.is_empty())
+  newcomers = careers.filter(career => career.is_active and career.features.is_empty())
+  prove every career in careers {
+    if is_active(site.input, career.book)
+        and every f in site.input.features { f.book != career.book.id } {
+      newcomers.has(career)
+    }
+  }
+
+  newcomers
     .sorted_by(career => featured_authors.has(career.book.author))
     .map(career => Request { book: career.book, ground: :trial, target: :trial_slot })
 }

@@ -32,8 +32,8 @@ pub fn plan(site: Site) -> Plan {
   }
 
   // A newcomer can only lose a trial to a promise, or to another newcomer.
-  claim every request in careers.trial_requests(careers.by_longest_wait(site)) {
-    result.lineup.respects(request)
+  claim every request: Request {
+    if careers.is_due_a_trial(site.input, request) { result.lineup.respects(request) }
   }
 
   week = site.input.week
@@ -45,7 +45,7 @@ pub fn plan(site: Site) -> Plan {
   due = promises.due_requests(site, owed)
   draft.run_round(:due_promise, contest.winners_first(due, site.input.slots, site.input.weekly_cap))
   draft.run_pressing_rounds(site, owed)
-  draft.run_round(:trial, careers.trial_requests(waiting))
+  draft.run_round(:trial, careers.trial_requests(site, waiting))
   draft.run_round(:promotion, ladder.promotion_requests(site, waiting, assessments))
   draft.run_round(:open_promise, promises.open_requests(site, owed, waiting))
   draft.run_round(:rotation, ladder.rotation_requests(site, waiting))

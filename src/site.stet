@@ -3,6 +3,10 @@ import ./input { Book, Input, Name }
 
 pub type Site { pub readonly input: Input, books: Map<Text, Frozen<Book>> }
   claim every id, book in @books { book.id == id and @input.books.any(listed => listed == book) }
+  claim @input.levels.all_distinct(level => level)
+  claim @input.books.all_distinct(book => book.id)
+  claim @input.promises.all_distinct(promise => promise.id)
+  claim @input.features.all_distinct(feature => (feature.book, feature.week))
 
 // Something wrong in the input. `place` is a path into it, such as "slots[2].level".
 pub data Mistake { place: Text, problem: Problem }
@@ -39,11 +43,19 @@ pub fn Site.book(self, id: Str) -> Frozen<Book> {
 
 // A level's position on the ladder, where 0 is the lowest. The level has to come from this input.
 pub fn Site.rung(self, level: Str) -> Size {
+  claim result < @input.levels.size and @input.levels[result] == level
+
   @input.levels.find_where(name => name == level)
     else panic("Site.new checked every level that the input names")
 }
 
 fn check_names(input: Input) {
+  claim if succeeds {
+    input.levels.all_distinct(level => level)
+      and input.books.all_distinct(book => book.id)
+      and input.promises.all_distinct(promise => promise.id)
+  }
+
   levels = distinct_names("levels", input.levels)
   genres = distinct_names("genres", input.genres)
   books = distinct_names("books", input.books.map(book => book.id))
@@ -73,6 +85,10 @@ fn check_names(input: Input) {
 // A feature that's recorded twice would keep two promises, and one in the week that's being planned
 // wouldn't count toward its author's cap.
 fn check_history(input: Input) {
+  claim if succeeds {
+    input.features.all_distinct(feature => (feature.book, feature.week))
+  }
+
   var seen = Set<(Text, Int)>()
   for at, feature in input.features {
     if feature.week >= input.week {
@@ -86,6 +102,8 @@ fn check_history(input: Input) {
 }
 
 fn distinct_names(list: Str, names: [Name]) -> Set<Text> {
+  claim if succeeds { names.all_distinct(name => name) }
+
   var seen = Set<Text>()
   for at, name in names {
     if not seen.add(name) {
