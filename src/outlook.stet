@@ -13,6 +13,8 @@ type Pending { request: Request, first_week: Week, last_week: Week, can_run_now:
 // The promises that the later weeks have no room for, with the nearest deadline first. The lineup
 // could admit any one of them.
 pub fn pressing_requests(site: Site, owed: [Promise], lineup: Lineup) -> List<Request> {
+  proved require owed.all_distinct(promise => promise.id)
+
   claim every request in result { request.ground == :pressing_promise }
 
   week = site.input.week

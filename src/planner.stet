@@ -64,6 +64,7 @@ pub fn plan(site: Site) -> Plan {
 // may displace a third. So this looks ahead again until none is left. Every pass fills a slot.
 fn Draft.run_pressing_rounds(edit self, site: Site, owed: [Promise]) {
   proved require @lineup.has_none_weaker(:pressing_promise)
+  proved require owed.all_distinct(promise => promise.id)
 
   claim @lineup.slots == old @lineup.slots and @lineup.cap == old @lineup.cap
   claim @lineup.has_none_weaker(:pressing_promise)

@@ -1,7 +1,9 @@
 // Which contract promises are still owed. A feature keeps one promise of its book and level whose
 // weeks include it, whatever ground the book was placed on.
+part proofs/promises
+
 import ./careers { Career }
-import ./input { Feature, Promise, Week }
+import ./input { Feature, Name, Promise, Week }
 import ./lineup { Ground, Lineup, Request }
 import ./site { Site }
 
@@ -10,14 +12,65 @@ pub type Status = kept | missed | lapsed | open | upcoming
 
 pub data Outcome { promise: Promise, status: Status }
 
+pub spec fn can_keep(feature: Feature, promise: Promise) -> Bool {
+  feature.book == promise.book
+    and feature.level == promise.level
+    and promise.first_week <= feature.week <= promise.last_week
+}
+
+pub spec fn is_by_deadline(promises: [Promise]) -> Bool {
+  every j in 0..promises.size {
+    every i in 0..j { promises[i].last_week <= promises[j].last_week }
+  }
+}
+
+// The promises that are left when each feature in turn keeps the first one that it can.
+spec fn left_after(promises: [Promise], features: [Feature]) -> [Promise] {
+  claim every promise in result { promises.has(promise) }
+  claim every promise in promises {
+    result.has(promise) or any feature in features { can_keep(feature, promise) }
+  }
+
+  claim if is_by_deadline(promises) { is_by_deadline(result) }
+  claim if promises.all_distinct(p => p.id) { result.all_distinct(p => p.id) }
+
+  last = features.last() else return promises
+  left = left_after(promises, features[..features.size - 1])
+  at = left.find_where(promise => can_keep(last, promise)) else return left
+  left.without(at)
+}
+
 // The promises that no earlier feature kept, with the nearest deadline first.
 pub fn owed(site: Site) -> List<Promise> {
-  by_deadline = site.input.promises.sorted_by(p => (p.last_week, p.first_week, p.id[..]))
-  not_kept_by(by_deadline, site.input.features.sorted_by(feature => feature.week))
+  claim result == left_after(by_deadline(site.input.promises), by_week(site.input.features))
+  claim every promise in result { site.input.promises.has(promise) }
+  claim every promise in site.input.promises {
+    result.has(promise) or any feature in site.input.features { can_keep(feature, promise) }
+  }
+
+  claim is_by_deadline(result)
+  claim result.all_distinct(promise => promise.id)
+
+  not_kept_by(by_deadline(site.input.promises), by_week(site.input.features))
+}
+
+fn by_deadline(promises: [Promise]) -> List<Promise> {
+  claim is_permutation(result, promises) and is_by_deadline(result)
+
+  promises.sorted_by(p => (p.last_week, p.first_week, p.id[..]))
+}
+
+fn by_week(features: [Feature]) -> List<Feature> {
+  claim is_permutation(result, features)
+  claim every i in 1..result.size { result[i - 1].week <= result[i].week }
+
+  features.sorted_by(feature => feature.week)
 }
 
 // Those of the `owed` promises that this week's lineup doesn't keep either.
 pub fn owed_after(owed: [Promise], lineup: Lineup, week: Week) -> List<Promise> {
+  proved require owed.all_distinct(promise => promise.id)
+
   not_kept_by(owed, lineup.features(week))
 }
 
@@ -48,6 +101,8 @@ pub fn open_requests(site: Site, owed: [Promise], careers: [Career]) -> List<Req
 }
 
 pub fn outcomes(owed: [Promise], lineup: Lineup, week: Week) -> List<Outcome> {
+  proved require owed.all_distinct(promise => promise.id)
+
   left = Set.of(owed_after(owed, lineup, week).map(promise => promise.id))
   owed.map(promise => Outcome {
     promise,
@@ -64,12 +119,32 @@ fn status_if_not_kept(promise: Promise, week: Week) -> Status {
 // The promises are in order of deadline and the features in order of week. Each feature keeps the
 // first promise that it can, which keeps as many as possible.
 fn not_kept_by(promises: [Promise], features: [Feature]) -> List<Promise> {
+  proved require promises.all_distinct(promise => promise.id)
+
+  claim result == left_after(promises, features)
+
   var waiting = promises.group_by(promise => (promise.book, promise.level)), kept = Set<Text>()
-  for feature in features {
+  spec var left = promises[..]
+  for done, feature in features {
+    invariant left == left_after(promises, features[..done])
+    invariant left == promises.filter(promise => not kept.has(promise.id))
+    invariant every promise in promises { waiting.has((promise.book, promise.level)) }
+    invariant every key, group in waiting { group == group_of(left, key) }
+
+    proof first_of_group(left, feature)
     edit candidates = waiting.get((feature.book, feature.level)) else continue
     at = candidates.find_where(promise => promise.is_open(feature.week)) else continue
+
+    proof keeping_one(left, feature, at)
+    spec gone = candidates[at]
+    spec was_kept = kept
+    spec before = left
+    spec left = left.filter(promise => promise.id != gone.id)
     _ = kept.add(candidates.remove(at).id)
+    proof keeping_more(promises, was_kept, kept, gone.id)
+    proof groups_without(before, gone)
   }
 
+  prove features[..features.size] == features
   promises.filter(promise => not kept.has(promise.id))
 }
