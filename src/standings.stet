@@ -1,4 +1,6 @@
 // Compares the books that were featured at one level, by the share of readers that they kept.
+part proofs/standings
+
 import ./input { Feature, Input, Percent, Policy, Readers, Week }
 
 // A book's latest feature at a level, among those that are recent and reached enough readers.
@@ -7,7 +9,67 @@ pub data Score { book: Text, level: Text, week: Week, readers: Readers }
 // How a score compares with those of the `others` at its level. A tie isn't `beaten`.
 pub data Standing { score: Score, beaten: Size, others: Size, is_strong: Bool }
 
+// The scores that are compared at a level. No other level's features come into it.
+pub spec fn results_at(input: Input, level: Text) -> [Score] {
+  results_of(input.features.filter(feature => feature.level == level), input.week, input.policy)
+}
+
+spec fn results_of(features: [Feature], week: Week, policy: Policy) -> [Score] {
+  claim every score in result {
+    any f in features { f.book == score.book and f.level == score.level }
+  }
+
+  features.filter(feature => is_result(feature, features, week, policy)).map(f => score_of(f))
+}
+
+// Whether this is its book's latest feature that counts.
+spec fn is_result(feature: Feature, features: [Feature], week: Week, policy: Policy) -> Bool {
+  counts(feature, week, policy) and every other in features {
+    if other.book == feature.book and counts(other, week, policy) { other.week <= feature.week }
+  }
+}
+
+spec fn counts(feature: Feature, week: Week, policy: Policy) -> Bool {
+  feature.week >= week - policy.lookback_weeks
+    and feature.readers is some(readers)
+    and readers.reached >= policy.min_readers
+}
+
+spec fn score_of(feature: Feature) -> Score {
+  readers = feature.readers else Readers { reached: 0, kept: 0 }
+  Score { book: feature.book, level: feature.level, week: feature.week, readers }
+}
+
+// How many of its rivals kept a smaller share of their readers.
+pub spec fn beaten_among(rivals: [Score], score: Score) -> Int {
+  rivals.count(
+    other => score.readers.kept * other.readers.reached > other.readers.kept * score.readers.reached
+  )
+}
+
+pub spec fn is_strong_among(rivals: [Score], score: Score, percent: Int) -> Bool {
+  beaten_among(rivals, score) >= 1
+    and 100 * beaten_among(rivals, score) >= percent * (rivals.size - 1)
+}
+
+// Whether this is the standing of one of these scores among the rest.
+pub spec fn Standing.is_true(self, rivals: [Score], percent: Int) -> Bool {
+  rivals.has(@score)
+    and @beaten == beaten_among(rivals, @score)
+    and @others == rivals.size - 1
+    and @is_strong == is_strong_among(rivals, @score, percent)
+}
+
 pub fn at_level(input: Input, level: Str) -> List<Standing> {
+  claim if input.features.all_distinct(feature => (feature.book, feature.week)) {
+    (every standing in result {
+      standing.is_true(results_at(input, level), input.policy.strong_percent)
+    })
+      and every score in results_at(input, level) {
+        any standing in result { standing.score == score }
+      }
+  }
+
   features = input.features.filter(feature => feature.level == level)
   compare(latest_scores(features, input.week, input.policy), input.policy.strong_percent)
 }
@@ -21,8 +83,22 @@ pub proof fn other_levels_are_ignored(a: Input, b: Input, level: Str) {
 }
 
 fn latest_scores(features: [Feature], week: Week, policy: Policy) -> List<Score> {
+  spec is_sound = features.all_distinct(feature => (feature.book, feature.week))
+
+  claim if is_sound { is_permutation(result, results_of(features, week, policy)) }
+
   var latest = Map<Text, Score>()
-  for feature in features.sorted_by(feature => feature.week) {
+  in_order = features.sorted_by(feature => feature.week)
+  for done, feature in in_order {
+    invariant every book, score in latest {
+      score.book == book
+        and any f in in_order[..done] { counts(f, week, policy) and score == score_of(f) }
+    }
+
+    invariant every f in in_order[..done] {
+      if counts(f, week, policy) { latest.get(f.book) is some(score) and f.week <= score.week }
+    }
+
     readers = feature.readers else continue
     if policy.is_recent(feature, week) and readers.reached >= policy.min_readers {
       latest[feature.book] = Score {
@@ -34,10 +110,36 @@ fn latest_scores(features: [Feature], week: Week, policy: Policy) -> List<Score>
     }
   }
 
+  prove every f in features {
+    if counts(f, week, policy) { latest.get(f.book) is some(score) and f.week <= score.week }
+  }
+
+  prove every _, score in latest {
+    any f in features {
+      is_result(f, features, week, policy) and score == score_of(f)
+    }
+  }
+
+  prove if is_sound {
+    is_permutation(latest.values(), results_of(features, week, policy))
+  } by {
+    one_result_each(features, week, policy)
+    prove every f in features {
+      if is_result(f, features, week, policy) { latest.get(f.book) == score_of(f) }
+    }
+
+    same_scores(latest.values(), results_of(features, week, policy))
+  }
+
   latest.values()
 }
 
 fn compare(scores: [Score], strong_percent: Percent) -> List<Standing> {
+  claim result.size == scores.size
+  claim every at, standing in result {
+    standing.score == scores[at] and standing.is_true(scores, strong_percent)
+  }
+
   scores.map(score => {
     beaten = scores.count(other => kept_larger_share(score.readers, other.readers))
     others = scores.size - 1
