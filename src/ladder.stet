@@ -1,9 +1,11 @@
 // Which levels a book may ask for without a promise or a trial.
-import ./careers { Career }
-import ./input { Book, Feature }
+part proofs/ladder
+
+import ./careers { Career, are_true, is_active }
+import ./input { Book, Feature, Input }
 import ./lineup { Request }
-import ./site { Site }
-import ./standings { Standing }
+import ./site { Site, rung_of }
+import ./standings { Score, Standing, beaten_among, is_strong_among, results_at }
 
 // What a standing is worth on the ladder.
 pub type Verdict =
@@ -14,13 +16,80 @@ pub type Verdict =
 
 pub data Assessment { standing: Standing, verdict: Verdict }
 
+// The results that compete for a level, which are those of the level just below it.
+pub spec fn rivals_for(input: Input, level: Text) -> [Score] {
+  rung = rung_of(input, level)
+  if rung >= 1 { results_at(input, input.levels[rung - 1]) } else { [] }
+}
+
+// Whether this is a strong result one level down, and its book hasn't been higher up since.
+pub spec fn earns(input: Input, score: Score, level: Text) -> Bool {
+  rivals_for(input, level).has(score)
+    and is_strong_among(rivals_for(input, level), score, input.policy.strong_percent)
+    and every f in input.features {
+      if f.book == score.book and f.week > score.week {
+        rung_of(input, f.level) < rung_of(input, level)
+      }
+    }
+}
+
+pub spec fn is_due_a_promotion(input: Input, request: Request) -> Bool {
+  input.books.has(request.book)
+    and request.ground == :promotion
+    and is_active(input, request.book)
+    and request.target is :level(level)
+    and any score in rivals_for(input, level) {
+      score.book == request.book.id and earns(input, score, level)
+    }
+}
+
+// The rotation may offer a book the lowest level, or any up to one that it was recently at.
+pub spec fn is_due_a_spare_slot(input: Input, request: Request) -> Bool {
+  input.books.has(request.book)
+    and request.ground == :rotation
+    and is_active(input, request.book)
+    and request.target is :level(level)
+    and rung_of(input, level) >= 0
+    and (rung_of(input, level) == 0 or any f in input.features {
+      f.book == request.book.id
+        and f.week >= input.week - input.policy.lookback_weeks
+        and rung_of(input, f.level) >= rung_of(input, level)
+    })
+}
+
+// Whether these have every level that was earned, and no other.
+pub spec fn are_right(assessments: Map<Text, List<Assessment>>, input: Input) -> Bool {
+  are_earned(assessments, input) and are_complete_up_to(assessments, input, input.levels.size)
+}
+
 // Each book's standings, at most one for each level, from the lowest up.
 pub fn assess(site: Site, careers: [Career]) -> Map<Text, List<Assessment>> {
+  proved require are_true(careers, site.input)
+
+  claim are_right(result, site.input)
+
   histories = Map.of(careers, career => (Text(career.book.id), career.features))
   var assessments = Map<Text, List<Assessment>>()
-  for level in site.input.levels {
-    for standing in standings.at_level(site.input, level) {
+  for rung, level in site.input.levels {
+    invariant are_earned(assessments, site.input)
+    invariant are_complete_up_to(assessments, site.input, rung)
+
+    prove rung_of(site.input, level) == rung
+    here = standings.at_level(site.input, level)
+    for done, standing in here {
+      invariant are_earned(assessments, site.input)
+      invariant are_complete_up_to(assessments, site.input, rung)
+
+      invariant if site.input.levels.get(rung + 1) is some(next) {
+        every earlier in here[..done] {
+          if earns(site.input, earlier.score, next) {
+            records(assessments, earlier.score.book, next)
+          }
+        }
+      }
+
       book = standing.score.book
+      prove standing.score.level == level
       verdict =
         verdict_on(site, standing, histories.get(book) else panic("every book has a career"))
       assessments.get_or_insert(book, []).push(Assessment { standing, verdict })
@@ -31,6 +100,21 @@ pub fn assess(site: Site, careers: [Career]) -> Map<Text, List<Assessment>> {
 }
 
 fn verdict_on(site: Site, standing: Standing, history: [Feature]) -> Verdict {
+  spec input = site.input
+  spec score = standing.score
+
+  proved require standing.is_true(results_at(input, score.level), input.policy.strong_percent)
+  proved require history == input.features.filter(feature => feature.book == score.book)
+
+  claim if result is :earned(level) {
+    earns(input, score, level) and standing.beaten == beaten_among(rivals_for(input, level), score)
+  }
+
+  claim if input.levels.get(rung_of(input, score.level) + 1) is some(level)
+      and earns(input, score, level) {
+    result == :earned(level)
+  }
+
   if not standing.is_strong { return :not_strong }
   rung = site.rung(standing.score.level)
   next = site.input.levels.get(rung + 1) else return :at_the_top
@@ -45,40 +129,111 @@ pub fn promotion_requests(
   careers: [Career],
   assessments: Map<Text, List<Assessment>>,
 ) -> List<Request> {
-  claim every request in result { request.ground == :promotion }
+  proved require are_true(careers, site.input) and are_right(assessments, site.input)
 
-  var climbers = List<Climber>()
-  for career in careers {
-    if not career.is_active { continue }
-    for assessment in assessments.get(career.book.id) else [] {
-      if assessment.verdict is :earned(level) {
-        climbers.push(Climber { book: career.book, level, beaten: assessment.standing.beaten })
+  claim every request in result { is_due_a_promotion(site.input, request) }
+  claim every request: Request {
+    if is_due_a_promotion(site.input, request) { result.has(request) }
+  }
+
+  line = climbers(site, careers, assessments)
+    .sorted_by(climber => (-site.rung(climber.level), -climber.beaten))
+  prove every request: Request {
+    if is_due_a_promotion(site.input, request) {
+      any climber in line {
+        climber.book == request.book and request.target == :level(climber.level)
       }
+    }
+  } by {
+    if request.target is :level(level) {
+      prove site.input.levels.has(level)
+      prove records(assessments, request.book.id, level)
     }
   }
 
-  climbers
-    .sorted_by(climber => (-site.rung(climber.level), -climber.beaten))
-    .map(climber => Request {
-      book: climber.book,
-      ground: :promotion,
-      target: :level(climber.level),
-    })
+  line.map(climber => Request {
+    book: climber.book,
+    ground: :promotion,
+    target: :level(climber.level),
+  })
 }
 
 type Climber { book: Frozen<Book>, level: Text, beaten: Size }
 
+fn climbers(
+  site: Site,
+  careers: [Career],
+  assessments: Map<Text, List<Assessment>>,
+) -> List<Climber> {
+  proved require are_true(careers, site.input) and are_earned(assessments, site.input)
+
+  claim every climber in result { climber.is_true(site.input) }
+  claim every career in careers {
+    every level in site.input.levels {
+      if career.is_active and records(assessments, career.book.id, level) {
+        any climber in result { climber.book == career.book and climber.level == level }
+      }
+    }
+  }
+
+  careers.flat_map(career => {
+    if not career.is_active { return [] }
+    (assessments.get(career.book.id) else []).filter_map(assessment => {
+      :earned(level) = assessment.verdict else return none
+      Climber { book: career.book, level, beaten: assessment.standing.beaten }
+    })
+  })
+}
+
 // Spare slots go round the active books in the order of `careers`, whatever their results. The top
 // level is filled first.
 pub fn rotation_requests(site: Site, careers: [Career]) -> List<Request> {
-  claim every request in result { request.ground == :rotation }
+  proved require are_true(careers, site.input)
+
+  claim every request in result { is_due_a_spare_slot(site.input, request) }
+  claim every request: Request {
+    if is_due_a_spare_slot(site.input, request) { result.has(request) }
+  }
 
   var requests = List<Request>()
   for rung, level in reverse site.input.levels {
-    for career in careers {
-      if career.is_active and highest_recent_rung(site, career) >= rung {
-        requests.push(Request { book: career.book, ground: :rotation, target: :level(level) })
+    invariant every request: Request {
+      if is_due_a_spare_slot(site.input, request)
+          and request.target is :level(wanted)
+          and rung_of(site.input, wanted) >= rung {
+        requests.has(request)
       }
+    }
+
+    prove rung_of(site.input, level) == rung
+    requests.append(rotation_at(site, careers, rung))
+  }
+
+  requests
+}
+
+fn rotation_at(site: Site, careers: [Career], rung: Size) -> List<Request> {
+  proved require are_true(careers, site.input) and rung < site.input.levels.size
+
+  claim every request in result { is_due_a_spare_slot(site.input, request) }
+  claim every request: Request {
+    if is_due_a_spare_slot(site.input, request)
+        and request.target == :level(site.input.levels[rung]) {
+      result.has(request)
+    }
+  }
+
+  level = site.input.levels[rung]
+  prove rung_of(site.input, level) == rung
+  var requests = List<Request>()
+  for done, career in careers {
+    invariant every earlier in careers[..done] {
+      spec request = Request { book: earlier.book, ground: :rotation, target: :level(level) }
+      if is_due_a_spare_slot(site.input, request) { requests.has(request) }
+    }
+
+    if career.is_active and highest_recent_rung(site, career) >= rung {
+      requests.push(Request { book: career.book, ground: :rotation, target: :level(level) })
     }
   }
 
@@ -87,6 +242,15 @@ pub fn rotation_requests(site: Site, careers: [Career]) -> List<Request> {
 
 // Every book may have the lowest rung.
 fn highest_recent_rung(site: Site, career: Career) -> Int {
+  spec oldest = site.input.week - site.input.policy.lookback_weeks
+
+  claim result >= 0 and every f in career.features {
+    if f.week >= oldest { rung_of(site.input, f.level) <= result }
+  }
+
+  claim result == 0
+    or any f in career.features { f.week >= oldest and rung_of(site.input, f.level) == result }
+
   var highest = 0
   for feature in career.features {
     if site.input.policy.is_recent(feature, site.input.week) {

@@ -41,9 +41,17 @@ pub fn Site.book(self, id: Str) -> Frozen<Book> {
   @books.get(id) else panic("Site.new checked every book that the input names")
 }
 
+// The position of a level on the ladder, or -1 if it isn't listed.
+pub spec fn rung_of(input: Input, level: Text) -> Int {
+  claim -1 <= result < input.levels.size
+  claim if result >= 0 { input.levels[result] == level }
+
+  input.levels.find_where(name => name == level) else -1
+}
+
 // A level's position on the ladder, where 0 is the lowest. The level has to come from this input.
 pub fn Site.rung(self, level: Str) -> Size {
-  claim result < @input.levels.size and @input.levels[result] == level
+  claim result == rung_of(@input, level)
 
   @input.levels.find_where(name => name == level)
     else panic("Site.new checked every level that the input names")

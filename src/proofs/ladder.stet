@@ -1,0 +1,43 @@
+part of ladder
+
+// Whether every level that these say was earned really was.
+spec fn are_earned(assessments: Map<Text, List<Assessment>>, input: Input) -> Bool {
+  every book, list in assessments {
+    every each_one in list {
+      if each_one.verdict is :earned(level) {
+        each_one.standing.score.book == book
+          and earns(input, each_one.standing.score, level)
+          and each_one.standing.beaten
+            == beaten_among(rivals_for(input, level), each_one.standing.score)
+      }
+    }
+  }
+}
+
+spec fn records(assessments: Map<Text, List<Assessment>>, book: Text, level: Text) -> Bool {
+  assessments.get(book) is some(list)
+    and any each_one in list { each_one.verdict == :earned(level) }
+}
+
+// Whether these have every level that was earned, as far up as this rung.
+spec fn are_complete_up_to(
+  assessments: Map<Text, List<Assessment>>,
+  input: Input,
+  rung: Int,
+) -> Bool {
+  every level in input.levels {
+    every score in rivals_for(input, level) {
+      if rung_of(input, level) <= rung and earns(input, score, level) {
+        records(assessments, score.book, level)
+      }
+    }
+  }
+}
+
+spec fn Climber.is_true(self, input: Input) -> Bool {
+  input.books.has(@book) and is_active(input, @book) and any score in rivals_for(input, @level) {
+    score.book == @book.id
+      and earns(input, score, @level)
+      and @beaten == beaten_among(rivals_for(input, @level), score)
+  }
+}
