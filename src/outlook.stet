@@ -2,20 +2,25 @@
 //
 // It schedules the promises into the weeks to come, each as late as it can, supposing that those
 // weeks have this week's slots and cap. It's a quick schedule, and not always the best one.
-import ./input { Promise, Slot, Week }
+import ./input { Input, Promise, Slot, Week }
 import ./lineup { Lineup, Request }
-import ./promises
+import ./promises { asks_early }
 import ./site { Site }
 
 // `can_run_now` says whether this week's lineup could still admit it.
 type Pending { request: Request, first_week: Week, last_week: Week, can_run_now: Bool }
+
+pub spec fn is_for_a_pressing_promise(input: Input, owed: [Promise], request: Request) -> Bool {
+  request.ground == :pressing_promise
+    and any promise in owed { asks_early(input, request, promise) }
+}
 
 // The promises that the later weeks have no room for, with the nearest deadline first. The lineup
 // could admit any one of them.
 pub fn pressing_requests(site: Site, owed: [Promise], lineup: Lineup) -> List<Request> {
   proved require owed.all_distinct(promise => promise.id)
 
-  claim every request in result { request.ground == :pressing_promise }
+  claim every request in result { is_for_a_pressing_promise(site.input, owed, request) }
 
   week = site.input.week
   pending = promises.owed_after(owed, lineup, week)
@@ -33,6 +38,8 @@ pub fn pressing_requests(site: Site, owed: [Promise], lineup: Lineup) -> List<Re
 
 // Returns those that get no slot after this week, in the order that they were given.
 fn left_over(site: Site, pending: [Pending]) -> List<Pending> {
+  claim every each_one in result { pending.has(each_one) }
+
   // Counting on the trial slots would use up the newcomers' chances in later weeks.
   slots = site.input.slots.filter(slot => not slot.is_trial)
   var is_scheduled = List.filled(pending.size, false)

@@ -1,7 +1,7 @@
 // Plans a week. Books ask for slots in rounds, one round for each Ground, strongest first.
 import ./careers
 import ./contest
-import ./input { Promise }
+import ./input { Input, Promise }
 import ./ladder
 import ./lineup { Ground, Lineup, Refusal, Request }
 import ./outlook
@@ -21,6 +21,18 @@ pub data Plan {
 
 type Draft { lineup: Lineup, attempts: List<Attempt> = [] }
 
+// Whether the input bears out the ground on which a book asks for a slot.
+pub spec fn is_founded(input: Input, owed: [Promise], request: Request) -> Bool {
+  match request.ground {
+    :due_promise => promises.is_for_a_due_promise(input, owed, request)
+    :pressing_promise => outlook.is_for_a_pressing_promise(input, owed, request)
+    :trial => careers.is_due_a_trial(input, request)
+    :promotion => ladder.is_due_a_promotion(input, request)
+    :open_promise => promises.is_for_an_open_promise(input, owed, request)
+    :rotation => ladder.is_due_a_spare_slot(input, request)
+  }
+}
+
 pub fn plan(site: Site) -> Plan {
   claim result.lineup.slots == site.input.slots and result.lineup.cap == site.input.weekly_cap
 
@@ -31,9 +43,18 @@ pub fn plan(site: Site) -> Plan {
     }
   }
 
-  // A newcomer can only lose a trial to a promise, or to another newcomer.
+  // Nobody has a slot on a ground that isn't true.
+  claim every holder in result.lineup.holders {
+    if holder is some(request) { is_founded(site.input, promises.owed(site), request) }
+  }
+
+  // Nobody with a true ground loses to a weaker one. The look-ahead is only an estimate, so it
+  // needn't bring forward every promise that it may.
   claim every request: Request {
-    if careers.is_due_a_trial(site.input, request) { result.lineup.respects(request) }
+    if request.ground != :pressing_promise
+        and is_founded(site.input, promises.owed(site), request) {
+      result.lineup.respects(request)
+    }
   }
 
   week = site.input.week
@@ -69,6 +90,12 @@ fn Draft.run_pressing_rounds(edit self, site: Site, owed: [Promise]) {
   claim @lineup.slots == old @lineup.slots and @lineup.cap == old @lineup.cap
   claim @lineup.has_none_weaker(:pressing_promise)
   claim every other: Request {
+    if @lineup.holders.has(other) {
+      (old @lineup).holders.has(other) or outlook.is_for_a_pressing_promise(site.input, owed, other)
+    }
+  }
+
+  claim every other: Request {
     if (old @lineup).respects(other) { @lineup.respects(other) }
   }
 
@@ -86,6 +113,10 @@ fn Draft.run_round(edit self, ground: Ground, requests: [Request]) {
 
   claim @lineup.slots == old @lineup.slots and @lineup.cap == old @lineup.cap
   claim @lineup.has_none_weaker(ground)
+  claim every other: Request {
+    if @lineup.holders.has(other) { (old @lineup).holders.has(other) or requests.has(other) }
+  }
+
   claim every request in requests { @lineup.respects(request) }
   claim every other: Request {
     if (old @lineup).respects(other) { @lineup.respects(other) }

@@ -2,8 +2,8 @@
 // weeks include it, whatever ground the book was placed on.
 part proofs/promises
 
-import ./careers { Career }
-import ./input { Feature, Name, Promise, Week }
+import ./careers { Career, are_true, is_active }
+import ./input { Feature, Input, Name, Promise, Week }
 import ./lineup { Ground, Lineup, Request }
 import ./site { Site }
 
@@ -71,18 +71,49 @@ fn by_week(features: [Feature]) -> List<Feature> {
 pub fn owed_after(owed: [Promise], lineup: Lineup, week: Week) -> List<Promise> {
   proved require owed.all_distinct(promise => promise.id)
 
+  claim every promise in result { owed.has(promise) }
+
   not_kept_by(owed, lineup.features(week))
+}
+
+// Whether this asks for the promised level, for the promised book.
+pub spec fn asks_for(request: Request, promise: Promise) -> Bool {
+  request.book.id == promise.book and request.target == :level(promise.level)
+}
+
+pub spec fn is_for_a_due_promise(input: Input, owed: [Promise], request: Request) -> Bool {
+  input.books.has(request.book) and request.ground == :due_promise and any promise in owed {
+    asks_for(request, promise) and promise.last_week == input.week
+  }
+}
+
+// Whether this asks for a promise that's open in this week, and also in the next.
+pub spec fn asks_early(input: Input, request: Request, promise: Promise) -> Bool {
+  input.books.has(request.book)
+    and asks_for(request, promise)
+    and promise.first_week <= input.week < promise.last_week
+}
+
+pub spec fn is_for_an_open_promise(input: Input, owed: [Promise], request: Request) -> Bool {
+  request.ground == :open_promise
+    and is_active(input, request.book)
+    and any promise in owed { asks_early(input, request, promise) }
 }
 
 pub fn request_for(site: Site, promise: Promise, ground: Ground) -> Request {
   claim result.book.id == promise.book and result.target == :level(promise.level)
-  claim result.ground == ground
+  claim result.ground == ground and site.input.books.has(result.book)
 
   Request { book: site.book(promise.book), ground, target: :level(promise.level) }
 }
 
 // The promises whose last week this is.
 pub fn due_requests(site: Site, owed: [Promise]) -> List<Request> {
+  claim every request in result { is_for_a_due_promise(site.input, owed, request) }
+  claim every request: Request {
+    if is_for_a_due_promise(site.input, owed, request) { result.has(request) }
+  }
+
   owed
     .filter(promise => promise.last_week == site.input.week)
     .map(promise => request_for(site, promise, :due_promise))
@@ -91,7 +122,12 @@ pub fn due_requests(site: Site, owed: [Promise]) -> List<Request> {
 // The promises that could be kept now or later. A stalled book's is left for later, when the book
 // may have a new chapter for its readers.
 pub fn open_requests(site: Site, owed: [Promise], careers: [Career]) -> List<Request> {
-  claim every request in result { request.ground == :open_promise }
+  proved require are_true(careers, site.input)
+
+  claim every request in result { is_for_an_open_promise(site.input, owed, request) }
+  claim every request: Request {
+    if is_for_an_open_promise(site.input, owed, request) { result.has(request) }
+  }
 
   week = site.input.week
   active = Set.of(careers.filter(career => career.is_active).map(career => career.book.id))
