@@ -43,6 +43,25 @@ pub spec fn is_due_a_promotion(input: Input, request: Request) -> Bool {
     }
 }
 
+// Whether both ask for one level, and the first has beaten at least as many of the same rivals.
+pub spec fn is_no_weaker(input: Input, first: Request, second: Request) -> Bool {
+  :level(level) = first.target else return false
+  rivals = rivals_for(input, level)
+  first.target == second.target and any a in rivals {
+    a.book == first.book.id and any b in rivals {
+      b.book == second.book.id and beaten_among(rivals, a) >= beaten_among(rivals, b)
+    }
+  }
+}
+
+pub spec fn is_strongest_first(input: Input, line: [Request]) -> Bool {
+  every turn, later in line {
+    every earlier in line[..turn] {
+      if earlier.target == later.target { is_no_weaker(input, earlier, later) }
+    }
+  }
+}
+
 // The rotation may offer a book the lowest level, or any up to one that it was recently at.
 pub spec fn is_due_a_spare_slot(input: Input, request: Request) -> Bool {
   input.books.has(request.book)
@@ -135,6 +154,8 @@ pub fn promotion_requests(
   claim every request: Request {
     if is_due_a_promotion(site.input, request) { result.has(request) }
   }
+
+  claim is_strongest_first(site.input, result)
 
   line = climbers(site, careers, assessments)
     .sorted_by(climber => (-site.rung(climber.level), -climber.beaten))

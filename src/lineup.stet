@@ -12,6 +12,11 @@ pub type Target = level(Text) | trial_slot
 
 pub data Request { book: Frozen<Book>, ground: Ground, target: Target }
 
+// Whether one request is in line before the other's first turn.
+pub spec fn is_ahead(line: [Request], first: Request, second: Request) -> Bool {
+  line.find(second) is some(turn) and line[..turn].has(first)
+}
+
 pub type Refusal = already_placed | no_such_slot | at_cap | slots_taken
 
 pub type Lineup {
@@ -89,6 +94,34 @@ pub spec fn Lineup.respects(self, request: Request) -> Bool {
     }
 }
 
+// Whether the winner holds a slot that the loser fits, though neither the loser's book nor its
+// author's cap stood in the loser's way.
+pub spec fn Lineup.prefers(self, winner: Request, loser: Request) -> Bool {
+  @book_slots(loser.book.id, loser.ground) == 0
+    and @author_slots(loser.book.author, loser.ground) < @cap
+    and any at, slot in @slots { loser.fits(slot) and @holders[at] == winner }
+}
+
+// Whether each request in a line has lost only to stronger grounds, and to those ahead of it.
+pub spec fn Lineup.serves_in_order(self, line: [Request]) -> Bool {
+  every loser in line {
+    @respects(loser) and every winner: Request {
+      if winner.ground == loser.ground and @prefers(winner, loser) { is_ahead(line, winner, loser) }
+    }
+  }
+}
+
+// Whether the requests that an earlier lineup respected still are, and have lost to nobody new.
+pub spec fn Lineup.builds_on(self, earlier: Lineup) -> Bool {
+  every loser: Request {
+    if earlier.respects(loser) {
+      @respects(loser) and every winner: Request {
+        if @prefers(winner, loser) { earlier.prefers(winner, loser) }
+      }
+    }
+  }
+}
+
 pub spec fn Lineup.book_slots(self, id: Text, ground: Ground) -> Int {
   @holders.count(holder => is_as_strong(holder, ground) and holder is some(r) and r.book.id == id)
 }
@@ -140,6 +173,8 @@ pub fn Lineup.admit(edit self, request: Request) -> Refusal? {
   claim every other: Request {
     if (old self).respects(other) { @respects(other) }
   }
+
+  claim @builds_on(old self)
 
   if @find_book(request.book.id) is not none { return :already_placed }
   if not @slots.any(slot => request.fits(slot)) { return :no_such_slot }

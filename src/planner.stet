@@ -1,4 +1,6 @@
 // Plans a week. Books ask for slots in rounds, one round for each Ground, strongest first.
+part proofs/planner
+
 import ./careers
 import ./contest
 import ./input { Input, Promise }
@@ -57,6 +59,28 @@ pub fn plan(site: Site) -> Plan {
     }
   }
 
+  // A climber only loses to another whose result, one level down, was at least as good.
+  claim every loser: Request {
+    every winner: Request {
+      if ladder.is_due_a_promotion(site.input, loser)
+          and winner.ground == :promotion
+          and result.lineup.prefers(winner, loser) {
+        ladder.is_no_weaker(site.input, winner, loser)
+      }
+    }
+  }
+
+  // An open promise only loses to another whose deadline is at least as near.
+  claim every loser: Request {
+    every winner: Request {
+      if promises.is_for_an_open_promise(site.input, promises.owed(site), loser)
+          and winner.ground == :open_promise
+          and result.lineup.prefers(winner, loser) {
+        promises.ends_no_later(site.input, promises.owed(site), winner, loser)
+      }
+    }
+  }
+
   week = site.input.week
   waiting = careers.by_longest_wait(site)
   assessments = ladder.assess(site, waiting)
@@ -67,9 +91,20 @@ pub fn plan(site: Site) -> Plan {
   draft.run_round(:due_promise, contest.winners_first(due, site.input.slots, site.input.weekly_cap))
   draft.run_pressing_rounds(site, owed)
   draft.run_round(:trial, careers.trial_requests(site, waiting))
-  draft.run_round(:promotion, ladder.promotion_requests(site, waiting, assessments))
-  draft.run_round(:open_promise, promises.open_requests(site, owed, waiting))
+
+  climbers = ladder.promotion_requests(site, waiting, assessments)
+  draft.run_round(:promotion, climbers)
+  prove draft.lineup.serves_in_order(climbers)
+
+  open = promises.open_requests(site, owed, waiting)
+  draft.run_round(:open_promise, open)
+  prove draft.lineup.serves_in_order(climbers)
+  prove draft.lineup.serves_in_order(open)
+
   draft.run_round(:rotation, ladder.rotation_requests(site, waiting))
+  prove draft.lineup.serves_in_order(climbers)
+  prove draft.lineup.serves_in_order(open)
+  proof weaker_climbers_never_win(site.input, draft.lineup, climbers)
 
   outcomes = promises.outcomes(owed, draft.lineup, week)
   Plan {
@@ -118,11 +153,27 @@ fn Draft.run_round(edit self, ground: Ground, requests: [Request]) {
   }
 
   claim every request in requests { @lineup.respects(request) }
-  claim every other: Request {
-    if (old @lineup).respects(other) { @lineup.respects(other) }
+  claim @lineup.builds_on(old @lineup)
+  claim if every holder in old @lineup.holders { holder?.ground != ground } {
+    @lineup.serves_in_order(requests)
   }
 
-  for request in requests {
+  for done, request in requests {
+    invariant @lineup.builds_on(old @lineup)
+    invariant every other: Request {
+      if @lineup.holders.has(other) {
+        (old @lineup).holders.has(other) or requests[..done].has(other)
+      }
+    }
+
+    invariant every turn, loser in requests[..done] {
+      @lineup.respects(loser) and every winner: Request {
+        if @lineup.prefers(winner, loser) {
+          (old @lineup).holders.has(winner) or requests[..turn].has(winner)
+        }
+      }
+    }
+
     refusal = @lineup.admit(request)
     @attempts.push(Attempt { request, refusal })
   }

@@ -4,7 +4,7 @@ part proofs/promises
 
 import ./careers { Career, are_true, is_active }
 import ./input { Feature, Input, Name, Promise, Week }
-import ./lineup { Ground, Lineup, Request }
+import ./lineup { Ground, Lineup, Request, is_ahead }
 import ./site { Site }
 
 // What became of a promise that was still owed when the week began.
@@ -100,6 +100,15 @@ pub spec fn is_for_an_open_promise(input: Input, owed: [Promise], request: Reque
     and any promise in owed { asks_early(input, request, promise) }
 }
 
+// Whether the first has an open promise that ends no later than any of the second's.
+pub spec fn ends_no_later(input: Input, owed: [Promise], first: Request, second: Request) -> Bool {
+  every b in owed {
+    if asks_early(input, second, b) {
+      any a in owed { asks_early(input, first, a) and a.last_week <= b.last_week }
+    }
+  }
+}
+
 pub fn request_for(site: Site, promise: Promise, ground: Ground) -> Request {
   claim result.book.id == promise.book and result.target == :level(promise.level)
   claim result.ground == ground and site.input.books.has(result.book)
@@ -122,18 +131,34 @@ pub fn due_requests(site: Site, owed: [Promise]) -> List<Request> {
 // The promises that could be kept now or later. A stalled book's is left for later, when the book
 // may have a new chapter for its readers.
 pub fn open_requests(site: Site, owed: [Promise], careers: [Career]) -> List<Request> {
-  proved require are_true(careers, site.input)
+  proved require are_true(careers, site.input) and is_by_deadline(owed)
 
   claim every request in result { is_for_an_open_promise(site.input, owed, request) }
   claim every request: Request {
     if is_for_an_open_promise(site.input, owed, request) { result.has(request) }
   }
 
+  claim every first in result {
+    every second in result {
+      if is_ahead(result, first, second) { ends_no_later(site.input, owed, first, second) }
+    }
+  }
+
   week = site.input.week
   active = Set.of(careers.filter(career => career.is_active).map(career => career.book.id))
-  owed
-    .filter(p => p.first_week <= week < p.last_week and active.has(p.book))
-    .map(promise => request_for(site, promise, :open_promise))
+  open = owed.filter(p => p.first_week <= week < p.last_week and active.has(p.book))
+  prove is_by_deadline(open)
+  requests = open.map(promise => request_for(site, promise, :open_promise))
+  prove every at, request in requests { asks_early(site.input, request, open[at]) }
+  prove every request in requests {
+    every promise in owed {
+      if asks_early(site.input, request, promise) {
+        any at, p in open { p == promise and requests[at] == request }
+      }
+    }
+  }
+
+  requests
 }
 
 pub fn outcomes(owed: [Promise], lineup: Lineup, week: Week) -> List<Outcome> {
