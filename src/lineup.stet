@@ -168,6 +168,12 @@ pub fn Lineup.admit(edit self, request: Request) -> Refusal? {
     @holders.has(other) == ((old @holders).has(other) or (other == request and result is none))
   }
 
+  claim if result is none {
+    is_permutation(@holders + [none], old @holders + [request])
+  } else {
+    is_permutation(@holders, old @holders)
+  }
+
   // A request that comes in its turn is respected, whatever is admitted afterward.
   claim if (old self).has_none_weaker(request.ground) { @respects(request) }
   claim every other: Request {

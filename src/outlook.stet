@@ -2,17 +2,40 @@
 //
 // It schedules the promises into the weeks to come, each as late as it can, supposing that those
 // weeks have this week's slots and cap. It's a quick schedule, and not always the best one.
+part proofs/outlook
+
 import ./input { Input, Promise, Slot, Week }
 import ./lineup { Lineup, Request }
-import ./promises { asks_early }
+import ./promises { asks_early, asks_for }
 import ./site { Site }
 
 // `can_run_now` says whether this week's lineup could still admit it.
-type Pending { request: Request, first_week: Week, last_week: Week, can_run_now: Bool }
+type Pending { promise: Promise, request: Request, can_run_now: Bool }
 
+// Whether these promises, the request's own among them, are more than one week could keep: too many
+// for its book, for its author's cap, or for the ordinary slots that suit it.
+pub spec fn are_too_many(input: Input, rivals: [Promise], request: Request) -> Bool {
+  rivals.count(p => p.book == request.book.id) > 1
+    or rivals.count(p => is_by(input, p, request.book.author)) > input.weekly_cap
+    or rivals.count(p => request.target == :level(p.level))
+      > input.slots.count(slot => not slot.is_trial and request.fits(slot))
+}
+
+spec fn is_by(input: Input, promise: Promise, author: Text) -> Bool {
+  any book in input.books { book.id == promise.book and book.author == author }
+}
+
+spec fn is_crowded(input: Input, owed: [Promise], request: Request, week: Int) -> Bool {
+  are_too_many(input, owed.filter(p => p.first_week <= week <= p.last_week), request)
+}
+
+// A promise may only be called pressing if every week that it has left is crowded.
 pub spec fn is_for_a_pressing_promise(input: Input, owed: [Promise], request: Request) -> Bool {
-  request.ground == :pressing_promise
-    and any promise in owed { asks_early(input, request, promise) }
+  request.ground == :pressing_promise and any promise in owed {
+    asks_early(input, request, promise) and every week: Week {
+      if input.week < week <= promise.last_week { is_crowded(input, owed, request, week) }
+    }
+  }
 }
 
 // The promises that the later weeks have no room for, with the nearest deadline first. The lineup
@@ -28,17 +51,23 @@ pub fn pressing_requests(site: Site, owed: [Promise], lineup: Lineup) -> List<Re
     .map(promise => {
       request = promises.request_for(site, promise, :pressing_promise)
       can_run_now = promise.first_week <= week and lineup.could_admit(request)
-      Pending { request, first_week: promise.first_week, last_week: promise.last_week, can_run_now }
+      Pending { promise, request, can_run_now }
     })
 
-  left_over(site, pending)
+  prove are_sound(pending, site.input, owed)
+
+  left_over(site, owed, pending)
     .filter(each_one => each_one.can_run_now)
-    .map(each_one => Request { ..each_one.request, ground: :pressing_promise })
+    .map(each_one => each_one.request)
 }
 
 // Returns those that get no slot after this week, in the order that they were given.
-fn left_over(site: Site, pending: [Pending]) -> List<Pending> {
-  claim every each_one in result { pending.has(each_one) }
+fn left_over(site: Site, owed: [Promise], pending: [Pending]) -> List<Pending> {
+  proved require are_sound(pending, site.input, owed)
+
+  claim every each_one in result {
+    pending.has(each_one) and is_shut_out_after(site.input.week, site.input, owed, each_one)
+  }
 
   // Counting on the trial slots would use up the newcomers' chances in later weeks.
   slots = site.input.slots.filter(slot => not slot.is_trial)
@@ -47,23 +76,51 @@ fn left_over(site: Site, pending: [Pending]) -> List<Pending> {
   // Going backward in time, the first to be served are those with the fewest earlier weeks to fall
   // back on. Leaving out those that fit no slot means that every pass shortens the queue.
   var queue = List.filled_by(pending.size, at => at).reversed()
+  prove every at in 0..pending.size { queue[pending.size - 1 - at] == at }
+  prove every at in 0..pending.size { queue.has(at) }
   queue.retain(at => slots.any(slot => pending[at].request.fits(slot)))
-  queue.sort_by(at => (pending[at].can_run_now, -max(pending[at].first_week, site.input.week)))
+  queue.sort_by(
+    at => (pending[at].can_run_now, -max(pending[at].promise.first_week, site.input.week))
+  )
+
+  prove every at, each_one in pending {
+    queue.has(at) or is_shut_out_after(site.input.week, site.input, owed, each_one)
+  } by {
+    if not queue.has(at) { fitting_no_slot(site.input, owed, each_one) }
+  }
 
   var week = Int.max_value()
-  while queue.map(at => pending[at].last_week).max() is some(latest) {
+  while queue.map(at => pending[at].promise.last_week).max() is some(latest) {
+    invariant is_scheduled.size == pending.size and are_positions(queue, pending.size)
+    invariant every at in queue { is_shut_out_after(week, site.input, owed, pending[at]) }
+    invariant every at, each_one in pending {
+      is_scheduled[at]
+        or queue.has(at)
+        or is_shut_out_after(site.input.week, site.input, owed, each_one)
+    }
+
+    prove every at in queue { pending[at].promise.last_week <= latest }
     week = min(week, latest)
+    prove every at in queue { is_shut_out_after(week, site.input, owed, pending[at]) }
     if week <= site.input.week { break }
 
-    var lineup = Lineup(slots, site.input.weekly_cap)
-    for at in queue {
-      if pending[at].first_week <= week <= pending[at].last_week {
-        is_scheduled[at] = lineup.admit(pending[at].request) is none
+    line = queue.filter(at => pending[at].promise.is_open(week))
+    spec before = is_scheduled
+    fill_week(site, slots, pending, line, edit is_scheduled)
+    prove every at in queue {
+      is_scheduled[at] or is_shut_out_after(week - 1, site.input, owed, pending[at])
+    } by {
+      if line.has(at) and not is_scheduled[at] {
+        crowded_week(site.input, owed, pending, line, pending[at].request, week)
       }
     }
 
-    queue.retain(at => not is_scheduled[at] and pending[at].first_week < week)
+    queue.retain(at => not is_scheduled[at] and pending[at].promise.first_week < week)
     week -= 1
+  }
+
+  prove every at, each_one in pending {
+    is_scheduled[at] or is_shut_out_after(site.input.week, site.input, owed, each_one)
   }
 
   var left = List<Pending>()
@@ -72,4 +129,45 @@ fn left_over(site: Site, pending: [Pending]) -> List<Pending> {
   }
 
   left
+}
+
+// Offers one week's slots to the promises at the positions in `line`, and marks those that get one.
+fn fill_week(
+  site: Site,
+  slots: [Slot],
+  pending: [Pending],
+  line: [Int],
+  edit is_scheduled: List<Bool>,
+) {
+  spec input = site.input
+
+  proved require slots == input.slots.filter(slot => not slot.is_trial)
+  proved require is_scheduled.size == pending.size and are_positions(line, pending.size)
+  proved require every each_one in pending { each_one.is_sound(input) }
+
+  spec rivals = promises_at(pending, line)
+
+  claim is_scheduled.size == pending.size
+  claim every at in 0..pending.size {
+    if (old is_scheduled)[at] { is_scheduled[at] }
+  }
+
+  claim every at in line {
+    is_scheduled[at] or are_too_many(input, rivals, pending[at].request)
+  }
+
+  var lineup = Lineup(slots, site.input.weekly_cap)
+  for done, at in line {
+    invariant lineup.slots == slots and lineup.cap == input.weekly_cap
+    invariant lineup.has_none_weaker(:pressing_promise)
+    invariant is_drawn_from(lineup, input, rivals[..done])
+    invariant every earlier in line[..done] {
+      is_scheduled[earlier] or are_too_many(input, rivals, pending[earlier].request)
+    }
+
+    spec before = lineup
+    is_admitted = lineup.admit(pending[at].request) is none
+    proof one_turn(input, before, lineup, rivals, done, pending[at], is_admitted)
+    if is_admitted { is_scheduled[at] = true }
+  }
 }

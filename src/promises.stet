@@ -72,6 +72,7 @@ pub fn owed_after(owed: [Promise], lineup: Lineup, week: Week) -> List<Promise> 
   proved require owed.all_distinct(promise => promise.id)
 
   claim every promise in result { owed.has(promise) }
+  claim result.all_distinct(promise => promise.id)
 
   not_kept_by(owed, lineup.features(week))
 }

@@ -1,0 +1,155 @@
+part of outlook
+
+spec fn Pending.is_sound(self, input: Input) -> Bool {
+  @request.ground == :pressing_promise
+    and input.books.has(@request.book)
+    and asks_for(@request, @promise)
+}
+
+spec fn are_sound(pending: [Pending], input: Input, owed: [Promise]) -> Bool {
+  pending.all_distinct(each_one => each_one.promise.id)
+    and every each_one in pending { each_one.is_sound(input) and owed.has(each_one.promise) }
+}
+
+spec fn are_positions(positions: [Int], size: Int) -> Bool {
+  positions.all_distinct(at => at) and every at in positions { 0 <= at < size }
+}
+
+spec fn promises_at(pending: [Pending], line: [Int]) -> [Promise] {
+  require every at in line { 0 <= at < pending.size }
+
+  line.map(at => pending[at].promise)
+}
+
+// Whether each of its weeks after this one is crowded.
+spec fn is_shut_out_after(start: Int, input: Input, owed: [Promise], pending: Pending) -> Bool {
+  every week: Week {
+    if start < week and pending.promise.first_week <= week <= pending.promise.last_week {
+      is_crowded(input, owed, pending.request, week)
+    }
+  }
+}
+
+spec fn level_slots(holders: [Request?], level: Text) -> Int {
+  holders.count(holder => holder is some(r) and r.target is :level(name) and name == level)
+}
+
+// Whether a lineup has no more of any book, author or level than these promises asked for.
+spec fn is_drawn_from(lineup: Lineup, input: Input, asked: [Promise]) -> Bool {
+  (every holder in lineup.holders { holder?.target != :trial_slot }) and every name: Text {
+    lineup.book_slots(name, :pressing_promise) <= asked.count(p => p.book == name)
+      and lineup.author_slots(name, :pressing_promise) <= asked.count(p => is_by(input, p, name))
+      and level_slots(lineup.holders, name) <= asked.count(p => p.level == name)
+  }
+}
+
+// A request is only refused if those before it have used up its book, its cap or its slots.
+proof fn one_turn(
+  input: Input,
+  before: Lineup,
+  after: Lineup,
+  rivals: [Promise],
+  turn: Int,
+  own: Pending,
+  is_admitted: Bool,
+) {
+  require 0 <= turn < rivals.size, rivals[turn] == own.promise, own.is_sound(input)
+  require is_drawn_from(before, input, rivals[..turn]), after.respects(own.request)
+  require after.slots == input.slots.filter(slot => not slot.is_trial),
+    after.cap == input.weekly_cap
+  require if is_admitted {
+    is_permutation(after.holders + [none], before.holders + [own.request])
+  } else {
+    is_permutation(after.holders, before.holders)
+  }
+
+  claim is_drawn_from(after, input, rivals[..turn + 1])
+  claim is_admitted or are_too_many(input, rivals, own.request)
+
+  prove is_by(input, own.promise, own.request.book.author)
+  prove rivals[..turn + 1] == rivals[..turn] + [own.promise]
+
+  if is_admitted {
+    prove every name: Text {
+      level_slots(after.holders, name)
+        == level_slots(before.holders, name) + level_slots([own.request], name)
+    } by {
+      prove level_slots(after.holders + [none], name)
+        == level_slots(before.holders + [own.request], name)
+    }
+  } else {
+    spec request = own.request
+    spec level = own.promise.level
+    prove is_drawn_from(after, input, rivals[..turn])
+    prove rivals.count(p => p.book == request.book.id)
+      > after.book_slots(request.book.id, :pressing_promise)
+    prove rivals.count(p => is_by(input, p, request.book.author))
+      > after.author_slots(request.book.author, :pressing_promise)
+    prove rivals.count(p => request.target == :level(p.level))
+      == rivals.count(p => p.level == level)
+    prove rivals.count(p => p.level == level) > level_slots(after.holders, level)
+    prove input.slots.count(slot => not slot.is_trial and request.fits(slot))
+      == after.slots.count(slot => request.fits(slot))
+    if every at, slot in after.slots {
+      if request.fits(slot) { after.holders[at] is not none }
+    } {
+      all_taken(after.slots, after.holders, request, level)
+    }
+  }
+}
+
+proof fn all_taken(slots: [Slot], holders: [Request?], request: Request, level: Text) {
+  require slots.size == holders.size
+  require every at, slot in slots {
+    if request.fits(slot) { holders[at] is some(r) and r.target == :level(level) }
+  }
+
+  claim slots.count(slot => request.fits(slot)) <= level_slots(holders, level)
+
+  if slots.size > 0 {
+    all_taken(slots[..slots.size - 1], holders[..slots.size - 1], request, level)
+  }
+}
+
+proof fn fitting_no_slot(input: Input, owed: [Promise], own: Pending) {
+  require own.is_sound(input), owed.has(own.promise)
+  require every slot in input.slots { slot.is_trial or not own.request.fits(slot) }
+
+  claim is_shut_out_after(input.week, input, owed, own)
+}
+
+// Those in one week's line are different promises, and each is owed and open in that week.
+proof fn crowded_week(
+  input: Input,
+  owed: [Promise],
+  pending: [Pending],
+  line: [Int],
+  request: Request,
+  week: Int,
+) {
+  spec open = owed.filter(p => p.first_week <= week <= p.last_week)
+
+  require are_sound(pending, input, owed), are_positions(line, pending.size)
+  require every at in line {
+    pending[at].promise.first_week <= week <= pending[at].promise.last_week
+  }
+
+  require are_too_many(input, promises_at(pending, line), request)
+
+  claim is_crowded(input, owed, request, week)
+
+  spec rivals = promises_at(pending, line)
+  subset_count(rivals, open, p => p.book == request.book.id)
+  subset_count(rivals, open, p => is_by(input, p, request.book.author))
+  subset_count(rivals, open, p => request.target == :level(p.level))
+}
+
+proof fn subset_count(few: [Promise], all: [Promise], test: fn(Promise) -> Bool) {
+  require few.all_distinct(promise => promise.id), every promise in few { all.has(promise) }
+
+  claim few.count(test) <= all.count(test)
+
+  if few.last() is some(last) and all.find(last) is some(at) {
+    subset_count(few[..few.size - 1], all.without(at), test)
+  }
+}
