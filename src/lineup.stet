@@ -147,8 +147,18 @@ pub fn Lineup.find_book(self, id: Str) -> Size? {
   @holders.find_where(holder => holder is some(r) and r.book.id == id)
 }
 
+pub spec fn Lineup.has_at_level(self, book: Text, level: Text) -> Bool {
+  any at, holder in @holders {
+    holder is some(r) and r.book.id == book and @slots[at].level == level
+  }
+}
+
 // The lineup as next week's input will record it, before its readers have been counted.
 pub fn Lineup.features(self, week: Week) -> List<Feature> {
+  claim every feature in result {
+    feature.week == week and @has_at_level(feature.book, feature.level)
+  }
+
   var features = List<Feature>()
   for at, holder in @holders {
     if holder is some(r) {

@@ -45,6 +45,20 @@ pub fn plan(site: Site) -> Plan {
     }
   }
 
+  // If it isn't placed, it's recorded as missed. No promise is recorded as kept without its slot.
+  claim every promise in promises.owed(site) {
+    if promise.last_week == site.input.week
+        and not result.lineup.has_at_level(promise.book, promise.level) {
+      result.promises.has(promises.Outcome { promise, status: :missed })
+    }
+  }
+
+  claim every outcome in result.promises {
+    if outcome.status == :kept {
+      result.lineup.has_at_level(outcome.promise.book, outcome.promise.level)
+    }
+  }
+
   // Nobody has a slot on a ground that isn't true.
   claim every holder in result.lineup.holders {
     if holder is some(request) { is_founded(site.input, promises.owed(site), request) }

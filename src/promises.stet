@@ -73,6 +73,11 @@ pub fn owed_after(owed: [Promise], lineup: Lineup, week: Week) -> List<Promise> 
 
   claim every promise in result { owed.has(promise) }
   claim result.all_distinct(promise => promise.id)
+  claim every promise in owed {
+    result.has(promise)
+      or (lineup.has_at_level(promise.book, promise.level)
+        and promise.first_week <= week <= promise.last_week)
+  }
 
   not_kept_by(owed, lineup.features(week))
 }
@@ -164,6 +169,18 @@ pub fn open_requests(site: Site, owed: [Promise], careers: [Career]) -> List<Req
 
 pub fn outcomes(owed: [Promise], lineup: Lineup, week: Week) -> List<Outcome> {
   proved require owed.all_distinct(promise => promise.id)
+
+  claim every promise in owed {
+    if promise.last_week == week and not lineup.has_at_level(promise.book, promise.level) {
+      result.has(Outcome { promise, status: :missed })
+    }
+  }
+
+  claim every outcome in result {
+    if outcome.status == :kept {
+      lineup.has_at_level(outcome.promise.book, outcome.promise.level)
+    }
+  }
 
   left = Set.of(owed_after(owed, lineup, week).map(promise => promise.id))
   owed.map(promise => Outcome {

@@ -24,6 +24,20 @@ pub data Entry { slot: Text, level: Text, holder: Holder? }
 pub data Holder { book: Text, author: Text, ground: Ground }
 
 pub fn Report.new(site: Site, plan: Plan) -> Report {
+  // The editors are given the lineup that was planned, and every promise that it missed.
+  claim result.lineup.size == plan.lineup.slots.size
+  claim every at, shown in result.lineup {
+    shown.slot == plan.lineup.slots[at].id
+      and shown.level == plan.lineup.slots[at].level
+      and shown.holder?.book == plan.lineup.holders[at]?.book.id
+      and shown.holder?.author == plan.lineup.holders[at]?.book.author
+      and shown.holder?.ground == plan.lineup.holders[at]?.ground
+  }
+
+  claim every outcome in plan.promises {
+    if outcome.status == :missed { result.missed_promises.has(outcome.promise) }
+  }
+
   lineup = plan.lineup
   Report {
     week: site.input.week,

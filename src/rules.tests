@@ -1,7 +1,7 @@
 // Checks the rules in NOTES.md on small, crowded sites. The models here and in model.tests are slow
 // and plain, and share no code with the planner.
 import random
-import ./input { Book, Input, Promise, Slot }
+import ./input { Book, Input, Promise, Readers, Slot }
 import ./lineup { Ground }
 import ./model {
   book_named, earning_rate, history, is_active, may_rotate, owed, rung, suits, whole_week,
@@ -131,6 +131,23 @@ fn check_climbers(input: Input) {
             is some(r)
           and r >= own
       }
+    }
+  }
+}
+
+test "readers at other levels don't change who has a level's slots" (seed: u32) {
+  for site in random_sites(seed) {
+    for below in 0..site.levels.size - 1 {
+      // Slots at other levels would compete for the same books, and for their authors' caps.
+      input = Input { ..site, slots: site.slots.filter(s => rung(site, s.level) == below + 1) }
+      var changed = copy input, rng = random.new(seed)
+      for edit feature in changed.features {
+        if rung(input, feature.level) != below {
+          feature.readers = Readers { reached: 1000, kept: rng.below(1001) }
+        }
+      }
+
+      expect report_for(changed).lineup == report_for(input).lineup
     }
   }
 }
