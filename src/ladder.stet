@@ -245,7 +245,6 @@ fn rotation_at(site: Site, careers: [Career], rung: Size) -> List<Request> {
   }
 
   level = site.input.levels[rung]
-  prove rung_of(site.input, level) == rung
   var requests = List<Request>()
   for done, career in careers {
     invariant every earlier in careers[..done] {

@@ -54,14 +54,13 @@ pub fn pressing_requests(site: Site, owed: [Promise], lineup: Lineup) -> List<Re
       Pending { promise, request, can_run_now }
     })
 
-  prove are_sound(pending, site.input, owed)
-
   left_over(site, owed, pending)
     .filter(each_one => each_one.can_run_now)
     .map(each_one => each_one.request)
 }
 
-// Returns those that get no slot after this week, in the order that they were given.
+// Returns those that get no slot after this week, in the order that they were given. Only the
+// claims use `owed`.
 fn left_over(site: Site, owed: [Promise], pending: [Pending]) -> List<Pending> {
   proved require are_sound(pending, site.input, owed)
 
@@ -77,7 +76,6 @@ fn left_over(site: Site, owed: [Promise], pending: [Pending]) -> List<Pending> {
   // back on. Leaving out those that fit no slot means that every pass shortens the queue.
   var queue = List.filled_by(pending.size, at => at).reversed()
   prove every at in 0..pending.size { queue[pending.size - 1 - at] == at }
-  prove every at in 0..pending.size { queue.has(at) }
   queue.retain(at => slots.any(slot => pending[at].request.fits(slot)))
   queue.sort_by(
     at => (pending[at].can_run_now, -max(pending[at].promise.first_week, site.input.week))
@@ -101,11 +99,9 @@ fn left_over(site: Site, owed: [Promise], pending: [Pending]) -> List<Pending> {
 
     prove every at in queue { pending[at].promise.last_week <= latest }
     week = min(week, latest)
-    prove every at in queue { is_shut_out_after(week, site.input, owed, pending[at]) }
     if week <= site.input.week { break }
 
     line = queue.filter(at => pending[at].promise.is_open(week))
-    spec before = is_scheduled
     fill_week(site, slots, pending, line, edit is_scheduled)
     prove every at in queue {
       is_scheduled[at] or is_shut_out_after(week - 1, site.input, owed, pending[at])
@@ -158,12 +154,10 @@ fn fill_week(
 
   var lineup = Lineup(slots, site.input.weekly_cap)
   for done, at in line {
-    invariant lineup.slots == slots and lineup.cap == input.weekly_cap
     invariant lineup.has_none_weaker(:pressing_promise)
+
+    // Whatever shuts a request out was put there by the promises ahead of it.
     invariant is_drawn_from(lineup, input, rivals[..done])
-    invariant every earlier in line[..done] {
-      is_scheduled[earlier] or are_too_many(input, rivals, pending[earlier].request)
-    }
 
     spec before = lineup
     is_admitted = lineup.admit(pending[at].request) is none

@@ -112,12 +112,12 @@ pub fn plan(site: Site) -> Plan {
 
   open = promises.open_requests(site, owed, waiting)
   draft.run_round(:open_promise, open)
-  prove draft.lineup.serves_in_order(climbers)
   prove draft.lineup.serves_in_order(open)
 
   draft.run_round(:rotation, ladder.rotation_requests(site, waiting))
-  prove draft.lineup.serves_in_order(climbers)
-  prove draft.lineup.serves_in_order(open)
+
+  // Later rounds don't disturb the order in which a line was served.
+  prove draft.lineup.serves_in_order(climbers) and draft.lineup.serves_in_order(open)
   proof weaker_climbers_never_win(site.input, draft.lineup, climbers)
 
   outcomes = promises.outcomes(owed, draft.lineup, week)

@@ -14,10 +14,6 @@ proof fn keeping_one(left: [Promise], feature: Feature, at: Int) {
   claim group.without(at) == group.filter(promise => promise.id != group[at].id)
 
   first_of_group(left, feature)
-  if left.find_where(promise => can_keep(feature, promise)) is some(position) {
-    without_by_id(left, position)
-  }
-
   without_by_id(group, at)
 }
 
@@ -31,10 +27,6 @@ proof fn without_by_id(promises: [Promise], at: Int) {
   require promises.all_distinct(promise => promise.id), 0 <= at < promises.size
 
   claim promises.without(at) == promises.filter(promise => promise.id != promises[at].id)
-
-  filter_all(promises[..at], promise => promise.id != promises[at].id)
-  filter_all(promises[at + 1..], promise => promise.id != promises[at].id)
-  prove promises == promises[..at] + [promises[at]] + promises[at + 1..]
 }
 
 proof fn keeping_more(promises: [Promise], before: Set<Text>, after: Set<Text>, id: Text) {

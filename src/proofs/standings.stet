@@ -5,17 +5,6 @@ proof fn same_scores(a: [Score], b: [Score]) {
   require every score in a { b.has(score) }, every score in b { a.has(score) }
 
   claim is_permutation(a, b)
-
-  prove every score in a + b { a.count_of(score) == b.count_of(score) } by {
-    listed_once(a, score)
-    listed_once(b, score)
-  }
-}
-
-proof fn listed_once(scores: [Score], score: Score) {
-  require scores.all_distinct(each_score => each_score.book)
-
-  claim scores.count_of(score) == if scores.has(score) { 1 } else { 0 }
 }
 
 proof fn one_result_each(features: [Feature], week: Week, policy: Policy) {
@@ -25,5 +14,4 @@ proof fn one_result_each(features: [Feature], week: Week, policy: Policy) {
 
   spec latest = features.filter(feature => is_result(feature, features, week, policy))
   prove latest.all_distinct(feature => (feature.book, feature.week))
-  prove latest.all_distinct(feature => feature.book)
 }
