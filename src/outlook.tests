@@ -95,6 +95,12 @@ test "the look-ahead doesn't count on the later weeks' trial slots" {
   expect pressing_books(input) == "a"
 }
 
+test "a promise that only a trial slot suits is pressing as soon as it opens" {
+  input = week_20([trial_slot("t")], [book("a"), book("b")], [promise("b", "low", 20, 200)])
+  expect pressing_books(input) == "b"
+  expect pressing_books(Input { ..input, week: 19 }) == ""
+}
+
 // So that the tests above can't pass for want of cases.
 test "the booked sites often have a pressing promise, and often have none" {
   sites = List.filled_by(10, seed => booked_sites(u32(seed))).flat_map(some_sites => some_sites)

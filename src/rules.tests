@@ -66,6 +66,20 @@ test "as many due promises are kept as any lineup could, and the rest are report
   expect report.missed_promises.size == due.size - kept
 }
 
+test "a missed promise couldn't have had the place of one that opened later" (seed: u32) {
+  for input in random_sites(seed) + booked_sites(seed) {
+    report = report_for(input)
+    due = owed(input).filter(promise => promise.last_week == input.week)
+    kept = due.filter(promise => not report.missed_promises.has(promise))
+    for missed in report.missed_promises {
+      for later in kept.filter(promise => promise.first_week > missed.first_week) {
+        swapped = kept.filter(promise => promise != later) + [missed]
+        expect most_keepable(input, swapped, input.slots, []) < swapped.size
+      }
+    }
+  }
+}
+
 test "only newcomers have trials, and only a promise takes a trial slot from one" (seed: u32) {
   input = random_site(seed)
   report = report_for(input)

@@ -30,5 +30,11 @@ expect_text out 'salt-crown: featured in fantasy-pick'
 expect_exit 2 "$PROGRAM" missing
 expect_text err 'no such file or folder'
 
+# A plan that couldn't be written mustn't look like a success.
+if [ -w /dev/full ]; then
+  expect_exit 3 sh -c '"$0" "$1" > /dev/full' "$PROGRAM" "$demo"
+  expect_text err 'the output is incomplete'
+fi
+
 expect_exit 0 "$PROGRAM" --help
 expect_text out usage
