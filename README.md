@@ -65,25 +65,65 @@ An `Input` can also be built directly. A `Plan` has the lineup, each attempt and
 data, and `plan.lineup.features(week)` gives the features to add to the next week's input.
 
 ## What's proved
-For every plan that the planner returns:
+For every plan that the planner returns, whatever the policy and the ladder:
 - A slot holds at most one book, of a genre that it takes, and no book is in two slots.
 - No author has more slots than the cap.
+- The promises that are owed are those left when each past feature, in order of week, keeps the one
+  with the nearest deadline that it can. None is dropped without such a feature.
 - An owed promise on its last week gets a slot, unless no slot suits it, or other promises on their
-  last week have taken its book, its author's cap or every slot that suits it. Working out from past
-  features which promises are still owed is only tested.
-- A newcomer who is in line for a trial can lose it only to another trial, or to a due or pressing
-  promise. Finding and ordering the newcomers is only tested.
-- Features at other levels make no difference to the comparisons at a level.
+  last week have taken its book, its author's cap or every slot that suits it. If it gets none, it's
+  reported as missed. No promise is called kept this week unless its book has a slot at its level.
+- Every book's ground is true of the input, so nobody skips a rung:
+
+  | Ground | The book has |
+  |-|-|
+  | due promise | an owed promise of that level, on its last week |
+  | pressing promise | an owed, open promise of that level, whose later weeks are all *crowded* |
+  | trial | a trial slot, a recent chapter and no earlier feature |
+  | promotion | a recent chapter, a strong result one level down, and no feature above that since |
+  | open promise | a recent chapter, and an owed, open promise of that level |
+  | rotation | a recent chapter, and either the lowest level or a recent feature at least as high |
+
+- A book that has any of those grounds, other than a pressing promise, never loses to a later round.
+  If it has no slot by the end of its round, then its author's cap is used up, or every slot that
+  suits it is held from that round or an earlier one.
+- Features at other levels make no difference to the comparisons at a level, and a promotion rests
+  only on the comparisons one level down.
+- Unless its author's cap or another slot of its own is in the way, a climber loses a slot to
+  another climber only if that one beat at least as many books there. Likewise, an open promise
+  loses a slot to another only if that one's deadline is at least as near.
+- The `Report` has the plan's lineup.
+
+A week is *crowded* for a promise if, counting it, more owed promises are open in that week than one
+for its book, than the cap for its author, or than the ordinary slots that suit it for its level.
+That's a limit on the look-ahead, and a loose one, since one rival can crowd many weeks.
+
+Features at other levels can still matter in ways that aren't comparisons of readers. They set how
+long a book has waited, they use up a strong result, and they can earn a book a different level.
+
+The proofs start from a `Site` and end at the `Report`. They cover the calls that return, and don't
+say that the planner never panics or always finishes.
 
 ## What's only tested
-- Against plain models, on random sites: that as many due promises are kept as any lineup could
-  keep, that nobody skips a rung, that stronger books are promoted first, and that explanations give
-  true reasons for a refusal and name no other author's book.
-- By examples: reading and checking the input, the look-ahead, the rotation's order and the output.
-- Each move of a book between slots is checked at run time.
+On random sites, in which the policy, the ladder, the cap and the week all vary:
+- By brute force: that as many due promises are kept as any lineup could keep, and that none is
+  missed for one that opened later.
+- By trying every schedule: that the promises which could have run now, but were left to wait, all
+  have room later in ordinary slots. And where genres, the cap and repeated books don't come into
+  it, that no promise is pressing if all could wait.
+- Against a plain model of the week (src/model.tests): exactly which promises are pressing, the
+  order of trials, of the rotation and of ties, and that books are moved whenever that makes room,
+  so that a promise keeps a newcomer out of a trial slot only if it has nowhere else to go that
+  week.
+- That each sentence of an explanation is true, that none is left out, and that none names another
+  author's book.
+
+Reading and checking the input, the printed text and JSON, and the exit codes are tested by
+examples. Each move of a book between slots is checked at run time.
 
 The look-ahead is a quick estimate, which supposes that later weeks have this week's slots. When
 contracts book most of the slots for weeks on end, it can miss a promise that a perfect schedule
-would have kept. The miss is reported in that promise's last week.
+would have kept. The miss is reported in that promise's last week. It can also call a promise
+pressing that a perfect schedule would have let wait.
 
 A site of 100,000 books, 200 slots and ten years of history takes about a second (test/large.py).
