@@ -24,7 +24,7 @@
 5. A trial slot goes to a waiting newcomer before any other book, unless a promise needs it.
 6. Nobody skips a rung: without a promise or a trial, a book climbs one level, by a strong result.
 7. Every author is told what happened to each of their books and promises, and the reason is true.
-8. Only a promise that's owed and open earns a slot. It's only called due on its last week, and only
+8. A promise only earns a slot while it's owed and open. It's only called due on its last week, and
    pressing if rival promises, or a lack of ordinary slots, crowd all of its later weeks.
 
 ## Other rules

@@ -94,9 +94,10 @@ For every plan that the planner returns, whatever the policy and the ladder:
   loses a slot to another only if that one's deadline is at least as near.
 - The `Report` has the plan's lineup.
 
-A week is *crowded* for a promise if, counting it, more owed promises are open in that week than one
-for its book, than the cap for its author, or than the ordinary slots that suit it for its level.
-That's a limit on the look-ahead, and a loose one, since one rival can crowd many weeks.
+A week is *crowded* for a promise if too many owed promises are open in it, counting that one: two
+for its book, more than the cap for its author, or more at its level than there are ordinary slots
+that suit it. That's a loose limit on the look-ahead, since one rival can crowd many weeks. That the
+look-ahead brings forward the promises that need it is only tested.
 
 Features at other levels can still matter in ways that aren't comparisons of readers. They set how
 long a book has waited, they use up a strong result, and they can earn a book a different level.
@@ -105,7 +106,7 @@ The proofs start from a `Site` and end at the `Report`. They cover the calls tha
 say that the planner never panics or always finishes.
 
 ## What's only tested
-On random sites, in which the policy, the ladder, the cap and the week all vary:
+On random sites, some with every setting varied, and some heavily booked with contracts:
 - By brute force: that as many due promises are kept as any lineup could keep, and that none is
   missed for one that opened later.
 - By trying every schedule: that the promises which could have run now, but were left to wait, all
@@ -115,6 +116,7 @@ On random sites, in which the policy, the ladder, the cap and the week all vary:
   order of trials, of the rotation and of ties, and that books are moved whenever that makes room,
   so that a promise keeps a newcomer out of a trial slot only if it has nowhere else to go that
   week.
+- That a promise which has its slot isn't reported as missed, and that lapsed ones are reported.
 - That each sentence of an explanation is true, that none is left out, and that none names another
   author's book.
 
