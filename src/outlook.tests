@@ -4,9 +4,9 @@
 import ./input { Book, Input, Name }
 import ./lineup { Ground }
 import ./model { Ask, Queue, ask_for, can_run_now, still_to_keep }
-import ./planner
+import ./planner { Plan }
 import ./random_sites { booked_sites }
-import ./samples { book, promise, slot, trial_slot, week_20 }
+import ./samples { book, feature, promise, slot, trial_slot, week_20 }
 
 // The books that the planner placed on this ground.
 fn placed_as(ground: Ground, input: Input) -> List<Ask> {
@@ -99,6 +99,33 @@ test "a promise that only a trial slot suits is pressing as soon as it opens" {
   input = week_20([trial_slot("t")], [book("a"), book("b")], [promise("b", "low", 20, 200)])
   expect pressing_books(input) == "b"
   expect pressing_books(Input { ..input, week: 19 }) == ""
+}
+
+// Plans every week up to the last deadline, with each lineup fed back as history.
+fn season(take input: Input) -> List<Plan> {
+  last_week = input.promises.map(each_promise => each_promise.last_week).max() else return []
+  var plans = List<Plan>()
+  while input.week <= last_week {
+    plan = planner.plan(Site(input))
+    input.features.append(plan.lineup.features(input.week))
+    input.week += 1
+    plans.push(plan)
+  }
+
+  plans
+}
+
+fn misses_a_promise(plan: Plan) -> Bool { plan.promises.any(outcome => outcome.status == :missed) }
+
+test "a promise doesn't wait for a week in which its author's cap goes to a trial slot" {
+  input = week_20(
+    [trial_slot("t"), slot("s", "mid")],
+    ["a1", "a2", "x", "y"].map(id => book(id)),
+    [promise("a1", "low", 21, 21), promise("a2", "mid", 20, 21)],
+    [feature("a2", "low", 1), feature("x", "low", 18, 1), feature("y", "low", 19, 2)],
+  )
+
+  expect not season(input).any(misses_a_promise)
 }
 
 // So that the tests above can't pass for want of cases.
