@@ -1,11 +1,11 @@
 // The look-ahead can do two kinds of harm: let a promise wait that later has no room, or take a
 // slot from a newcomer or a climber for a promise that could have waited. These tests judge it by
 // trying every schedule, and know nothing of how it makes its own.
-import ./input { Book, Input, Name }
+import ./input { Book, Input, Name, Slot, Week }
 import ./lineup { Ground }
 import ./model { Ask, Queue, ask_for, can_run_now, still_to_keep }
 import ./planner { Plan }
-import ./random_sites { booked_sites }
+import ./random_sites { booked_sites, three_promise_sites }
 import ./samples { book, feature, promise, slot, trial_slot, week_20 }
 
 // The books that the planner placed on this ground.
@@ -23,24 +23,32 @@ fn queue_of(input: Input, asks: [Ask]) -> Queue {
   queue
 }
 
-// Whether some schedule keeps all of these promises in the next three weeks' ordinary slots.
-fn can_all_wait(input: Input, promises: [Promise]) -> Bool {
-  week = Queue {
-    slots: input.slots.filter(each_slot => not each_slot.is_trial),
-    cap: input.weekly_cap,
-  }
-
-  can_add(input, promises, List.filled(3, week))
+fn ordinary_slots(input: Input) -> List<Slot> {
+  input.slots.filter(each_slot => not each_slot.is_trial)
 }
 
-fn can_add(input: Input, promises: [Promise], weeks: [Queue]) -> Bool {
+// Whether some schedule keeps all of these promises in the next three weeks' ordinary slots.
+fn can_all_wait(input: Input, promises: [Promise]) -> Bool {
+  week = Queue { slots: ordinary_slots(input), cap: input.weekly_cap }
+  can_add(input, promises, input.week + 1, List.filled(3, week))
+}
+
+// Whether some schedule keeps all the site's promises in these slots, this week and the next three.
+fn can_all_be_kept(input: Input, slots: [Slot]) -> Bool {
+  can_add(input, input.promises, input.week, List.filled(4, Queue {
+    slots: copy slots,
+    cap: input.weekly_cap,
+  }))
+}
+
+fn can_add(input: Input, promises: [Promise], start: Week, weeks: [Queue]) -> Bool {
   first = promises.first() else return true
   ask = ask_for(input, first, :open_promise)
   for at, queue in weeks {
-    if first.first_week <= input.week + 1 + at <= first.last_week and queue.refusal(ask) is none {
+    if first.first_week <= start + at <= first.last_week and queue.refusal(ask) is none {
       var fuller = copy weeks
       fuller[at].serve([ask])
-      if can_add(input, promises[1..], fuller) { return true }
+      if can_add(input, promises[1..], start, fuller) { return true }
     }
   }
 
@@ -126,6 +134,12 @@ test "a promise doesn't wait for a week in which its author's cap goes to a tria
   )
 
   expect not season(input).any(misses_a_promise)
+}
+
+test "three promises that some schedule could keep are all kept, week by week" (seed: u32) {
+  for input in three_promise_sites(seed) {
+    expect season(input).any(misses_a_promise) == not can_all_be_kept(input, input.slots)
+  }
 }
 
 // So that the tests above can't pass for want of cases.

@@ -76,6 +76,41 @@ fn booked_site(edit rng: random.Rng) -> Input {
   input
 }
 
+// Sites with just three promises, which compete for books, caps and slots of both kinds. Their books
+// have stalled, so that only the look-ahead keeps a promise early.
+pub fn three_promise_sites(seed: u32) -> List<Input> {
+  var rng = random.new(seed)
+  List.filled_by(100, _ => three_promise_site(edit rng))
+}
+
+fn three_promise_site(edit rng: random.Rng) -> Input {
+  var input = week_20()
+  input.weekly_cap = pick(edit rng, [1, 1, 2])
+  for number in 0..2 + rng.below(4) {
+    level = pick(edit rng, ladder[..2])
+    genres = if rng.below(3) == 0 { pick(edit rng, genre_sets) } else { [] }
+    input.slots.push(Slot { id: "s{number}", level, genres, is_trial: number % 3 == 1 })
+  }
+
+  for number in 0..4 {
+    genres = pick(edit rng, genre_sets[1..])
+    input.books.push(Book { id: "book{number}", author: "author{rng.below(3)}", genres })
+  }
+
+  for number in 0..3 {
+    last_week = input.week + pick(edit rng, [0, 1, 1, 1, 2, 2, 3])
+    input.promises.push(Promise {
+      id: "p{number}",
+      book: pick(edit rng, input.books).id,
+      level: pick(edit rng, ladder[..2]),
+      first_week: last_week - rng.below(4),
+      last_week,
+    })
+  }
+
+  input
+}
+
 fn pick<T: Copy>(edit rng: random.Rng, choices: [T]) -> T { choices[rng.below(choices.size)] }
 
 fn random_book(edit rng: random.Rng, input: Input, id: Name) -> Book {
