@@ -32,7 +32,8 @@
   even one that the book earned. One feature keeps one promise: the one with the nearest deadline.
 - A promise whose last week has passed isn't placed. It's reported as lapsed every week, until the
   editors extend or remove it.
-- The look-ahead gives later weeks this week's cap, and doesn't count on their trial slots.
+- The look-ahead gives later weeks this week's cap. It first brings forward the promises that they
+  have no slot for, and then those that they have only a trial slot for.
 - A trial slot that no waiting newcomer can use goes to the later rounds.
 - Any feature counts as a book's first chance, so a newcomer that gets a spare slot has no trial.
 - A book waits from its latest feature, or else from its first chapter. Remaining ties go by id, and

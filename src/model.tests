@@ -184,13 +184,23 @@ pub fn can_run_now(input: Input, queue: Queue, promise: Promise) -> Bool {
     and queue.refusal(ask_for(input, promise, :pressing_promise)) is none
 }
 
-// Fills the later weeks' ordinary slots, from the last week back. In each, the promises that can't
-// run now go first, then those that open latest, and then those that end latest.
+// The promises that the later weeks have no slot for at all, or else no ordinary slot.
 fn pressing(input: Input, queue: Queue) -> List<Ask> {
+  at_risk = left_over(input, queue, input.slots)
+  if at_risk.is_empty() {
+    left_over(input, queue, input.slots.filter(s => not s.is_trial))
+  } else {
+    at_risk
+  }
+}
+
+// Fills these slots in the later weeks, from the last week back. In each, the promises that can't
+// run now go first, then those that open latest, and then those that end latest.
+fn left_over(input: Input, queue: Queue, slots: [Slot]) -> List<Ask> {
   var left = still_to_keep(input, queue)
   last_week = left.map(promise => promise.last_week).max() else return []
   for week in reverse input.week + 1..=last_week {
-    var later = Queue { slots: input.slots.filter(s => not s.is_trial), cap: input.weekly_cap }
+    var later = Queue { slots: copy slots, cap: input.weekly_cap }
     line = left
       .filter(promise => promise.first_week <= week <= promise.last_week)
       .reversed()

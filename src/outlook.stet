@@ -13,27 +13,39 @@ import ./site { Site }
 type Pending { promise: Promise, request: Request, can_run_now: Bool }
 
 // Whether these promises, the request's own among them, are more than one week could keep: too many
-// for its book, for its author's cap, or for the ordinary slots that suit it.
-pub spec fn are_too_many(input: Input, rivals: [Promise], request: Request) -> Bool {
+// for its book, for its author's cap, or for those of these slots that suit it.
+pub spec fn are_too_many(input: Input, slots: [Slot], rivals: [Promise], request: Request) -> Bool {
   rivals.count(p => p.book == request.book.id) > 1
     or rivals.count(p => is_by(input, p, request.book.author)) > input.weekly_cap
     or rivals.count(p => request.target == :level(p.level))
-      > input.slots.count(slot => not slot.is_trial and request.fits(slot))
+      > slots.count(slot => request.fits(slot))
 }
 
 spec fn is_by(input: Input, promise: Promise, author: Text) -> Bool {
   any book in input.books { book.id == promise.book and book.author == author }
 }
 
-spec fn is_crowded(input: Input, owed: [Promise], request: Request, week: Int) -> Bool {
-  are_too_many(input, owed.filter(p => p.first_week <= week <= p.last_week), request)
+spec fn is_crowded(
+  input: Input,
+  slots: [Slot],
+  owed: [Promise],
+  request: Request,
+  week: Int,
+) -> Bool {
+  are_too_many(input, slots, owed.filter(p => p.first_week <= week <= p.last_week), request)
 }
 
 // A promise may only be called pressing if every week that it has left is crowded.
 pub spec fn is_for_a_pressing_promise(input: Input, owed: [Promise], request: Request) -> Bool {
-  request.ground == :pressing_promise and any promise in owed {
+  request.ground == :pressing_promise
+    and (cannot_wait_for(input, input.slots, owed, request)
+      or cannot_wait_for(input, input.slots.filter(slot => not slot.is_trial), owed, request))
+}
+
+spec fn cannot_wait_for(input: Input, slots: [Slot], owed: [Promise], request: Request) -> Bool {
+  any promise in owed {
     asks_early(input, request, promise) and every week: Week {
-      if input.week < week <= promise.last_week { is_crowded(input, owed, request, week) }
+      if input.week < week <= promise.last_week { is_crowded(input, slots, owed, request, week) }
     }
   }
 }
@@ -54,22 +66,26 @@ pub fn pressing_requests(site: Site, owed: [Promise], lineup: Lineup) -> List<Re
       Pending { promise, request, can_run_now }
     })
 
-  left_over(site, owed, pending)
+  // A promise that will need a trial slot uses up its book and its author's cap like any other.
+  at_risk =
+    left_over(site, site.input.slots, owed, pending).filter(each_one => each_one.can_run_now)
+  if not at_risk.is_empty() { return at_risk.map(each_one => each_one.request) }
+
+  // Counting on the trial slots would use up the newcomers' chances in later weeks.
+  left_over(site, site.input.slots.filter(slot => not slot.is_trial), owed, pending)
     .filter(each_one => each_one.can_run_now)
     .map(each_one => each_one.request)
 }
 
-// Returns those that get no slot after this week, in the order that they were given. Only the
-// claims use `owed`.
-fn left_over(site: Site, owed: [Promise], pending: [Pending]) -> List<Pending> {
+// Returns those that get none of these slots after this week, in the order that they were given.
+// Only the claims use `owed`.
+fn left_over(site: Site, slots: [Slot], owed: [Promise], pending: [Pending]) -> List<Pending> {
   proved require are_sound(pending, site.input, owed)
 
   claim every each_one in result {
-    pending.has(each_one) and is_shut_out_after(site.input.week, site.input, owed, each_one)
+    pending.has(each_one) and is_shut_out_after(site.input.week, site.input, slots, owed, each_one)
   }
 
-  // Counting on the trial slots would use up the newcomers' chances in later weeks.
-  slots = site.input.slots.filter(slot => not slot.is_trial)
   var is_scheduled = List.filled(pending.size, false)
 
   // Going backward in time, the first to be served are those with the fewest earlier weeks to fall
@@ -82,19 +98,22 @@ fn left_over(site: Site, owed: [Promise], pending: [Pending]) -> List<Pending> {
   )
 
   prove every at, each_one in pending {
-    queue.has(at) or is_shut_out_after(site.input.week, site.input, owed, each_one)
+    queue.has(at) or is_shut_out_after(site.input.week, site.input, slots, owed, each_one)
   } by {
-    if not queue.has(at) { fitting_no_slot(site.input, owed, each_one) }
+    if not queue.has(at) { fitting_no_slot(site.input, slots, owed, each_one) }
   }
 
   var week = Int.max_value()
   while queue.map(at => pending[at].promise.last_week).max() is some(latest) {
     invariant is_scheduled.size == pending.size and are_positions(queue, pending.size)
-    invariant every at in queue { is_shut_out_after(week, site.input, owed, pending[at]) }
+    invariant every at in queue {
+      is_shut_out_after(week, site.input, slots, owed, pending[at])
+    }
+
     invariant every at, each_one in pending {
       is_scheduled[at]
         or queue.has(at)
-        or is_shut_out_after(site.input.week, site.input, owed, each_one)
+        or is_shut_out_after(site.input.week, site.input, slots, owed, each_one)
     }
 
     prove every at in queue { pending[at].promise.last_week <= latest }
@@ -104,10 +123,10 @@ fn left_over(site: Site, owed: [Promise], pending: [Pending]) -> List<Pending> {
     line = queue.filter(at => pending[at].promise.is_open(week))
     fill_week(site, slots, pending, line, edit is_scheduled)
     prove every at in queue {
-      is_scheduled[at] or is_shut_out_after(week - 1, site.input, owed, pending[at])
+      is_scheduled[at] or is_shut_out_after(week - 1, site.input, slots, owed, pending[at])
     } by {
       if line.has(at) and not is_scheduled[at] {
-        crowded_week(site.input, owed, pending, line, pending[at].request, week)
+        crowded_week(site.input, slots, owed, pending, line, pending[at].request, week)
       }
     }
 
@@ -116,7 +135,7 @@ fn left_over(site: Site, owed: [Promise], pending: [Pending]) -> List<Pending> {
   }
 
   prove every at, each_one in pending {
-    is_scheduled[at] or is_shut_out_after(site.input.week, site.input, owed, each_one)
+    is_scheduled[at] or is_shut_out_after(site.input.week, site.input, slots, owed, each_one)
   }
 
   var left = List<Pending>()
@@ -137,7 +156,6 @@ fn fill_week(
 ) {
   spec input = site.input
 
-  proved require slots == input.slots.filter(slot => not slot.is_trial)
   proved require is_scheduled.size == pending.size and are_positions(line, pending.size)
   proved require every each_one in pending { each_one.is_sound(input) }
 
@@ -149,7 +167,7 @@ fn fill_week(
   }
 
   claim every at in line {
-    is_scheduled[at] or are_too_many(input, rivals, pending[at].request)
+    is_scheduled[at] or are_too_many(input, slots, rivals, pending[at].request)
   }
 
   var lineup = Lineup(slots, site.input.weekly_cap)
@@ -161,7 +179,7 @@ fn fill_week(
 
     spec before = lineup
     is_admitted = lineup.admit(pending[at].request) is none
-    proof one_turn(input, before, lineup, rivals, done, pending[at], is_admitted)
+    proof one_turn(input, slots, before, lineup, rivals, done, pending[at], is_admitted)
     if is_admitted { is_scheduled[at] = true }
   }
 }

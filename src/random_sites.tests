@@ -76,8 +76,8 @@ fn booked_site(edit rng: random.Rng) -> Input {
   input
 }
 
-// Sites with just three promises, which compete for books, caps and slots of both kinds. Their books
-// have stalled, so that only the look-ahead keeps a promise early.
+// Sites with just three promises, which compete for books, caps and slots of both kinds. Their
+// books have stalled, so that only the look-ahead keeps a promise early.
 pub fn three_promise_sites(seed: u32) -> List<Input> {
   var rng = random.new(seed)
   List.filled_by(100, _ => three_promise_site(edit rng))

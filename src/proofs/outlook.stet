@@ -22,10 +22,16 @@ spec fn promises_at(pending: [Pending], line: [Int]) -> [Promise] {
 }
 
 // Whether each of its weeks after this one is crowded.
-spec fn is_shut_out_after(start: Int, input: Input, owed: [Promise], pending: Pending) -> Bool {
+spec fn is_shut_out_after(
+  start: Int,
+  input: Input,
+  slots: [Slot],
+  owed: [Promise],
+  pending: Pending,
+) -> Bool {
   every week: Week {
     if start < week and pending.promise.first_week <= week <= pending.promise.last_week {
-      is_crowded(input, owed, pending.request, week)
+      is_crowded(input, slots, owed, pending.request, week)
     }
   }
 }
@@ -46,6 +52,7 @@ spec fn is_drawn_from(lineup: Lineup, input: Input, asked: [Promise]) -> Bool {
 // A request is only refused if those before it have used up its book, its cap or its slots.
 proof fn one_turn(
   input: Input,
+  slots: [Slot],
   before: Lineup,
   after: Lineup,
   rivals: [Promise],
@@ -55,8 +62,7 @@ proof fn one_turn(
 ) {
   require 0 <= turn < rivals.size, rivals[turn] == own.promise, own.is_sound(input)
   require is_drawn_from(before, input, rivals[..turn]), after.respects(own.request)
-  require after.slots == input.slots.filter(slot => not slot.is_trial),
-    after.cap == input.weekly_cap
+  require after.slots == slots, after.cap == input.weekly_cap
   require if is_admitted {
     is_permutation(after.holders + [none], before.holders + [own.request])
   } else {
@@ -64,7 +70,7 @@ proof fn one_turn(
   }
 
   claim is_drawn_from(after, input, rivals[..turn + 1])
-  claim is_admitted or are_too_many(input, rivals, own.request)
+  claim is_admitted or are_too_many(input, slots, rivals, own.request)
 
   prove is_by(input, own.promise, own.request.book.author)
   prove rivals[..turn + 1] == rivals[..turn] + [own.promise]
@@ -88,8 +94,6 @@ proof fn one_turn(
     prove rivals.count(p => request.target == :level(p.level))
       == rivals.count(p => p.level == level)
     prove rivals.count(p => p.level == level) > level_slots(after.holders, level)
-    prove input.slots.count(slot => not slot.is_trial and request.fits(slot))
-      == after.slots.count(slot => request.fits(slot))
     if every at, slot in after.slots {
       if request.fits(slot) { after.holders[at] is not none }
     } {
@@ -111,16 +115,17 @@ proof fn all_taken(slots: [Slot], holders: [Request?], request: Request, level: 
   }
 }
 
-proof fn fitting_no_slot(input: Input, owed: [Promise], own: Pending) {
+proof fn fitting_no_slot(input: Input, slots: [Slot], owed: [Promise], own: Pending) {
   require own.is_sound(input), owed.has(own.promise)
-  require every slot in input.slots { slot.is_trial or not own.request.fits(slot) }
+  require every slot in slots { not own.request.fits(slot) }
 
-  claim is_shut_out_after(input.week, input, owed, own)
+  claim is_shut_out_after(input.week, input, slots, owed, own)
 }
 
 // Those in one week's line are different promises, and each is owed and open in that week.
 proof fn crowded_week(
   input: Input,
+  slots: [Slot],
   owed: [Promise],
   pending: [Pending],
   line: [Int],
@@ -134,9 +139,9 @@ proof fn crowded_week(
     pending[at].promise.first_week <= week <= pending[at].promise.last_week
   }
 
-  require are_too_many(input, promises_at(pending, line), request)
+  require are_too_many(input, slots, promises_at(pending, line), request)
 
-  claim is_crowded(input, owed, request, week)
+  claim is_crowded(input, slots, owed, request, week)
 
   spec rivals = promises_at(pending, line)
   subset_count(rivals, open, p => p.book == request.book.id)
