@@ -103,10 +103,25 @@ test "the look-ahead doesn't count on the later weeks' trial slots" {
   expect pressing_books(input) == "a"
 }
 
-test "a promise that only a trial slot suits is pressing as soon as it opens" {
+test "a promise that only a trial slot suits waits while there's room later" {
   input = week_20([trial_slot("t")], [book("a"), book("b")], [promise("b", "low", 20, 200)])
-  expect pressing_books(input) == "b"
+  expect pressing_books(input) == ""
   expect pressing_books(Input { ..input, week: 19 }) == ""
+
+  promises = [promise("a", "low", 21, 21), promise("b", "low", 20, 21)]
+  expect pressing_books(Input { ..input, promises }) == "b"
+}
+
+test "a promise isn't brought forward into a trial slot when its rival could have an ordinary one" {
+  input = week_20(
+    [slot("s1", "low"), trial_slot("t"), slot("s2", "mid")],
+    ["a1", "a2", "b", "newcomer"].map(id => book(id)),
+    [promise("a1", "low", 20, 21), promise("a2", "mid", 20, 21), promise("b", "low", 20, 20)],
+    ["a1", "a2", "b"].map(id => feature(id, "low", 1)),
+  )
+
+  expect planner.plan(Site(input)).lineup.holders[1]?.book.id == "newcomer"
+  expect pressing_books(input) == "a2"
 }
 
 // Plans every week up to the last deadline, with each lineup fed back as history.
