@@ -35,11 +35,14 @@ spec fn is_crowded(
   are_too_many(input, slots, owed.filter(p => p.first_week <= week <= p.last_week), request)
 }
 
-// A promise may only be called pressing if every week that it has left is crowded.
+// A promise may only be called pressing if every week that it has left is crowded. The later trial
+// slots count as room for it, unless an ordinary slot suits it.
 pub spec fn is_for_a_pressing_promise(input: Input, owed: [Promise], request: Request) -> Bool {
+  ordinary = input.slots.filter(slot => not slot.is_trial)
   request.ground == :pressing_promise
     and (cannot_wait_for(input, input.slots, owed, request)
-      or cannot_wait_for(input, input.slots.filter(slot => not slot.is_trial), owed, request))
+      or (ordinary.any(slot => request.fits(slot))
+        and cannot_wait_for(input, ordinary, owed, request)))
 }
 
 spec fn cannot_wait_for(input: Input, slots: [Slot], owed: [Promise], request: Request) -> Bool {

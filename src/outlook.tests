@@ -157,6 +157,29 @@ test "three promises that some schedule could keep are all kept, week by week" (
   }
 }
 
+// Whether a promise has one of the trial slots.
+fn takes_a_trial_slot(plan: Plan) -> Bool {
+  for at, holder in plan.lineup.holders {
+    if plan.lineup.slots[at].is_trial and holder is some(r) and r.ground != :trial { return true }
+  }
+
+  false
+}
+
+// The same site with enough newcomers to fill five slots in each of four weeks.
+fn with_newcomers(input: Input) -> Input {
+  newcomers = List.filled_by(20, n => Book { ..book("new{n}", input.genres), author: "new{n}" })
+  Input { ..input, books: input.books + newcomers }
+}
+
+test "three promises that the ordinary slots could keep cost no newcomer a trial" (seed: u32) {
+  for input in three_promise_sites(seed) {
+    if can_all_be_kept(input, ordinary_slots(input)) {
+      expect not season(with_newcomers(input)).any(takes_a_trial_slot)
+    }
+  }
+}
+
 // So that the tests above can't pass for want of cases.
 test "the booked sites often have a pressing promise, and often have none" {
   sites = List.filled_by(10, seed => booked_sites(u32(seed))).flat_map(some_sites => some_sites)
