@@ -4,9 +4,8 @@
 - **What gives way when promises on their last week can't all be kept?** SPEC.md doesn't say. The
   cap and one book to a slot hold, as many promises as possible are kept, and the rest are reported.
 - **May a promise take a slot that's reserved for trials?** Here it may, since a trial is a
-  discretionary choice, but only when the ordinary slots can't hold the promises.
-- **When should a promise that only trial slots suit be kept?** Here it's pressing as soon as it
-  opens, however far off its deadline is, so it goes before that week's newcomers.
+  discretionary choice, but it only goes before a newcomer on its last week, or when the look-ahead
+  finds no room for it later. That goes for a promise that only trial slots suit, too.
 - **May a promise that could have waited go before a trial or a promotion?** Here it occasionally
   does, since the look-ahead tries one schedule. With two slots, a cap of 1 and two weeks left, four
   promises of which two are one author's could all wait, but one may be called pressing.
@@ -25,15 +24,15 @@
 6. Nobody skips a rung: without a promise or a trial, a book climbs one level, by a strong result.
 7. Every author is told what happened to each of their books and promises, and the reason is true.
 8. A promise only earns a slot while it's owed and open. It's only called due on its last week, and
-   pressing if rival promises, or a lack of ordinary slots, crowd all of its later weeks.
+   pressing if rival promises crowd all of its later weeks.
 
 ## Other rules
 - Any feature of the promised book, at the promised level and within its weeks, keeps a promise,
   even one that the book earned. One feature keeps one promise: the one with the nearest deadline.
 - A promise whose last week has passed isn't placed. It's reported as lapsed every week, until the
   editors extend or remove it.
-- The look-ahead gives later weeks this week's cap. It first brings forward the promises that they
-  have no slot for, and then those that they have only a trial slot for.
+- The look-ahead gives later weeks this week's cap. A promise that would need a trial slot later is
+  brought forward if it can have an ordinary slot now.
 - A trial slot that no waiting newcomer can use goes to the later rounds.
 - Any feature counts as a book's first chance, so a newcomer that gets a spare slot has no trial.
 - A book waits from its latest feature, or else from its first chapter. Remaining ties go by id, and

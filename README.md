@@ -96,8 +96,8 @@ For every plan that the planner returns, whatever the policy and the ladder:
 
 A week is *crowded* for a promise if too many owed promises are open in it, counting that one: two
 for its book, more than the cap for its author, or more at its level than there are ordinary slots
-that suit it. That's a loose limit on the look-ahead, since one rival can crowd many weeks. That the
-look-ahead brings forward the promises that need it is only tested.
+that suit it (or trial slots, if no ordinary one does). That's a loose limit on the look-ahead, since
+one rival can crowd many weeks. That it brings forward the promises that need it is only tested.
 
 Features at other levels can still matter in ways that aren't comparisons of readers. They set how
 long a book has waited, they use up a strong result, and they can earn a book a different level.
@@ -110,8 +110,10 @@ On random sites, some with every setting varied, and some heavily booked with co
 - By brute force: that as many due promises are kept as any lineup could keep, and that none is
   missed for one that opened later.
 - By trying every schedule: that the promises which could have run now, but were left to wait, all
-  have room later in ordinary slots. And where genres, the cap and repeated books don't come into
-  it, that no promise is pressing if all could wait.
+  have room later, and in ordinary slots if they could have had one now. And where genres, the cap
+  and repeated books don't come into it, that no promise is pressing if all could wait.
+- Over whole seasons with three promises: that all are kept if any schedule could keep them, and
+  that no newcomer loses a trial to one if the ordinary slots could keep them all.
 - Against a plain model of the week (src/model.tests): exactly which promises are pressing, the
   order of trials, of the rotation and of ties, and that books are moved whenever that makes room,
   so that a promise keeps a newcomer out of a trial slot only if it has nowhere else to go that

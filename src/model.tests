@@ -184,19 +184,38 @@ pub fn can_run_now(input: Input, queue: Queue, promise: Promise) -> Bool {
     and queue.refusal(ask_for(input, promise, :pressing_promise)) is none
 }
 
-// The promises that the later weeks have no slot for at all, or else no ordinary slot.
+pub fn ordinary_slots(input: Input) -> List<Slot> { input.slots.filter(slot => not slot.is_trial) }
+
+// Whether it can run now without leaving the newcomers fewer trial slots.
+pub fn can_run_in_ordinary_slot(input: Input, queue: Queue, promise: Promise) -> Bool {
+  var ordinary = Queue { slots: ordinary_slots(input), cap: input.weekly_cap }
+  ordinary.serve(queue.placed())
+  can_run_now(input, queue, promise) and can_run_now(input, ordinary, promise)
+}
+
+// The promises that the later weeks have no ordinary slot for, and this week has. Unless that's all
+// of them, those that the later weeks have no slot for at all go first.
 fn pressing(input: Input, queue: Queue) -> List<Ask> {
-  at_risk = left_over(input, queue, input.slots)
-  if at_risk.is_empty() {
-    left_over(input, queue, input.slots.filter(s => not s.is_trial))
-  } else {
-    at_risk
+  crowded_out = left_over(input, queue, ordinary_slots(input))
+  var now = copy queue, rescued = List<Ask>()
+  for promise in crowded_out {
+    if can_run_in_ordinary_slot(input, now, promise) {
+      ask = ask_for(input, promise, :pressing_promise)
+      now.serve([ask])
+      rescued.push(ask)
+    }
   }
+
+  at_risk = left_over(input, queue, input.slots)
+    .filter(promise => can_run_now(input, queue, promise))
+    .map(promise => ask_for(input, promise, :pressing_promise))
+  if rescued.size == crowded_out.size or at_risk.is_empty() { rescued } else { at_risk }
 }
 
 // Fills these slots in the later weeks, from the last week back. In each, the promises that can't
-// run now go first, then those that open latest, and then those that end latest.
-fn left_over(input: Input, queue: Queue, slots: [Slot]) -> List<Ask> {
+// run now go first, then those that would need a trial slot now, then those that open latest, and
+// then those that end latest.
+fn left_over(input: Input, queue: Queue, slots: [Slot]) -> List<Promise> {
   var left = still_to_keep(input, queue)
   last_week = left.map(promise => promise.last_week).max() else return []
   for week in reverse input.week + 1..=last_week {
@@ -204,7 +223,8 @@ fn left_over(input: Input, queue: Queue, slots: [Slot]) -> List<Ask> {
     line = left
       .filter(promise => promise.first_week <= week <= promise.last_week)
       .reversed()
-      .sorted_by(p => (can_run_now(input, queue, p), -max(p.first_week, input.week)))
+      .sorted_by(p => -max(p.first_week, input.week))
+      .sorted_by(p => (can_run_now(input, queue, p), can_run_in_ordinary_slot(input, queue, p)))
     later.serve(line.map(promise => ask_for(input, promise, :pressing_promise)))
     for at, turn in later.turns {
       if turn.refusal is none { left.retain(promise => promise != line[at]) }
@@ -212,8 +232,6 @@ fn left_over(input: Input, queue: Queue, slots: [Slot]) -> List<Ask> {
   }
 
   left
-    .filter(promise => can_run_now(input, queue, promise))
-    .map(promise => ask_for(input, promise, :pressing_promise))
 }
 
 fn waiting_since(input: Input, book: Book) -> Week {

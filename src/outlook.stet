@@ -9,8 +9,10 @@ import ./lineup { Lineup, Request }
 import ./promises { asks_early, asks_for }
 import ./site { Site }
 
-// `can_run_now` says whether this week's lineup could still admit it.
-type Pending { promise: Promise, request: Request, can_run_now: Bool }
+// What this week's lineup could still give a promise, from the worst to the best.
+type Offer = no_slot | trial_slot | ordinary_slot
+
+type Pending { promise: Promise, request: Request, offer: Offer }
 
 // Whether these promises, the request's own among them, are more than one week could keep: too many
 // for its book, for its author's cap, or for those of these slots that suit it.
@@ -61,23 +63,66 @@ pub fn pressing_requests(site: Site, owed: [Promise], lineup: Lineup) -> List<Re
   claim every request in result { is_for_a_pressing_promise(site.input, owed, request) }
 
   week = site.input.week
+  ordinary_slots = site.input.slots.filter(slot => not slot.is_trial)
+  room = Room(lineup, ordinary_slots)
   pending = promises.owed_after(owed, lineup, week)
     .filter(promise => promise.last_week > week)
     .map(promise => {
       request = promises.request_for(site, promise, :pressing_promise)
-      can_run_now = promise.first_week <= week and lineup.could_admit(request)
-      Pending { promise, request, can_run_now }
+      offer = if promise.first_week <= week { room.offer(request) } else { Offer.no_slot }
+      Pending { promise, request, offer }
     })
 
-  // A promise that will need a trial slot uses up its book and its author's cap like any other.
-  at_risk =
-    left_over(site, site.input.slots, owed, pending).filter(each_one => each_one.can_run_now)
-  if not at_risk.is_empty() { return at_risk.map(each_one => each_one.request) }
+  // It's best if the ordinary slots, now and later, keep every promise, so that no trial is lost.
+  crowded_out = left_over(site, ordinary_slots, owed, pending)
+  rescued = room.fit_in_ordinary_slots(crowded_out)
+  if rescued.size == crowded_out.size { return rescued }
 
-  // Counting on the trial slots would use up the newcomers' chances in later weeks.
-  left_over(site, site.input.slots.filter(slot => not slot.is_trial), owed, pending)
-    .filter(each_one => each_one.can_run_now)
-    .map(each_one => each_one.request)
+  // Otherwise the contracts come first. A promise that will need a trial slot uses up its book and
+  // its author's cap like any other, so the schedule is made again with all the slots.
+  at_risk =
+    left_over(site, site.input.slots, owed, pending).filter(each_one => each_one.offer != :no_slot)
+  if at_risk.is_empty() { rescued } else { at_risk.map(each_one => each_one.request) }
+}
+
+// This week's lineup, and beside it the same books in the ordinary slots alone, as far as they go.
+// A request that both admit doesn't push anyone into a trial slot, or need one itself.
+type Room { whole: Lineup, ordinary: Lineup }
+
+fn Room.new(lineup: Lineup, ordinary_slots: [Slot]) -> Room {
+  claim result.ordinary.slots == ordinary_slots
+
+  var ordinary = Lineup(ordinary_slots, lineup.cap)
+  for holder in lineup.holders {
+    if holder is some(request) { _ = ordinary.admit(request) }
+  }
+
+  Room { whole: lineup, ordinary }
+}
+
+fn Room.offer(self, request: Request) -> Offer {
+  claim if result == :ordinary_slot { @ordinary.slots.any(slot => request.fits(slot)) }
+
+  if not @whole.could_admit(request) { return :no_slot }
+  if @ordinary.could_admit(request) { :ordinary_slot } else { :trial_slot }
+}
+
+// The requests of those that can run now, one after another, without any more trial slots.
+fn Room.fit_in_ordinary_slots(take self, pending: [Pending]) -> List<Request> {
+  claim every request in result {
+    (old self).ordinary.slots.any(slot => request.fits(slot))
+      and any each_one in pending { each_one.request == request and each_one.offer != :no_slot }
+  }
+
+  var requests = List<Request>()
+  for each_one in pending {
+    if each_one.offer == :no_slot or @offer(each_one.request) != :ordinary_slot { continue }
+    _ = @whole.admit(each_one.request)
+    _ = @ordinary.admit(each_one.request)
+    requests.push(each_one.request)
+  }
+
+  requests
 }
 
 // Returns those that get none of these slots after this week, in the order that they were given.
@@ -91,13 +136,14 @@ fn left_over(site: Site, slots: [Slot], owed: [Promise], pending: [Pending]) -> 
 
   var is_scheduled = List.filled(pending.size, false)
 
-  // Going backward in time, the first to be served are those with the fewest earlier weeks to fall
-  // back on. Leaving out those that fit no slot means that every pass shortens the queue.
+  // Going backward in time, the first to be served are those with the least to fall back on: the
+  // worst offer this week, and then the fewest earlier weeks. Leaving out those that fit no slot
+  // means that every pass shortens the queue.
   var queue = List.filled_by(pending.size, at => at).reversed()
   prove every at in 0..pending.size { queue[pending.size - 1 - at] == at }
   queue.retain(at => slots.any(slot => pending[at].request.fits(slot)))
   queue.sort_by(
-    at => (pending[at].can_run_now, -max(pending[at].promise.first_week, site.input.week))
+    at => (Int(pending[at].offer), -max(pending[at].promise.first_week, site.input.week))
   )
 
   prove every at, each_one in pending {

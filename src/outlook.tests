@@ -3,7 +3,9 @@
 // trying every schedule, and know nothing of how it makes its own.
 import ./input { Book, Input, Name, Slot, Week }
 import ./lineup { Ground }
-import ./model { Ask, Queue, ask_for, can_run_now, still_to_keep }
+import ./model {
+  Ask, Queue, ask_for, can_run_in_ordinary_slot, can_run_now, ordinary_slots, still_to_keep,
+}
 import ./planner { Plan }
 import ./random_sites { booked_sites, three_promise_sites }
 import ./samples { book, feature, promise, slot, trial_slot, week_20 }
@@ -23,13 +25,9 @@ fn queue_of(input: Input, asks: [Ask]) -> Queue {
   queue
 }
 
-fn ordinary_slots(input: Input) -> List<Slot> {
-  input.slots.filter(each_slot => not each_slot.is_trial)
-}
-
-// Whether some schedule keeps all of these promises in the next three weeks' ordinary slots.
-fn can_all_wait(input: Input, promises: [Promise]) -> Bool {
-  week = Queue { slots: ordinary_slots(input), cap: input.weekly_cap }
+// Whether some schedule keeps all of these promises in these slots, in the next three weeks.
+fn can_all_wait(input: Input, slots: [Slot], promises: [Promise]) -> Bool {
+  week = Queue { slots: copy slots, cap: input.weekly_cap }
   can_add(input, promises, input.week + 1, List.filled(3, week))
 }
 
@@ -55,11 +53,14 @@ fn can_add(input: Input, promises: [Promise], start: Week, weeks: [Queue]) -> Bo
   false
 }
 
-test "the promises that are left to wait all have room later, outside the trial slots" (seed: u32) {
+test "the promises left to wait have room later, in slots as good as this week's" (seed: u32) {
   for input in booked_sites(seed) {
     queue = queue_of(input, placed_as(:due_promise, input) + placed_as(:pressing_promise, input))
     waiting = still_to_keep(input, queue).filter(p => can_run_now(input, queue, p))
-    expect can_all_wait(input, waiting)
+    expect can_all_wait(input, input.slots, waiting)
+
+    needing_no_trial = waiting.filter(p => can_run_in_ordinary_slot(input, queue, p))
+    expect can_all_wait(input, ordinary_slots(input), needing_no_trial)
   }
 }
 
@@ -79,7 +80,7 @@ fn with_only_slots_scarce(take input: Input) -> Input {
 test "where only slots are scarce, no promise is pressing if all could wait" (seed: u32) {
   for input in booked_sites(seed).map(with_only_slots_scarce) {
     queue = queue_of(input, placed_as(:due_promise, input))
-    if can_all_wait(input, still_to_keep(input, queue)) {
+    if can_all_wait(input, ordinary_slots(input), still_to_keep(input, queue)) {
       expect placed_as(:pressing_promise, input).is_empty()
     }
   }

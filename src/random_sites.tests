@@ -144,7 +144,7 @@ fn random_history(edit rng: random.Rng, input: Input, book: Book) -> List<Featur
 }
 
 fn random_promise(edit rng: random.Rng, input: Input, book: Book) -> Promise {
-  last_week = input.week + pick(edit rng, [-1, 0, 0, 0, 1, 1, 2, 3])
+  last_week = input.week + pick(edit rng, [-1, 0, 0, 0, 1, 1, 1, 2, 3])
   Promise {
     id: "p{input.promises.size}",
     book: book.id,

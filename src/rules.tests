@@ -7,7 +7,7 @@ import ./model {
   book_named, earning_rate, history, is_active, may_rotate, owed, rung, suits, whole_week,
 }
 import ./planner
-import ./random_sites { booked_sites, random_site, random_sites }
+import ./random_sites { booked_sites, random_site, random_sites, three_promise_sites }
 import ./report { Holder, Report, letter }
 import ./site { Site }
 
@@ -167,7 +167,7 @@ test "readers at other levels don't change who has a level's slots" (seed: u32) 
 }
 
 test "every round goes as it does in the plain model" (seed: u32) {
-  for input in random_sites(seed) + booked_sites(seed) {
+  for input in random_sites(seed) + booked_sites(seed) + three_promise_sites(seed) {
     report = report_for(input)
     expected = whole_week(input, report.lineup).placed()
     expect report.holders().size == expected.size
