@@ -57,6 +57,16 @@ test "an inactive book is told so" {
   expect reasons_for("b", input) == ["It has no chapters yet, so only a promise can place it."]
 }
 
+test "a stalled book with a strong result isn't told that it's in line" {
+  input = week_20([slot("s", "mid")], [book("a", chapter_weeks: [10]), book("b")], features: [
+    feature("a", "low", 12, 500),
+    feature("b", "low", 13, 1),
+  ])
+
+  expect reasons_for("a", input)[1]
+    .ends_with("That's a strong result, but it needs a new chapter to ask for level mid.")
+}
+
 test "a missed promise has its reason" {
   input = week_20(
     [slot("s", "top")],
