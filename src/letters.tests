@@ -161,3 +161,17 @@ fn promise_news(input: Input, unkept: [Promise], book: Book) -> List<Sentence> {
     phrases
   })
 }
+
+test "a book that's said to be in line for a level has a slot, or is told why not" (seed: u32) {
+  for input in random_sites(seed) {
+    site = Site(input)
+    for told in Report(site, planner.plan(site)).explanations.flat_map(each_one => each_one.books) {
+      for level in input.levels {
+        if told.slot is none
+            and told.reasons.any(reason => reason.contains("in line for level {level}.")) {
+          expect told.reasons.any(reason => reason.contains("its promotion to level {level}:"))
+        }
+      }
+    }
+  }
+}
