@@ -31,7 +31,10 @@ pub fn explain(site: Site, plan: Plan) -> List<Explanation> {
     }
 
     if not career.is_active { reasons.push(why_inactive(career, site.input.policy)) }
-    for assessment in plan.assessments.get(id) else [] { reasons.push(comparison(assessment)) }
+    for assessment in plan.assessments.get(id) else [] {
+      reasons.push(comparison(assessment, career.is_active))
+    }
+
     if why_not_compared(career, site.input) is some(reason) { reasons.push(reason) }
     reasons.extend(setbacks.get(id) else [])
     for outcome in outcomes.get(id) else [] { reasons.push(promise_news(outcome)) }
@@ -62,7 +65,7 @@ fn why_inactive(career: Career, policy: Policy) -> Text {
   "Its latest chapter, in week {latest}, is more than {limit} old, so only a promise can place it."
 }
 
-fn comparison(assessment: Assessment) -> Text {
+fn comparison(assessment: Assessment, is_active: Bool) -> Text {
   standing = assessment.standing
   score = standing.score
   result = "At level {score.level} in week {score.week}, it kept {share(score.readers)}"
@@ -72,7 +75,8 @@ fn comparison(assessment: Assessment) -> Text {
 
   verdict = match assessment.verdict {
     :not_strong => "That isn't a strong result."
-    :earned(level) => "That earns it a place in line for level {level}."
+    :earned(level) if is_active => "That earns it a place in line for level {level}."
+    :earned(level) => "That's a strong result, but it needs a new chapter to ask for level {level}."
     :rewarded => "It has been featured higher up since."
     :at_the_top => "That's a strong result, and there's no higher level."
   }

@@ -85,6 +85,8 @@ fn results(input: Input, book: Book) -> List<Sentence> {
         "no higher level"
       } else if result.is_rewarded {
         "featured higher up since"
+      } else if not is_active(input, book) {
+        "a new chapter to ask for level {input.levels[rung + 1]}."
       } else {
         "in line for level {input.levels[rung + 1]}."
       }
