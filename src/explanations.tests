@@ -87,3 +87,15 @@ test "a missed promise has its reason" {
     == "Promise b/top/2-20, of level top, ends this week, and couldn't be kept. "
       + "Please contact the editors."
 }
+
+test "a promise that's missed for another of the same book's has its reason" {
+  input = week_20(
+    [slot("s1", "mid"), slot("s2", "top")],
+    [book("a")],
+    [promise("a", "mid", 1, 20), promise("a", "top", 2, 20)],
+  )
+
+  expect reasons_for("a", input)[1]
+    == "It didn't get its promised slot at level top: "
+      + "a book can only have one slot a week, and it has one for another promise."
+}
