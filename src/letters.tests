@@ -177,3 +177,17 @@ test "a book that's said to be in line for a level has a slot, or is told why no
     }
   }
 }
+
+test "the author of a missed promise is told why" (seed: u32) {
+  for input in random_sites(seed) + booked_sites(seed) {
+    site = Site(input)
+    report = Report(site, planner.plan(site))
+    for told in report.explanations.flat_map(explanation => explanation.books) {
+      for missed in report.missed_promises.filter(promise => promise.book == told.book) {
+        expect told.reasons.any(
+          reason => reason.contains("promised slot at level {missed.level}: ")
+        )
+      }
+    }
+  }
+}
