@@ -105,7 +105,8 @@ fn why_not_compared(career: Career, input: Input) -> Text? {
   "Its feature in week {feature.week} isn't compared, since {cause}."
 }
 
-// A sentence for each request that was refused while its book still had no slot.
+// A sentence for each request that was refused while its book still had no slot, and for each
+// promise that's missed.
 fn setbacks_by_book(attempts: [Attempt], cap: Int) -> Map<Text, List<Text>> {
   var setbacks = Map<Text, List<Text>>(), line_lengths = Map<(Ground, Target), Int>()
   for attempt in attempts {
@@ -114,6 +115,8 @@ fn setbacks_by_book(attempts: [Attempt], cap: Int) -> Map<Text, List<Text>> {
     if attempt.refusal is none or attempt.refusal == :slots_taken { place_in_line += 1 }
 
     cause = match attempt.refusal else continue {
+      :already_placed if request.ground == :due_promise =>
+        "a book can only have one slot a week, and it has one for another promise"
       :already_placed => continue
       :no_such_slot => "there's no such slot for its genres this week"
       :at_cap => "your other books had reached your cap of {cap.with_noun("slot")} a week"

@@ -129,6 +129,7 @@ fn setbacks(queue: Queue, book: Book) -> List<Sentence> {
       .filter(other => other.ask.ground == ask.ground and other.ask.level == ask.level)
       .count(other => other.refusal is none or other.refusal == :slots_taken)
     cause: Text = match turn.refusal else continue {
+      :already_placed if ask.ground == :due_promise => "one slot a week"
       :already_placed => continue
       :no_such_slot => "no such slot"
       :at_cap => "your cap of {queue.cap} slot"

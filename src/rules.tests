@@ -226,6 +226,14 @@ test "every book is explained to its own author, truly, and to nobody else" (see
           }
       })
 
+      if reason.contains("one slot a week") {
+        expect report.holders().any(h => h.book == book.id and h.ground == :due_promise)
+        expect report.missed_promises.any(
+          p => p.book == book.id and reason.contains("level {p.level}:")
+        )
+        continue
+      }
+
       expect reason.contains("no such slot") == wanted.is_empty()
       if reason.contains("your cap") {
         expect report.holders().count(h => h.author == book.author and h.book != book.id)
