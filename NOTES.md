@@ -1,26 +1,42 @@
 # Notes
 
 ## Open questions
+- **Is it acceptable to miss a promise that a perfect schedule would have kept?** Here it can happen
+  with four promises or more, since the look-ahead tries one schedule. With a cap of 1 and one slot
+  at each level, promise the low slot to a and b1 by week 21 and to b2 by week 22, and the middle
+  one to b1 in week 21 or 22, where b1 and b2 are one author's. Week 20 goes to a, though b1 needed
+  it, and nobody is warned until week 22. The alternative is a full search, which can be very slow.
 - **What gives way when promises on their last week can't all be kept?** SPEC.md doesn't say. The
   cap and one book to a slot hold, as many promises as possible are kept, and the rest are reported.
 - **May a promise take a slot that's reserved for trials?** Here it may, since a trial is a
-  discretionary choice, but it only goes before a newcomer on its last week, or when the look-ahead
-  finds no room for it later. That goes for a promise that only trial slots suit, too.
+  discretionary choice. But it only goes before a newcomer if it's on its last week, or if the
+  look-ahead finds no room for it later. That goes for a promise that only trial slots suit, too.
 - **May a promise that could have waited go before a trial or a promotion?** Here it occasionally
   does, since the look-ahead tries one schedule. With two slots, a cap of 1 and two weeks left, four
   promises of which two are one author's could all wait, but one may be called pressing.
+  With four or more, one may also take a trial slot that a perfect schedule would have spared.
 - **Does a higher slot keep a promise of a lower one?** Here it doesn't. A promise names one level.
 - **Is a newcomer a book or an author?** Here it's a book that has never been featured, and books
   by authors who have never been featured go first.
 - **Should a slot stay empty if no book has earned its level?** Here it does, and the lineup says
   so. On a new site, only promises and trials fill the upper levels at first.
+- **May a book keep a high level with weak results?** Here it may, since a spare slot counts as a
+  recent feature there. A book that once had the top slot gets it again whenever nobody has earned
+  it or waited longer, even if it keeps no readers. The alternative is to demote it.
+- **Should books that tie for the best result be strong?** Here a tie beats nobody, so if three of
+  four books tie for first, none is promoted. The alternative is to count a tie as half a win.
+- **May one new author have two trials while another has none?** Here they may, up to the cap, if
+  their books have waited longer. The alternative is one trial for each author first.
+- **Should other projects be able to add the library?** Here its callers are modules in src/, and
+  everyone else uses the command. The alternative is to lay the folder out as a package.
 
 ## Rules that must always hold
 1. A slot holds one book, of a genre that it takes, and no book is in two slots.
 2. No author has more slots in a week than the cap.
 3. My promised feature, on its last week, never loses its place to a discretionary choice.
 4. My book's performance is only compared with books that were featured at the same level.
-5. A trial slot goes to a waiting newcomer before any other book, unless a promise needs it.
+5. A trial slot goes to a waiting newcomer before any other book, unless a promise that's due or
+   pressing has nowhere else to go that week.
 6. Nobody skips a rung: without a promise or a trial, a book climbs one level, by a strong result.
 7. Every author is told what happened to each of their books and promises, and the reason is true.
 8. A promise only earns a slot while it's owed and open. It's only called due on its last week, and
@@ -37,7 +53,7 @@
 - Any feature counts as a book's first chance, so a newcomer that gets a spare slot has no trial.
 - A book waits from its latest feature, or else from its first chapter. Remaining ties go by id, and
   the order in which books, promises and features are listed never matters.
-- A tie beats nobody, and a book has to beat at least one other to be strong.
+- A book has to beat at least one other to be strong.
 - A strong result earns one feature higher up, and expires with the look-back. Nobody is demoted.
 - A stalled book's result is still compared with the others'.
 - A chapter in a later week than the planned one doesn't count yet.

@@ -71,8 +71,9 @@ For every plan that the planner returns, whatever the policy and the ladder:
 - The promises that are owed are those left when each past feature, in order of week, keeps the one
   with the nearest deadline that it can. None is dropped without such a feature.
 - An owed promise on its last week gets a slot, unless no slot suits it, or other promises on their
-  last week have taken its book, its author's cap or every slot that suits it. If it gets none, it's
-  reported as missed. No promise is called kept this week unless its book has a slot at its level.
+  last week have taken its book, its author's cap or every slot that suits it.
+- If its book gets no slot at that level, such a promise is reported as missed. No promise is called
+  kept this week unless its book has a slot at its level.
 - Every book's ground is true of the input, so nobody skips a rung:
 
   | Ground | The book has |
@@ -118,16 +119,17 @@ On random sites, some with every setting varied, and some heavily booked with co
   order of trials, of the rotation and of ties, and that books are moved whenever that makes room,
   so that a promise keeps a newcomer out of a trial slot only if it has nowhere else to go that
   week.
-- That a promise which has its slot isn't reported as missed, and that lapsed ones are reported.
+- That a promise which has its slot isn't reported as missed, that one of this week's slots keeps
+  only one promise, and that lapsed ones are reported.
 - That each sentence of an explanation is true, that none is left out, and that none names another
   author's book.
 
 Reading and checking the input, the printed text and JSON, and the exit codes are tested by
 examples. Each move of a book between slots is checked at run time.
 
-The look-ahead is a quick estimate, which supposes that later weeks have this week's slots. When
-contracts book most of the slots for weeks on end, it can miss a promise that a perfect schedule
-would have kept. The miss is reported in that promise's last week. It can also call a promise
-pressing that a perfect schedule would have let wait.
+The look-ahead is a quick estimate, which supposes that later weeks have this week's slots. When as
+few as four promises compete for the same slots, books or caps, it can miss one that a perfect
+schedule would have kept. The miss is only reported in that promise's last week. It can also bring a
+promise forward, or give it a trial slot, when a perfect schedule wouldn't have.
 
 A site of 100,000 books, 200 slots and ten years of history takes about a second (test/large.py).
