@@ -99,3 +99,9 @@ test "a promise that's missed for another of the same book's has its reason" {
     == "It didn't get its promised slot at level top: "
       + "a book can only have one slot a week, and it has one for another promise."
 }
+
+test "a book's missed promises are explained in the order that they opened" {
+  promises = [promise("a", "mid", 1, 20), promise("a", "top", 2, 20), promise("a", "mid", 3, 20)]
+  reasons = reasons_for("a", week_20([slot("s", "mid")], [book("a")], promises))
+  expect reasons[1].contains("slot at level top: ") and reasons[2].contains("slot at level mid: ")
+}

@@ -143,7 +143,9 @@ pub fn ask_for(input: Input, promise: Promise, ground: Ground) -> Ask {
 pub fn whole_week(input: Input, lineup: [Entry]) -> Queue {
   var queue = Queue { slots: input.slots, cap: input.weekly_cap }
   due = owed(input).filter(promise => promise.last_week == input.week)
-  queue.serve(due.sorted_by(p => not wins(p, lineup)).map(p => ask_for(input, p, :due_promise)))
+  queue.serve(
+    due.sorted_by(p => not wins(p, due, lineup)).map(p => ask_for(input, p, :due_promise))
+  )
   loop {
     asks = pressing(input, queue)
     if asks.is_empty() { break }
@@ -160,13 +162,15 @@ pub fn whole_week(input: Input, lineup: [Entry]) -> Queue {
   queue
 }
 
-fn wins(promise: Promise, lineup: [Entry]) -> Bool {
-  lineup.any(entry => {
-    entry.level == promise.level
-      and entry.holder is some(h)
-      and h.book == promise.book
-      and h.ground == :due_promise
-  })
+// Of a book's promises at one level, only the first can win.
+fn wins(promise: Promise, due: [Promise], lineup: [Entry]) -> Bool {
+  due.first_where(p => p.book == promise.book and p.level == promise.level) == promise
+    and lineup.any(entry => {
+      entry.level == promise.level
+        and entry.holder is some(h)
+        and h.book == promise.book
+        and h.ground == :due_promise
+    })
 }
 
 // The promises with a later deadline that aren't kept by the promises in this queue.
