@@ -73,7 +73,8 @@ fn results(input: Input, book: Book) -> List<Sentence> {
       "At level {level} in week {own.week}, it kept {readers.kept} of {readers.reached} reader",
     ]
     if result.others > 0 {
-      phrases.push("beating {result.beaten} of {result.others} other book")
+      ties: Text = if result.tied > 0 { " and tying with {result.tied}" } else { "" }
+      phrases.push("beating {result.beaten}{ties} of {result.others} other book")
     }
 
     phrases.push(

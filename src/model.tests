@@ -57,16 +57,18 @@ fn rate(feature: Feature) -> F64 {
 }
 
 // How a feature compares with the other books' at its level.
-pub data Comparison { beaten: Int, others: Int, is_strong: Bool, is_rewarded: Bool }
+pub data Comparison { beaten: Int, tied: Int, others: Int, is_strong: Bool, is_rewarded: Bool }
 
 pub fn compared(input: Input, own: Feature) -> Comparison {
   level = rung(input, own.level)
   others = input.books.filter(b => b.id != own.book).filter_map(b => counted(input, b.id, level))
   beaten = others.count(other => rate(other) < rate(own))
+  tied = others.count(other => rate(other) == rate(own))
   Comparison {
     beaten,
+    tied,
     others: others.size,
-    is_strong: beaten > 0 and 100 * beaten >= input.policy.strong_percent * others.size,
+    is_strong: beaten > 0 and 100 * (beaten + tied) >= input.policy.strong_percent * others.size,
     is_rewarded: history(input, own.book)
       .any(f => f.week > own.week and rung(input, f.level) > level),
   }

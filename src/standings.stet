@@ -40,16 +40,27 @@ spec fn score_of(feature: Feature) -> Score {
   Score { book: feature.book, level: feature.level, week: feature.week, readers }
 }
 
-// How many of its rivals kept a smaller share of their readers.
+// Whether the first kept a larger share of its readers.
+spec fn beats(a: Score, b: Score) -> Bool {
+  a.readers.kept * b.readers.reached > b.readers.kept * a.readers.reached
+}
+
+spec fn ties(a: Score, b: Score) -> Bool {
+  a.readers.kept * b.readers.reached == b.readers.kept * a.readers.reached
+}
+
 pub spec fn beaten_among(rivals: [Score], score: Score) -> Int {
-  rivals.count(
-    other => score.readers.kept * other.readers.reached > other.readers.kept * score.readers.reached
-  )
+  rivals.count(other => beats(score, other))
+}
+
+// A score is one of its own `rivals`, and its tie with itself doesn't count.
+spec fn tied_among(rivals: [Score], score: Score) -> Int {
+  rivals.count(other => ties(score, other)) - 1
 }
 
 pub spec fn is_strong_among(rivals: [Score], score: Score, percent: Int) -> Bool {
-  beaten_among(rivals, score) >= 1
-    and 100 * beaten_among(rivals, score) >= percent * (rivals.size - 1)
+  beaten = beaten_among(rivals, score)
+  beaten >= 1 and 100 * (beaten + tied_among(rivals, score)) >= percent * (rivals.size - 1)
 }
 
 // Whether this is the standing of one of these scores among the rest.
@@ -80,6 +91,31 @@ pub proof fn other_levels_are_ignored(a: Input, b: Input, level: Str) {
   require a.features.filter(f => f.level == level) == b.features.filter(f => f.level == level)
 
   claim at_level(a, level) == at_level(b, level)
+}
+
+// A book that nobody beat is strong if it beat anyone, however many it ties with.
+pub proof fn the_best_are_strong(input: Input, level: Str) {
+  require input.features.all_distinct(feature => (feature.book, feature.week))
+
+  spec rivals = results_at(input, level)
+
+  claim every standing in at_level(input, level) {
+    if rivals.any(other => beats(standing.score, other))
+        and not rivals.any(other => beats(other, standing.score)) {
+      standing.is_strong
+    }
+  }
+}
+
+// Two books that kept the same share at a level are judged alike.
+pub proof fn equal_shares_are_judged_alike(input: Input, level: Str) {
+  require input.features.all_distinct(feature => (feature.book, feature.week))
+
+  claim every a in at_level(input, level) {
+    every b in at_level(input, level) {
+      if ties(a.score, b.score) { a.is_strong == b.is_strong }
+    }
+  }
 }
 
 fn latest_scores(features: [Feature], week: Week, policy: Policy) -> List<Score> {
