@@ -23,8 +23,6 @@
 - **May a book keep a high level with weak results?** Here it may, since a spare slot counts as a
   recent feature there. A book that once had the top slot gets it again whenever nobody has earned
   it or waited longer, even if it keeps no readers. The alternative is to demote it.
-- **Should books that tie for the best result be strong?** Here a tie beats nobody, so if three of
-  four books tie for first, none is promoted. The alternative is to count a tie as half a win.
 - **May one new author have two trials while another has none?** Here they may, up to the cap, if
   their books have waited longer. The alternative is one trial for each author first.
 - **Should other projects be able to add the library?** Here its callers are modules in src/, and
@@ -41,6 +39,8 @@
 7. Every author is told what happened to each of their books and promises, and the reason is true.
 8. A promise only earns a slot while it's owed and open. It's only called due on its last week, and
    pressing if rival promises crowd all of its later weeks.
+9. Whether my result is strong depends only on the results at its own level, and equal shares there
+   are judged alike.
 
 ## Other rules
 - Any feature of the promised book, at the promised level and within its weeks, keeps a promise,
@@ -53,7 +53,7 @@
 - Any feature counts as a book's first chance, so a newcomer that gets a spare slot has no trial.
 - A book waits from its latest feature, or else from its first chapter. Remaining ties go by id, and
   the order in which books, promises and features are listed never matters.
-- A book has to beat at least one other to be strong.
+- A letter says how many books a result ties with, if there are any, even if it beats none.
 - A strong result earns one feature higher up, and expires with the look-back. Nobody is demoted.
 - A stalled book's result is still compared with the others'.
 - A chapter in a later week than the planned one doesn't count yet.

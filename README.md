@@ -26,9 +26,9 @@ for another, but is never dropped.
 | open promise | promises that could still wait | nearest deadline |
 | rotation | any book, for spare slots at the lowest level, or up to the highest that it was recently at | top level first, then longest wait |
 
-A book is *strong* at a level if its latest result there kept a larger share of readers than those
-of at least half of the other books there. Only the first two rounds take a book that has no recent
-chapter.
+A book's result at a level is the share of readers that its latest compared feature there kept. It's
+*strong* if it beats or ties with at least half of the other books there, and beats at least one.
+Shares are compared exactly. Only the first two rounds take a book that has no recent chapter.
 
 ## The input
 demo/week.json is a whole example. Weeks are consecutive whole numbers, such as weeks since launch.
@@ -42,7 +42,7 @@ demo/week.json is a whole example. Weeks are consecutive whole numbers, such as 
 | `books` | `id`, `author`, `genres` and `chapter_weeks` |
 | `promises` | `id`, `book`, `level`, `first_week` and `last_week` |
 | `features` | earlier weeks' `book`, `level`, `week`, and once they're counted, `readers` with `reached` and `kept` |
-| `policy` | optional: `active_weeks` (4), the oldest that a latest chapter may be; `lookback_weeks` (12), how long a feature counts on the ladder; `min_readers` (100), the fewest reached that are compared; `strong_percent` (50), how many of the others a strong book beats |
+| `policy` | optional: `active_weeks` (4), the oldest that a latest chapter may be; `lookback_weeks` (12), how long a feature counts on the ladder; `min_readers` (100), the fewest reached that are compared; `strong_percent` (50), how many of the others a strong book beats or ties with |
 
 Nothing is saved. Add each week's lineup to `features`, which is how it knows who has had a trial
 and which promises were kept.
@@ -90,6 +90,8 @@ For every plan that the planner returns, whatever the policy and the ladder:
   suits it is held from that round or an earlier one.
 - Features at other levels make no difference to the comparisons at a level, and a promotion rests
   only on the comparisons one level down.
+- Equal shares at a level are judged alike. A book that nobody beat there is strong, if it beat
+  anyone.
 - Unless its author's cap or another slot of its own is in the way, a climber loses a slot to
   another climber only if that one beat at least as many books there. Likewise, an open promise
   loses a slot to another only if that one's deadline is at least as near.

@@ -81,7 +81,9 @@ fn comparison(assessment: Assessment, is_active: Bool) -> Text {
     :at_the_top => "That's a strong result, and there's no higher level."
   }
 
-  "{result}, beating {standing.beaten} of {standing.others.with_noun("other book")} there. {verdict}"
+  ties: Text = if standing.tied > 0 { " and tying with {standing.tied}" } else { "" }
+  others = standing.others.with_noun("other book")
+  "{result}, beating {standing.beaten}{ties} of {others} there. {verdict}"
 }
 
 fn share(readers: Readers) -> Text {

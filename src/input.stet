@@ -45,7 +45,7 @@ pub data Policy {
   active_weeks: Count = 4,       // how old a book's latest chapter may be
   lookback_weeks: Count = 12,    // how long a feature counts on the ladder
   min_readers: Positive = 100,   // a feature that reached fewer isn't compared
-  strong_percent: Percent = 50,  // how many of the others at its level a strong book has to beat
+  strong_percent: Percent = 50,  // how many of the others at its level a strong book beats or ties
 }
 
 // Whether a feature still counts on the ladder in this week.

@@ -6,8 +6,8 @@ import ./input { Feature, Input, Percent, Policy, Readers, Week }
 // A book's latest feature at a level, among those that are recent and reached enough readers.
 pub data Score { book: Text, level: Text, week: Week, readers: Readers }
 
-// How a score compares with those of the `others` at its level. A tie isn't `beaten`.
-pub data Standing { score: Score, beaten: Size, others: Size, is_strong: Bool }
+// How a score compares with those of the `others` at its level.
+pub data Standing { score: Score, beaten: Size, tied: Size, others: Size, is_strong: Bool }
 
 // The scores that are compared at a level. No other level's features come into it.
 pub spec fn results_at(input: Input, level: Text) -> [Score] {
@@ -18,6 +18,8 @@ spec fn results_of(features: [Feature], week: Week, policy: Policy) -> [Score] {
   claim every score in result {
     any f in features { f.book == score.book and f.level == score.level }
   }
+
+  claim every score in result { score.readers.reached >= 1 }
 
   features.filter(feature => is_result(feature, features, week, policy)).map(f => score_of(f))
 }
@@ -67,6 +69,7 @@ pub spec fn is_strong_among(rivals: [Score], score: Score, percent: Int) -> Bool
 pub spec fn Standing.is_true(self, rivals: [Score], percent: Int) -> Bool {
   rivals.has(@score)
     and @beaten == beaten_among(rivals, @score)
+    and @tied == tied_among(rivals, @score)
     and @others == rivals.size - 1
     and @is_strong == is_strong_among(rivals, @score, percent)
 }
@@ -104,6 +107,8 @@ pub proof fn the_best_are_strong(input: Input, level: Str) {
         and not rivals.any(other => beats(other, standing.score)) {
       standing.is_strong
     }
+  } by {
+    unbeaten_counts_all(rivals, standing.score)
   }
 }
 
@@ -116,12 +121,15 @@ pub proof fn equal_shares_are_judged_alike(input: Input, level: Str) {
       if ties(a.score, b.score) { a.is_strong == b.is_strong }
     }
   }
+
+  equal_shares_count_alike(results_at(input, level))
 }
 
 fn latest_scores(features: [Feature], week: Week, policy: Policy) -> List<Score> {
   spec is_sound = features.all_distinct(feature => (feature.book, feature.week))
 
   claim if is_sound { is_permutation(result, results_of(features, week, policy)) }
+  claim every score in result { score.readers.reached >= 1 }
 
   var latest = Map<Text, Score>()
   in_order = features.sorted_by(feature => feature.week)
@@ -171,23 +179,53 @@ fn latest_scores(features: [Feature], week: Week, policy: Policy) -> List<Score>
 }
 
 fn compare(scores: [Score], strong_percent: Percent) -> List<Standing> {
+  proved require every score in scores { score.readers.reached >= 1 }
+
   claim result.size == scores.size
   claim every at, standing in result {
     standing.score == scores[at] and standing.is_true(scores, strong_percent)
   }
 
-  scores.map(score => {
-    beaten = scores.count(other => kept_larger_share(score.readers, other.readers))
+  wins = scores.map(score => scores.count(other => kept_larger_share(score.readers, other.readers)))
+
+  // Books tie exactly when they beat the same number, so no pair has to be compared again.
+  draws = count_repeats(wins)
+  proof ties_beat_as_many(scores)
+  prove wins == scores.map(score => beaten_among(scores, score))
+  prove every at, score in scores { draws[at] == tied_among(scores, score) } by {
+    count_same(
+      scores,
+      other => ties(score, other),
+      other => beaten_among(scores, other) == wins[at],
+    )
+  }
+
+  List.filled_by(scores.size, at => {
+    beaten = wins[at]
+    tied = draws[at]
     others = scores.size - 1
 
-    // A book that has beaten nobody isn't strong, even if it was alone.
-    Standing {
-      score,
-      beaten,
-      others,
-      is_strong: beaten > 0 and beaten * 100 >= others * strong_percent,
-    }
+    // A book that has beaten nobody isn't strong, even if it was alone or all of them tie.
+    is_strong = beaten > 0 and (beaten + tied) * 100 >= others * strong_percent
+    Standing { score: scores[at], beaten, tied, others, is_strong }
   })
+}
+
+// For each number, how many of the others are the same.
+fn count_repeats(numbers: [Int]) -> List<Int> {
+  claim result.size == numbers.size
+  claim every at, repeats in result { repeats == numbers.count(other => other == numbers[at]) - 1 }
+
+  var counts = Map<Int, Int>()
+  for done, number in numbers {
+    invariant every n: Int {
+      (counts.get(n) else 0) == numbers[..done].count(other => other == n)
+    }
+
+    counts.increment(number)
+  }
+
+  numbers.map(number => (counts.get(number) else panic("every number was counted")) - 1)
 }
 
 // The fractions are cross-multiplied, so that no rounding makes or breaks a tie.

@@ -38,6 +38,18 @@ test "a tie beats nobody, and nor does a book that's alone at its level" {
   expect summary([feature("a", "low", 19, 900), feature("b", "top", 19, 1)]) == "a0/0"
 }
 
+test "ties count toward the percentage, once a book has beaten another" {
+  features = [
+    feature("a", "low", 19, 300),
+    feature("b", "low", 19, 30, 100),
+    feature("c", "low", 19, 1),
+    feature("d", "low", 19, 1),
+    feature("e", "low", 19, 301),
+  ]
+  expect summary(features, Policy { strong_percent: each(0, 75) }) == "a2/4* b2/4* c0/4 d0/4 e4/4*"
+  expect summary(features, Policy { strong_percent: 76 }) == "a2/4 b2/4 c0/4 d0/4 e4/4*"
+}
+
 test "only a book's latest counted feature is compared" {
   features = [
     Feature { book: "a", level: "low", week: 19 },

@@ -15,3 +15,83 @@ proof fn one_result_each(features: [Feature], week: Week, policy: Policy) {
   spec latest = features.filter(feature => is_result(feature, features, week, policy))
   prove latest.all_distinct(feature => (feature.book, feature.week))
 }
+
+proof fn unbeaten_counts_all(rivals: [Score], score: Score) {
+  claim if not rivals.any(other => beats(other, score)) {
+    beaten_among(rivals, score) + tied_among(rivals, score) == rivals.size - 1
+  }
+
+  if rivals.size > 0 { unbeaten_counts_all(rivals[..rivals.size - 1], score) }
+}
+
+proof fn equal_shares_count_alike(rivals: [Score]) {
+  require every score in rivals { score.readers.reached >= 1 }
+
+  claim every a in rivals {
+    every b in rivals {
+      if ties(a, b) {
+        beaten_among(rivals, a) == beaten_among(rivals, b)
+          and tied_among(rivals, a) == tied_among(rivals, b)
+      }
+    }
+  }
+
+  prove every a in rivals {
+    every b in rivals {
+      every other in rivals {
+        if ties(a, b) {
+          beats(a, other) == beats(b, other) and ties(a, other) == ties(b, other)
+        }
+      }
+    }
+  } by {
+    equal_shares_compare_alike(a, b, other)
+  }
+}
+
+proof fn equal_shares_compare_alike(a: Score, b: Score, other: Score) {
+  require a.readers.reached >= 1, b.readers.reached >= 1
+
+  claim if ties(a, b) {
+    beats(a, other) == beats(b, other) and ties(a, other) == ties(b, other)
+  }
+}
+
+proof fn ties_beat_as_many(rivals: [Score]) {
+  require every score in rivals { score.readers.reached >= 1 }
+
+  claim every a in rivals {
+    every b in rivals {
+      ties(a, b) == (beaten_among(rivals, a) == beaten_among(rivals, b))
+    }
+  }
+
+  equal_shares_count_alike(rivals)
+  prove every a in rivals {
+    every b in rivals {
+      if beats(a, b) { beaten_among(rivals, a) > beaten_among(rivals, b) }
+    }
+  } by {
+    larger_share_beats_more(rivals, a, b)
+  }
+}
+
+proof fn larger_share_beats_more(rivals: [Score], a: Score, b: Score) {
+  require a.readers.reached >= 1, b.readers.reached >= 1
+  require every score in rivals { score.readers.reached >= 1 }
+
+  claim if beats(a, b) {
+    beaten_among(rivals, a) >= beaten_among(rivals, b) + Int(rivals.has(b))
+  }
+
+  if rivals.last() is some(last) {
+    beating_is_transitive(a, b, last)
+    larger_share_beats_more(rivals[..rivals.size - 1], a, b)
+  }
+}
+
+proof fn beating_is_transitive(a: Score, b: Score, c: Score) {
+  require a.readers.reached >= 1, b.readers.reached >= 1, c.readers.reached >= 1
+
+  claim if beats(a, b) and beats(b, c) { beats(a, c) }
+}
