@@ -1,5 +1,5 @@
 // The owner's examples of fair turns, each with all that's printed for it.
-import ./input { Book, Input, Name, Policy, Week }
+import ./input { Book, Feature, Input, Name, Policy, Promise, Week }
 import ./planner
 import ./report { Report }
 import ./samples { feature, slot, week_20 }
@@ -114,6 +114,166 @@ test "ties count toward the whole percentage, but books that all tie aren't stro
     For ed, week 20
       elm: not featured
         At level new in week 13, it kept 100 of 1,000 readers (10.0%), beating 0 of 2 other books there. That isn't a strong result.
+        It didn't get a spare slot at level new: there's no such slot for its genres this week.
+
+    """
+}
+
+test "a spare slot goes to a good book before a weak one that has waited longer" {
+  input = Input {
+    ..empty_site(),
+    slots: [slot("banner", "front"), slot("sidebar", "new")],
+    books: [novel("ash"), novel("birch")],
+    features: [feature("ash", "front", 17, 1), feature("birch", "front", 18, 500)],
+  }
+
+  expect printed(input) == """
+    Week 20
+
+    SLOT     LEVEL  BOOK   AUTHOR  WHY
+    banner   front  birch  bo      rotation
+    sidebar  new    ash    ann     rotation
+
+    For ann, week 20
+      ash: featured in sidebar
+        Its turn came for a spare slot at level new.
+        At level front in week 17, it kept 1 of 1,000 readers (0.1%), beating 0 of 1 other book there. That isn't a strong result.
+        It didn't get a spare slot at level front: every slot that suits it was taken before its turn, at number 2 in line, where weak results go last.
+        It didn't get a spare slot at level shelf: there's no such slot for its genres this week.
+
+    For bo, week 20
+      birch: featured in banner
+        Its turn came for a spare slot at level front.
+        At level front in week 18, it kept 500 of 1,000 readers (50.0%), beating 1 of 1 other book there. That's a strong result, and there's no higher level.
+
+    """
+}
+
+test "a book with no compared result goes before the weak ones, which go by longest wait" {
+  input = Input {
+    ..empty_site(),
+    slots: [slot("banner", "front"), slot("carousel", "front")],
+    books: [novel("ash"), novel("birch"), novel("cedar", [3]), novel("dune"), novel("elm", [3])],
+    features: [
+      feature("ash", "front", 14, 50),
+      feature("birch", "front", 15, 100),
+      feature("cedar", "front", 16, 400),
+      feature("elm", "front", 17, 300),
+      Feature { book: "dune", level: "front", week: 19 },
+    ],
+  }
+
+  expect printed(input) == """
+    Week 20
+
+    SLOT      LEVEL  BOOK  AUTHOR  WHY
+    banner    front  dune  di      rotation
+    carousel  front  ash   ann     rotation
+
+    For ann, week 20
+      ash: featured in carousel
+        Its turn came for a spare slot at level front.
+        At level front in week 14, it kept 50 of 1,000 readers (5.0%), beating 0 of 3 other books there. That isn't a strong result.
+
+    For bo, week 20
+      birch: not featured
+        At level front in week 15, it kept 100 of 1,000 readers (10.0%), beating 1 of 3 other books there. That isn't a strong result.
+        It didn't get a spare slot at level front: every slot that suits it was taken before its turn, at number 3 in line, where weak results go last.
+        It didn't get a spare slot at level shelf: there's no such slot for its genres this week.
+        It didn't get a spare slot at level new: there's no such slot for its genres this week.
+
+    For cy, week 20
+      cedar: not featured
+        Its latest chapter, in week 3, is more than 4 weeks old, so only a promise can place it.
+        At level front in week 16, it kept 400 of 1,000 readers (40.0%), beating 3 of 3 other books there. That's a strong result, and there's no higher level.
+
+    For di, week 20
+      dune: featured in banner
+        Its turn came for a spare slot at level front.
+        Its feature in week 19 isn't compared, since its readers haven't been counted.
+
+    For ed, week 20
+      elm: not featured
+        Its latest chapter, in week 3, is more than 4 weeks old, so only a promise can place it.
+        At level front in week 17, it kept 300 of 1,000 readers (30.0%), beating 2 of 3 other books there. That's a strong result, and there's no higher level.
+
+    """
+}
+
+test "a weak result doesn't count at another level, or at the lowest" {
+  input = Input {
+    ..empty_site(),
+    slots: [slot("pick", "shelf"), slot("sidebar", "new")],
+    books: [novel("ash"), novel("birch"), novel("cedar"), novel("dune", [3])],
+    features: [
+      feature("cedar", "new", 12, 10),
+      feature("dune", "new", 13, 400),
+      feature("ash", "front", 15, 20),
+      feature("birch", "front", 16, 300),
+    ],
+  }
+
+  expect printed(input) == """
+    Week 20
+
+    SLOT     LEVEL  BOOK   AUTHOR  WHY
+    pick     shelf  ash    ann     rotation
+    sidebar  new    cedar  cy      rotation
+
+    For ann, week 20
+      ash: featured in pick
+        Its turn came for a spare slot at level shelf.
+        At level front in week 15, it kept 20 of 1,000 readers (2.0%), beating 0 of 1 other book there. That isn't a strong result.
+        It didn't get a spare slot at level front: there's no such slot for its genres this week.
+
+    For bo, week 20
+      birch: not featured
+        At level front in week 16, it kept 300 of 1,000 readers (30.0%), beating 1 of 1 other book there. That's a strong result, and there's no higher level.
+        It didn't get a spare slot at level front: there's no such slot for its genres this week.
+        It didn't get a spare slot at level shelf: every slot that suits it was taken before its turn, at number 2 in line.
+        It didn't get a spare slot at level new: every slot that suits it was taken before its turn, at number 2 in line.
+
+    For cy, week 20
+      cedar: featured in sidebar
+        Its turn came for a spare slot at level new.
+        At level new in week 12, it kept 10 of 1,000 readers (1.0%), beating 0 of 1 other book there. That isn't a strong result.
+
+    For di, week 20
+      dune: not featured
+        Its latest chapter, in week 3, is more than 4 weeks old, so only a promise can place it.
+        At level new in week 13, it kept 400 of 1,000 readers (40.0%), beating 1 of 1 other book there. That's a strong result, but it needs a new chapter to ask for level shelf.
+
+    """
+}
+
+test "a weak result doesn't cost a book its promise" {
+  input = Input {
+    ..empty_site(),
+    slots: [slot("banner", "front")],
+    books: [novel("ash"), novel("birch")],
+    promises: [
+      Promise { id: "contract-1", book: "ash", level: "front", first_week: 19, last_week: 20 },
+    ],
+    features: [feature("ash", "front", 17, 1), feature("birch", "front", 18, 500)],
+  }
+
+  expect printed(input) == """
+    Week 20
+
+    SLOT    LEVEL  BOOK  AUTHOR  WHY
+    banner  front  ash   ann     due promise
+
+    For ann, week 20
+      ash: featured in banner
+        It's at level front because a promise was on its last week.
+        At level front in week 17, it kept 1 of 1,000 readers (0.1%), beating 0 of 1 other book there. That isn't a strong result.
+        Promise contract-1, of level front, is kept this week.
+
+    For bo, week 20
+      birch: not featured
+        At level front in week 18, it kept 500 of 1,000 readers (50.0%), beating 1 of 1 other book there. That's a strong result, and there's no higher level.
+        It didn't get a spare slot at level front: every slot that suits it was taken before its turn, at number 1 in line.
+        It didn't get a spare slot at level shelf: there's no such slot for its genres this week.
         It didn't get a spare slot at level new: there's no such slot for its genres this week.
 
     """
