@@ -5,7 +5,7 @@ import ./careers { Career, are_true, is_active }
 import ./input { Book, Feature, Input }
 import ./lineup { Request }
 import ./site { Site, rung_of }
-import ./standings { Score, Standing, beaten_among, is_strong_among, results_at }
+import ./standings { Score, Standing, beaten_among, is_strong_among, is_weak_among, results_at }
 
 // What a standing is worth on the ladder.
 pub type Verdict =
@@ -74,6 +74,26 @@ pub spec fn is_due_a_spare_slot(input: Input, request: Request) -> Bool {
         and f.week >= input.week - input.policy.lookback_weeks
         and rung_of(input, f.level) >= rung_of(input, level)
     })
+}
+
+pub spec fn is_weak_at(input: Input, book: Text, level: Text) -> Bool {
+  rivals = results_at(input, level)
+  any score in rivals {
+    score.book == book and is_weak_among(rivals, score, input.policy.strong_percent)
+  }
+}
+
+// Whether a request may keep another from a spare slot. It has to have a stronger ground, or be for
+// a higher level, or be for the same one. Above the lowest, it may then only be weak if both are.
+pub spec fn may_go_before(input: Input, first: Request, second: Request) -> Bool {
+  if first.ground != :rotation { return true }
+  :level(own) = first.target else return false
+  :level(level) = second.target else return false
+  if own != level { return rung_of(input, own) > rung_of(input, level) }
+
+  rung_of(input, level) == 0
+    or not is_weak_at(input, first.book.id, level)
+    or is_weak_at(input, second.book.id, level)
 }
 
 // Whether these have every level that was earned, and no other.

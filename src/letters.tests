@@ -2,7 +2,7 @@
 import ./input { Book, Input, Promise }
 import ./model { Queue, book_named, compared, counted, history, is_active, is_recent, keep_one }
 import ./planner
-import ./random_sites { booked_sites, random_sites }
+import ./random_sites { booked_sites, veteran_sites, random_sites }
 import ./report { Entry, Report }
 import ./site { Site }
 
@@ -10,7 +10,7 @@ import ./site { Site }
 type Sentence = List<Text>
 
 test "each book is told all that happened to it, and nothing else" (seed: u32) {
-  for input in random_sites(seed, 10) + booked_sites(seed) {
+  for input in random_sites(seed, 10) + booked_sites(seed) + veteran_sites(seed) {
     site = Site(input)
     report = Report(site, planner.plan(site))
     queue = model.whole_week(input, report.lineup)
@@ -24,7 +24,7 @@ test "each book is told all that happened to it, and nothing else" (seed: u32) {
         + stalling(input, book)
         + results(input, book)
         + uncounted(input, book)
-        + setbacks(queue, book)
+        + setbacks(input, queue, book)
         + promise_news(input, unkept, book)
       expect told.reasons.size == expected.size
       for at, phrases in expected {
@@ -113,7 +113,7 @@ fn uncounted(input: Input, book: Book) -> List<Sentence> {
   [["week {latest.week} isn't compared", cause]]
 }
 
-fn setbacks(queue: Queue, book: Book) -> List<Sentence> {
+fn setbacks(input: Input, queue: Queue, book: Book) -> List<Sentence> {
   var sentences = List<Sentence>()
   for at, turn in queue.turns {
     ask = turn.ask
@@ -137,7 +137,9 @@ fn setbacks(queue: Queue, book: Book) -> List<Sentence> {
       :slots_taken => match ask.ground {
         :due_promise => "other promises on their last week"
         :pressing_promise | :open_promise => "every slot that suits it was taken."
-        :trial | :promotion | :rotation => "at number {ahead + 1} in line"
+        :rotation if model.goes_last(input, book, model.rung(input, level)) =>
+          "at number {ahead + 1} in line, where weak results go last."
+        :trial | :promotion | :rotation => "at number {ahead + 1} in line."
       }
     }
 

@@ -94,6 +94,18 @@ pub spec fn Lineup.respects(self, request: Request) -> Bool {
     }
 }
 
+// Whether a request has lost only to those that are `allowed` to go before it. Counting only their
+// slots, either its book has one, or its author's cap is used up, or all that it fits are taken.
+pub spec fn Lineup.yields_only_to(self, request: Request, allowed: fn(Request) -> Bool) -> Bool {
+  @holders.count(holder => holder is some(r) and allowed(r) and r.book.id == request.book.id) >= 1
+    or @holders.count(
+      holder => holder is some(r) and allowed(r) and r.book.author == request.book.author
+    ) >= @cap
+    or every at, slot in @slots {
+      if request.fits(slot) { @is_settled[at] and @holders[at] is some(r) and allowed(r) }
+    }
+}
+
 // Whether the winner holds a slot that the loser fits, though neither the loser's book nor its
 // author's cap stood in the loser's way.
 pub spec fn Lineup.prefers(self, winner: Request, loser: Request) -> Bool {

@@ -57,18 +57,27 @@ fn rate(feature: Feature) -> F64 {
 }
 
 // How a feature compares with the other books' at its level.
-pub data Comparison { beaten: Int, tied: Int, others: Int, is_strong: Bool, is_rewarded: Bool }
+pub data Comparison {
+  beaten: Int,
+  tied: Int,
+  others: Int,
+  is_strong: Bool,
+  is_weak: Bool,
+  is_rewarded: Bool,
+}
 
 pub fn compared(input: Input, own: Feature) -> Comparison {
   level = rung(input, own.level)
   others = input.books.filter(b => b.id != own.book).filter_map(b => counted(input, b.id, level))
   beaten = others.count(other => rate(other) < rate(own))
   tied = others.count(other => rate(other) == rate(own))
+  is_strong = beaten > 0 and 100 * (beaten + tied) >= input.policy.strong_percent * others.size
   Comparison {
     beaten,
     tied,
     others: others.size,
-    is_strong: beaten > 0 and 100 * (beaten + tied) >= input.policy.strong_percent * others.size,
+    is_strong,
+    is_weak: not is_strong and others.any(other => rate(other) > rate(own)),
     is_rewarded: history(input, own.book)
       .any(f => f.week > own.week and rung(input, f.level) > level),
   }
@@ -90,6 +99,11 @@ pub fn may_rotate(input: Input, book: Book, level: Int) -> Bool {
   has_been_there =
     history(input, book.id).any(f => is_recent(input, f) and rung(input, f.level) >= level)
   is_active(input, book) and (level == 0 or has_been_there)
+}
+
+// Whether the rotation at this level puts the book after the others.
+pub fn goes_last(input: Input, book: Book, level: Int) -> Bool {
+  level > 0 and counted(input, book.id, level) is some(own) and compared(input, own).is_weak
 }
 
 // A book's request for a level, or if it has none, for a trial slot.
@@ -271,5 +285,6 @@ fn open_promises(input: Input) -> List<Ask> {
 fn rotation(input: Input, waiting: [Book], level: Int) -> List<Ask> {
   waiting
     .filter(book => may_rotate(input, book, level))
+    .sorted_by(book => goes_last(input, book, level))
     .map(book => Ask { book, ground: :rotation, level: Text(input.levels[level]) })
 }

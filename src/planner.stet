@@ -95,6 +95,13 @@ pub fn plan(site: Site) -> Plan {
     }
   }
 
+  // Above the lowest level, no weak book has a spare slot that one which isn't could have had.
+  claim every loser: Request {
+    if ladder.is_due_a_spare_slot(site.input, loser) {
+      result.lineup.yields_only_to(loser, winner => ladder.may_go_before(site.input, winner, loser))
+    }
+  }
+
   week = site.input.week
   waiting = careers.by_longest_wait(site)
   assessments = ladder.assess(site, waiting)

@@ -111,6 +111,35 @@ fn three_promise_site(edit rng: random.Rng) -> Input {
   input
 }
 
+// Sites whose books nearly all have results, many of them equal, and compete for spare slots.
+pub fn veteran_sites(seed: u32) -> List<Input> {
+  var rng = random.new(seed)
+  List.filled_by(10, _ => veteran_site(edit rng))
+}
+
+fn veteran_site(edit rng: random.Rng) -> Input {
+  var input = week_20()
+  input.weekly_cap = 1 + rng.below(2)
+  input.policy.strong_percent = pick(edit rng, [0, 50, 50, 100])
+  for number in 0..2 + rng.below(6) {
+    genres = if rng.below(2) == 0 { pick(edit rng, genre_sets) } else { [] }
+    input.slots.push(Slot { id: "s{number}", level: pick(edit rng, input.levels), genres })
+  }
+
+  for number in 0..3 + rng.below(6) {
+    book = random_book(edit rng, input, "book{number.zero_pad(2)}")
+    for week in Set.of([10 + rng.below(10), 10 + rng.below(10)]) {
+      level = pick(edit rng, input.levels)
+      readers = Readers { reached: 100 * (1 + rng.below(2)), kept: 10 * rng.below(3) }
+      input.features.push(Feature { book: book.id, level, week, readers })
+    }
+
+    input.books.push(book)
+  }
+
+  input
+}
+
 fn pick<T: Copy>(edit rng: random.Rng, choices: [T]) -> T { choices[rng.below(choices.size)] }
 
 fn random_book(edit rng: random.Rng, input: Input, id: Name) -> Book {

@@ -4,10 +4,13 @@ import random
 import ./input { Book, Input, Promise, Readers, Slot }
 import ./lineup { Ground }
 import ./model {
-  book_named, earning_rate, history, is_active, may_rotate, owed, rung, suits, whole_week,
+  book_named, earning_rate, goes_last, history, is_active, may_rotate, owed, rung, suits,
+  whole_week,
 }
 import ./planner
-import ./random_sites { booked_sites, random_site, random_sites, three_promise_sites }
+import ./random_sites {
+  booked_sites, veteran_sites, random_site, random_sites, three_promise_sites,
+}
 import ./report { Holder, Report, letter }
 import ./site { Site }
 
@@ -149,6 +152,46 @@ fn check_climbers(input: Input) {
   }
 }
 
+// Returns how many times a weak book has a spare slot that suits a book which isn't weak there.
+fn check_weak_books(input: Input) -> Int {
+  report = report_for(input)
+  var contests = 0
+  for at, slot in input.slots {
+    level = rung(input, slot.level)
+    holder = report.lineup[at].holder else continue
+    if holder.ground != :rotation or not goes_last(input, book_named(input, holder.book), level) {
+      continue
+    }
+
+    // Neither a lower spare slot nor another weak book's is a reason to pass a book over.
+    earlier = report.lineup.filter_map(entry => {
+      h = try entry.holder
+      height = rung(input, entry.level)
+      is_weak = goes_last(input, book_named(input, h.book), level)
+      if h.ground != :rotation or height > level or (height == level and not is_weak) {
+        h
+      } else {
+        none
+      }
+    })
+
+    for book in input.books.filter(book => may_rotate(input, book, level) and suits(slot, book)) {
+      if goes_last(input, book, level) { continue }
+      contests += 1
+      expect earlier.any(h => h.book == book.id)
+        or earlier.count(h => h.author == book.author) == input.weekly_cap
+    }
+  }
+
+  contests
+}
+
+test "a weak book never has a spare slot that another book could have had" (seed: u32) {
+  for input in random_sites(seed) + veteran_sites(seed) { _ = check_weak_books(input) }
+}
+
+expect veteran_sites(0).sum(input => check_weak_books(input)) >= 5
+
 test "readers at other levels don't change who has a level's slots" (seed: u32) {
   for site in random_sites(seed) {
     for below in 0..site.levels.size - 1 {
@@ -167,7 +210,10 @@ test "readers at other levels don't change who has a level's slots" (seed: u32) 
 }
 
 test "every round goes as it does in the plain model" (seed: u32) {
-  for input in random_sites(seed) + booked_sites(seed) + three_promise_sites(seed) {
+  for input in random_sites(seed)
+      + booked_sites(seed)
+      + three_promise_sites(seed)
+      + veteran_sites(seed) {
     report = report_for(input)
     expected = whole_week(input, report.lineup).placed()
     expect report.holders().size == expected.size

@@ -65,6 +65,10 @@ pub spec fn is_strong_among(rivals: [Score], score: Score, percent: Int) -> Bool
   beaten >= 1 and 100 * (beaten + tied_among(rivals, score)) >= percent * (rivals.size - 1)
 }
 
+pub spec fn is_weak_among(rivals: [Score], score: Score, percent: Int) -> Bool {
+  not is_strong_among(rivals, score, percent) and any other in rivals { beats(other, score) }
+}
+
 // Whether this is the standing of one of these scores among the rest.
 pub spec fn Standing.is_true(self, rivals: [Score], percent: Int) -> Bool {
   rivals.has(@score)
