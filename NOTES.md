@@ -20,9 +20,6 @@
   by authors who have never been featured go first.
 - **Should a slot stay empty if no book has earned its level?** Here it does, and the lineup says
   so. On a new site, only promises and trials fill the upper levels at first.
-- **May a book keep a high level with weak results?** Here it may, since a spare slot counts as a
-  recent feature there. A book that once had the top slot gets it again whenever nobody has earned
-  it or waited longer, even if it keeps no readers. The alternative is to demote it.
 - **May one new author have two trials while another has none?** Here they may, up to the cap, if
   their books have waited longer. The alternative is one trial for each author first.
 - **Should other projects be able to add the library?** Here its callers are modules in src/, and
@@ -39,8 +36,10 @@
 7. Every author is told what happened to each of their books and promises, and the reason is true.
 8. A promise only earns a slot while it's owed and open. It's only called due on its last week, and
    pressing if rival promises crowd all of its later weeks.
-9. Whether my result is strong depends only on the results at its own level, and equal shares there
-   are judged alike.
+9. Whether my result is strong or weak depends only on the results at its own level, and equal
+   shares there are judged alike.
+10. Above the lowest level, a book with a weak result there never takes a spare slot that a book
+    without one could have had.
 
 ## Other rules
 - Any feature of the promised book, at the promised level and within its weeks, keeps a promise,
@@ -55,6 +54,10 @@
   the order in which books, promises and features are listed never matters.
 - A letter says how many books a result ties with, if there are any, even if it beats none.
 - A strong result earns one feature higher up, and expires with the look-back. Nobody is demoted.
+- A weak book still takes a spare slot that would otherwise stay empty. If it loses one because the
+  slots were taken, its letter says that weak results go last, except at the lowest level.
+- A result stays weak until it expires or the comparison changes. A later feature replaces it only
+  once that feature's readers are counted, and are enough to compare.
 - A stalled book's result is still compared with the others'.
 - A chapter in a later week than the planned one doesn't count yet.
 - Names are compared exactly, so two spellings of an author are two authors, with a cap each.

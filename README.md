@@ -24,11 +24,12 @@ for another, but is never dropped.
 | trial | books that have never been featured, for the trial slots | authors who have never been featured, then longest wait |
 | promotion | strong books, for the next level up | top level first, then the share of readers kept |
 | open promise | promises that could still wait | nearest deadline |
-| rotation | any book, for spare slots at the lowest level, or up to the highest that it was recently at | top level first, then longest wait |
+| rotation | any book, for spare slots at the lowest level, or up to the highest that it was recently at | top level first, weak results last (except at the lowest level), then longest wait |
 
 A book's result at a level is the share of readers that its latest compared feature there kept. It's
 *strong* if it beats or ties with at least half of the other books there, and beats at least one.
-Shares are compared exactly. Only the first two rounds take a book that has no recent chapter.
+It's *weak* if it isn't strong and another book there kept a larger share. Shares are compared
+exactly. Only the first two rounds take a book that has no recent chapter.
 
 ## The input
 demo/week.json is a whole example. Weeks are consecutive whole numbers, such as weeks since launch.
@@ -95,6 +96,10 @@ For every plan that the planner returns, whatever the policy and the ladder:
 - Unless its author's cap or another slot of its own is in the way, a climber loses a slot to
   another climber only if that one beat at least as many books there. Likewise, an open promise
   loses a slot to another only if that one's deadline is at least as near.
+- Above the lowest level, a book with a weak result there never has a spare slot that a book without
+  one could have had. If the slot suits such a book, then that book has a slot already, or its
+  author's cap is used up. Spare slots at lower levels don't count for that, and nor do those that
+  weak books hold at this one.
 - The `Report` has the plan's lineup.
 
 A week is *crowded* for a promise if too many owed promises are open in it, counting that one: two
@@ -118,7 +123,7 @@ On random sites, some with every setting varied, and some heavily booked with co
 - Over whole seasons with three promises: that all are kept if any schedule could keep them, and
   that no newcomer loses a trial to one if the ordinary slots could keep them all.
 - Against a plain model of the week (src/model.tests): exactly which promises are pressing, the
-  order of trials, of the rotation and of ties, and that books are moved whenever that makes room,
+  order of trials, of waits in the rotation and of ties, and that books are moved whenever that makes room,
   so that a promise keeps a newcomer out of a trial slot only if it has nowhere else to go that
   week.
 - That a promise which has its slot isn't reported as missed, that one of this week's slots keeps

@@ -5,7 +5,7 @@ import ./careers { Career }
 import ./input { Feature, Input, Policy, Readers }
 import ./ladder { Assessment }
 import ./lineup { Ground, Refusal, Request, Target }
-import ./planner { Attempt, Plan }
+import ./planner { Plan }
 import ./promises { Outcome }
 import ./site { Site }
 
@@ -18,7 +18,7 @@ pub data BookExplanation { book: Text, slot: Text?, reasons: List<Text> }
 
 // One explanation for each author, with the authors and their books in order of id.
 pub fn explain(site: Site, plan: Plan) -> List<Explanation> {
-  setbacks = setbacks_by_book(plan.attempts, site.input.weekly_cap)
+  setbacks = setbacks_by_book(site, plan)
   outcomes = plan.promises.group_by(outcome => outcome.promise.book)
 
   var by_author = Map<Text, List<BookExplanation>>()
@@ -109,9 +109,10 @@ fn why_not_compared(career: Career, input: Input) -> Text? {
 
 // A sentence for each request that was refused while its book still had no slot, and for each
 // promise that's missed.
-fn setbacks_by_book(attempts: [Attempt], cap: Int) -> Map<Text, List<Text>> {
+fn setbacks_by_book(site: Site, plan: Plan) -> Map<Text, List<Text>> {
+  cap = site.input.weekly_cap
   var setbacks = Map<Text, List<Text>>(), line_lengths = Map<(Ground, Target), Int>()
-  for attempt in attempts {
+  for attempt in plan.attempts {
     request = attempt.request
     edit place_in_line = line_lengths.get_or_insert((request.ground, request.target), 0)
     if attempt.refusal is none or attempt.refusal == :slots_taken { place_in_line += 1 }
@@ -122,6 +123,8 @@ fn setbacks_by_book(attempts: [Attempt], cap: Int) -> Map<Text, List<Text>> {
       :already_placed => continue
       :no_such_slot => "there's no such slot for its genres this week"
       :at_cap => "your other books had reached your cap of {cap.with_noun("slot")} a week"
+      :slots_taken if ladder.goes_last(site, plan.assessments, request) =>
+        "{why_taken(request.ground, place_in_line)}, where weak results go last"
       :slots_taken => why_taken(request.ground, place_in_line)
     }
 

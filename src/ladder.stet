@@ -96,9 +96,17 @@ pub spec fn may_go_before(input: Input, first: Request, second: Request) -> Bool
     or is_weak_at(input, second.book.id, level)
 }
 
-// Whether these have every level that was earned, and no other.
+pub spec fn is_weak_last(input: Input, line: [Request]) -> Bool {
+  every turn, later in line {
+    every earlier in line[..turn] { may_go_before(input, earlier, later) }
+  }
+}
+
+// Whether these have every level that was earned and every weak result, and no other.
 pub spec fn are_right(assessments: Map<Text, List<Assessment>>, input: Input) -> Bool {
-  are_earned(assessments, input) and are_complete_up_to(assessments, input, input.levels.size)
+  are_earned(assessments, input)
+    and are_complete_up_to(assessments, input, input.levels.size)
+    and show_weakness_below(assessments, input, input.levels.size)
 }
 
 // Each book's standings, at most one for each level, from the lowest up.
@@ -112,12 +120,17 @@ pub fn assess(site: Site, careers: [Career]) -> Map<Text, List<Assessment>> {
   for rung, level in site.input.levels {
     invariant are_earned(assessments, site.input)
     invariant are_complete_up_to(assessments, site.input, rung)
+    invariant show_weakness_below(assessments, site.input, rung)
 
     prove rung_of(site.input, level) == rung
     here = standings.at_level(site.input, level)
     for done, standing in here {
       invariant are_earned(assessments, site.input)
       invariant are_complete_up_to(assessments, site.input, rung)
+      invariant show_weakness_below(assessments, site.input, rung)
+      invariant every earlier in here[..done] {
+        if earlier.is_weak { records_weakness(assessments, earlier.score.book, level) }
+      }
 
       invariant if site.input.levels.get(rung + 1) is some(next) {
         every earlier in here[..done] {
@@ -226,15 +239,21 @@ fn climbers(
   })
 }
 
-// Spare slots go round the active books in the order of `careers`, whatever their results. The top
-// level is filled first.
-pub fn rotation_requests(site: Site, careers: [Career]) -> List<Request> {
-  proved require are_true(careers, site.input)
+// Spare slots go round the active books in the order of `careers`, except for those that go last.
+// The top level is filled first.
+pub fn rotation_requests(
+  site: Site,
+  careers: [Career],
+  assessments: Map<Text, List<Assessment>>,
+) -> List<Request> {
+  proved require are_true(careers, site.input) and are_right(assessments, site.input)
 
   claim every request in result { is_due_a_spare_slot(site.input, request) }
   claim every request: Request {
     if is_due_a_spare_slot(site.input, request) { result.has(request) }
   }
+
+  claim is_weak_last(site.input, result)
 
   var requests = List<Request>()
   for rung, level in reverse site.input.levels {
@@ -246,16 +265,43 @@ pub fn rotation_requests(site: Site, careers: [Career]) -> List<Request> {
       }
     }
 
+    invariant is_weak_last(site.input, requests)
+    invariant every request in requests {
+      request.target is :level(wanted) and rung_of(site.input, wanted) >= rung
+    }
+
     prove rung_of(site.input, level) == rung
-    requests.append(rotation_at(site, careers, rung))
+    line =
+      rotation_at(site, careers, rung).sorted_by(request => goes_last(site, assessments, request))
+    prove is_weak_last(site.input, line)
+    requests.append(line)
   }
 
   requests
 }
 
+// Whether this asks for a spare slot at a level where its book's result is weak. The lowest level
+// ignores results, so that everyone gets another chance.
+pub fn goes_last(site: Site, assessments: Map<Text, List<Assessment>>, request: Request) -> Bool {
+  claim if are_right(assessments, site.input) and request.target is :level(level) {
+    result
+      == (request.ground == :rotation
+        and rung_of(site.input, level) >= 1
+        and is_weak_at(site.input, request.book.id, level))
+  }
+
+  :level(level) = request.target else return false
+  request.ground == :rotation
+    and site.rung(level) > 0
+    and (assessments.get(request.book.id) else []).any(
+      assessment => assessment.standing.score.level == level and assessment.standing.is_weak
+    )
+}
+
 fn rotation_at(site: Site, careers: [Career], rung: Size) -> List<Request> {
   proved require are_true(careers, site.input) and rung < site.input.levels.size
 
+  claim every request in result { request.target == :level(site.input.levels[rung]) }
   claim every request in result { is_due_a_spare_slot(site.input, request) }
   claim every request: Request {
     if is_due_a_spare_slot(site.input, request)

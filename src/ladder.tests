@@ -18,6 +18,11 @@ fn promotions(site: Site) -> Text {
   summary(promotion_requests(site, waiting, assess(site, waiting)))
 }
 
+fn rotation(site: Site) -> Text {
+  waiting = careers.by_longest_wait(site)
+  summary(rotation_requests(site, waiting, assess(site, waiting)))
+}
+
 fn three_at(level: Name) -> List<Feature> {
   [feature("a", level, 15, 200), feature("b", level, 16, 300), feature("c", level, 17, 100)]
 }
@@ -54,6 +59,20 @@ test "the top level is filled first" {
 
 test "the rotation offers a book the levels up to the highest that it was recently at" {
   site = site_with([feature("a", "mid", 8), feature("b", "top", 7)], stalled: "d")
-  expect summary(rotation_requests(site, careers.by_longest_wait(site)))
-    == "a:mid b:low a:low c:low"
+  expect rotation(site) == "a:mid b:low a:low c:low"
+}
+
+test "weak results go last in the rotation at their own level, unless it's the lowest" {
+  features = [feature("a", "mid", 15, 2), feature("b", "mid", 16, 1), feature("c", "mid", 17, 3)]
+  expect rotation(site_with(features, stalled: "d")) == "a:mid c:mid b:mid a:low b:low c:low"
+
+  lowest = features.map(each_one => Feature { ..each_one, level: "low" })
+  expect rotation(site_with(lowest, stalled: "d")) == "a:low b:low c:low"
+}
+
+test "a weak result lasts until a later one is counted" {
+  features = [feature("a", "mid", 14, 1), feature("b", "mid", 16, 2)]
+  uncounted = Feature { book: "a", level: "mid", week: 15 }
+  expect rotation(site_with(features + [uncounted])).starts_with("b:mid a:mid")
+  expect rotation(site_with(features + [feature("a", "mid", 15, 2)])).starts_with("a:mid b:mid")
 }

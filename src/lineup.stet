@@ -106,6 +106,12 @@ pub spec fn Lineup.yields_only_to(self, request: Request, allowed: fn(Request) -
     }
 }
 
+// Whether this turn in a line has lost only to the turns before it, and to an earlier lineup.
+pub spec fn Lineup.has_served(self, earlier: Lineup, line: [Request], turn: Int) -> Bool {
+  line.get(turn) is some(request)
+    and @yields_only_to(request, other => earlier.holders.has(other) or line[..turn + 1].has(other))
+}
+
 // Whether the winner holds a slot that the loser fits, though neither the loser's book nor its
 // author's cap stood in the loser's way.
 pub spec fn Lineup.prefers(self, winner: Request, loser: Request) -> Bool {
@@ -149,6 +155,17 @@ spec fn Lineup.rearranges(self, earlier: Lineup) -> Bool {
   @slots == earlier.slots
     and @cap == earlier.cap
     and is_permutation(@holders, earlier.holders)
+    and every at in 0..@slots.size {
+      if earlier.is_settled[at] { @is_settled[at] and @holders[at] == earlier.holders[at] }
+    }
+}
+
+// Whether this is an earlier lineup with at most one more request, and its settled slots untouched.
+pub spec fn Lineup.adds_at_most(self, request: Request, earlier: Lineup) -> Bool {
+  @slots == earlier.slots
+    and @cap == earlier.cap
+    and (is_permutation(@holders, earlier.holders)
+      or is_permutation(@holders + [none], earlier.holders + [request]))
     and every at in 0..@slots.size {
       if earlier.is_settled[at] { @is_settled[at] and @holders[at] == earlier.holders[at] }
     }
@@ -202,7 +219,7 @@ pub fn Lineup.admit(edit self, request: Request) -> Refusal? {
     if (old self).respects(other) { @respects(other) }
   }
 
-  claim @builds_on(old self)
+  claim @builds_on(old self) and @adds_at_most(request, old self)
 
   if @find_book(request.book.id) is not none { return :already_placed }
   if not @slots.any(slot => request.fits(slot)) { return :no_such_slot }

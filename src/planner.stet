@@ -121,7 +121,10 @@ pub fn plan(site: Site) -> Plan {
   draft.run_round(:open_promise, open)
   prove draft.lineup.serves_in_order(open)
 
-  draft.run_round(:rotation, ladder.rotation_requests(site, waiting))
+  rotation = ladder.rotation_requests(site, waiting, assessments)
+  spec before_rotation = draft.lineup
+  draft.run_round(:rotation, rotation)
+  proof weak_books_never_win(site.input, before_rotation, draft.lineup, rotation)
 
   // Later rounds don't disturb the order in which a line was served.
   prove draft.lineup.serves_in_order(climbers) and draft.lineup.serves_in_order(open)
@@ -179,6 +182,8 @@ fn Draft.run_round(edit self, ground: Ground, requests: [Request]) {
     @lineup.serves_in_order(requests)
   }
 
+  claim every turn in 0..requests.size { @lineup.has_served(old @lineup, requests, turn) }
+
   for done, request in requests {
     invariant @lineup.builds_on(old @lineup)
     invariant every other: Request {
@@ -195,7 +200,15 @@ fn Draft.run_round(edit self, ground: Ground, requests: [Request]) {
       }
     }
 
+    invariant every turn in 0..done { @lineup.has_served(old @lineup, requests, turn) }
+
+    spec before = @lineup
     refusal = @lineup.admit(request)
+    prove every turn in 0..done { @lineup.has_served(old @lineup, requests, turn) } by {
+      stays_served(old @lineup, before, @lineup, request, requests, turn)
+    }
+
+    proof is_served(old @lineup, @lineup, requests, done)
     @attempts.push(Attempt { request, refusal })
   }
 }

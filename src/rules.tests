@@ -190,21 +190,37 @@ test "a weak book never has a spare slot that another book could have had" (seed
   for input in random_sites(seed) + veteran_sites(seed) { _ = check_weak_books(input) }
 }
 
-expect veteran_sites(0).sum(input => check_weak_books(input)) >= 5
+test "the veteran sites often give a weak book a spare slot that suits another" {
+  expect List.filled_by(30, seed => veteran_sites(u32(seed)).sum(check_weak_books)).sum() >= 100
+}
+
+// The same site, with new readers for every feature that isn't at one of these rungs.
+fn with_other_readers(input: Input, unchanged: [Int], seed: u32) -> Input {
+  var changed = copy input, rng = random.new(seed)
+  for edit feature in changed.features {
+    if not unchanged.has(rung(input, feature.level)) {
+      feature.readers = Readers { reached: 1000, kept: rng.below(1001) }
+    }
+  }
+
+  changed
+}
+
+fn holders_before_rotation(input: Input) -> List<Holder> {
+  report_for(input).holders().filter(h => h.ground != :rotation).sorted_by(h => h.book[..])
+}
 
 test "readers at other levels don't change who has a level's slots" (seed: u32) {
   for site in random_sites(seed) {
     for below in 0..site.levels.size - 1 {
       // Slots at other levels would compete for the same books, and for their authors' caps.
       input = Input { ..site, slots: site.slots.filter(s => rung(site, s.level) == below + 1) }
-      var changed = copy input, rng = random.new(seed)
-      for edit feature in changed.features {
-        if rung(input, feature.level) != below {
-          feature.readers = Readers { reached: 1000, kept: rng.below(1001) }
-        }
-      }
+      expect report_for(with_other_readers(input, [below, below + 1], seed)).lineup
+        == report_for(input).lineup
 
-      expect report_for(changed).lineup == report_for(input).lineup
+      // The level's own readers only decide its spare slots.
+      expect holders_before_rotation(with_other_readers(input, [below], seed))
+        == holders_before_rotation(input)
     }
   }
 }

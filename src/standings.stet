@@ -7,7 +7,14 @@ import ./input { Feature, Input, Percent, Policy, Readers, Week }
 pub data Score { book: Text, level: Text, week: Week, readers: Readers }
 
 // How a score compares with those of the `others` at its level.
-pub data Standing { score: Score, beaten: Size, tied: Size, others: Size, is_strong: Bool }
+pub data Standing {
+  score: Score,
+  beaten: Size,
+  tied: Size,
+  others: Size,
+  is_strong: Bool,
+  is_weak: Bool,  // it isn't strong, and another book kept a larger share
+}
 
 // The scores that are compared at a level. No other level's features come into it.
 pub spec fn results_at(input: Input, level: Text) -> [Score] {
@@ -66,7 +73,7 @@ pub spec fn is_strong_among(rivals: [Score], score: Score, percent: Int) -> Bool
 }
 
 pub spec fn is_weak_among(rivals: [Score], score: Score, percent: Int) -> Bool {
-  not is_strong_among(rivals, score, percent) and any other in rivals { beats(other, score) }
+  not is_strong_among(rivals, score, percent) and rivals.count(other => beats(other, score)) >= 1
 }
 
 // Whether this is the standing of one of these scores among the rest.
@@ -76,6 +83,7 @@ pub spec fn Standing.is_true(self, rivals: [Score], percent: Int) -> Bool {
     and @tied == tied_among(rivals, @score)
     and @others == rivals.size - 1
     and @is_strong == is_strong_among(rivals, @score, percent)
+    and @is_weak == is_weak_among(rivals, @score, percent)
 }
 
 pub fn at_level(input: Input, level: Str) -> List<Standing> {
@@ -112,7 +120,7 @@ pub proof fn the_best_are_strong(input: Input, level: Str) {
       standing.is_strong
     }
   } by {
-    unbeaten_counts_all(rivals, standing.score)
+    the_rest_are_better(rivals, standing.score)
   }
 }
 
@@ -122,7 +130,7 @@ pub proof fn equal_shares_are_judged_alike(input: Input, level: Str) {
 
   claim every a in at_level(input, level) {
     every b in at_level(input, level) {
-      if ties(a.score, b.score) { a.is_strong == b.is_strong }
+      if ties(a.score, b.score) { a.is_strong == b.is_strong and a.is_weak == b.is_weak }
     }
   }
 
@@ -204,6 +212,13 @@ fn compare(scores: [Score], strong_percent: Percent) -> List<Standing> {
     )
   }
 
+  prove every score in scores {
+    beaten_among(scores, score) + tied_among(scores, score)
+      == scores.size - 1 - scores.count(other => beats(other, score))
+  } by {
+    the_rest_are_better(scores, score)
+  }
+
   List.filled_by(scores.size, at => {
     beaten = wins[at]
     tied = draws[at]
@@ -211,7 +226,8 @@ fn compare(scores: [Score], strong_percent: Percent) -> List<Standing> {
 
     // A book that has beaten nobody isn't strong, even if it was alone or all of them tie.
     is_strong = beaten > 0 and (beaten + tied) * 100 >= others * strong_percent
-    Standing { score: scores[at], beaten, tied, others, is_strong }
+    is_weak = not is_strong and beaten + tied < others
+    Standing { score: scores[at], beaten, tied, others, is_strong, is_weak }
   })
 }
 

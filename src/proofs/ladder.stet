@@ -34,6 +34,36 @@ spec fn are_complete_up_to(
   }
 }
 
+spec fn records_weakness(
+  assessments: Map<Text, List<Assessment>>,
+  book: Text,
+  level: Text,
+) -> Bool {
+  assessments.get(book) is some(list) and any each_one in list {
+    each_one.standing.score.level == level and each_one.standing.is_weak
+  }
+}
+
+// Whether every result that these call weak is, and they have all the weak ones below this rung.
+spec fn show_weakness_below(
+  assessments: Map<Text, List<Assessment>>,
+  input: Input,
+  rung: Int,
+) -> Bool {
+  (every book, list in assessments {
+    every each_one in list {
+      if each_one.standing.is_weak { is_weak_at(input, book, each_one.standing.score.level) }
+    }
+  })
+    and every level in input.levels {
+      every book: Text {
+        if rung_of(input, level) < rung and is_weak_at(input, book, level) {
+          records_weakness(assessments, book, level)
+        }
+      }
+    }
+}
+
 spec fn Climber.is_true(self, input: Input) -> Bool {
   input.books.has(@book) and is_active(input, @book) and any score in rivals_for(input, @level) {
     score.book == @book.id

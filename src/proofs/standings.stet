@@ -16,12 +16,11 @@ proof fn one_result_each(features: [Feature], week: Week, policy: Policy) {
   prove latest.all_distinct(feature => (feature.book, feature.week))
 }
 
-proof fn unbeaten_counts_all(rivals: [Score], score: Score) {
-  claim if not rivals.any(other => beats(other, score)) {
-    beaten_among(rivals, score) + tied_among(rivals, score) == rivals.size - 1
-  }
+proof fn the_rest_are_better(rivals: [Score], score: Score) {
+  claim beaten_among(rivals, score) + tied_among(rivals, score)
+    == rivals.size - 1 - rivals.count(other => beats(other, score))
 
-  if rivals.size > 0 { unbeaten_counts_all(rivals[..rivals.size - 1], score) }
+  if rivals.size > 0 { the_rest_are_better(rivals[..rivals.size - 1], score) }
 }
 
 proof fn equal_shares_count_alike(rivals: [Score]) {
