@@ -1,5 +1,5 @@
 // The owner's examples of fair turns, each with all that's printed for it.
-import ./input { Book, Feature, Input, Name, Policy, Promise, Week }
+import ./input { Book, Feature, Input, Name, Policy, Promise, Slot, Week }
 import ./planner
 import ./report { Report }
 import ./samples { feature, slot, week_20 }
@@ -9,6 +9,10 @@ const authors: List<Name> = ["ann", "bo", "cy", "di", "ed"]
 
 fn empty_site() -> Input {
   Input { ..week_20(), levels: ["new", "shelf", "front"], genres: ["fantasy", "mystery"] }
+}
+
+fn debut(id: Name, genres: List<Name> = []) -> Slot {
+  Slot { id, level: "new", genres, is_trial: true }
 }
 
 // A book by the author who has its initial.
@@ -275,6 +279,96 @@ test "a weak result doesn't cost a book its promise" {
         It didn't get a spare slot at level front: every slot that suits it was taken before its turn, at number 1 in line.
         It didn't get a spare slot at level shelf: there's no such slot for its genres this week.
         It didn't get a spare slot at level new: there's no such slot for its genres this week.
+
+    """
+}
+
+test "two new authors have a trial each before either has two" {
+  input = Input {
+    ..empty_site(),
+    weekly_cap: 2,
+    slots: [debut("debut-1"), debut("debut-2")],
+    books: [novel("ash", [16]), novel("aspen", [17]), novel("birch", [18])],
+  }
+
+  expect printed(input) == """
+    Week 20
+
+    SLOT     LEVEL  BOOK   AUTHOR  WHY
+    debut-1  new    ash    ann     trial
+    debut-2  new    birch  bo      trial
+
+    For ann, week 20
+      ash: featured in debut-1
+        It has a newcomer's trial, at level new.
+      aspen: not featured
+        It didn't get a trial: every slot that suits it was taken before its turn, at number 3 in line.
+        It didn't get a spare slot at level new: every slot that suits it was taken before its turn, at number 1 in line.
+
+    For bo, week 20
+      birch: featured in debut-2
+        It has a newcomer's trial, at level new.
+
+    """
+}
+
+test "a refused turn isn't a trial, and numbers in line follow the turns" {
+  input = Input {
+    ..empty_site(),
+    weekly_cap: 3,
+    slots: [
+      debut("debut-1", ["fantasy"]),
+      debut("debut-2", ["fantasy"]),
+      debut("debut-3", ["fantasy"]),
+      debut("debut-4", ["fantasy"]),
+    ],
+    books: [
+      novel("alder", [10, 19], ["fantasy"]),
+      novel("ash", [11, 19], ["fantasy"]),
+      novel("aspen", [12, 19], ["fantasy"]),
+      novel("bay", [13, 19], ["mystery"]),
+      novel("beech", [14, 19], ["fantasy"]),
+      novel("birch", [15, 19], ["fantasy"]),
+      novel("cedar", [1], ["fantasy"]),
+      novel("clove", [9, 19], ["fantasy"]),
+    ],
+    features: [Feature { book: "cedar", level: "new", week: 2 }],
+  }
+
+  expect printed(input) == """
+    Week 20
+
+    SLOT     LEVEL  BOOK   AUTHOR  WHY
+    debut-1  new    alder  ann     trial
+    debut-2  new    beech  bo      trial
+    debut-3  new    clove  cy      trial
+    debut-4  new    ash    ann     trial
+
+    For ann, week 20
+      alder: featured in debut-1
+        It has a newcomer's trial, at level new.
+      ash: featured in debut-4
+        It has a newcomer's trial, at level new.
+      aspen: not featured
+        It didn't get a trial: every slot that suits it was taken before its turn, at number 6 in line.
+        It didn't get a spare slot at level new: every slot that suits it was taken before its turn, at number 1 in line.
+
+    For bo, week 20
+      bay: not featured
+        It didn't get a trial: there's no such slot for its genres this week.
+        It didn't get a spare slot at level new: there's no such slot for its genres this week.
+      beech: featured in debut-2
+        It has a newcomer's trial, at level new.
+      birch: not featured
+        It didn't get a trial: every slot that suits it was taken before its turn, at number 5 in line.
+        It didn't get a spare slot at level new: every slot that suits it was taken before its turn, at number 2 in line.
+
+    For cy, week 20
+      cedar: not featured
+        Its latest chapter, in week 1, is more than 4 weeks old, so only a promise can place it.
+        Its feature in week 2 isn't compared, since it's more than 12 weeks old.
+      clove: featured in debut-3
+        It has a newcomer's trial, at level new.
 
     """
 }
