@@ -2,7 +2,7 @@
 import ./input { Book, Input, Promise }
 import ./model { Queue, book_named, compared, counted, history, is_active, is_recent, keep_one }
 import ./planner
-import ./random_sites { booked_sites, veteran_sites, random_sites }
+import ./random_sites { booked_sites, newcomer_sites, random_sites, veteran_sites }
 import ./report { Entry, Report }
 import ./site { Site }
 
@@ -10,7 +10,8 @@ import ./site { Site }
 type Sentence = List<Text>
 
 test "each book is told all that happened to it, and nothing else" (seed: u32) {
-  for input in random_sites(seed, 10) + booked_sites(seed) + veteran_sites(seed) {
+  sites = random_sites(seed, 10) + booked_sites(seed) + veteran_sites(seed) + newcomer_sites(seed)
+  for input in sites {
     site = Site(input)
     report = Report(site, planner.plan(site))
     queue = model.whole_week(input, report.lineup)

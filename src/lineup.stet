@@ -182,6 +182,12 @@ pub spec fn Lineup.has_at_level(self, book: Text, level: Text) -> Bool {
   }
 }
 
+pub spec fn Lineup.has_trial(self, author: Text) -> Bool {
+  any holder in @holders {
+    holder is some(r) and r.ground == :trial and r.book.author == author
+  }
+}
+
 // The lineup as next week's input will record it, before its readers have been counted.
 pub fn Lineup.features(self, week: Week) -> List<Feature> {
   claim every feature in result {

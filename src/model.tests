@@ -150,6 +150,16 @@ pub fn Queue.serve(edit self, asks: [Ask]) {
   }
 }
 
+// Each turn goes to the first book whose author has been given the fewest trials.
+fn Queue.serve_trials(edit self, take line: List<Ask>) {
+  while not line.is_empty() {
+    given = @placed().filter(ask => ask.ground == :trial).map(ask => ask.book.author)
+    counts = line.map(ask => given.count(author => author == ask.book.author))
+    next = counts.find_where(count => count == counts.min()) else panic("the line isn't empty")
+    @serve([line.remove(next)])
+  }
+}
+
 pub fn ask_for(input: Input, promise: Promise, ground: Ground) -> Ask {
   Ask { book: book_named(input, promise.book), ground, level: Text(promise.level) }
 }
@@ -171,7 +181,7 @@ pub fn whole_week(input: Input, lineup: [Entry]) -> Queue {
   waiting = input.books
     .filter(book => is_active(input, book))
     .sorted_by(book => (waiting_since(input, book), book.id[..]))
-  queue.serve(trials(input, waiting))
+  queue.serve_trials(trials(input, waiting))
   for level in reverse 0..input.levels.size { queue.serve(promotions(input, waiting, level)) }
   queue.serve(open_promises(input))
   for level in reverse 0..input.levels.size { queue.serve(rotation(input, waiting, level)) }
@@ -254,7 +264,7 @@ fn left_over(input: Input, queue: Queue, slots: [Slot]) -> List<Promise> {
   left
 }
 
-fn waiting_since(input: Input, book: Book) -> Week {
+pub fn waiting_since(input: Input, book: Book) -> Week {
   latest_feature = history(input, book.id).max_by(feature => feature.week)
   latest_feature?.week else book.chapter_weeks.min() else panic("an active book has a chapter")
 }

@@ -35,6 +35,20 @@ pub spec fn is_founded(input: Input, owed: [Promise], request: Request) -> Bool 
   }
 }
 
+// The trials that were given, in order.
+spec fn trials_in(attempts: [Attempt]) -> [Request] {
+  attempts
+    .filter(attempt => attempt.request.ground == :trial and attempt.refusal is none)
+    .map(attempt => attempt.request)
+}
+
+spec fn is_first_trial(trials: [Request], request: Request) -> Bool {
+  any turn, trial in trials {
+    trial == request
+      and every earlier in trials[..turn] { earlier.book.author != request.book.author }
+  }
+}
+
 pub fn plan(site: Site) -> Plan {
   claim result.lineup.slots == site.input.slots and result.lineup.cap == site.input.weekly_cap
 
@@ -70,6 +84,18 @@ pub fn plan(site: Site) -> Plan {
     if request.ground != :pressing_promise
         and is_founded(site.input, promises.owed(site), request) {
       result.lineup.respects(request)
+    }
+  }
+
+  // No author's second trial has a slot that another author's first could have had.
+  claim every loser: Request {
+    every winner: Request {
+      if careers.is_due_a_trial(site.input, loser)
+          and not result.lineup.has_trial(loser.book.author)
+          and winner.ground == :trial
+          and result.lineup.prefers(winner, loser) {
+        is_first_trial(trials_in(result.attempts), winner)
+      }
     }
   }
 

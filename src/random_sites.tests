@@ -140,6 +140,32 @@ fn veteran_site(edit rng: random.Rng) -> Input {
   input
 }
 
+// Sites where three authors have many newcomers, and a few promises, for slots that are mostly
+// trial slots.
+pub fn newcomer_sites(seed: u32) -> List<Input> {
+  var rng = random.new(seed)
+  List.filled_by(10, _ => newcomer_site(edit rng))
+}
+
+fn newcomer_site(edit rng: random.Rng) -> Input {
+  var input = week_20()
+  input.weekly_cap = 2 + rng.below(3)
+  for number in 0..2 + rng.below(6) {
+    level = pick(edit rng, ladder[..2])
+    genres = pick(edit rng, genre_sets[..3])
+    input.slots.push(Slot { id: "s{number}", level, genres, is_trial: rng.below(5) > 0 })
+  }
+
+  for number in 0..3 + rng.below(8) {
+    book = random_book(edit rng, input, "book{number.zero_pad(2)}")
+    if rng.below(6) == 0 { input.features.append(random_history(edit rng, input, book)) }
+    if rng.below(6) == 0 { input.promises.push(random_promise(edit rng, input, book)) }
+    input.books.push(Book { ..book, author: "author{rng.below(3)}" })
+  }
+
+  input
+}
+
 fn pick<T: Copy>(edit rng: random.Rng, choices: [T]) -> T { choices[rng.below(choices.size)] }
 
 fn random_book(edit rng: random.Rng, input: Input, id: Name) -> Book {

@@ -4,12 +4,12 @@ import random
 import ./input { Book, Input, Promise, Readers, Slot }
 import ./lineup { Ground }
 import ./model {
-  book_named, earning_rate, goes_last, history, is_active, may_rotate, owed, rung, suits,
-  whole_week,
+  Ask, Queue, book_named, earning_rate, goes_last, history, is_active, may_rotate, owed, rung,
+  suits, waiting_since, whole_week,
 }
 import ./planner
 import ./random_sites {
-  booked_sites, veteran_sites, random_site, random_sites, three_promise_sites,
+  booked_sites, newcomer_sites, random_site, random_sites, three_promise_sites, veteran_sites,
 }
 import ./report { Holder, Report, letter }
 import ./site { Site }
@@ -96,6 +96,42 @@ test "only newcomers have trials, and only a promise takes a trial slot from one
       expect not newcomers.any(book => suits(slot, book) and is_passed_over(book, input, report))
     }
   }
+}
+
+// Takes away every author's second and later trials, which mustn't make room for anyone's first.
+// Returns how many newcomers that was tried for.
+fn check_first_trials(input: Input) -> Int {
+  var queue = Queue { slots: input.slots, cap: input.weekly_cap }, trials = List<Ask>()
+  for entry in report_for(input).lineup {
+    holder = entry.holder else continue
+    ask = Ask { book: book_named(input, holder.book), ground: holder.ground, level: entry.level }
+    if holder.ground == :trial { trials.push(Ask { ..ask, level: none }) }
+    if holder.ground is :due_promise | :pressing_promise { queue.serve([ask]) }
+  }
+
+  by_author = trials
+    .sorted_by(ask => (waiting_since(input, ask.book), ask.book.id[..]))
+    .group_by(ask => ask.book.author)
+  if by_author.size == trials.size { return 0 }
+  for _, asks in by_author { queue.serve(asks[..1]) }
+
+  left_out = input.books.filter(book => {
+    is_active(input, book) and history(input, book.id).is_empty() and not by_author.has(book.author)
+  })
+
+  for book in left_out {
+    expect queue.refusal(Ask { book, ground: :trial, level: none }) is not none
+  }
+
+  left_out.size
+}
+
+test "no author's second trial has a slot that another author's first could have had" (seed: u32) {
+  for input in random_sites(seed) + newcomer_sites(seed) { _ = check_first_trials(input) }
+}
+
+test "the newcomer sites often give one author two trials and another none" {
+  expect List.filled_by(30, seed => newcomer_sites(u32(seed)).sum(check_first_trials)).sum() >= 20
 }
 
 test "nobody skips a rung" (seed: u32) {
@@ -229,7 +265,8 @@ test "every round goes as it does in the plain model" (seed: u32) {
   for input in random_sites(seed)
       + booked_sites(seed)
       + three_promise_sites(seed)
-      + veteran_sites(seed) {
+      + veteran_sites(seed)
+      + newcomer_sites(seed) {
     report = report_for(input)
     expected = whole_week(input, report.lineup).placed()
     expect report.holders().size == expected.size
