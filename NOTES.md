@@ -20,8 +20,6 @@
   by authors who have never been featured go first.
 - **Should a slot stay empty if no book has earned its level?** Here it does, and the lineup says
   so. On a new site, only promises and trials fill the upper levels at first.
-- **May one new author have two trials while another has none?** Here they may, up to the cap, if
-  their books have waited longer. The alternative is one trial for each author first.
 - **Should other projects be able to add the library?** Here its callers are modules in src/, and
   everyone else uses the command. The alternative is to lay the folder out as a package.
 
@@ -40,6 +38,7 @@
    shares there are judged alike.
 10. Above the lowest level, a book with a weak result there never takes a spare slot that a book
     without one could have had.
+11. No author's second trial takes a slot that another author's first trial could have had.
 
 ## Other rules
 - Any feature of the promised book, at the promised level and within its weeks, keeps a promise,
@@ -48,6 +47,10 @@
   editors extend or remove it.
 - The look-ahead gives later weeks this week's cap. A promise that would need a trial slot later is
   brought forward if it can have an ordinary slot now.
+- Neither a refused turn nor a slot that's given for a promise counts as one of an author's trials.
+  Numbers in line follow the order in which the turns were taken.
+- An author may have several trials, up to the cap, in slots that nobody's first trial could use.
+  That holds even if their own first trial took the only slot that suited another author.
 - A trial slot that no waiting newcomer can use goes to the later rounds.
 - Any feature counts as a book's first chance, so a newcomer that gets a spare slot has no trial.
 - A book waits from its latest feature, or else from its first chapter. Remaining ties go by id, and

@@ -21,7 +21,7 @@ for another, but is never dropped.
 |-|-|-|
 | due promise | promises on their last week | so as to keep the most, favoring those that opened first |
 | pressing promise | promises that the later weeks seem to have no room for | nearest deadline |
-| trial | books that have never been featured, for the trial slots | authors who have never been featured, then longest wait |
+| trial | books that have never been featured, for the trial slots | authors with the fewest trials so far this week, then those who have never been featured, then longest wait |
 | promotion | strong books, for the next level up | top level first, then the share of readers kept |
 | open promise | promises that could still wait | nearest deadline |
 | rotation | any book, for spare slots at the lowest level, or up to the highest that it was recently at | top level first, weak results last (except at the lowest level), then longest wait |
@@ -89,6 +89,8 @@ For every plan that the planner returns, whatever the policy and the ladder:
 - A book that has any of those grounds, other than a pressing promise, never loses to a later round.
   If it has no slot by the end of its round, then its author's cap is used up, or every slot that
   suits it is held from that round or an earlier one.
+- If a newcomer's author gets no trial, then every trial in a slot that suits it is its own author's
+  first of the week, unless promises had already placed the newcomer or used up its author's cap.
 - Features at other levels make no difference to the comparisons at a level, and a promotion rests
   only on the comparisons one level down.
 - Equal shares at a level are judged alike. A book that nobody beat there is strong, if it beat
@@ -114,9 +116,12 @@ The proofs start from a `Site` and end at the `Report`. They cover the calls tha
 say that the planner never panics or always finishes.
 
 ## What's only tested
-On random sites, some with every setting varied, and some heavily booked with contracts:
+On random sites, some with every setting varied, and some crowded with contracts, newcomers or
+results:
 - By brute force: that as many due promises are kept as any lineup could keep, and that none is
   missed for one that opened later.
+- That an author with no trial couldn't have had one if every second trial were taken away, even by
+  moving the other books.
 - By trying every schedule: that the promises which could have run now, but were left to wait, all
   have room later, and in ordinary slots if they could have had one now. And where genres, the cap
   and repeated books don't come into it, that no promise is pressing if all could wait.

@@ -43,10 +43,7 @@ spec fn trials_in(attempts: [Attempt]) -> [Request] {
 }
 
 spec fn is_first_trial(trials: [Request], request: Request) -> Bool {
-  any turn, trial in trials {
-    trial == request
-      and every earlier in trials[..turn] { earlier.book.author != request.book.author }
-  }
+  trials.filter(trial => trial.book.author == request.book.author).first() == request
 }
 
 pub fn plan(site: Site) -> Plan {
@@ -137,7 +134,12 @@ pub fn plan(site: Site) -> Plan {
   due = promises.due_requests(site, owed)
   draft.run_round(:due_promise, contest.winners_first(due, site.input.slots, site.input.weekly_cap))
   draft.run_pressing_rounds(site, owed)
-  draft.run_round(:trial, careers.trial_requests(site, waiting))
+
+  newcomers = careers.trial_requests(site, waiting)
+  draft.run_trial_round(newcomers)
+  spec after_trials = draft
+  prove every request in due { draft.lineup.respects(request) }
+  prove draft.is_founded(site.input, owed)
 
   climbers = ladder.promotion_requests(site, waiting, assessments)
   draft.run_round(:promotion, climbers)
@@ -153,6 +155,9 @@ pub fn plan(site: Site) -> Plan {
   proof weak_books_never_win(site.input, before_rotation, draft.lineup, rotation)
 
   // Later rounds don't disturb the order in which a line was served.
+  proof first_trials_stay_first(after_trials, draft, newcomers)
+  prove every request in due { draft.lineup.respects(request) }
+  prove draft.is_founded(site.input, owed)
   prove draft.lineup.serves_in_order(climbers) and draft.lineup.serves_in_order(open)
   proof weaker_climbers_never_win(site.input, draft.lineup, climbers)
 
@@ -174,6 +179,7 @@ fn Draft.run_pressing_rounds(edit self, site: Site, owed: [Promise]) {
 
   claim @lineup.slots == old @lineup.slots and @lineup.cap == old @lineup.cap
   claim @lineup.has_none_weaker(:pressing_promise)
+  claim trials_in(@attempts) == trials_in(old @attempts)
   claim every other: Request {
     if @lineup.holders.has(other) {
       (old @lineup).holders.has(other) or outlook.is_for_a_pressing_promise(site.input, owed, other)
@@ -191,19 +197,68 @@ fn Draft.run_pressing_rounds(edit self, site: Site, owed: [Promise]) {
   }
 }
 
+// The next turn always goes to an author who has been given the fewest trials. So this goes round
+// the line in laps, each of which gives an author at most one.
+fn Draft.run_trial_round(edit self, newcomers: [Request]) {
+  proved require @has_no_trials()
+  proved require every request in newcomers { request.ground == :trial }
+
+  claim @follows(old self, newcomers) and @lineup.has_none_weaker(:trial)
+  claim every request in newcomers { @lineup.respects(request) }
+  claim @puts_first_trials_first(newcomers)
+
+  var line = @run_trial_lap(newcomers)
+  while not line.is_empty() {
+    invariant @follows(old self, newcomers)
+    invariant every request in line { newcomers.has(request) }
+    invariant every request in newcomers { @lineup.respects(request) or line.has(request) }
+    invariant @puts_first_trials_first(newcomers)
+
+    spec before = self
+    line = @run_trial_lap(line)
+    proof first_trials_stay_first(before, self, newcomers)
+  }
+}
+
+// Returns the requests that wait for the next lap, because their authors got a trial in this one.
+fn Draft.run_trial_lap(edit self, line: [Request]) -> List<Request> {
+  proved require @lineup.has_none_weaker(:trial)
+  proved require every request in line { request.ground == :trial }
+
+  claim @follows(old self, line) and @lineup.has_none_weaker(:trial)
+  claim every request in line { @lineup.respects(request) or result.has(request) }
+  claim every request in result { line.has(request) and @lineup.has_trial(request.book.author) }
+  claim if (old self).has_no_trials() { @has_only_first_trials() }
+
+  var served = Set<Text>(), next_lap = List<Request>()
+  for done, request in line {
+    invariant @follows(old self, line) and @lineup.has_none_weaker(:trial)
+    invariant every earlier in line[..done] { @lineup.respects(earlier) or next_lap.has(earlier) }
+    invariant every author in served { @lineup.has_trial(author) }
+    invariant every later in next_lap { line.has(later) and served.has(later.book.author) }
+    invariant if (old self).has_no_trials() {
+      @has_only_first_trials()
+        and every trial in trials_in(@attempts) { served.has(trial.book.author) }
+    }
+
+    if served.has(request.book.author) {
+      next_lap.push(request)
+    } else if @take_turn(request) {
+      served.add(request.book.author)
+    }
+  }
+
+  next_lap
+}
+
 fn Draft.run_round(edit self, ground: Ground, requests: [Request]) {
   // Rounds can't be run out of order.
   proved require @lineup.has_none_weaker(ground)
   proved require every request in requests { request.ground == ground }
 
-  claim @lineup.slots == old @lineup.slots and @lineup.cap == old @lineup.cap
-  claim @lineup.has_none_weaker(ground)
-  claim every other: Request {
-    if @lineup.holders.has(other) { (old @lineup).holders.has(other) or requests.has(other) }
-  }
-
+  claim @follows(old self, requests) and @lineup.has_none_weaker(ground)
   claim every request in requests { @lineup.respects(request) }
-  claim @lineup.builds_on(old @lineup)
+  claim if ground != :trial { trials_in(@attempts) == trials_in(old @attempts) }
   claim if every holder in old @lineup.holders { holder?.ground != ground } {
     @lineup.serves_in_order(requests)
   }
@@ -211,7 +266,7 @@ fn Draft.run_round(edit self, ground: Ground, requests: [Request]) {
   claim every turn in 0..requests.size { @lineup.has_served(old @lineup, requests, turn) }
 
   for done, request in requests {
-    invariant @lineup.builds_on(old @lineup)
+    invariant @follows(old self, requests)
     invariant every other: Request {
       if @lineup.holders.has(other) {
         (old @lineup).holders.has(other) or requests[..done].has(other)
@@ -229,12 +284,28 @@ fn Draft.run_round(edit self, ground: Ground, requests: [Request]) {
     invariant every turn in 0..done { @lineup.has_served(old @lineup, requests, turn) }
 
     spec before = @lineup
-    refusal = @lineup.admit(request)
+    _ = @take_turn(request)
     prove every turn in 0..done { @lineup.has_served(old @lineup, requests, turn) } by {
       stays_served(old @lineup, before, @lineup, request, requests, turn)
     }
 
     proof is_served(old @lineup, @lineup, requests, done)
-    @attempts.push(Attempt { request, refusal })
   }
+}
+
+// Returns whether the book was placed.
+fn Draft.take_turn(edit self, request: Request) -> Bool {
+  claim @follows(old self, [request]) and @lineup.adds_at_most(request, old @lineup)
+  claim if (old @lineup).has_none_weaker(request.ground) { @lineup.respects(request) }
+  claim @lineup.holders.has(request) == (result or (old @lineup).holders.has(request))
+  claim trials_in(@attempts)
+    == if result and request.ground == :trial {
+      trials_in(old @attempts) + [request]
+    } else {
+      trials_in(old @attempts)
+    }
+
+  refusal = @lineup.admit(request)
+  @attempts.push(Attempt { request, refusal })
+  refusal is none
 }

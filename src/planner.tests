@@ -90,6 +90,28 @@ test "an author's first chance comes before another author's second book" {
     == "b:trial"
 }
 
+test "a slot that's given for a promise isn't one of its author's trials" {
+  books = [book("a1"), book("a2"), book("b", chapter_weeks: [19])]
+  input = week_20([trial_slot("t1"), trial_slot("t2")], books, [promise("a1", "low", 20, 20)])
+  expect lineup_of(Input { ..input, weekly_cap: 2 }) == "a1:due_promise a2:trial"
+}
+
+test "trials go round the authors for as long as the slots and the cap allow" {
+  slots = ["t1", "t2", "t3", "t4", "t5", "t6", "t7"].map(id => trial_slot(id))
+  input = week_20(slots, ["a1", "a2", "a3", "a4", "b1", "b2", "c"].map(id => book(id)))
+  expect lineup_of(Input { ..input, weekly_cap: 3 })
+    == "a1:trial b1:trial c:trial a2:trial b2:trial a3:trial -"
+}
+
+test "an author's first trial can take the only slot that suits another's, and they have a second" {
+  input = week_20(
+    [trial_slot("t1", ["fantasy"]), trial_slot("t2", ["romance"])],
+    [book("a1", ["fantasy"]), book("a2", ["romance"]), book("b", ["fantasy"])],
+  )
+
+  expect lineup_of(Input { ..input, weekly_cap: 2 }) == "a1:trial a2:trial"
+}
+
 test "a newcomer needs a chapter in the last four weeks, and a scheduled one doesn't count" {
   expect lineup_of(week_20([trial_slot("t")], [book("a", chapter_weeks: [each(16, 20)])]))
     == "a:trial"

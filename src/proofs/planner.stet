@@ -51,3 +51,70 @@ proof fn is_served(start: Lineup, lineup: Lineup, line: [Request], turn: Int) {
 
   claim lineup.has_served(start, line, turn)
 }
+
+// Whether each of these whose author has no trial has had its turn, and lost only to first trials.
+spec fn Draft.puts_first_trials_first(self, newcomers: [Request]) -> Bool {
+  every loser in newcomers {
+    if not @lineup.has_trial(loser.book.author) {
+      @lineup.respects(loser) and every winner: Request {
+        if winner.ground == :trial and @lineup.prefers(winner, loser) {
+          is_first_trial(trials_in(@attempts), winner)
+        }
+      }
+    }
+  }
+}
+
+// Whether this draft has undone nothing of an earlier one.
+spec fn Draft.keeps(self, earlier: Draft) -> Bool {
+  @lineup.builds_on(earlier.lineup)
+    and trials_in(earlier.attempts).is_prefix_of(trials_in(@attempts))
+    and every other: Request {
+      if earlier.lineup.holders.has(other) { @lineup.holders.has(other) }
+    }
+}
+
+// Whether it has also added nobody from outside this line.
+spec fn Draft.follows(self, earlier: Draft, line: [Request]) -> Bool {
+  @lineup.slots == earlier.lineup.slots
+    and @lineup.cap == earlier.lineup.cap
+    and @keeps(earlier)
+    and every other: Request {
+      if @lineup.holders.has(other) { earlier.lineup.holders.has(other) or line.has(other) }
+    }
+}
+
+spec fn Draft.is_founded(self, input: Input, owed: [Promise]) -> Bool {
+  every request: Request {
+    if @lineup.holders.has(request) { is_founded(input, owed, request) }
+  }
+}
+
+spec fn Draft.has_no_trials(self) -> Bool {
+  @lineup.has_none_weaker(:pressing_promise) and trials_in(@attempts).size == 0
+}
+
+spec fn Draft.has_only_first_trials(self) -> Bool {
+  every other: Request {
+    if @lineup.holders.has(other) and other.ground == :trial {
+      is_first_trial(trials_in(@attempts), other)
+    }
+  }
+}
+
+proof fn first_trials_stay_first(earlier: Draft, later: Draft, newcomers: [Request]) {
+  require earlier.puts_first_trials_first(newcomers), later.keeps(earlier)
+
+  claim later.puts_first_trials_first(newcomers)
+
+  prove every author: Text {
+    if earlier.lineup.has_trial(author) { later.lineup.has_trial(author) }
+  }
+
+  spec first = trials_in(earlier.attempts)
+  spec all = trials_in(later.attempts)
+  prove all == first + all[first.size..]
+  prove every request: Request {
+    if is_first_trial(first, request) { is_first_trial(all, request) }
+  }
+}
