@@ -1,27 +1,7 @@
 # Notes
 
 ## Open questions
-- **Is it acceptable to miss a promise that a perfect schedule would have kept?** Here it can happen
-  with four promises or more, since the look-ahead tries one schedule. With a cap of 1 and one slot
-  at each level, promise the low slot to a and b1 by week 21 and to b2 by week 22, and the middle
-  one to b1 in week 21 or 22, where b1 and b2 are one author's. Week 20 goes to a, though b1 needed
-  it, and nobody is warned until week 22. The alternative is a full search, which can be very slow.
-- **What gives way when promises on their last week can't all be kept?** SPEC.md doesn't say. The
-  cap and one book to a slot hold, as many promises as possible are kept, and the rest are reported.
-- **May a promise take a slot that's reserved for trials?** Here it may, since a trial is a
-  discretionary choice. But it only goes before a newcomer if it's on its last week, or if the
-  look-ahead finds no room for it later. That goes for a promise that only trial slots suit, too.
-- **May a promise that could have waited go before a trial or a promotion?** Here it occasionally
-  does, since the look-ahead tries one schedule. With two slots, a cap of 1 and two weeks left, four
-  promises of which two are one author's could all wait, but one may be called pressing.
-  With four or more, one may also take a trial slot that a perfect schedule would have spared.
-- **Does a higher slot keep a promise of a lower one?** Here it doesn't. A promise names one level.
-- **Is a newcomer a book or an author?** Here it's a book that has never been featured, and books
-  by authors who have never been featured go first.
-- **Should a slot stay empty if no book has earned its level?** Here it does, and the lineup says
-  so. On a new site, only promises and trials fill the upper levels at first.
-- **Should other projects be able to add the library?** Here its callers are modules in src/, and
-  everyone else uses the command. The alternative is to lay the folder out as a package.
+None.
 
 ## Rules that must always hold
 1. A slot holds one book, of a genre that it takes, and no book is in two slots.
@@ -41,6 +21,11 @@
 11. No author's second trial takes a slot that another author's first trial could have had.
 
 ## Other rules
+- When promises on their last week clash, the cap and one book to a slot still hold. As many as
+  possible are kept, and the rest are reported.
+- A promise names one level, so a higher slot doesn't keep it.
+- A newcomer is a book that has never been featured, even if its author has.
+- A slot that nobody may have stays empty, and the lineup says so.
 - Any feature of the promised book, at the promised level and within its weeks, keeps a promise,
   even one that the book earned. One feature keeps one promise: the one with the nearest deadline.
 - A promise whose last week has passed isn't placed. It's reported as lapsed every week, until the

@@ -49,7 +49,7 @@ Nothing is saved. Add each week's lineup to `features`, which is how it knows wh
 and which promises were kept.
 
 ## As a library
-From a module in src/:
+Its callers stay within this project. From a module in src/:
 
     import json
     import ./input { Input }
