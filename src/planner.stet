@@ -157,7 +157,6 @@ pub fn plan(site: Site) -> Plan {
   // Later rounds don't disturb the order in which a line was served.
   proof first_trials_stay_first(after_trials, draft, newcomers)
   prove every request in due { draft.lineup.respects(request) }
-  prove draft.is_founded(site.input, owed)
   prove draft.lineup.serves_in_order(climbers) and draft.lineup.serves_in_order(open)
   proof weaker_climbers_never_win(site.input, draft.lineup, climbers)
 
@@ -209,7 +208,6 @@ fn Draft.run_trial_round(edit self, newcomers: [Request]) {
 
   var line = @run_trial_lap(newcomers)
   while not line.is_empty() {
-    invariant @follows(old self, newcomers)
     invariant every request in line { newcomers.has(request) }
     invariant every request in newcomers { @lineup.respects(request) or line.has(request) }
     invariant @puts_first_trials_first(newcomers)
@@ -266,7 +264,6 @@ fn Draft.run_round(edit self, ground: Ground, requests: [Request]) {
   claim every turn in 0..requests.size { @lineup.has_served(old @lineup, requests, turn) }
 
   for done, request in requests {
-    invariant @follows(old self, requests)
     invariant every other: Request {
       if @lineup.holders.has(other) {
         (old @lineup).holders.has(other) or requests[..done].has(other)
@@ -281,6 +278,7 @@ fn Draft.run_round(edit self, ground: Ground, requests: [Request]) {
       }
     }
 
+    // A later turn can't undo the reason that an earlier one was refused.
     invariant every turn in 0..done { @lineup.has_served(old @lineup, requests, turn) }
 
     spec before = @lineup

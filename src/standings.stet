@@ -120,7 +120,9 @@ pub proof fn the_best_are_strong(input: Input, level: Str) {
       standing.is_strong
     }
   } by {
-    the_rest_are_better(rivals, standing.score)
+    // Without these steps, the proof needs a long search.
+    prove standing.is_true(rivals, input.policy.strong_percent)
+    the_best_beat_or_tie_all(rivals, standing.score, input.policy.strong_percent)
   }
 }
 

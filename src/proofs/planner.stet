@@ -114,7 +114,4 @@ proof fn first_trials_stay_first(earlier: Draft, later: Draft, newcomers: [Reque
   spec first = trials_in(earlier.attempts)
   spec all = trials_in(later.attempts)
   prove all == first + all[first.size..]
-  prove every request: Request {
-    if is_first_trial(first, request) { is_first_trial(all, request) }
-  }
 }

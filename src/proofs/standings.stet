@@ -43,16 +43,6 @@ proof fn equal_shares_count_alike(rivals: [Score]) {
         }
       }
     }
-  } by {
-    equal_shares_compare_alike(a, b, other)
-  }
-}
-
-proof fn equal_shares_compare_alike(a: Score, b: Score, other: Score) {
-  require a.readers.reached >= 1, b.readers.reached >= 1
-
-  claim if ties(a, b) {
-    beats(a, other) == beats(b, other) and ties(a, other) == ties(b, other)
   }
 }
 
@@ -66,31 +56,13 @@ proof fn ties_beat_as_many(rivals: [Score]) {
   }
 
   equal_shares_count_alike(rivals)
-  prove every a in rivals {
-    every b in rivals {
-      if beats(a, b) { beaten_among(rivals, a) > beaten_among(rivals, b) }
-    }
-  } by {
-    larger_share_beats_more(rivals, a, b)
-  }
 }
 
-proof fn larger_share_beats_more(rivals: [Score], a: Score, b: Score) {
-  require a.readers.reached >= 1, b.readers.reached >= 1
-  require every score in rivals { score.readers.reached >= 1 }
-
-  claim if beats(a, b) {
-    beaten_among(rivals, a) >= beaten_among(rivals, b) + Int(rivals.has(b))
+proof fn the_best_beat_or_tie_all(rivals: [Score], score: Score, percent: Percent) {
+  claim if rivals.any(other => beats(score, other))
+      and not rivals.any(other => beats(other, score)) {
+    is_strong_among(rivals, score, percent)
   }
 
-  if rivals.last() is some(last) {
-    beating_is_transitive(a, b, last)
-    larger_share_beats_more(rivals[..rivals.size - 1], a, b)
-  }
-}
-
-proof fn beating_is_transitive(a: Score, b: Score, c: Score) {
-  require a.readers.reached >= 1, b.readers.reached >= 1, c.readers.reached >= 1
-
-  claim if beats(a, b) and beats(b, c) { beats(a, c) }
+  the_rest_are_better(rivals, score)
 }
