@@ -34,7 +34,7 @@ None.
   brought forward if it can have an ordinary slot now.
 - Neither a refused turn nor a slot that's given for a promise counts as one of an author's trials.
   Numbers in line follow the order in which the turns were taken.
-- An author may have several trials, up to the cap, in slots that nobody's first trial could use.
+- An author may have several trials, up to the cap, in slots that no author without one could use.
   That holds even if their own first trial took the only slot that suited another author.
 - A trial slot that no waiting newcomer can use goes to the later rounds.
 - Any feature counts as a book's first chance, so a newcomer that gets a spare slot has no trial.

@@ -89,8 +89,9 @@ For every plan that the planner returns, whatever the policy and the ladder:
 - A book that has any of those grounds, other than a pressing promise, never loses to a later round.
   If it has no slot by the end of its round, then its author's cap is used up, or every slot that
   suits it is held from that round or an earlier one.
-- If a newcomer's author gets no trial, then every trial in a slot that suits it is its own author's
-  first of the week, unless promises had already placed the newcomer or used up its author's cap.
+- While an author has no trial, nobody's second trial has a slot that suits one of their waiting
+  newcomers, unless promises had already placed that book or used up their cap. Which trial is the
+  second goes by the plan's own record of turns.
 - Features at other levels make no difference to the comparisons at a level, and a promotion rests
   only on the comparisons one level down.
 - Equal shares at a level are judged alike. A book that nobody beat there is strong, if it beat
@@ -128,9 +129,9 @@ results:
 - Over whole seasons with three promises: that all are kept if any schedule could keep them, and
   that no newcomer loses a trial to one if the ordinary slots could keep them all.
 - Against a plain model of the week (src/model.tests): exactly which promises are pressing, the
-  order of trials, of waits in the rotation and of ties, and that books are moved whenever that makes room,
-  so that a promise keeps a newcomer out of a trial slot only if it has nowhere else to go that
-  week.
+  whole order of the trials and of the rotation, how ties in a line are broken, and that books are
+  moved whenever that makes room, so that a promise keeps a newcomer out of a trial slot only if it
+  has nowhere else to go that week.
 - That a promise which has its slot isn't reported as missed, that one of this week's slots keeps
   only one promise, and that lapsed ones are reported.
 - That each sentence of an explanation is true, that none is left out, and that none names another
