@@ -1,28 +1,41 @@
 # Notes
 
 ## Open questions
-None.
+- A due promise that loses to others is told that "other promises on their last week" took its slots,
+  even if the calendar made those due early. The ticket gives no new words for that, so they stay.
+  Should it say "last eligible week"?
+- A picked newcomer doesn't ask for a trial even when its pick is refused, as the ticket says. So it
+  can end up with nothing, or a later newcomer can have its trial. Should it rejoin that line?
 
 ## Rules that must always hold
 1. A slot holds one book, of a genre that it takes, and no book is in two slots.
 2. No author has more slots in a week than the cap.
-3. My promised feature, on its last week, never loses its place to a discretionary choice.
+3. My promised feature, on its last eligible week, never loses its place to a pick or any other
+   discretionary choice.
 4. My book's performance is only compared with books that were featured at the same level.
 5. A trial slot goes to a waiting newcomer before any other book, unless a promise that's due or
-   pressing has nowhere else to go that week.
-6. Nobody skips a rung: without a promise or a trial, a book climbs one level, by a strong result.
+   pressing has nowhere else to go that week. A book that's held or picked that week isn't waiting.
+6. Nobody skips a rung: without a promise, a trial or a pick, a book climbs one level, by a strong
+   result.
 7. Every author is told what happened to each of their books and promises, and the reason is true.
-8. A promise only earns a slot while it's owed and open. It's only called due on its last week, and
-   pressing if rival promises crowd all of its later weeks.
+8. A promise only earns a slot while it's owed and open. It's only called due if it has no later
+   week that isn't blocked, and pressing if each of its later weeks is blocked or crowded by rivals.
 9. Whether my result is strong or weak depends only on the results at its own level, and equal
    shares there are judged alike.
 10. Above the lowest level, a book with a weak result there never takes a spare slot that a book
     without one could have had.
 11. No author's second trial takes a slot that another author's first trial could have had.
+12. A held book is never featured, and a closed slot is never filled.
 
 ## Other rules
-- When promises on their last week clash, the cap and one book to a slot still hold. As many as
-  possible are kept, and the rest are reported.
+- When due promises clash, the cap and one book to a slot still hold. As many as possible are kept,
+  and the rest are reported. One that's due early has the same standing as one on its `last_week`.
+- A due promise that's refused doesn't ask again as a pressing or an open one.
+- If a book has several due promises of one level, it competes as the one that its feature would
+  keep. That one also decides whether its letter says "last week" or "last eligible week".
+- A promise that no slot suits is only blocked in the weeks when its book is held.
+- A promise with no eligible week left is reported as blocked every week until its last, and is
+  counted with the missed ones in the command's message that promises can't be kept.
 - A promise names one level, so a higher slot doesn't keep it.
 - A newcomer is a book that has never been featured, even if its author has.
 - A slot that nobody may have stays empty, and the lineup says so.
@@ -30,8 +43,14 @@ None.
   even one that the book earned. One feature keeps one promise: the one with the nearest deadline.
 - A promise whose last week has passed isn't placed. It's reported as lapsed every week, until the
   editors extend or remove it.
-- The look-ahead gives later weeks this week's cap. A promise that would need a trial slot later is
+- The look-ahead gives later weeks this week's cap, and ignores picks. It doesn't count on a slot
+  while it's closed, or on a book while it's held. A promise that would need a trial slot later is
   brought forward if it can have an ordinary slot now.
+- Letters treat a closed slot as not existing that week. A held book takes no number in any line.
+- A held book's results are compared and expire as usual, and past features count whatever the
+  calendar says. A book that's both held and stalled is told both.
+- A pick is met by any slot at its level, whichever round gave it. A book that a promise has placed
+  at another level stays there: its pick is reported as unmet, and its letter doesn't mention it.
 - Neither a refused turn nor a slot that's given for a promise counts as one of an author's trials.
   Numbers in line follow the order in which the turns were taken.
 - An author may have several trials, up to the cap, in slots that no author without one could use.
@@ -49,5 +68,5 @@ None.
 - A stalled book's result is still compared with the others'.
 - A chapter in a later week than the planned one doesn't count yet.
 - Names are compared exactly, so two spellings of an author are two authors, with a cap each.
-- The input is refused for an unknown field, an unlisted or repeated name, a feature that isn't in
-  the past, or two features of one book in one week.
+- The input is refused for an unknown field, an unlisted or repeated name, a backward span, a feature
+  that isn't in the past, or two features or two picks of one book in one week, whichever week it is.
