@@ -5,18 +5,18 @@ import ./report { Report }
 import ./samples { feature, slot, week_20 }
 import ./site { Site }
 
-const authors: List<Name> = ["ann", "bo", "cy", "di", "ed"]
+const authors: List<Name> = ["ann", "bo", "cy", "di", "ed", "flo"]
 
-fn empty_site() -> Input {
+pub fn empty_site() -> Input {
   Input { ..week_20(), levels: ["new", "shelf", "front"], genres: ["fantasy", "mystery"] }
 }
 
-fn debut(id: Name, genres: List<Name> = []) -> Slot {
+pub fn debut(id: Name, genres: List<Name> = []) -> Slot {
   Slot { id, level: "new", genres, is_trial: true }
 }
 
 // A book by the author who has its initial.
-fn novel(id: Name, chapter_weeks: List<Week> = [19], genres: List<Name> = []) -> Book {
+pub fn novel(id: Name, chapter_weeks: List<Week> = [19], genres: List<Name> = []) -> Book {
   author = authors.first_where(name => name[0] == id[0]) else panic("no such author")
   Book { id, author, genres, chapter_weeks }
 }

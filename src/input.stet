@@ -19,6 +19,7 @@ pub data Input {
   books: List<Book>,
   promises: List<Promise> = [],
   features: List<Feature> = [],
+  closures: List<Closure> = [],
   policy: Policy = Policy {},
 }
 
@@ -40,6 +41,10 @@ pub data Feature { book: Name, level: Name, week: Week, readers: Readers? = none
 
 // How many readers a feature brought to a book, and how many of those stayed.
 pub data Readers { reached: Count, kept: Count } where kept <= reached, "kept is more than reached"
+
+// The weeks in which a slot takes no book.
+pub data Closure { slot: Name, first_week: Week, last_week: Week }
+  where first_week <= last_week, "first_week is after last_week"
 
 pub data Policy {
   active_weeks: Count = 4,       // how old a book's latest chapter may be

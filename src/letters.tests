@@ -2,7 +2,7 @@
 import ./input { Book, Input, Promise }
 import ./model { Queue, book_named, compared, counted, history, is_active, is_recent, keep_one }
 import ./planner
-import ./random_sites { booked_sites, newcomer_sites, random_sites, veteran_sites }
+import ./random_sites { booked_sites, newcomer_sites, random_sites, veteran_sites, with_calendars }
 import ./report { Entry, Report }
 import ./site { Site }
 
@@ -11,7 +11,7 @@ type Sentence = List<Text>
 
 test "each book is told all that happened to it, and nothing else" (seed: u32) {
   sites = random_sites(seed, 10) + booked_sites(seed) + veteran_sites(seed) + newcomer_sites(seed)
-  for input in sites {
+  for input in with_calendars(sites, seed) {
     site = Site(input)
     report = Report(site, planner.plan(site))
     queue = model.whole_week(input, report.lineup)
@@ -170,7 +170,7 @@ fn promise_news(input: Input, unkept: [Promise], book: Book) -> List<Sentence> {
 }
 
 test "a book that's said to be in line for a level has a slot, or is told why not" (seed: u32) {
-  for input in random_sites(seed) {
+  for input in with_calendars(random_sites(seed), seed) {
     site = Site(input)
     for told in Report(site, planner.plan(site)).explanations.flat_map(each_one => each_one.books) {
       for level in input.levels {
@@ -184,7 +184,7 @@ test "a book that's said to be in line for a level has a slot, or is told why no
 }
 
 test "the author of a missed promise is told why" (seed: u32) {
-  for input in random_sites(seed) + booked_sites(seed) {
+  for input in with_calendars(random_sites(seed) + booked_sites(seed), seed) {
     site = Site(input)
     report = Report(site, planner.plan(site))
     for told in report.explanations.flat_map(explanation => explanation.books) {

@@ -66,6 +66,16 @@ test "a mistake in the input is refused, with its place" with scenarios {
   })
 }
 
+// What the command says when the small site has this list too.
+fn calendar_complaint(list: Str) -> Text { complaint(`"features"`, list + `, "features"`) }
+
+test "a backward span is refused" with scenarios {
+  with_tool(() => {
+    expect calendar_complaint(`"closures": [{"slot": "shelf", "first_week": 2, "last_week": 1}]`)
+      == `"closures[0]": first_week is after last_week`
+  })
+}
+
 test "--json prints the lineup as data" with scenarios {
   with_tool(() => {
     report = json.parse(run_command("week.json --json").stdout)

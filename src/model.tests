@@ -26,6 +26,17 @@ pub fn suits(slot: Slot, book: Book) -> Bool {
   slot.genres.is_empty() or slot.genres.any(genre => book.genres.has(genre))
 }
 
+pub fn is_closed(input: Input, slot: Slot, week: Week) -> Bool {
+  input.closures.any(c => c.slot == slot.id and c.first_week <= week <= c.last_week)
+}
+
+// Those of these slots that are open in this week, with nobody in them yet.
+pub fn empty_week(input: Input, slots: [Slot], week: Week) -> Queue {
+  Queue { slots: slots.filter(slot => not is_closed(input, slot, week)), cap: input.weekly_cap }
+}
+
+pub fn this_week(input: Input) -> Queue { empty_week(input, input.slots, input.week) }
+
 // Replays the past, a feature at a time. The nearest deadline comes first.
 pub fn owed(input: Input) -> List<Promise> {
   var left = input.promises.sorted_by(p => (p.last_week, p.first_week, p.id[..]))
@@ -167,7 +178,7 @@ pub fn ask_for(input: Input, promise: Promise, ground: Ground) -> Ask {
 // The whole week. Which of the due promises win is taken from the planner's `lineup`, since
 // rules.tests checks that by brute force.
 pub fn whole_week(input: Input, lineup: [Entry]) -> Queue {
-  var queue = Queue { slots: input.slots, cap: input.weekly_cap }
+  var queue = this_week(input)
   due = owed(input).filter(promise => promise.last_week == input.week)
   queue.serve(
     due.sorted_by(p => not wins(p, due, lineup)).map(p => ask_for(input, p, :due_promise))
@@ -218,7 +229,7 @@ pub fn ordinary_slots(input: Input) -> List<Slot> { input.slots.filter(slot => n
 
 // Whether it can run now without leaving the newcomers fewer trial slots.
 pub fn can_run_in_ordinary_slot(input: Input, queue: Queue, promise: Promise) -> Bool {
-  var ordinary = Queue { slots: ordinary_slots(input), cap: input.weekly_cap }
+  var ordinary = empty_week(input, ordinary_slots(input), input.week)
   ordinary.serve(queue.placed())
   can_run_now(input, queue, promise) and can_run_now(input, ordinary, promise)
 }

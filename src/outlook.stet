@@ -4,6 +4,7 @@
 // weeks have this week's slots and cap. It's a quick schedule, and not always the best one.
 part proofs/outlook
 
+import ./calendar
 import ./input { Input, Promise, Slot, Week }
 import ./lineup { Lineup, Request }
 import ./promises { asks_early, asks_for }
@@ -64,7 +65,7 @@ pub fn pressing_requests(site: Site, owed: [Promise], lineup: Lineup) -> List<Re
 
   week = site.input.week
   ordinary_slots = site.input.slots.filter(slot => not slot.is_trial)
-  room = Room(lineup, ordinary_slots)
+  room = Room(lineup, calendar.open_slots(site, ordinary_slots, week))
   pending = promises.owed_after(owed, lineup, week)
     .filter(promise => promise.last_week > week)
     .map(promise => {

@@ -1,6 +1,7 @@
 // Plans a week. Books ask for slots in rounds, one round for each Ground, strongest first.
 part proofs/planner
 
+import ./calendar
 import ./careers
 import ./contest
 import ./input { Input, Promise }
@@ -14,7 +15,7 @@ import ./site { Site }
 pub data Attempt { request: Request, refusal: Refusal? }
 
 pub data Plan {
-  lineup: Lineup,
+  lineup: Lineup,           // of the slots that aren't closed
   attempts: List<Attempt>,  // in the order that they were made
   promises: List<promises.Outcome>,
   careers: List<careers.Career>,
@@ -47,7 +48,8 @@ spec fn is_first_trial(trials: [Request], request: Request) -> Bool {
 }
 
 pub fn plan(site: Site) -> Plan {
-  claim result.lineup.slots == site.input.slots and result.lineup.cap == site.input.weekly_cap
+  claim result.lineup.slots == calendar.open_in(site.input, site.input.slots, site.input.week)
+  claim result.lineup.cap == site.input.weekly_cap
 
   // A promise on its last week can only lose to other promises on their last week.
   claim every promise in promises.owed(site) {
@@ -129,10 +131,11 @@ pub fn plan(site: Site) -> Plan {
   waiting = careers.by_longest_wait(site)
   assessments = ladder.assess(site, waiting)
   owed = promises.owed(site)
-  var draft = Draft { lineup: Lineup(site.input.slots, site.input.weekly_cap) }
+  slots = calendar.open_slots(site, site.input.slots, week)
+  var draft = Draft { lineup: Lineup(slots, site.input.weekly_cap) }
 
   due = promises.due_requests(site, owed)
-  draft.run_round(:due_promise, contest.winners_first(due, site.input.slots, site.input.weekly_cap))
+  draft.run_round(:due_promise, contest.winners_first(due, slots, site.input.weekly_cap))
   draft.run_pressing_rounds(site, owed)
 
   newcomers = careers.trial_requests(site, waiting)

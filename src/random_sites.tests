@@ -1,7 +1,7 @@
 // Small, crowded sites for the tests to plan. Every setting varies, so that code which ignores one
 // can't pass, and chapters and features fall on both sides of each of the policy's limits.
 import random
-import ./input { Book, Feature, Input, Name, Policy, Promise, Readers, Slot, Week }
+import ./input { Book, Closure, Feature, Input, Name, Policy, Promise, Readers, Slot, Week }
 import ./samples { week_20 }
 
 // These aren't in alphabetical order, forward or backward.
@@ -164,6 +164,29 @@ fn newcomer_site(edit rng: random.Rng) -> Input {
   }
 
   input
+}
+
+// These sites, and then each of them again with a calendar.
+pub fn with_calendars(sites: [Input], seed: u32) -> List<Input> {
+  var rng = random.new(seed)
+  sites + sites.map(input => with_calendar(edit rng, input))
+}
+
+fn with_calendar(edit rng: random.Rng, take input: Input) -> Input {
+  for slot in input.slots {
+    while rng.below(3) == 0 {
+      (first_week, last_week) = random_span(edit rng, input.week)
+      input.closures.push(Closure { slot: slot.id, first_week, last_week })
+    }
+  }
+
+  input
+}
+
+// A span that begins near this week. Most are short, and some never end.
+fn random_span(edit rng: random.Rng, week: Week) -> (Week, Week) {
+  first = week + pick(edit rng, [-2, -1, 0, 0, 1, 1, 1, 2, 2, 3])
+  (first, if rng.below(6) == 0 { Int.max_value() } else { first + pick(edit rng, [0, 0, 0, 1, 2]) })
 }
 
 fn pick<T: Copy>(edit rng: random.Rng, choices: [T]) -> T { choices[rng.below(choices.size)] }

@@ -4,7 +4,7 @@ import printf
 import unicode
 import ./explanations { Explanation }
 import ./input { Promise, Slot }
-import ./lineup { Ground, Request }
+import ./lineup { Ground, Lineup }
 import ./planner { Plan }
 import ./promises { Status }
 import ./site { Site }
@@ -19,38 +19,49 @@ pub data Report {
 
 pub Report is Json
 
-// A slot, which has no `holder` if it's empty.
-pub data Entry { slot: Text, level: Text, holder: Holder? }
+// A slot, which has no `holder` if it's empty or closed. `closed` is true or none, so that the JSON
+// only has it for a closed slot.
+pub data Entry { slot: Text, level: Text, holder: Holder?, closed: Bool? }
 pub data Holder { book: Text, author: Text, ground: Ground }
 
 pub fn Report.new(site: Site, plan: Plan) -> Report {
   // The editors are given the lineup that was planned, and every promise that it missed.
-  claim result.lineup.size == plan.lineup.slots.size
+  claim result.lineup.size == site.input.slots.size
   claim every at, shown in result.lineup {
-    shown.slot == plan.lineup.slots[at].id
-      and shown.level == plan.lineup.slots[at].level
-      and shown.holder?.book == plan.lineup.holders[at]?.book.id
-      and shown.holder?.author == plan.lineup.holders[at]?.book.author
-      and shown.holder?.ground == plan.lineup.holders[at]?.ground
+    shown.slot == site.input.slots[at].id and shown.level == site.input.slots[at].level
+  }
+
+  claim every at, shown in result.lineup {
+    if plan.lineup.slots.find(site.input.slots[at]) is some(planned) {
+      shown.closed is none
+        and shown.holder?.book == plan.lineup.holders[planned]?.book.id
+        and shown.holder?.author == plan.lineup.holders[planned]?.book.author
+        and shown.holder?.ground == plan.lineup.holders[planned]?.ground
+    } else {
+      shown.closed == true and shown.holder is none
+    }
   }
 
   claim every outcome in plan.promises {
     if outcome.status == :missed { result.missed_promises.has(outcome.promise) }
   }
 
-  lineup = plan.lineup
   Report {
     week: site.input.week,
-    lineup: List.filled_by(lineup.slots.size, at => entry(lineup.slots[at], lineup.holders[at])),
+    lineup: site.input.slots.map(slot => entry(slot, plan.lineup)),
     missed_promises: promises_that_are(plan, :missed),
     lapsed_promises: promises_that_are(plan, :lapsed),
     explanations: explanations.explain(site, plan),
   }
 }
 
-fn entry(slot: Slot, request: Request?) -> Entry {
-  holder = request.map(r => Holder { book: r.book.id, author: r.book.author, ground: r.ground })
-  Entry { slot: slot.id, level: slot.level, holder }
+fn entry(slot: Slot, lineup: Lineup) -> Entry {
+  at = lineup.slots.find(slot)
+    else return Entry { slot: slot.id, level: slot.level, holder: none, closed: true }
+
+  holder =
+    lineup.holders[at].map(r => Holder { book: r.book.id, author: r.book.author, ground: r.ground })
+  Entry { slot: slot.id, level: slot.level, holder, closed: none }
 }
 
 fn promises_that_are(plan: Plan, status: Status) -> List<Promise> {
@@ -81,6 +92,7 @@ pub fn letter(week: Int, explanation: Explanation) -> Text {
 }
 
 fn row(entry: Entry) -> List<Text> {
+  if entry.closed == true { return [entry.slot, entry.level, "(closed)"] }
   holder = entry.holder else return [entry.slot, entry.level, "(empty)"]
   [entry.slot, entry.level, holder.book, holder.author, holder.ground.name.replace("_", " ")]
 }

@@ -5,11 +5,12 @@ import ./input { Book, Input, Promise, Readers, Slot }
 import ./lineup { Ground }
 import ./model {
   Ask, Queue, book_named, earning_rate, goes_last, history, is_active, may_rotate, owed, rung,
-  suits, waiting_since, whole_week,
+  is_closed, suits, this_week, waiting_since, whole_week,
 }
 import ./planner
 import ./random_sites {
   booked_sites, newcomer_sites, random_site, random_sites, three_promise_sites, veteran_sites,
+  with_calendars,
 }
 import ./report { Holder, Report, letter }
 import ./site { Site }
@@ -17,6 +18,14 @@ import ./site { Site }
 fn report_for(input: Input) -> Report {
   site = Site(input)
   Report(site, planner.plan(site))
+}
+
+// A random site, without a calendar and with one.
+fn each_site(seed: u32) -> Input { with_calendars([random_site(seed)], seed)[each(0, 1)] }
+
+// Whether the slot is open this week, and takes the book's genres.
+fn could_take(input: Input, slot: Slot, book: Book) -> Bool {
+  suits(slot, book) and not is_closed(input, slot, input.week)
 }
 
 fn Report.holders(self) -> List<Holder> { @lineup.filter_map(entry => entry.holder) }
@@ -28,7 +37,7 @@ fn is_passed_over(book: Book, input: Input, report: Report) -> Bool {
 }
 
 test "slots take their own genres, no book has two, and no author exceeds the cap" (seed: u32) {
-  input = random_site(seed)
+  input = each_site(seed)
   report = report_for(input)
   expect report.lineup.map(entry => entry.slot) == input.slots.map(slot => Text(slot.id))
   for at, entry in report.lineup {
@@ -37,6 +46,18 @@ test "slots take their own genres, no book has two, and no author exceeds the ca
     expect report.holders().count(holder => holder.book == book.id) == 1
     expect report.holders().count(holder => book_named(input, holder.book).author == book.author)
       <= input.weekly_cap
+  }
+}
+
+test "a closed slot is never filled, and no other is said to be closed" (seed: u32) {
+  for input in with_calendars(random_sites(seed), seed) {
+    for at, entry in report_for(input).lineup {
+      if is_closed(input, input.slots[at], input.week) {
+        expect entry.holder is none and entry.closed == true
+      } else {
+        expect entry.closed is none
+      }
+    }
   }
 }
 
@@ -59,32 +80,32 @@ fn most_keepable(input: Input, promises: [Promise], free: [Slot], placed: [Book]
 }
 
 test "as many due promises are kept as any lineup could, and the rest are reported" (seed: u32) {
-  input = random_site(seed)
+  input = each_site(seed)
   report = report_for(input)
   due = owed(input).filter(promise => promise.last_week == input.week)
   kept = report.lineup.count(
     entry => due.any(p => entry.holder?.book == p.book and entry.level == p.level)
   )
-  expect kept == most_keepable(input, due, input.slots, [])
+  expect kept == most_keepable(input, due, this_week(input).slots, [])
   expect report.missed_promises.size == due.size - kept
 }
 
 test "a missed promise couldn't have had the place of one that opened later" (seed: u32) {
-  for input in random_sites(seed) + booked_sites(seed) {
+  for input in with_calendars(random_sites(seed) + booked_sites(seed), seed) {
     report = report_for(input)
     due = owed(input).filter(promise => promise.last_week == input.week)
     kept = due.filter(promise => not report.missed_promises.has(promise))
     for missed in report.missed_promises {
       for later in kept.filter(promise => promise.first_week > missed.first_week) {
         swapped = kept.filter(promise => promise != later) + [missed]
-        expect most_keepable(input, swapped, input.slots, []) < swapped.size
+        expect most_keepable(input, swapped, this_week(input).slots, []) < swapped.size
       }
     }
   }
 }
 
 test "only newcomers have trials, and only a promise takes a trial slot from one" (seed: u32) {
-  input = random_site(seed)
+  input = each_site(seed)
   report = report_for(input)
   newcomers =
     input.books.filter(book => is_active(input, book) and history(input, book.id).is_empty())
@@ -93,7 +114,9 @@ test "only newcomers have trials, and only a promise takes a trial slot from one
     if holder is some(h) and h.ground == :trial {
       expect slot.is_trial and newcomers.has(book_named(input, h.book))
     } else if slot.is_trial and holder?.ground is not some(:due_promise | :pressing_promise) {
-      expect not newcomers.any(book => suits(slot, book) and is_passed_over(book, input, report))
+      expect not newcomers.any(
+        book => could_take(input, slot, book) and is_passed_over(book, input, report)
+      )
     }
   }
 }
@@ -101,7 +124,7 @@ test "only newcomers have trials, and only a promise takes a trial slot from one
 // Takes away every author's second and later trials, which mustn't make room for anyone's first.
 // Returns how many newcomers that was tried for.
 fn check_first_trials(input: Input) -> Int {
-  var queue = Queue { slots: input.slots, cap: input.weekly_cap }, trials = List<Ask>()
+  var queue = this_week(input), trials = List<Ask>()
   for entry in report_for(input).lineup {
     holder = entry.holder else continue
     ask = Ask { book: book_named(input, holder.book), ground: holder.ground, level: entry.level }
@@ -127,7 +150,9 @@ fn check_first_trials(input: Input) -> Int {
 }
 
 test "no author's second trial has a slot that another author's first could have had" (seed: u32) {
-  for input in random_sites(seed) + newcomer_sites(seed) { _ = check_first_trials(input) }
+  for input in with_calendars(random_sites(seed) + newcomer_sites(seed), seed) {
+    _ = check_first_trials(input)
+  }
 }
 
 test "the newcomer sites often give one author two trials and another none" {
@@ -135,7 +160,7 @@ test "the newcomer sites often give one author two trials and another none" {
 }
 
 test "nobody skips a rung" (seed: u32) {
-  for input in random_sites(seed) { check_grounds(input) }
+  for input in with_calendars(random_sites(seed), seed) { check_grounds(input) }
 }
 
 fn check_grounds(input: Input) {
@@ -155,12 +180,12 @@ fn check_grounds(input: Input) {
 }
 
 test "no slot stays empty while the rotation has a book for it" (seed: u32) {
-  for input in random_sites(seed) {
+  for input in with_calendars(random_sites(seed), seed) {
     report = report_for(input)
     for at, slot in input.slots {
       if report.lineup[at].holder is not none { continue }
       for book in input.books.filter(book => may_rotate(input, book, rung(input, slot.level))) {
-        expect not (suits(slot, book) and is_passed_over(book, input, report))
+        expect not (could_take(input, slot, book) and is_passed_over(book, input, report))
       }
     }
   }
@@ -168,14 +193,14 @@ test "no slot stays empty while the rotation has a book for it" (seed: u32) {
 
 test "a book that earned a level isn't passed over for a weaker one" (seed: u32) {
   // Few sites have more climbers than slots, so each run tries many.
-  for input in random_sites(seed, 50) { check_climbers(input) }
+  for input in with_calendars(random_sites(seed, 50), seed) { check_climbers(input) }
 }
 
 fn check_climbers(input: Input) {
   report = report_for(input)
   for book in input.books.filter(book => is_passed_over(book, input, report)) {
     for at, slot in input.slots {
-      if not suits(slot, book) { continue }
+      if not could_take(input, slot, book) { continue }
       own = earning_rate(input, book, rung(input, slot.level)) else continue
       holder = report.lineup[at].holder else panic("the slot was left empty")
       expect holder.ground is not :open_promise | :rotation
@@ -223,7 +248,9 @@ fn check_weak_books(input: Input) -> Int {
 }
 
 test "a weak book never has a spare slot that another book could have had" (seed: u32) {
-  for input in random_sites(seed) + veteran_sites(seed) { _ = check_weak_books(input) }
+  for input in with_calendars(random_sites(seed) + veteran_sites(seed), seed) {
+    _ = check_weak_books(input)
+  }
 }
 
 test "the veteran sites often give a weak book a spare slot that suits another" {
@@ -247,10 +274,12 @@ fn holders_before_rotation(input: Input) -> List<Holder> {
 }
 
 test "readers at other levels don't change who has a level's slots" (seed: u32) {
-  for site in random_sites(seed) {
+  for site in with_calendars(random_sites(seed), seed) {
     for below in 0..site.levels.size - 1 {
       // Slots at other levels would compete for the same books, and for their authors' caps.
-      input = Input { ..site, slots: site.slots.filter(s => rung(site, s.level) == below + 1) }
+      slots = site.slots.filter(s => rung(site, s.level) == below + 1)
+      closures = site.closures.filter(c => slots.any(slot => slot.id == c.slot))
+      input = Input { ..site, slots, closures }
       expect report_for(with_other_readers(input, [below, below + 1], seed)).lineup
         == report_for(input).lineup
 
@@ -262,11 +291,14 @@ test "readers at other levels don't change who has a level's slots" (seed: u32) 
 }
 
 test "every round goes as it does in the plain model" (seed: u32) {
-  for input in random_sites(seed)
+  for input in with_calendars(
+    random_sites(seed)
       + booked_sites(seed)
       + three_promise_sites(seed)
       + veteran_sites(seed)
-      + newcomer_sites(seed) {
+      + newcomer_sites(seed),
+    seed,
+  ) {
     report = report_for(input)
     expected = whole_week(input, report.lineup).placed()
     expect report.holders().size == expected.size
@@ -279,14 +311,14 @@ test "every round goes as it does in the plain model" (seed: u32) {
 }
 
 test "an open promise doesn't wait while a later deadline has a slot that suits it" (seed: u32) {
-  for input in random_sites(seed, 50) {
+  for input in with_calendars(random_sites(seed, 50), seed) {
     report = report_for(input)
     open = owed(input).filter(promise => promise.first_week <= input.week < promise.last_week)
     for promise in open {
       book = book_named(input, promise.book)
       if not is_active(input, book) or not is_passed_over(book, input, report) { continue }
       for at, slot in input.slots {
-        if slot.level != promise.level or not suits(slot, book) { continue }
+        if slot.level != promise.level or not could_take(input, slot, book) { continue }
         holder = report.lineup[at].holder else panic("the slot was left empty")
         expect holder.ground != :rotation
         if holder.ground == :open_promise {
@@ -302,7 +334,7 @@ test "an open promise doesn't wait while a later deadline has a slot that suits 
 }
 
 test "every book is explained to its own author, truly, and to nobody else" (seed: u32) {
-  input = random_site(seed)
+  input = each_site(seed)
   report = report_for(input)
   expect report.explanations.sum(explanation => explanation.books.size) == input.books.size
   for book in input.books {
@@ -317,7 +349,7 @@ test "every book is explained to its own author, truly, and to nobody else" (see
 
     for reason in told.reasons.filter(reason => reason.starts_with("It didn't get")) {
       wanted = input.slots.filter(slot => {
-        suits(slot, book)
+        could_take(input, slot, book)
           and if reason.contains("a trial:") {
             slot.is_trial
           } else {
@@ -348,11 +380,12 @@ test "every book is explained to its own author, truly, and to nobody else" (see
 }
 
 test "the order in which books, promises and features are listed changes nothing" (seed: u32) {
-  input = random_site(seed)
+  input = each_site(seed)
   var shuffled = copy input, rng = random.new(seed)
   rng.shuffle(edit shuffled.books)
   rng.shuffle(edit shuffled.promises)
   rng.shuffle(edit shuffled.features)
+  rng.shuffle(edit shuffled.closures)
   expect report_for(shuffled) == report_for(input)
 }
 

@@ -1,5 +1,5 @@
 // Short ways to write the inputs of tests.
-import ./input { Book, Feature, Input, Name, Promise, Readers, Slot, Week }
+import ./input { Book, Closure, Feature, Input, Name, Promise, Readers, Slot, Week }
 
 // Week 20 of a site that has three levels, two genres and a cap of 1.
 pub fn week_20(
@@ -37,4 +37,8 @@ pub fn promise(book: Name, level: Name, first_week: Week, last_week: Week) -> Pr
 
 pub fn feature(book: Name, level: Name, week: Week, kept: Int = 0, reached: Int = 1000) -> Feature {
   Feature { book, level, week, readers: Readers { reached, kept } }
+}
+
+pub fn closure(slot: Name, first_week: Week, last_week: Week) -> Closure {
+  Closure { slot, first_week, last_week }
 }

@@ -1,12 +1,24 @@
 // The editors' input, once it's known that every name in it means exactly one thing.
-import ./input { Book, Input, Name }
+import ./calendar { is_closed }
+import ./input { Book, Input, Name, Week }
+import ./timetable { Booking, Span, Timetable }
 
-pub type Site { pub readonly input: Input, books: Map<Text, Frozen<Book>> }
+pub type Site {
+  pub readonly input: Input,
+  pub readonly closures: Timetable,  // by slot
+  books: Map<Text, Frozen<Book>>,
+}
   claim every id, book in @books { book.id == id and @input.books.any(listed => listed == book) }
   claim @input.levels.all_distinct(level => level)
+  claim @input.slots.all_distinct(slot => slot.id)
   claim @input.books.all_distinct(book => book.id)
   claim @input.promises.all_distinct(promise => promise.id)
   claim @input.features.all_distinct(feature => (feature.book, feature.week))
+  claim every slot: Text {
+    every week: Int {
+      @closures.covers(slot, week) == is_closed(@input, slot, week)
+    }
+  }
 
 // Something wrong in the input. `place` is a path into it, such as "slots[2].level".
 pub data Mistake { place: Text, problem: Problem }
@@ -31,7 +43,12 @@ pub fn Site.new(take input: Input) -> Site {
   check_names(input)
   check_history(input)
   books = Map.of(input.books, book => (Text(book.id), Frozen.of(book)))
-  Site { input, books }
+  closures = Timetable(input.closures.map(c => booking(c.slot, c.first_week, c.last_week)))
+  Site { input, closures, books }
+}
+
+fn booking(name: Text, first: Week, last: Week) -> Booking {
+  Booking { name, span: Span { first, last } }
 }
 
 // The id has to come from this site's input.
@@ -60,6 +77,7 @@ pub fn Site.rung(self, level: Str) -> Size {
 fn check_names(input: Input) {
   claim if succeeds {
     input.levels.all_distinct(level => level)
+      and input.slots.all_distinct(slot => slot.id)
       and input.books.all_distinct(book => book.id)
       and input.promises.all_distinct(promise => promise.id)
   }
@@ -67,7 +85,7 @@ fn check_names(input: Input) {
   levels = distinct_names("levels", input.levels)
   genres = distinct_names("genres", input.genres)
   books = distinct_names("books", input.books.map(book => book.id))
-  _ = distinct_names("slots", input.slots.map(slot => slot.id))
+  slots = distinct_names("slots", input.slots.map(slot => slot.id))
   _ = distinct_names("promises", input.promises.map(promise => promise.id))
 
   for at, slot in input.slots {
@@ -88,6 +106,8 @@ fn check_names(input: Input) {
     check_listed("features[{at}].book", feature.book, books)
     check_listed("features[{at}].level", feature.level, levels)
   }
+
+  for at, closure in input.closures { check_listed("closures[{at}].slot", closure.slot, slots) }
 }
 
 // A feature that's recorded twice would keep two promises, and one in the week that's being planned

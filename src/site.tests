@@ -1,4 +1,4 @@
-import ./samples { book, feature, promise, slot, week_20 }
+import ./samples { book, closure, feature, promise, slot, week_20 }
 
 fn mistake_in(input: Input) -> Text {
   _ = Site(input) catch mistake { return mistake.text() }
@@ -42,4 +42,10 @@ test "a feature is in the past, and a book has at most one in a week" {
   features = [feature("a", "low", 19), feature("a", "top", 19)]
   expect mistake_in(week_20(books: [book("a")], features: copy features))
     == "features[1]: this book already has a feature in that week"
+}
+
+test "the calendar can only name what's listed, in any week" {
+  input = week_20([slot("s", "low")], [book("a")])
+  expect mistake_in(Input { ..input, closures: [closure("a", 1, 2)] })
+    == `closures[0].slot: "a" isn't listed`
 }

@@ -1,0 +1,56 @@
+// The owner's examples of a calendar in use, each with all that the command prints for it.
+import json
+import server/scenarios { run_command }
+import ./fair_turns { debut, empty_site, novel }
+import ./input { Input, Promise }
+import ./main
+import ./samples { closure, feature, slot }
+
+fn expect_printed(input: Input, options: Str, exit_code: Int, printed: Str) {
+  scenarios.run(main.main, autostart: false, () => {
+    run = run_command(options, input: json.encode(input))
+    expect run.stdout == printed and run.exit_code == exit_code
+  })
+}
+
+test "a closed slot takes no book, and letters treat it as not existing" with scenarios {
+  input = Input {
+    ..empty_site(),
+    slots: [slot("banner", "front"), slot("rack", "shelf"), slot("side", "new")],
+    books: [novel("ash"), novel("birch"), novel("cedar")],
+    features: [feature("ash", "shelf", 17, 400), feature("birch", "shelf", 18, 100)],
+    closures: [
+      closure("banner", 18, 20),
+      closure("banner", 20, 20),
+      closure("rack", 10, 19),
+      closure("side", 21, 1_000_000_000),
+    ],
+  }
+
+  expect_printed(input, "", 0, """
+    Week 20
+
+    SLOT    LEVEL  BOOK      AUTHOR  WHY
+    banner  front  (closed)
+    rack    shelf  ash       ann     rotation
+    side    new    birch     bo      rotation
+
+    For ann, week 20
+      ash: featured in rack
+        Its turn came for a spare slot at level shelf.
+        At level shelf in week 17, it kept 400 of 1,000 readers (40.0%), beating 1 of 1 other book there. That earns it a place in line for level front.
+        It didn't get its promotion to level front: there's no such slot for its genres this week.
+
+    For bo, week 20
+      birch: featured in side
+        Its turn came for a spare slot at level new.
+        At level shelf in week 18, it kept 100 of 1,000 readers (10.0%), beating 0 of 1 other book there. That isn't a strong result.
+        It didn't get a spare slot at level shelf: every slot that suits it was taken before its turn, at number 2 in line, where weak results go last.
+
+    For cy, week 20
+      cedar: not featured
+        It didn't get a trial: there's no such slot for its genres this week.
+        It didn't get a spare slot at level new: every slot that suits it was taken before its turn, at number 2 in line.
+
+    """)
+}
