@@ -4,7 +4,7 @@ import server/scenarios { run_command }
 import ./fair_turns { debut, empty_site, novel }
 import ./input { Input, Promise }
 import ./main
-import ./samples { closure, feature, slot }
+import ./samples { closure, feature, hold, slot }
 
 fn expect_printed(input: Input, options: Str, exit_code: Int, printed: Str) {
   scenarios.run(main.main, autostart: false, () => {
@@ -51,6 +51,69 @@ test "a closed slot takes no book, and letters treat it as not existing" with sc
       cedar: not featured
         It didn't get a trial: there's no such slot for its genres this week.
         It didn't get a spare slot at level new: every slot that suits it was taken before its turn, at number 2 in line.
+
+    """)
+}
+
+test "a held book asks for nothing and takes no number, but is still compared" with scenarios {
+  input = Input {
+    ..empty_site(),
+    slots: [slot("rack", "shelf"), debut("debut")],
+    books: [
+      novel("ash"),
+      novel("birch"),
+      novel("cedar"),
+      novel("dill", [15, 19]),
+      novel("elm", [16, 19]),
+      novel("fir", [17, 19]),
+    ],
+    features: [
+      feature("ash", "new", 16, 500),
+      feature("birch", "new", 17, 300),
+      feature("cedar", "new", 18, 100),
+    ],
+    holds: [
+      hold("ash", 16, 1_000_000_000),
+      hold("dill", 20, 20),
+      hold("birch", 21, 22),
+      hold("elm", 18, 19),
+    ],
+  }
+
+  expect_printed(input, "", 0, """
+    Week 20
+
+    SLOT   LEVEL  BOOK   AUTHOR  WHY
+    rack   shelf  birch  bo      promotion
+    debut  new    elm    ed      trial
+
+    For ann, week 20
+      ash: not featured
+        The editors are holding it back this week.
+        At level new in week 16, it kept 500 of 1,000 readers (50.0%), beating 2 of 2 other books there. That's a strong result, but it's on hold.
+
+    For bo, week 20
+      birch: featured in rack
+        It earned level shelf by the readers that it kept one level down.
+        At level new in week 17, it kept 300 of 1,000 readers (30.0%), beating 1 of 2 other books there. That earns it a place in line for level shelf.
+
+    For cy, week 20
+      cedar: not featured
+        At level new in week 18, it kept 100 of 1,000 readers (10.0%), beating 0 of 2 other books there. That isn't a strong result.
+        It didn't get a spare slot at level new: every slot that suits it was taken before its turn, at number 2 in line.
+
+    For di, week 20
+      dill: not featured
+        The editors are holding it back this week.
+
+    For ed, week 20
+      elm: featured in debut
+        It has a newcomer's trial, at level new.
+
+    For flo, week 20
+      fir: not featured
+        It didn't get a trial: every slot that suits it was taken before its turn, at number 2 in line.
+        It didn't get a spare slot at level new: every slot that suits it was taken before its turn, at number 1 in line.
 
     """)
 }

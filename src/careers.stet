@@ -1,4 +1,5 @@
 // Each book's chapters and features so far, and who is in line for a trial.
+import ./calendar { is_held }
 import ./input { Book, Feature, Input, Week }
 import ./lineup { Request }
 import ./site { Site }
@@ -11,13 +12,20 @@ pub data Career {
   // The week of its latest feature, or else of its first chapter.
   waiting_since: Week?,
 
-  // Only an active book is chosen without a promise.
   is_active: Bool,
+  is_held: Bool,
 }
+
+pub fn Career.is_available(self) -> Bool { @is_active and not @is_held }
 
 // Whether the book has a chapter that's out, and that's no older than the policy allows.
 pub spec fn is_active(input: Input, book: Book) -> Bool {
   any week in book.chapter_weeks { input.week - input.policy.active_weeks <= week <= input.week }
+}
+
+// Only an available book is chosen without a promise that's due or pressing.
+pub spec fn is_available(input: Input, book: Book) -> Bool {
+  is_active(input, book) and not is_held(input, book.id, input.week)
 }
 
 // Whether this is a newcomer's request for a trial.
@@ -25,7 +33,7 @@ pub spec fn is_due_a_trial(input: Input, request: Request) -> Bool {
   input.books.has(request.book)
     and request.ground == :trial
     and request.target == :trial_slot
-    and is_active(input, request.book)
+    and is_available(input, request.book)
     and every feature in input.features { feature.book != request.book.id }
 }
 
@@ -37,6 +45,7 @@ pub spec fn are_true(careers: [Career], input: Input) -> Bool {
     and every career in careers {
       input.books.has(career.book)
         and career.is_active == is_active(input, career.book)
+        and career.is_held == is_held(input, career.book.id, input.week)
         and career.features == input.features.filter(feature => feature.book == career.book.id)
     }
 }
@@ -54,6 +63,7 @@ pub fn by_longest_wait(site: Site) -> List<Career> {
 fn career_of(site: Site, book: Book, features: [Feature]) -> Career {
   claim if site.input.books.has(book) { result.book == book }
   claim result.features == features and result.is_active == is_active(site.input, book)
+  claim result.is_held == is_held(site.input, book.id, site.input.week)
 
   week = site.input.week
 
@@ -66,10 +76,11 @@ fn career_of(site: Site, book: Book, features: [Feature]) -> Career {
     latest_chapter,
     waiting_since: features.map(feature => feature.week).max() else published.min(),
     is_active: latest_chapter is some(latest) and week - latest <= site.input.policy.active_weeks,
+    is_held: calendar.is_held_now(site, book.id),
   }
 }
 
-// The active books that have never been featured. Those by authors who have never been featured
+// The available books that have never been featured. Those by authors who have never been featured
 // either go first, and otherwise they keep their order.
 pub fn trial_requests(site: Site, careers: [Career]) -> List<Request> {
   proved require are_true(careers, site.input)
@@ -83,9 +94,9 @@ pub fn trial_requests(site: Site, careers: [Career]) -> List<Request> {
     if career.features.is_empty() { none } else { career.book.author }
   }))
 
-  newcomers = careers.filter(career => career.is_active and career.features.is_empty())
+  newcomers = careers.filter(career => career.is_available() and career.features.is_empty())
   prove every career in careers {
-    if is_active(site.input, career.book)
+    if is_available(site.input, career.book)
         and every f in site.input.features { f.book != career.book.id } {
       newcomers.has(career)
     }

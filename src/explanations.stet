@@ -25,6 +25,7 @@ pub fn explain(site: Site, plan: Plan) -> List<Explanation> {
   for career in plan.careers.sorted_by(career => (career.book.author[..], career.book.id[..])) {
     id = career.book.id
     var slot: Text? = none, reasons = List<Text>()
+    if career.is_held { reasons.push("The editors are holding it back this week.") }
     if plan.lineup.find_book(id) is some(at) and plan.lineup.holders[at] is some(request) {
       slot = plan.lineup.slots[at].id
       reasons.push(why_featured(request.ground, plan.lineup.slots[at].level))
@@ -32,7 +33,7 @@ pub fn explain(site: Site, plan: Plan) -> List<Explanation> {
 
     if not career.is_active { reasons.push(why_inactive(career, site.input.policy)) }
     for assessment in plan.assessments.get(id) else [] {
-      reasons.push(comparison(assessment, career.is_active))
+      reasons.push(comparison(assessment, career))
     }
 
     if why_not_compared(career, site.input) is some(reason) { reasons.push(reason) }
@@ -65,7 +66,7 @@ fn why_inactive(career: Career, policy: Policy) -> Text {
   "Its latest chapter, in week {latest}, is more than {limit} old, so only a promise can place it."
 }
 
-fn comparison(assessment: Assessment, is_active: Bool) -> Text {
+fn comparison(assessment: Assessment, career: Career) -> Text {
   standing = assessment.standing
   score = standing.score
   result = "At level {score.level} in week {score.week}, it kept {share(score.readers)}"
@@ -75,8 +76,10 @@ fn comparison(assessment: Assessment, is_active: Bool) -> Text {
 
   verdict = match assessment.verdict {
     :not_strong => "That isn't a strong result."
-    :earned(level) if is_active => "That earns it a place in line for level {level}."
-    :earned(level) => "That's a strong result, but it needs a new chapter to ask for level {level}."
+    :earned(level) if not career.is_active =>
+      "That's a strong result, but it needs a new chapter to ask for level {level}."
+    :earned(_) if career.is_held => "That's a strong result, but it's on hold."
+    :earned(level) => "That earns it a place in line for level {level}."
     :rewarded => "It has been featured higher up since."
     :at_the_top => "That's a strong result, and there's no higher level."
   }

@@ -20,6 +20,7 @@ pub data Input {
   promises: List<Promise> = [],
   features: List<Feature> = [],
   closures: List<Closure> = [],
+  holds: List<Hold> = [],
   policy: Policy = Policy {},
 }
 
@@ -44,6 +45,10 @@ pub data Readers { reached: Count, kept: Count } where kept <= reached, "kept is
 
 // The weeks in which a slot takes no book.
 pub data Closure { slot: Name, first_week: Week, last_week: Week }
+  where first_week <= last_week, "first_week is after last_week"
+
+// The weeks in which a book is held back from every slot.
+pub data Hold { book: Name, first_week: Week, last_week: Week }
   where first_week <= last_week, "first_week is after last_week"
 
 pub data Policy {

@@ -1,7 +1,7 @@
 // Which levels a book may ask for without a promise or a trial.
 part proofs/ladder
 
-import ./careers { Career, are_true, is_active }
+import ./careers { Career, are_true, is_available }
 import ./input { Book, Feature, Input }
 import ./lineup { Request }
 import ./site { Site, rung_of }
@@ -36,7 +36,7 @@ pub spec fn earns(input: Input, score: Score, level: Text) -> Bool {
 pub spec fn is_due_a_promotion(input: Input, request: Request) -> Bool {
   input.books.has(request.book)
     and request.ground == :promotion
-    and is_active(input, request.book)
+    and is_available(input, request.book)
     and request.target is :level(level)
     and any score in rivals_for(input, level) {
       score.book == request.book.id and earns(input, score, level)
@@ -66,7 +66,7 @@ pub spec fn is_strongest_first(input: Input, line: [Request]) -> Bool {
 pub spec fn is_due_a_spare_slot(input: Input, request: Request) -> Bool {
   input.books.has(request.book)
     and request.ground == :rotation
-    and is_active(input, request.book)
+    and is_available(input, request.book)
     and request.target is :level(level)
     and rung_of(input, level) >= 0
     and (rung_of(input, level) == 0 or any f in input.features {
@@ -174,8 +174,9 @@ fn verdict_on(site: Site, standing: Standing, history: [Feature]) -> Verdict {
   if is_rewarded { :rewarded } else { :earned(next) }
 }
 
-// The active books that have earned a level, from the top level down. Those that ask for one level
-// all come from the level below it, and the strongest go first. Ties keep the order of `careers`.
+// The available books that have earned a level, from the top level down. Those that ask for one
+// level all come from the level below it, and the strongest go first. Ties keep the order of
+// `careers`.
 pub fn promotion_requests(
   site: Site,
   careers: [Career],
@@ -224,14 +225,14 @@ fn climbers(
   claim every climber in result { climber.is_true(site.input) }
   claim every career in careers {
     every level in site.input.levels {
-      if career.is_active and records(assessments, career.book.id, level) {
+      if career.is_available() and records(assessments, career.book.id, level) {
         any climber in result { climber.book == career.book and climber.level == level }
       }
     }
   }
 
   careers.flat_map(career => {
-    if not career.is_active { return [] }
+    if not career.is_available() { return [] }
     (assessments.get(career.book.id) else []).filter_map(assessment => {
       :earned(level) = assessment.verdict else return none
       Climber { book: career.book, level, beaten: assessment.standing.beaten }
@@ -239,8 +240,8 @@ fn climbers(
   })
 }
 
-// Spare slots go round the active books in the order of `careers`, except for those that go last.
-// The top level is filled first.
+// Spare slots go round the available books in the order of `careers`, except for those that go
+// last. The top level is filled first.
 pub fn rotation_requests(
   site: Site,
   careers: [Career],
@@ -318,7 +319,7 @@ fn rotation_at(site: Site, careers: [Career], rung: Size) -> List<Request> {
       if is_due_a_spare_slot(site.input, request) { requests.has(request) }
     }
 
-    if career.is_active and highest_recent_rung(site, career) >= rung {
+    if career.is_available() and highest_recent_rung(site, career) >= rung {
       requests.push(Request { book: career.book, ground: :rotation, target: :level(level) })
     }
   }

@@ -1,6 +1,8 @@
 // Checks every sentence that an author is told against the plain model of the week.
 import ./input { Book, Input, Promise }
-import ./model { Queue, book_named, compared, counted, history, is_active, is_recent, keep_one }
+import ./model {
+  Queue, book_named, compared, counted, history, is_active, is_held, is_recent, keep_one,
+}
 import ./planner
 import ./random_sites { booked_sites, newcomer_sites, random_sites, veteran_sites, with_calendars }
 import ./report { Entry, Report }
@@ -21,7 +23,8 @@ test "each book is told all that happened to it, and nothing else" (seed: u32) {
 
     for told in report.explanations.flat_map(explanation => explanation.books) {
       book = book_named(input, told.book)
-      expected = placing(report.lineup, book)
+      expected = holding(input, book)
+        + placing(report.lineup, book)
         + stalling(input, book)
         + results(input, book)
         + uncounted(input, book)
@@ -42,6 +45,10 @@ fn unkept_promises(input: Input, lineup: [Entry]) -> List<Promise> {
   }
 
   left
+}
+
+fn holding(input: Input, book: Book) -> List<Sentence> {
+  if is_held(input, book.id, input.week) { [["The editors are holding it back"]] } else { [] }
 }
 
 fn placing(lineup: [Entry], book: Book) -> List<Sentence> {
@@ -89,6 +96,8 @@ fn results(input: Input, book: Book) -> List<Sentence> {
         "featured higher up since"
       } else if not is_active(input, book) {
         "a new chapter to ask for level {input.levels[rung + 1]}."
+      } else if is_held(input, book.id, input.week) {
+        "a strong result, but it's on hold."
       } else {
         "in line for level {input.levels[rung + 1]}."
       }
@@ -189,9 +198,13 @@ test "the author of a missed promise is told why" (seed: u32) {
     report = Report(site, planner.plan(site))
     for told in report.explanations.flat_map(explanation => explanation.books) {
       for missed in report.missed_promises.filter(promise => promise.book == told.book) {
-        expect told.reasons.any(
-          reason => reason.contains("promised slot at level {missed.level}: ")
-        )
+        why: Text = if is_held(input, missed.book, input.week) {
+          "The editors are holding it back"
+        } else {
+          "promised slot at level {missed.level}: "
+        }
+
+        expect told.reasons.any(reason => reason.contains(why))
       }
     }
   }

@@ -73,6 +73,8 @@ test "a backward span is refused" with scenarios {
   with_tool(() => {
     expect calendar_complaint(`"closures": [{"slot": "shelf", "first_week": 2, "last_week": 1}]`)
       == `"closures[0]": first_week is after last_week`
+    expect calendar_complaint(`"holds": [{"book": "salt", "first_week": 2, "last_week": 1}]`)
+      == `"holds[0]": first_week is after last_week`
   })
 }
 

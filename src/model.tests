@@ -30,6 +30,23 @@ pub fn is_closed(input: Input, slot: Slot, week: Week) -> Bool {
   input.closures.any(c => c.slot == slot.id and c.first_week <= week <= c.last_week)
 }
 
+pub fn is_held(input: Input, id: Str, week: Week) -> Bool {
+  input.holds.any(hold => hold.book == id and hold.first_week <= week <= hold.last_week)
+}
+
+pub fn is_available(input: Input, book: Book) -> Bool {
+  is_active(input, book) and not is_held(input, book.id, input.week)
+}
+
+pub fn wants_a_trial(input: Input, book: Book) -> Bool {
+  is_available(input, book) and history(input, book.id).is_empty()
+}
+
+// The promises that ask for a slot in the first round.
+pub fn due_promises(input: Input) -> List<Promise> {
+  owed(input).filter(p => p.last_week == input.week and not is_held(input, p.book, input.week))
+}
+
 // Those of these slots that are open in this week, with nobody in them yet.
 pub fn empty_week(input: Input, slots: [Slot], week: Week) -> Queue {
   Queue { slots: slots.filter(slot => not is_closed(input, slot, week)), cap: input.weekly_cap }
@@ -98,7 +115,7 @@ pub fn compared(input: Input, own: Feature) -> Comparison {
 pub fn earning_rate(input: Input, book: Book, level: Int) -> F64? {
   own = try counted(input, book.id, level - 1)
   result = compared(input, own)
-  if is_active(input, book) and result.is_strong and not result.is_rewarded {
+  if is_available(input, book) and result.is_strong and not result.is_rewarded {
     rate(own)
   } else {
     none
@@ -109,7 +126,7 @@ pub fn earning_rate(input: Input, book: Book, level: Int) -> F64? {
 pub fn may_rotate(input: Input, book: Book, level: Int) -> Bool {
   has_been_there =
     history(input, book.id).any(f => is_recent(input, f) and rung(input, f.level) >= level)
-  is_active(input, book) and (level == 0 or has_been_there)
+  is_available(input, book) and (level == 0 or has_been_there)
 }
 
 // Whether the rotation at this level puts the book after the others.
@@ -179,7 +196,7 @@ pub fn ask_for(input: Input, promise: Promise, ground: Ground) -> Ask {
 // rules.tests checks that by brute force.
 pub fn whole_week(input: Input, lineup: [Entry]) -> Queue {
   var queue = this_week(input)
-  due = owed(input).filter(promise => promise.last_week == input.week)
+  due = due_promises(input)
   queue.serve(
     due.sorted_by(p => not wins(p, due, lineup)).map(p => ask_for(input, p, :due_promise))
   )
@@ -190,7 +207,7 @@ pub fn whole_week(input: Input, lineup: [Entry]) -> Queue {
   }
 
   waiting = input.books
-    .filter(book => is_active(input, book))
+    .filter(book => is_available(input, book))
     .sorted_by(book => (waiting_since(input, book), book.id[..]))
   queue.serve_trials(trials(input, waiting))
   for level in reverse 0..input.levels.size { queue.serve(promotions(input, waiting, level)) }
@@ -222,6 +239,7 @@ pub fn still_to_keep(input: Input, queue: Queue) -> List<Promise> {
 
 pub fn can_run_now(input: Input, queue: Queue, promise: Promise) -> Bool {
   promise.first_week <= input.week
+    and not is_held(input, promise.book, input.week)
     and queue.refusal(ask_for(input, promise, :pressing_promise)) is none
 }
 
@@ -282,7 +300,7 @@ pub fn waiting_since(input: Input, book: Book) -> Week {
 
 fn trials(input: Input, waiting: [Book]) -> List<Ask> {
   known = input.features.map(feature => book_named(input, feature.book).author)
-  newcomers = waiting.filter(book => history(input, book.id).is_empty())
+  newcomers = waiting.filter(book => wants_a_trial(input, book))
   (newcomers.filter(b => not known.has(b.author)) + newcomers.filter(b => known.has(b.author))).map(
     book => Ask { book, ground: :trial, level: none }
   )
@@ -298,7 +316,8 @@ fn promotions(input: Input, waiting: [Book], level: Int) -> List<Ask> {
 fn open_promises(input: Input) -> List<Ask> {
   owed(input)
     .filter(
-      p => p.first_week <= input.week < p.last_week and is_active(input, book_named(input, p.book))
+      p => p.first_week <= input.week < p.last_week
+        and is_available(input, book_named(input, p.book))
     )
     .map(promise => ask_for(input, promise, :open_promise))
 }

@@ -4,7 +4,7 @@
 // weeks have this week's slots and cap. It's a quick schedule, and not always the best one.
 part proofs/outlook
 
-import ./calendar
+import ./calendar { is_held }
 import ./input { Input, Promise, Slot, Week }
 import ./lineup { Lineup, Request }
 import ./promises { asks_early, asks_for }
@@ -43,6 +43,7 @@ spec fn is_crowded(
 pub spec fn is_for_a_pressing_promise(input: Input, owed: [Promise], request: Request) -> Bool {
   ordinary = input.slots.filter(slot => not slot.is_trial)
   request.ground == :pressing_promise
+    and not is_held(input, request.book.id, input.week)
     and (cannot_wait_for(input, input.slots, owed, request)
       or (ordinary.any(slot => request.fits(slot))
         and cannot_wait_for(input, ordinary, owed, request)))
@@ -70,7 +71,8 @@ pub fn pressing_requests(site: Site, owed: [Promise], lineup: Lineup) -> List<Re
     .filter(promise => promise.last_week > week)
     .map(promise => {
       request = promises.request_for(site, promise, :pressing_promise)
-      offer = if promise.first_week <= week { room.offer(request) } else { Offer.no_slot }
+      may_ask = promise.first_week <= week and not calendar.is_held_now(site, promise.book)
+      offer = if may_ask { room.offer(request) } else { Offer.no_slot }
       Pending { promise, request, offer }
     })
 

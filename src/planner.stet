@@ -51,9 +51,18 @@ pub fn plan(site: Site) -> Plan {
   claim result.lineup.slots == calendar.open_in(site.input, site.input.slots, site.input.week)
   claim result.lineup.cap == site.input.weekly_cap
 
+  // A held book is never featured, and a closed slot is never filled.
+  claim every at, holder in result.lineup.holders {
+    if holder is some(request) {
+      not calendar.is_held(site.input, request.book.id, site.input.week)
+        and not calendar.is_closed(site.input, result.lineup.slots[at].id, site.input.week)
+    }
+  }
+
   // A promise on its last week can only lose to other promises on their last week.
   claim every promise in promises.owed(site) {
-    if promise.last_week == site.input.week {
+    if promise.last_week == site.input.week
+        and not calendar.is_held(site.input, promise.book, site.input.week) {
       result.lineup.respects(promises.request_for(site, promise, :due_promise))
     }
   }

@@ -1,5 +1,5 @@
 import ./input { Input, Slot }
-import ./samples { book, feature, promise, slot, trial_slot, week_20 }
+import ./samples { book, feature, hold, promise, slot, trial_slot, week_20 }
 
 // Each slot's book and ground, or "-" if it's empty.
 fn lineup_of(input: Input) -> Text {
@@ -88,6 +88,12 @@ test "an author's first chance comes before another author's second book" {
   books = [book("a1"), book("a2"), book("b", chapter_weeks: [19])]
   expect lineup_of(week_20([trial_slot("t")], books, features: [feature("a1", "low", 2)]))
     == "b:trial"
+}
+
+test "an author whose featured book is held has still had a first chance" {
+  books = [book("a1"), book("a2"), book("b", chapter_weeks: [19])]
+  input = week_20([trial_slot("t")], books, features: [feature("a1", "low", 2)])
+  expect lineup_of(Input { ..input, holds: [hold("a1", 1, 30)] }) == "b:trial"
 }
 
 test "a slot that's given for a promise isn't one of its author's trials" {

@@ -2,7 +2,8 @@
 // weeks include it, whatever ground the book was placed on.
 part proofs/promises
 
-import ./careers { Career, are_true, is_active }
+import ./calendar { is_held }
+import ./careers { Career, are_true, is_available }
 import ./input { Feature, Input, Name, Promise, Week }
 import ./lineup { Ground, Lineup, Request, is_ahead }
 import ./site { Site }
@@ -88,9 +89,12 @@ pub spec fn asks_for(request: Request, promise: Promise) -> Bool {
 }
 
 pub spec fn is_for_a_due_promise(input: Input, owed: [Promise], request: Request) -> Bool {
-  input.books.has(request.book) and request.ground == :due_promise and any promise in owed {
-    asks_for(request, promise) and promise.last_week == input.week
-  }
+  input.books.has(request.book)
+    and request.ground == :due_promise
+    and not is_held(input, request.book.id, input.week)
+    and any promise in owed {
+      asks_for(request, promise) and promise.last_week == input.week
+    }
 }
 
 // Whether this asks for a promise that's open in this week, and also in the next.
@@ -102,7 +106,7 @@ pub spec fn asks_early(input: Input, request: Request, promise: Promise) -> Bool
 
 pub spec fn is_for_an_open_promise(input: Input, owed: [Promise], request: Request) -> Bool {
   request.ground == :open_promise
-    and is_active(input, request.book)
+    and is_available(input, request.book)
     and any promise in owed { asks_early(input, request, promise) }
 }
 
@@ -122,7 +126,7 @@ pub fn request_for(site: Site, promise: Promise, ground: Ground) -> Request {
   Request { book: site.book(promise.book), ground, target: :level(promise.level) }
 }
 
-// The promises whose last week this is.
+// The promises whose last week this is, unless their books are held.
 pub fn due_requests(site: Site, owed: [Promise]) -> List<Request> {
   claim every request in result { is_for_a_due_promise(site.input, owed, request) }
   claim every request: Request {
@@ -130,7 +134,10 @@ pub fn due_requests(site: Site, owed: [Promise]) -> List<Request> {
   }
 
   owed
-    .filter(promise => promise.last_week == site.input.week)
+    .filter(
+      promise => promise.last_week == site.input.week
+        and not calendar.is_held_now(site, promise.book)
+    )
     .map(promise => request_for(site, promise, :due_promise))
 }
 
@@ -151,8 +158,8 @@ pub fn open_requests(site: Site, owed: [Promise], careers: [Career]) -> List<Req
   }
 
   week = site.input.week
-  active = Set.of(careers.filter(career => career.is_active).map(career => career.book.id))
-  open = owed.filter(p => p.first_week <= week < p.last_week and active.has(p.book))
+  available = Set.of(careers.filter(career => career.is_available()).map(career => career.book.id))
+  open = owed.filter(p => p.first_week <= week < p.last_week and available.has(p.book))
   prove is_by_deadline(open)
   requests = open.map(promise => request_for(site, promise, :open_promise))
   prove every at, request in requests { asks_early(site.input, request, open[at]) }

@@ -1,7 +1,7 @@
 // Small, crowded sites for the tests to plan. Every setting varies, so that code which ignores one
 // can't pass, and chapters and features fall on both sides of each of the policy's limits.
 import random
-import ./input { Book, Closure, Feature, Input, Name, Policy, Promise, Readers, Slot, Week }
+import ./input { Book, Closure, Feature, Hold, Input, Name, Policy, Promise, Readers, Slot, Week }
 import ./samples { week_20 }
 
 // These aren't in alphabetical order, forward or backward.
@@ -177,6 +177,13 @@ fn with_calendar(edit rng: random.Rng, take input: Input) -> Input {
     while rng.below(3) == 0 {
       (first_week, last_week) = random_span(edit rng, input.week)
       input.closures.push(Closure { slot: slot.id, first_week, last_week })
+    }
+  }
+
+  for book in input.books {
+    while rng.below(4) == 0 {
+      (first_week, last_week) = random_span(edit rng, input.week)
+      input.holds.push(Hold { book: book.id, first_week, last_week })
     }
   }
 

@@ -4,8 +4,8 @@ import random
 import ./input { Book, Input, Promise, Readers, Slot }
 import ./lineup { Ground }
 import ./model {
-  Ask, Queue, book_named, earning_rate, goes_last, history, is_active, may_rotate, owed, rung,
-  is_closed, suits, this_week, waiting_since, whole_week,
+  Ask, Queue, book_named, due_promises, earning_rate, goes_last, history, is_available, is_closed,
+  is_held, may_rotate, owed, rung, suits, this_week, waiting_since, wants_a_trial, whole_week,
 }
 import ./planner
 import ./random_sites {
@@ -61,6 +61,12 @@ test "a closed slot is never filled, and no other is said to be closed" (seed: u
   }
 }
 
+test "a held book is never featured" (seed: u32) {
+  for input in with_calendars(random_sites(seed) + booked_sites(seed), seed) {
+    expect not report_for(input).holders().any(holder => is_held(input, holder.book, input.week))
+  }
+}
+
 // Tries every way to place the promises in the free slots.
 fn most_keepable(input: Input, promises: [Promise], free: [Slot], placed: [Book]) -> Int {
   promise = promises.first() else return 0
@@ -82,20 +88,21 @@ fn most_keepable(input: Input, promises: [Promise], free: [Slot], placed: [Book]
 test "as many due promises are kept as any lineup could, and the rest are reported" (seed: u32) {
   input = each_site(seed)
   report = report_for(input)
-  due = owed(input).filter(promise => promise.last_week == input.week)
+  due = due_promises(input)
   kept = report.lineup.count(
     entry => due.any(p => entry.holder?.book == p.book and entry.level == p.level)
   )
   expect kept == most_keepable(input, due, this_week(input).slots, [])
-  expect report.missed_promises.size == due.size - kept
+  held = owed(input).count(p => p.last_week == input.week and is_held(input, p.book, input.week))
+  expect report.missed_promises.size == due.size - kept + held
 }
 
 test "a missed promise couldn't have had the place of one that opened later" (seed: u32) {
   for input in with_calendars(random_sites(seed) + booked_sites(seed), seed) {
     report = report_for(input)
-    due = owed(input).filter(promise => promise.last_week == input.week)
+    due = due_promises(input)
     kept = due.filter(promise => not report.missed_promises.has(promise))
-    for missed in report.missed_promises {
+    for missed in due.filter(promise => not kept.has(promise)) {
       for later in kept.filter(promise => promise.first_week > missed.first_week) {
         swapped = kept.filter(promise => promise != later) + [missed]
         expect most_keepable(input, swapped, this_week(input).slots, []) < swapped.size
@@ -107,8 +114,7 @@ test "a missed promise couldn't have had the place of one that opened later" (se
 test "only newcomers have trials, and only a promise takes a trial slot from one" (seed: u32) {
   input = each_site(seed)
   report = report_for(input)
-  newcomers =
-    input.books.filter(book => is_active(input, book) and history(input, book.id).is_empty())
+  newcomers = input.books.filter(book => wants_a_trial(input, book))
   for at, slot in input.slots {
     holder = report.lineup[at].holder
     if holder is some(h) and h.ground == :trial {
@@ -139,7 +145,7 @@ fn check_first_trials(input: Input) -> Int {
   for _, asks in by_author { queue.serve(asks[..1]) }
 
   left_out = input.books.filter(book => {
-    is_active(input, book) and history(input, book.id).is_empty() and not by_author.has(book.author)
+    wants_a_trial(input, book) and not by_author.has(book.author)
   })
 
   for book in left_out {
@@ -316,7 +322,7 @@ test "an open promise doesn't wait while a later deadline has a slot that suits 
     open = owed(input).filter(promise => promise.first_week <= input.week < promise.last_week)
     for promise in open {
       book = book_named(input, promise.book)
-      if not is_active(input, book) or not is_passed_over(book, input, report) { continue }
+      if not is_available(input, book) or not is_passed_over(book, input, report) { continue }
       for at, slot in input.slots {
         if slot.level != promise.level or not could_take(input, slot, book) { continue }
         holder = report.lineup[at].holder else panic("the slot was left empty")
@@ -386,6 +392,7 @@ test "the order in which books, promises and features are listed changes nothing
   rng.shuffle(edit shuffled.promises)
   rng.shuffle(edit shuffled.features)
   rng.shuffle(edit shuffled.closures)
+  rng.shuffle(edit shuffled.holds)
   expect report_for(shuffled) == report_for(input)
 }
 

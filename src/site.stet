@@ -1,11 +1,12 @@
 // The editors' input, once it's known that every name in it means exactly one thing.
-import ./calendar { is_closed }
+import ./calendar { is_closed, is_held }
 import ./input { Book, Input, Name, Week }
 import ./timetable { Booking, Span, Timetable }
 
 pub type Site {
   pub readonly input: Input,
   pub readonly closures: Timetable,  // by slot
+  pub readonly holds: Timetable,     // by book
   books: Map<Text, Frozen<Book>>,
 }
   claim every id, book in @books { book.id == id and @input.books.any(listed => listed == book) }
@@ -18,6 +19,9 @@ pub type Site {
     every week: Int {
       @closures.covers(slot, week) == is_closed(@input, slot, week)
     }
+  }
+  claim every book: Text {
+    every week: Int { @holds.covers(book, week) == is_held(@input, book, week) }
   }
 
 // Something wrong in the input. `place` is a path into it, such as "slots[2].level".
@@ -44,7 +48,8 @@ pub fn Site.new(take input: Input) -> Site {
   check_history(input)
   books = Map.of(input.books, book => (Text(book.id), Frozen.of(book)))
   closures = Timetable(input.closures.map(c => booking(c.slot, c.first_week, c.last_week)))
-  Site { input, closures, books }
+  holds = Timetable(input.holds.map(h => booking(h.book, h.first_week, h.last_week)))
+  Site { input, closures, holds, books }
 }
 
 fn booking(name: Text, first: Week, last: Week) -> Booking {
@@ -108,6 +113,7 @@ fn check_names(input: Input) {
   }
 
   for at, closure in input.closures { check_listed("closures[{at}].slot", closure.slot, slots) }
+  for at, hold in input.holds { check_listed("holds[{at}].book", hold.book, books) }
 }
 
 // A feature that's recorded twice would keep two promises, and one in the week that's being planned

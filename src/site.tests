@@ -1,4 +1,4 @@
-import ./samples { book, closure, feature, promise, slot, week_20 }
+import ./samples { book, closure, feature, hold, promise, slot, week_20 }
 
 fn mistake_in(input: Input) -> Text {
   _ = Site(input) catch mistake { return mistake.text() }
@@ -48,4 +48,6 @@ test "the calendar can only name what's listed, in any week" {
   input = week_20([slot("s", "low")], [book("a")])
   expect mistake_in(Input { ..input, closures: [closure("a", 1, 2)] })
     == `closures[0].slot: "a" isn't listed`
+  expect mistake_in(Input { ..input, holds: [hold("s", 1, 2)] })
+    == `holds[0].book: "s" isn't listed`
 }

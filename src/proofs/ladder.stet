@@ -65,7 +65,7 @@ spec fn show_weakness_below(
 }
 
 spec fn Climber.is_true(self, input: Input) -> Bool {
-  input.books.has(@book) and is_active(input, @book) and any score in rivals_for(input, @level) {
+  input.books.has(@book) and is_available(input, @book) and any score in rivals_for(input, @level) {
     score.book == @book.id
       and earns(input, score, @level)
       and @beaten == beaten_among(rivals_for(input, @level), score)
