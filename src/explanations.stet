@@ -28,7 +28,10 @@ pub fn explain(site: Site, plan: Plan) -> List<Explanation> {
     if career.is_held { reasons.push("The editors are holding it back this week.") }
     if plan.lineup.find_book(id) is some(at) and plan.lineup.holders[at] is some(request) {
       slot = plan.lineup.slots[at].id
-      reasons.push(why_featured(request.ground, plan.lineup.slots[at].level))
+      is_early = (outcomes.get(id) else []).any(
+        outcome => outcome.status == :kept and outcome.promise.last_week > site.input.week
+      )
+      reasons.push(why_featured(request.ground, plan.lineup.slots[at].level, is_early))
     }
 
     if not career.is_active { reasons.push(why_inactive(career, site.input.policy)) }
@@ -47,8 +50,11 @@ pub fn explain(site: Site, plan: Plan) -> List<Explanation> {
   by_author.map((author, books) => Explanation { author, books })
 }
 
-fn why_featured(ground: Ground, level: Str) -> Text {
+// `is_early` says whether the feature keeps a promise before its `last_week`.
+fn why_featured(ground: Ground, level: Str, is_early: Bool) -> Text {
   match ground {
+    :due_promise if is_early =>
+      "It's at level {level} because a promise was on its last eligible week."
     :due_promise => "It's at level {level} because a promise was on its last week."
     :pressing_promise =>
       "It's at level {level} for a promise that later weeks may have no room for."
@@ -111,7 +117,7 @@ fn why_not_compared(career: Career, input: Input) -> Text? {
 }
 
 // A sentence for each request that was refused while its book still had no slot, and for each
-// promise that's missed.
+// due promise that was refused.
 fn setbacks_by_book(site: Site, plan: Plan) -> Map<Text, List<Text>> {
   cap = site.input.weekly_cap
   var setbacks = Map<Text, List<Text>>(), line_lengths = Map<(Ground, Target), Int>()

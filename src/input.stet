@@ -29,6 +29,10 @@ pub Input is Json
 // A slot that lists no genres takes any book.
 pub data Slot { id: Name, level: Name, genres: List<Name> = [], is_trial: Bool = false }
 
+pub fn Slot.takes(self, book: Book) -> Bool {
+  @genres.is_empty() or book.genres.any(genre => @genres.has(genre))
+}
+
 pub data Book { id: Name, author: Name, genres: List<Name> = [], chapter_weeks: List<Week> = [] }
 
 // A contract's promise of one feature at this level, in any week from the first to the last.

@@ -24,7 +24,7 @@ test "each book is told all that happened to it, and nothing else" (seed: u32) {
     for told in report.explanations.flat_map(explanation => explanation.books) {
       book = book_named(input, told.book)
       expected = holding(input, book)
-        + placing(report.lineup, book)
+        + placing(input, report.lineup, unkept, book)
         + stalling(input, book)
         + results(input, book)
         + uncounted(input, book)
@@ -51,10 +51,12 @@ fn holding(input: Input, book: Book) -> List<Sentence> {
   if is_held(input, book.id, input.week) { [["The editors are holding it back"]] } else { [] }
 }
 
-fn placing(lineup: [Entry], book: Book) -> List<Sentence> {
+fn placing(input: Input, lineup: [Entry], unkept: [Promise], book: Book) -> List<Sentence> {
   entry = lineup.first_where(each_entry => each_entry.holder?.book == book.id) else return []
+  kept = model.owed(input).first_where(p => p.book == book.id and not unkept.has(p))
   why: Text = match entry.holder?.ground else panic("no holder") {
-    :due_promise => "a promise was on its last week"
+    :due_promise if kept?.last_week == input.week => "a promise was on its last week"
+    :due_promise => "a promise was on its last eligible week"
     :pressing_promise => "later weeks may have no room"
     :trial => "a newcomer's trial"
     :promotion => "It earned"

@@ -56,7 +56,7 @@ pub fn Request.fits(self, slot: Slot) -> Bool {
     :trial_slot => slot.is_trial
   }
 
-  is_wanted and (slot.genres.is_empty() or @book.genres.any(genre => slot.genres.has(genre)))
+  is_wanted and slot.takes(@book)
 }
 
 pub fn Lineup.new(slots: [Slot], cap: Positive) -> Lineup {

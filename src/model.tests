@@ -42,9 +42,38 @@ pub fn wants_a_trial(input: Input, book: Book) -> Bool {
   is_available(input, book) and history(input, book.id).is_empty()
 }
 
-// The promises that ask for a slot in the first round.
+fn is_blocked(input: Input, slots: [Slot], promise: Promise, week: Week) -> Bool {
+  book = book_named(input, promise.book)
+  suitable = slots.filter(slot => slot.level == promise.level and suits(slot, book))
+  is_held(input, book.id, week)
+    or (not suitable.is_empty() and suitable.all(slot => is_closed(input, slot, week)))
+}
+
+// The promise's first week after this one that isn't blocked.
+fn next_chance(input: Input, slots: [Slot], promise: Promise) -> Week? {
+  for week in input.week + 1..=promise.last_week {
+    if promise.first_week <= week and not is_blocked(input, slots, promise, week) { return week }
+  }
+
+  none
+}
+
+pub fn can_wait(input: Input, promise: Promise) -> Bool {
+  next_chance(input, input.slots, promise) is not none
+}
+
+// The promises that ask for a slot in the first round, with the nearest deadline first.
 pub fn due_promises(input: Input) -> List<Promise> {
-  owed(input).filter(p => p.last_week == input.week and not is_held(input, p.book, input.week))
+  owed(input).filter(p => {
+    p.first_week <= input.week <= p.last_week
+      and not can_wait(input, p)
+      and not is_held(input, p.book, input.week)
+  })
+}
+
+// The one of these that a feature of this promise's book and level would keep.
+pub fn nearest_twin(promise: Promise, due: [Promise]) -> Promise {
+  due.first_where(p => p.book == promise.book and p.level == promise.level) else panic("not due")
 }
 
 // Those of these slots that are open in this week, with nobody in them yet.
@@ -198,7 +227,10 @@ pub fn whole_week(input: Input, lineup: [Entry]) -> Queue {
   var queue = this_week(input)
   due = due_promises(input)
   queue.serve(
-    due.sorted_by(p => not wins(p, due, lineup)).map(p => ask_for(input, p, :due_promise))
+    due
+      .sorted_by(p => max(opening(p), opening(nearest_twin(p, due))))
+      .sorted_by(p => not wins(p, due, lineup))
+      .map(p => ask_for(input, p, :due_promise))
   )
   loop {
     asks = pressing(input, queue)
@@ -216,25 +248,26 @@ pub fn whole_week(input: Input, lineup: [Entry]) -> Queue {
   queue
 }
 
+fn opening(promise: Promise) -> (Int, Text) { (promise.first_week, promise.id) }
+
 // Of a book's promises at one level, only the first can win.
 fn wins(promise: Promise, due: [Promise], lineup: [Entry]) -> Bool {
-  due.first_where(p => p.book == promise.book and p.level == promise.level) == promise
-    and lineup.any(entry => {
-      entry.level == promise.level
-        and entry.holder is some(h)
-        and h.book == promise.book
-        and h.ground == :due_promise
-    })
+  nearest_twin(promise, due) == promise and lineup.any(entry => {
+    entry.level == promise.level
+      and entry.holder is some(h)
+      and h.book == promise.book
+      and h.ground == :due_promise
+  })
 }
 
-// The promises with a later deadline that aren't kept by the promises in this queue.
+// The promises that could wait, and that aren't kept by the promises in this queue.
 pub fn still_to_keep(input: Input, queue: Queue) -> List<Promise> {
   var left = owed(input)
   for ask in queue.placed() {
     if ask.level is some(level) { keep_one(edit left, ask.book.id, level, input.week) }
   }
 
-  left.filter(promise => promise.last_week > input.week)
+  left.filter(promise => can_wait(input, promise))
 }
 
 pub fn can_run_now(input: Input, queue: Queue, promise: Promise) -> Bool {
@@ -316,7 +349,8 @@ fn promotions(input: Input, waiting: [Book], level: Int) -> List<Ask> {
 fn open_promises(input: Input) -> List<Ask> {
   owed(input)
     .filter(
-      p => p.first_week <= input.week < p.last_week
+      p => p.first_week <= input.week
+        and can_wait(input, p)
         and is_available(input, book_named(input, p.book))
     )
     .map(promise => ask_for(input, promise, :open_promise))

@@ -68,7 +68,7 @@ pub fn pressing_requests(site: Site, owed: [Promise], lineup: Lineup) -> List<Re
   ordinary_slots = site.input.slots.filter(slot => not slot.is_trial)
   room = Room(lineup, calendar.open_slots(site, ordinary_slots, week))
   pending = promises.owed_after(owed, lineup, week)
-    .filter(promise => promise.last_week > week)
+    .filter(promise => calendar.can_wait(site, promise))
     .map(promise => {
       request = promises.request_for(site, promise, :pressing_promise)
       may_ask = promise.first_week <= week and not calendar.is_held_now(site, promise.book)

@@ -59,9 +59,9 @@ pub fn plan(site: Site) -> Plan {
     }
   }
 
-  // A promise on its last week can only lose to other promises on their last week.
+  // A promise on its last eligible week can only lose to other promises that are due.
   claim every promise in promises.owed(site) {
-    if promise.last_week == site.input.week
+    if promises.is_due(site.input, promise)
         and not calendar.is_held(site.input, promise.book, site.input.week) {
       result.lineup.respects(promises.request_for(site, promise, :due_promise))
     }

@@ -1,5 +1,5 @@
 import ./input { Input, Slot }
-import ./samples { book, feature, hold, promise, slot, trial_slot, week_20 }
+import ./samples { book, closure, feature, hold, promise, slot, trial_slot, week_20 }
 
 // Each slot's book and ground, or "-" if it's empty.
 fn lineup_of(input: Input) -> Text {
@@ -222,4 +222,46 @@ test "looking ahead respects the cap, this week and later" {
 test "a deadline in the far future presses nobody, even if its promise fits no slot" {
   never_ending = ["mid", "top"].map(level => promise("b", level, 0, Int.max_value()))
   expect lineup_of(with_two_climbers([slot("s", "mid")], never_ending)) == "y:promotion"
+}
+
+test "a promise is due when holds and closures between them block all of its later weeks" {
+  input = Input {
+    ..with_two_climbers([slot("s1", "mid")], [promise("b", "mid", 1, Int.max_value())]),
+    closures: [closure("s1", 21, 1_000_000_000), closure("s1", 2_000_000_000, Int.max_value())],
+  }
+
+  expect lineup_of(Input { ..input, holds: [hold("b", 30, 1_999_999_999)] }) == "b:due_promise"
+  expect lineup_of(Input { ..input, holds: [hold("b", 30, 1_999_999_998)] }) == "y:promotion"
+}
+
+test "a week is only blocked if every slot that suits the promise is closed" {
+  input = Input {
+    ..week_20(
+      [slot("s1", "mid"), slot("s2", "mid"), slot("s3", "mid", ["romance"]), slot("s4", "top")],
+      [book("a", chapter_weeks: [1])],
+      [promise("a", "mid", 1, 23)],
+    ),
+    closures: [closure("s1", 21, 23), closure("s2", 21, 21), closure("s2", 23, 23)],
+  }
+
+  expect lineup_of(input) == "- - - -"
+  expect lineup_of(Input { ..input, closures: input.closures + [closure("s2", 22, 22)] })
+    == "a:due_promise - - -"
+}
+
+test "of two due promises, the one that opened first is kept, whichever ends first" {
+  input = Input {
+    ..week_20([slot("s", "top")], [book("a"), book("b")]),
+    closures: [closure("s", 21, 30)],
+  }
+
+  (a_ends, b_ends) = each((20, 30), (30, 20))
+  promises = [promise("a", "top", 15, a_ends), promise("b", "top", 10, b_ends)]
+  expect lineup_of(Input { ..input, promises }) == "b:due_promise"
+}
+
+test "a book doesn't win on the strength of an old promise that its feature wouldn't keep" {
+  promises = [promise("a", "top", 1, 30), promise("a", "top", 19, 20), promise("b", "top", 10, 20)]
+  input = week_20([slot("s", "top")], [book("a"), book("b")], promises)
+  expect lineup_of(Input { ..input, closures: [closure("s", 21, 30)] }) == "b:due_promise"
 }

@@ -2,7 +2,7 @@
 // weeks include it, whatever ground the book was placed on.
 part proofs/promises
 
-import ./calendar { is_held }
+import ./calendar { has_no_later_week, is_held }
 import ./careers { Career, are_true, is_available }
 import ./input { Feature, Input, Name, Promise, Week }
 import ./lineup { Ground, Lineup, Request, is_ahead }
@@ -88,20 +88,24 @@ pub spec fn asks_for(request: Request, promise: Promise) -> Bool {
   request.book.id == promise.book and request.target == :level(promise.level)
 }
 
+// Whether the promise is open, and no later week could keep it.
+pub spec fn is_due(input: Input, promise: Promise) -> Bool {
+  promise.first_week <= input.week <= promise.last_week and has_no_later_week(input, promise)
+}
+
 pub spec fn is_for_a_due_promise(input: Input, owed: [Promise], request: Request) -> Bool {
   input.books.has(request.book)
     and request.ground == :due_promise
     and not is_held(input, request.book.id, input.week)
-    and any promise in owed {
-      asks_for(request, promise) and promise.last_week == input.week
-    }
+    and any promise in owed { asks_for(request, promise) and is_due(input, promise) }
 }
 
-// Whether this asks for a promise that's open in this week, and also in the next.
+// Whether this asks for a promise that's open, and isn't due yet.
 pub spec fn asks_early(input: Input, request: Request, promise: Promise) -> Bool {
   input.books.has(request.book)
     and asks_for(request, promise)
     and promise.first_week <= input.week < promise.last_week
+    and not is_due(input, promise)
 }
 
 pub spec fn is_for_an_open_promise(input: Input, owed: [Promise], request: Request) -> Bool {
@@ -126,20 +130,28 @@ pub fn request_for(site: Site, promise: Promise, ground: Ground) -> Request {
   Request { book: site.book(promise.book), ground, target: :level(promise.level) }
 }
 
-// The promises whose last week this is, unless their books are held.
+// The promises that are due, unless their books are held. Those that opened first go first.
 pub fn due_requests(site: Site, owed: [Promise]) -> List<Request> {
   claim every request in result { is_for_a_due_promise(site.input, owed, request) }
   claim every request: Request {
     if is_for_a_due_promise(site.input, owed, request) { result.has(request) }
   }
 
-  owed
-    .filter(
-      promise => promise.last_week == site.input.week
-        and not calendar.is_held_now(site, promise.book)
-    )
+  due = owed.filter(promise => {
+    promise.is_open(site.input.week)
+      and not calendar.can_wait(site, promise)
+      and not calendar.is_held_now(site, promise.book)
+  })
+
+  // Of a book's promises at one level, a feature keeps the one with the nearest deadline. So none
+  // of the others may win it a better place than that one has.
+  twins = due.group_by(promise => (promise.book, promise.level))
+  due
+    .sorted_by(p => max(seniority(p), seniority(twins[(p.book, p.level)][0])))
     .map(promise => request_for(site, promise, :due_promise))
 }
+
+fn seniority(promise: Promise) -> (Week, Text) { (promise.first_week, promise.id) }
 
 // The promises that could be kept now or later. A stalled book's is left for later, when the book
 // may have a new chapter for its readers.
@@ -159,7 +171,7 @@ pub fn open_requests(site: Site, owed: [Promise], careers: [Career]) -> List<Req
 
   week = site.input.week
   available = Set.of(careers.filter(career => career.is_available()).map(career => career.book.id))
-  open = owed.filter(p => p.first_week <= week < p.last_week and available.has(p.book))
+  open = owed.filter(p => p.is_open(week) and available.has(p.book) and calendar.can_wait(site, p))
   prove is_by_deadline(open)
   requests = open.map(promise => request_for(site, promise, :open_promise))
   prove every at, request in requests { asks_early(site.input, request, open[at]) }

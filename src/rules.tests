@@ -5,7 +5,8 @@ import ./input { Book, Input, Promise, Readers, Slot }
 import ./lineup { Ground }
 import ./model {
   Ask, Queue, book_named, due_promises, earning_rate, goes_last, history, is_available, is_closed,
-  is_held, may_rotate, owed, rung, suits, this_week, waiting_since, wants_a_trial, whole_week,
+  is_held, may_rotate, nearest_twin, owed, rung, suits, this_week, waiting_since, wants_a_trial,
+  whole_week,
 }
 import ./planner
 import ./random_sites {
@@ -85,6 +86,12 @@ fn most_keepable(input: Input, promises: [Promise], free: [Slot], placed: [Book]
   most
 }
 
+fn unkept_promises(input: Input) -> List<Promise> {
+  planner.plan(Site(input)).promises
+    .filter(each_one => each_one.status != :kept)
+    .map(each_one => each_one.promise)
+}
+
 test "as many due promises are kept as any lineup could, and the rest are reported" (seed: u32) {
   input = each_site(seed)
   report = report_for(input)
@@ -93,16 +100,17 @@ test "as many due promises are kept as any lineup could, and the rest are report
     entry => due.any(p => entry.holder?.book == p.book and entry.level == p.level)
   )
   expect kept == most_keepable(input, due, this_week(input).slots, [])
-  held = owed(input).count(p => p.last_week == input.week and is_held(input, p.book, input.week))
-  expect report.missed_promises.size == due.size - kept + held
+  expect unkept_promises(input).count(promise => due.has(promise)) == due.size - kept
 }
 
 test "a missed promise couldn't have had the place of one that opened later" (seed: u32) {
   for input in with_calendars(random_sites(seed) + booked_sites(seed), seed) {
-    report = report_for(input)
+    unkept = unkept_promises(input)
     due = due_promises(input)
-    kept = due.filter(promise => not report.missed_promises.has(promise))
-    for missed in due.filter(promise => not kept.has(promise)) {
+    kept = due.filter(promise => not unkept.has(promise))
+    for missed in due.filter(promise => unkept.has(promise)) {
+      // Its book's feature would keep a promise with a nearer deadline, and not this one.
+      if nearest_twin(missed, due).last_week < missed.last_week { continue }
       for later in kept.filter(promise => promise.first_week > missed.first_week) {
         swapped = kept.filter(promise => promise != later) + [missed]
         expect most_keepable(input, swapped, this_week(input).slots, []) < swapped.size
@@ -365,9 +373,8 @@ test "every book is explained to its own author, truly, and to nobody else" (see
 
       if reason.contains("one slot a week") {
         expect report.holders().any(h => h.book == book.id and h.ground == :due_promise)
-        expect report.missed_promises.any(
-          p => p.book == book.id and reason.contains("level {p.level}:")
-        )
+        expect unkept_promises(input)
+          .any(p => p.book == book.id and reason.contains("level {p.level}:"))
         continue
       }
 

@@ -4,6 +4,11 @@ import ./input { Week }
 
 pub data Span { first: Week, last: Week } where first <= last
 
+// The two spans have to share a week.
+pub fn Span.overlap(self, other: Span) -> Span {
+  Span { first: max(@first, other.first), last: min(@last, other.last) }
+}
+
 pub data Booking { name: Text, span: Span }
 
 pub type Timetable { spans: Map<Text, List<Span>> }
