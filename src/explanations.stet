@@ -170,6 +170,7 @@ fn promise_news(outcome: Outcome) -> Text {
     :kept => "is kept this week"
     :missed => "ends this week, and couldn't be kept. Please contact the editors"
     :lapsed => "ended in week {promise.last_week} without being kept. Please contact the editors"
+    :blocked => "has no eligible week left. Please contact the editors"
     :open => "is still owed, by week {promise.last_week}"
     :upcoming => "is for weeks {promise.first_week} to {promise.last_week}"
   }

@@ -20,6 +20,9 @@ test "each book is told all that happened to it, and nothing else" (seed: u32) {
     unkept = unkept_promises(input, report.lineup)
     expect report.missed_promises == unkept.filter(promise => promise.last_week == input.week)
     expect report.lapsed_promises == unkept.filter(promise => promise.last_week < input.week)
+    expect report.blocked_promises == unkept.filter(
+      promise => promise.last_week > input.week and not model.can_wait(input, promise)
+    )
 
     for told in report.explanations.flat_map(explanation => explanation.books) {
       book = book_named(input, told.book)
@@ -169,6 +172,8 @@ fn promise_news(input: Input, unkept: [Promise], book: Book) -> List<Sentence> {
       "ended in week {promise.last_week} without being kept"
     } else if promise.last_week == input.week {
       "couldn't be kept"
+    } else if not model.can_wait(input, promise) {
+      "has no eligible week left. Please contact"
     } else if promise.first_week <= input.week {
       "still owed, by week {promise.last_week}."
     } else {

@@ -49,9 +49,9 @@ fn main() -> u8 {
     return report_error(3, "the output is incomplete: {e}")
   }
 
-  missed = week.missed_promises.size
-  if missed > 0 {
-    return report_error(1, "{missed.with_noun("promise")} can't be kept")
+  unkeepable = week.missed_promises.size + week.blocked_promises.size
+  if unkeepable > 0 {
+    return report_error(1, "{unkeepable.with_noun("promise")} can't be kept")
   }
 
   0

@@ -95,6 +95,21 @@ test "a missed promise is reported with the lineup, and the exit code is 1" with
   })
 }
 
+test "a promise with no eligible week left is reported before it opens, and the exit code is 1"
+    with scenarios {
+  with_tool(() => {
+    input = small_site
+      .replace(`18, "last_week": 20`, `22, "last_week": 24`)
+      .replace(
+        `"features"`,
+        `"holds": [{"book": "salt", "first_week": 21, "last_week": 24}], "features"`,
+      )
+    run = run_command("", input: input)
+    expect run.exit_code == 1 and run.stderr == "feature-slots: 1 promise can't be kept\n"
+    expect run.stdout.contains("\nBLOCKED: promise p1, of top for salt by week 24\n")
+  })
+}
+
 test "a promise that lapsed earlier is reported, and the exit code is 0" with scenarios {
   with_tool(() => {
     run = run_command("", input: small_site.replace(`"last_week": 20`, `"last_week": 19`))

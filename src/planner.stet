@@ -81,6 +81,8 @@ pub fn plan(site: Site) -> Plan {
     }
   }
 
+  claim promises.reports_blocked(site.input, promises.owed(site), result.lineup, result.promises)
+
   // Nobody has a slot on a ground that isn't true.
   claim every holder in result.lineup.holders {
     if holder is some(request) { is_founded(site.input, promises.owed(site), request) }
@@ -172,7 +174,7 @@ pub fn plan(site: Site) -> Plan {
   prove draft.lineup.serves_in_order(climbers) and draft.lineup.serves_in_order(open)
   proof weaker_climbers_never_win(site.input, draft.lineup, climbers)
 
-  outcomes = promises.outcomes(owed, draft.lineup, week)
+  outcomes = promises.outcomes(site, owed, draft.lineup)
   Plan {
     lineup: take draft.lineup,
     attempts: take draft.attempts,

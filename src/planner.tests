@@ -265,3 +265,13 @@ test "a book doesn't win on the strength of an old promise that its feature woul
   input = week_20([slot("s", "top")], [book("a"), book("b")], promises)
   expect lineup_of(Input { ..input, closures: [closure("s", 21, 30)] }) == "b:due_promise"
 }
+
+test "a promise that no slot suits is only blocked while its book is held" {
+  input = Input {
+    ..week_20([slot("s", "top", ["romance"])], [book("a")], [promise("a", "top", 1, 30)]),
+    closures: [closure("s", 1, 30)],
+  }
+
+  expect statuses_of(input) == "a:open"
+  expect statuses_of(Input { ..input, holds: [hold("a", 21, 30)] }) == "a:blocked"
+}

@@ -9,7 +9,7 @@ import ./lineup { Ground, Lineup, Request, is_ahead }
 import ./site { Site }
 
 // What became of a promise that was still owed when the week began.
-pub type Status = kept | missed | lapsed | open | upcoming
+pub type Status = kept | missed | lapsed | blocked | open | upcoming
 
 pub data Outcome { promise: Promise, status: Status }
 
@@ -186,14 +186,40 @@ pub fn open_requests(site: Site, owed: [Promise], careers: [Career]) -> List<Req
   requests
 }
 
-pub fn outcomes(owed: [Promise], lineup: Lineup, week: Week) -> List<Outcome> {
+// Whether each promise that ends later, but that neither this lineup nor a later week can keep, is
+// called blocked, and none is that still has a week.
+pub spec fn reports_blocked(
+  input: Input,
+  owed: [Promise],
+  lineup: Lineup,
+  outcomes: [Outcome],
+) -> Bool {
+  (every promise in owed {
+    if promise.last_week > input.week
+        and has_no_later_week(input, promise)
+        and (promise.first_week > input.week
+          or not lineup.has_at_level(promise.book, promise.level)) {
+      outcomes.has(Outcome { promise, status: :blocked })
+    }
+  })
+    and every outcome in outcomes {
+      if outcome.status == :blocked {
+        outcome.promise.last_week > input.week and has_no_later_week(input, outcome.promise)
+      }
+    }
+}
+
+pub fn outcomes(site: Site, owed: [Promise], lineup: Lineup) -> List<Outcome> {
   proved require owed.all_distinct(promise => promise.id)
 
   claim every promise in owed {
-    if promise.last_week == week and not lineup.has_at_level(promise.book, promise.level) {
+    if promise.last_week == site.input.week
+        and not lineup.has_at_level(promise.book, promise.level) {
       result.has(Outcome { promise, status: :missed })
     }
   }
+
+  claim reports_blocked(site.input, owed, lineup, result)
 
   claim every outcome in result {
     if outcome.status == :kept {
@@ -201,16 +227,18 @@ pub fn outcomes(owed: [Promise], lineup: Lineup, week: Week) -> List<Outcome> {
     }
   }
 
-  left = Set.of(owed_after(owed, lineup, week).map(promise => promise.id))
+  left = Set.of(owed_after(owed, lineup, site.input.week).map(promise => promise.id))
   owed.map(promise => Outcome {
     promise,
-    status: if left.has(promise.id) { status_if_not_kept(promise, week) } else { :kept },
+    status: if left.has(promise.id) { status_if_not_kept(site, promise) } else { :kept },
   })
 }
 
-fn status_if_not_kept(promise: Promise, week: Week) -> Status {
+fn status_if_not_kept(site: Site, promise: Promise) -> Status {
+  week = site.input.week
   if promise.last_week < week { return :lapsed }
   if promise.last_week == week { return :missed }
+  if not calendar.can_wait(site, promise) { return :blocked }
   if promise.first_week <= week { :open } else { :upcoming }
 }
 

@@ -11,9 +11,10 @@ import ./site { Site }
 
 pub data Report {
   week: Int,
-  lineup: List<Entry>,             // in the order of the input's slots
-  missed_promises: List<Promise>,  // their last week is this one, and they have no slot
-  lapsed_promises: List<Promise>,  // their last week has passed, and no feature kept them
+  lineup: List<Entry>,              // in the order of the input's slots
+  missed_promises: List<Promise>,   // their last week is this one, and they have no slot
+  lapsed_promises: List<Promise>,   // their last week has passed, and no feature kept them
+  blocked_promises: List<Promise>,  // they end later, but all their remaining weeks are blocked
   explanations: List<Explanation>,
 }
 
@@ -25,7 +26,7 @@ pub data Entry { slot: Text, level: Text, holder: Holder?, closed: Bool? }
 pub data Holder { book: Text, author: Text, ground: Ground }
 
 pub fn Report.new(site: Site, plan: Plan) -> Report {
-  // The editors are given the lineup that was planned, and every promise that it missed.
+  // The editors are given the lineup that was planned, and every promise that it can't keep.
   claim result.lineup.size == site.input.slots.size
   claim every at, shown in result.lineup {
     shown.slot == site.input.slots[at].id and shown.level == site.input.slots[at].level
@@ -46,11 +47,16 @@ pub fn Report.new(site: Site, plan: Plan) -> Report {
     if outcome.status == :missed { result.missed_promises.has(outcome.promise) }
   }
 
+  claim every outcome in plan.promises {
+    if outcome.status == :blocked { result.blocked_promises.has(outcome.promise) }
+  }
+
   Report {
     week: site.input.week,
     lineup: site.input.slots.map(slot => entry(slot, plan.lineup)),
     missed_promises: promises_that_are(plan, :missed),
     lapsed_promises: promises_that_are(plan, :lapsed),
+    blocked_promises: promises_that_are(plan, :blocked),
     explanations: explanations.explain(site, plan),
   }
 }
@@ -74,6 +80,7 @@ pub fn Report.text(self) -> Text {
 
   warnings = @missed_promises.map(promise => warning("MISSED", promise))
     + @lapsed_promises.map(promise => warning("LAPSED", promise))
+    + @blocked_promises.map(promise => warning("BLOCKED", promise))
   if not warnings.is_empty() { text.add("\n" + safe_lines(warnings)) }
   for explanation in @explanations { text.add("\n" + letter(@week, explanation)) }
   text

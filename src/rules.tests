@@ -100,7 +100,8 @@ test "as many due promises are kept as any lineup could, and the rest are report
     entry => due.any(p => entry.holder?.book == p.book and entry.level == p.level)
   )
   expect kept == most_keepable(input, due, this_week(input).slots, [])
-  expect unkept_promises(input).count(promise => due.has(promise)) == due.size - kept
+  expect (report.missed_promises + report.blocked_promises).count(promise => due.has(promise))
+    == due.size - kept
 }
 
 test "a missed promise couldn't have had the place of one that opened later" (seed: u32) {
