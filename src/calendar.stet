@@ -85,6 +85,17 @@ pub fn last_chance(site: Site, slots: [Slot], promise: Promise, limit: Week) -> 
   none
 }
 
+// The promise's first week, after this one, that isn't blocked.
+pub fn next_chance(site: Site, slots: [Slot], promise: Promise) -> Week? {
+  var passed: Int = max(site.input.week, promise.first_week - 1)
+  while passed < promise.last_week {
+    blocked = blocked_around(site, slots, promise, passed + 1) else return passed + 1
+    passed = blocked.last
+  }
+
+  none
+}
+
 // If this week is blocked, a run of blocked weeks that includes it, for a search to step over.
 fn blocked_around(site: Site, slots: [Slot], promise: Promise, week: Week) -> Span? {
   claim (result is not none) == is_blocked(site.input, slots, promise, week)

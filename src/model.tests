@@ -305,17 +305,18 @@ fn pressing(input: Input, queue: Queue) -> List<Ask> {
 }
 
 // Fills these slots in the later weeks, from the last week back. In each, the promises that can't
-// run now go first, then those that would need a trial slot now, then those that open latest, and
-// then those that end latest.
+// run now go first, then those that would need a trial slot now, then those whose next chance is
+// latest, then those that open latest, and then those that end latest.
 fn left_over(input: Input, queue: Queue, slots: [Slot]) -> List<Promise> {
   var left = still_to_keep(input, queue)
   last_week = left.map(promise => promise.last_week).max() else return []
   for week in reverse input.week + 1..=last_week {
-    var later = Queue { slots: copy slots, cap: input.weekly_cap }
+    var later = empty_week(input, slots, week)
     line = left
-      .filter(promise => promise.first_week <= week <= promise.last_week)
+      .filter(p => p.first_week <= week <= p.last_week and not is_held(input, p.book, week))
       .reversed()
       .sorted_by(p => -max(p.first_week, input.week))
+      .sorted_by(p => -(next_chance(input, slots, p) else 0))
       .sorted_by(p => (can_run_now(input, queue, p), can_run_in_ordinary_slot(input, queue, p)))
     later.serve(line.map(promise => ask_for(input, promise, :pressing_promise)))
     for at, turn in later.turns {

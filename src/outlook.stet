@@ -1,10 +1,11 @@
 // Finds the promises that can't safely wait, so that they don't pile up on one last week.
 //
 // It schedules the promises into the weeks to come, each as late as it can, supposing that those
-// weeks have this week's slots and cap. It's a quick schedule, and not always the best one.
+// weeks have this week's cap, and the site's slots unless they're closed. It ignores picks. It's a
+// quick schedule, and not always the best one.
 part proofs/outlook
 
-import ./calendar { is_held }
+import ./calendar { is_blocked, is_held, open_in }
 import ./input { Input, Promise, Slot, Week }
 import ./lineup { Lineup, Request }
 import ./promises { asks_early, asks_for }
@@ -28,6 +29,7 @@ spec fn is_by(input: Input, promise: Promise, author: Text) -> Bool {
   any book in input.books { book.id == promise.book and book.author == author }
 }
 
+// Only the slots that are open in that week count, and only the rivals whose books aren't held.
 spec fn is_crowded(
   input: Input,
   slots: [Slot],
@@ -35,11 +37,15 @@ spec fn is_crowded(
   request: Request,
   week: Int,
 ) -> Bool {
-  are_too_many(input, slots, owed.filter(p => p.first_week <= week <= p.last_week), request)
+  are_too_many(input, open_in(input, slots, week), rivals_in(input, owed, week), request)
 }
 
-// A promise may only be called pressing if every week that it has left is crowded. The later trial
-// slots count as room for it, unless an ordinary slot suits it.
+spec fn rivals_in(input: Input, owed: [Promise], week: Int) -> [Promise] {
+  owed.filter(p => p.first_week <= week <= p.last_week and not is_held(input, p.book, week))
+}
+
+// A promise may only be called pressing if every week that it has left is blocked or crowded. The
+// later trial slots count as room for it, unless an ordinary slot suits it.
 pub spec fn is_for_a_pressing_promise(input: Input, owed: [Promise], request: Request) -> Bool {
   ordinary = input.slots.filter(slot => not slot.is_trial)
   request.ground == :pressing_promise
@@ -52,7 +58,9 @@ pub spec fn is_for_a_pressing_promise(input: Input, owed: [Promise], request: Re
 spec fn cannot_wait_for(input: Input, slots: [Slot], owed: [Promise], request: Request) -> Bool {
   any promise in owed {
     asks_early(input, request, promise) and every week: Week {
-      if input.week < week <= promise.last_week { is_crowded(input, slots, owed, request, week) }
+      if input.week < week <= promise.last_week {
+        is_blocked(input, slots, promise, week) or is_crowded(input, slots, owed, request, week)
+      }
     }
   }
 }
@@ -128,6 +136,12 @@ fn Room.fit_in_ordinary_slots(take self, pending: [Pending]) -> List<Request> {
   requests
 }
 
+// The lowest rank is served first. One that has no later week is never served, whatever its rank.
+fn Pending.rank(self, site: Site, slots: [Slot]) -> (Int, Int, Int) {
+  next = calendar.next_chance(site, slots, @promise) else @promise.last_week
+  (Int(@offer), -next, -max(@promise.first_week, site.input.week))
+}
+
 // Returns those that get none of these slots after this week, in the order that they were given.
 // Only the claims use `owed`.
 fn left_over(site: Site, slots: [Slot], owed: [Promise], pending: [Pending]) -> List<Pending> {
@@ -139,15 +153,19 @@ fn left_over(site: Site, slots: [Slot], owed: [Promise], pending: [Pending]) -> 
 
   var is_scheduled = List.filled(pending.size, false)
 
+  // The latest week that each could still have.
+  var chances = pending.map(each_one => {
+    calendar.last_chance(site, slots, each_one.promise, each_one.promise.last_week)
+  })
+
   // Going backward in time, the first to be served are those with the least to fall back on: the
-  // worst offer this week, and then the fewest earlier weeks. Leaving out those that fit no slot
-  // means that every pass shortens the queue.
+  // worst offer this week, and then the fewest earlier weeks. Leaving out those that fit no slot,
+  // and stepping over blocked weeks, means that every pass shortens the queue.
   var queue = List.filled_by(pending.size, at => at).reversed()
   prove every at in 0..pending.size { queue[pending.size - 1 - at] == at }
   queue.retain(at => slots.any(slot => pending[at].request.fits(slot)))
-  queue.sort_by(
-    at => (Int(pending[at].offer), -max(pending[at].promise.first_week, site.input.week))
-  )
+  ranks = pending.map(each_one => each_one.rank(site, slots))
+  queue.sort_by(at => ranks[at])
 
   prove every at, each_one in pending {
     queue.has(at) or is_shut_out_after(site.input.week, site.input, slots, owed, each_one)
@@ -155,11 +173,10 @@ fn left_over(site: Site, slots: [Slot], owed: [Promise], pending: [Pending]) -> 
     if not queue.has(at) { fitting_no_slot(site.input, slots, owed, each_one) }
   }
 
-  var week = Int.max_value()
-  while queue.map(at => pending[at].promise.last_week).max() is some(latest) {
+  while queue.filter_map(at => chances[at]).max() is some(week) {
     invariant is_scheduled.size == pending.size and are_positions(queue, pending.size)
-    invariant every at in queue {
-      is_shut_out_after(week, site.input, slots, owed, pending[at])
+    invariant chances.size == pending.size and every at in queue {
+      is_last_chance(chances[at], site.input, slots, owed, pending[at])
     }
 
     invariant every at, each_one in pending {
@@ -168,22 +185,21 @@ fn left_over(site: Site, slots: [Slot], owed: [Promise], pending: [Pending]) -> 
         or is_shut_out_after(site.input.week, site.input, slots, owed, each_one)
     }
 
-    prove every at in queue { pending[at].promise.last_week <= latest }
-    week = min(week, latest)
-    if week <= site.input.week { break }
-
-    line = queue.filter(at => pending[at].promise.is_open(week))
-    fill_week(site, slots, pending, line, edit is_scheduled)
-    prove every at in queue {
+    line = queue.filter(at => chances[at] == week)
+    fill_week(site, calendar.open_slots(site, slots, week), pending, line, edit is_scheduled)
+    prove every at in line {
       is_scheduled[at] or is_shut_out_after(week - 1, site.input, slots, owed, pending[at])
     } by {
-      if line.has(at) and not is_scheduled[at] {
+      if not is_scheduled[at] {
         crowded_week(site.input, slots, owed, pending, line, pending[at].request, week)
       }
     }
 
-    queue.retain(at => not is_scheduled[at] and pending[at].promise.first_week < week)
-    week -= 1
+    for at in line {
+      chances[at] = calendar.last_chance(site, slots, pending[at].promise, week - 1)
+    }
+
+    queue.retain(at => not is_scheduled[at] and chances[at] is not none)
   }
 
   prove every at, each_one in pending {

@@ -4,11 +4,12 @@
 import ./input { Book, Input, Name, Slot, Week }
 import ./lineup { Ground }
 import ./model {
-  Ask, Queue, ask_for, can_run_in_ordinary_slot, can_run_now, ordinary_slots, still_to_keep,
+  Ask, Queue, ask_for, can_run_in_ordinary_slot, can_run_now, empty_week, ordinary_slots,
+  still_to_keep, this_week,
 }
 import ./planner { Plan }
-import ./random_sites { booked_sites, three_promise_sites }
-import ./samples { book, feature, promise, slot, trial_slot, week_20 }
+import ./random_sites { booked_sites, three_promise_sites, with_calendars }
+import ./samples { book, closure, feature, hold, promise, slot, trial_slot, week_20 }
 
 // The books that the planner placed on this ground.
 fn placed_as(ground: Ground, input: Input) -> List<Ask> {
@@ -20,29 +21,33 @@ fn placed_as(ground: Ground, input: Input) -> List<Ask> {
 }
 
 fn queue_of(input: Input, asks: [Ask]) -> Queue {
-  var queue = Queue { slots: input.slots, cap: input.weekly_cap }
+  var queue = this_week(input)
   queue.serve(asks)
   queue
 }
 
 // Whether some schedule keeps all of these promises in these slots, in the next three weeks.
 fn can_all_wait(input: Input, slots: [Slot], promises: [Promise]) -> Bool {
-  week = Queue { slots: copy slots, cap: input.weekly_cap }
-  can_add(input, promises, input.week + 1, List.filled(3, week))
+  start = input.week + 1
+  can_add(input, promises, start, List.filled_by(3, at => empty_week(input, slots, start + at)))
 }
 
 // Whether some schedule keeps all the site's promises in these slots, this week and the next three.
 fn can_all_be_kept(input: Input, slots: [Slot]) -> Bool {
-  can_add(input, input.promises, input.week, List.filled(4, Queue {
-    slots: copy slots,
-    cap: input.weekly_cap,
-  }))
+  start = input.week
+  can_add(
+    input,
+    input.promises,
+    start,
+    List.filled_by(4, at => empty_week(input, slots, start + at)),
+  )
 }
 
 fn can_add(input: Input, promises: [Promise], start: Week, weeks: [Queue]) -> Bool {
   first = promises.first() else return true
   ask = ask_for(input, first, :open_promise)
   for at, queue in weeks {
+    if model.is_held(input, first.book, start + at) { continue }
     if first.first_week <= start + at <= first.last_week and queue.refusal(ask) is none {
       var fuller = copy weeks
       fuller[at].serve([ask])
@@ -54,7 +59,7 @@ fn can_add(input: Input, promises: [Promise], start: Week, weeks: [Queue]) -> Bo
 }
 
 test "the promises left to wait have room later, in slots as good as this week's" (seed: u32) {
-  for input in booked_sites(seed) {
+  for input in with_calendars(booked_sites(seed), seed) {
     queue = queue_of(input, placed_as(:due_promise, input) + placed_as(:pressing_promise, input))
     waiting = still_to_keep(input, queue).filter(p => can_run_now(input, queue, p))
     expect can_all_wait(input, input.slots, waiting)
@@ -64,11 +69,12 @@ test "the promises left to wait have room later, in slots as good as this week's
   }
 }
 
-// The same site with no genres, one promise to a book, and no author with more books than the cap.
-// Only the slots are then scarce, and there the look-ahead has to be exact.
+// The same site with no genres or holds, one promise to a book, and no author with more books than
+// the cap. Only the slots are then scarce, and there the look-ahead has to be exact.
 fn with_only_slots_scarce(take input: Input) -> Input {
   for edit each_slot in input.slots { each_slot.genres = [] }
   input.books.clear()
+  input.holds.clear()
   for at, edit each_promise in input.promises {
     each_promise.book = "book{at}"
     input.books.push(Book { id: each_promise.book, author: "author{at / input.weekly_cap}" })
@@ -78,7 +84,7 @@ fn with_only_slots_scarce(take input: Input) -> Input {
 }
 
 test "where only slots are scarce, no promise is pressing if all could wait" (seed: u32) {
-  for input in booked_sites(seed).map(with_only_slots_scarce) {
+  for input in with_calendars(booked_sites(seed), seed).map(with_only_slots_scarce) {
     queue = queue_of(input, placed_as(:due_promise, input))
     if can_all_wait(input, ordinary_slots(input), still_to_keep(input, queue)) {
       expect placed_as(:pressing_promise, input).is_empty()
@@ -125,6 +131,23 @@ test "a promise isn't brought forward into a trial slot when its rival could hav
   expect pressing_books(input) == "a2"
 }
 
+test "the look-ahead steps over a billion closed or held weeks" {
+  promises = ["a", "b"].map(id => promise(id, "low", 1, 2_000_000_000))
+  input = week_20([slot("s", "low")], [book("a"), book("b")], promises)
+  (first, pressing) = each((22, "a"), (23, ""))
+  expect pressing_books(Input { ..input, closures: [closure("s", first, 2_000_000_000)] })
+    == pressing
+
+  holds = ["a", "b"].map(id => hold(id, 21, 2_000_000_021 - first))
+  expect pressing_books(Input { ..input, holds }) == pressing
+}
+
+test "a promise that's held next week isn't pressing if its rival could have that week" {
+  promises = ["a", "b"].map(id => promise(id, "low", 1, 22))
+  input = week_20([slot("s", "low")], [book("a"), book("b")], promises)
+  expect pressing_books(Input { ..input, holds: [hold(each("a", "b"), 21, 21)] }) == ""
+}
+
 // Plans every week up to the last deadline, with each lineup fed back as history.
 fn season(take input: Input) -> List<Plan> {
   last_week = input.promises.map(each_promise => each_promise.last_week).max() else return []
@@ -152,8 +175,29 @@ test "a promise doesn't wait for a week in which its author's cap goes to a tria
   expect not season(input).any(misses_a_promise)
 }
 
+// These sites, and then each again with a week in which every slot is closed or every book is held.
+// With a calendar that treats them unevenly, the estimate can go wrong for three promises.
+fn with_holidays(sites: [Input]) -> List<Input> {
+  sites + List.filled_by(sites.size, at => {
+    input = sites[at]
+    week = input.week + at % 4
+    if at % 8 < 4 {
+      Input { ..input, closures: input.slots.map(each_slot => closure(each_slot.id, week, week)) }
+    } else {
+      Input { ..input, holds: input.books.map(each_book => hold(each_book.id, week, week)) }
+    }
+  })
+}
+
 test "three promises that some schedule could keep are all kept, week by week" (seed: u32) {
-  for input in three_promise_sites(seed) {
+  for input in with_holidays(three_promise_sites(seed)) {
+    expect season(input).any(misses_a_promise) == not can_all_be_kept(input, input.slots)
+  }
+}
+
+test "two promises that some schedule could keep are both kept, whatever the calendar" (seed: u32) {
+  for site in with_calendars(three_promise_sites(seed), seed) {
+    input = Input { ..site, promises: copy site.promises[..2] }
     expect season(input).any(misses_a_promise) == not can_all_be_kept(input, input.slots)
   }
 }
@@ -174,11 +218,40 @@ fn with_newcomers(input: Input) -> Input {
 }
 
 test "three promises that the ordinary slots could keep cost no newcomer a trial" (seed: u32) {
-  for input in three_promise_sites(seed) {
+  for input in with_holidays(three_promise_sites(seed)) {
     if can_all_be_kept(input, ordinary_slots(input)) {
       expect not season(with_newcomers(input)).any(takes_a_trial_slot)
     }
   }
+}
+
+test "when a closure hides the best schedule, a trial slot is spent and no promise is missed" {
+  input = Input {
+    ..week_20(
+      [slot("s1", "low"), trial_slot("t"), slot("s2", "low", ["romance"])],
+      [book("a1", ["romance"], []), book("a2", ["fantasy"], []), book("b", ["romance"], [])],
+      [promise("a1", "low", 18, 21), promise("a2", "low", 19, 21), promise("b", "low", 19, 21)],
+    ),
+    closures: [closure("s1", 21, 21)],
+  }
+
+  plans = season(with_newcomers(input))
+  expect can_all_be_kept(input, ordinary_slots(input))
+  expect plans.map(takes_a_trial_slot) == [false, true] and not plans.any(misses_a_promise)
+}
+
+test "when a closure hides the only schedule, the promise that's missed is reported" {
+  input = Input {
+    ..week_20(
+      [slot("s", "low"), trial_slot("t", ["fantasy"])],
+      [book("a1", ["romance"], []), book("a2", ["fantasy"], []), book("b", ["romance"], [])],
+      [promise("a1", "low", 18, 21), promise("a2", "low", 19, 21), promise("b", "low", 20, 21)],
+    ),
+    closures: [closure("t", 21, 21)],
+  }
+
+  expect can_all_be_kept(input, input.slots)
+  expect season(input).map(misses_a_promise) == [false, true]
 }
 
 // So that the tests above can't pass for want of cases.

@@ -21,7 +21,7 @@ spec fn promises_at(pending: [Pending], line: [Int]) -> [Promise] {
   line.map(at => pending[at].promise)
 }
 
-// Whether each of its weeks after this one is crowded.
+// Whether each of its weeks after this one is blocked or crowded.
 spec fn is_shut_out_after(
   start: Int,
   input: Input,
@@ -31,9 +31,24 @@ spec fn is_shut_out_after(
 ) -> Bool {
   every week: Week {
     if start < week and pending.promise.first_week <= week <= pending.promise.last_week {
-      is_crowded(input, slots, owed, pending.request, week)
+      is_blocked(input, slots, pending.promise, week)
+        or is_crowded(input, slots, owed, pending.request, week)
     }
   }
+}
+
+// Whether it could ask for a slot in this week, if there is one, and has no hope of any later.
+spec fn is_last_chance(
+  chance: Week?,
+  input: Input,
+  slots: [Slot],
+  owed: [Promise],
+  own: Pending,
+) -> Bool {
+  week = chance else return is_shut_out_after(input.week, input, slots, owed, own)
+  own.promise.first_week <= week <= own.promise.last_week
+    and not is_held(input, own.promise.book, week)
+    and is_shut_out_after(week, input, slots, owed, own)
 }
 
 spec fn level_slots(holders: [Request?], level: Text) -> Int {
@@ -122,7 +137,8 @@ proof fn fitting_no_slot(input: Input, slots: [Slot], owed: [Promise], own: Pend
   claim is_shut_out_after(input.week, input, slots, owed, own)
 }
 
-// Those in one week's line are different promises, and each is owed and open in that week.
+// Those in one week's line are different promises, and each is owed, open and not held in that
+// week.
 proof fn crowded_week(
   input: Input,
   slots: [Slot],
@@ -132,14 +148,15 @@ proof fn crowded_week(
   request: Request,
   week: Int,
 ) {
-  spec open = owed.filter(p => p.first_week <= week <= p.last_week)
+  spec open = rivals_in(input, owed, week)
 
   require are_sound(pending, input, owed), are_positions(line, pending.size)
   require every at in line {
     pending[at].promise.first_week <= week <= pending[at].promise.last_week
+      and not is_held(input, pending[at].promise.book, week)
   }
 
-  require are_too_many(input, slots, promises_at(pending, line), request)
+  require are_too_many(input, open_in(input, slots, week), promises_at(pending, line), request)
 
   claim is_crowded(input, slots, owed, request, week)
 
