@@ -15,6 +15,10 @@ pub spec fn is_held(input: Input, book: Text, week: Int) -> Bool {
   }
 }
 
+pub spec fn is_picked(input: Input, book: Text) -> Bool {
+  any pick in input.picks { pick.book == book and pick.week == input.week }
+}
+
 pub spec fn open_in(input: Input, slots: [Slot], week: Int) -> [Slot] {
   slots.filter(slot => not is_closed(input, slot.id, week))
 }

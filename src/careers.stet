@@ -1,5 +1,5 @@
 // Each book's chapters and features so far, and who is in line for a trial.
-import ./calendar { is_held }
+import ./calendar { is_held, is_picked }
 import ./input { Book, Feature, Input, Week }
 import ./lineup { Request }
 import ./site { Site }
@@ -35,6 +35,7 @@ pub spec fn is_due_a_trial(input: Input, request: Request) -> Bool {
     and request.target == :trial_slot
     and is_available(input, request.book)
     and every feature in input.features { feature.book != request.book.id }
+    and not is_picked(input, request.book.id)
 }
 
 // Whether these are the true careers of all the site's books.
@@ -80,8 +81,8 @@ fn career_of(site: Site, book: Book, features: [Feature]) -> Career {
   }
 }
 
-// The available books that have never been featured. Those by authors who have never been featured
-// either go first, and otherwise they keep their order.
+// The available books that have never been featured, and aren't picked for this week. Those by
+// authors who have never been featured either go first, and otherwise they keep their order.
 pub fn trial_requests(site: Site, careers: [Career]) -> List<Request> {
   proved require are_true(careers, site.input)
 
@@ -94,9 +95,14 @@ pub fn trial_requests(site: Site, careers: [Career]) -> List<Request> {
     if career.features.is_empty() { none } else { career.book.author }
   }))
 
-  newcomers = careers.filter(career => career.is_available() and career.features.is_empty())
+  picked = Set.of(site.input.picks.filter(p => p.week == site.input.week).map(p => p.book))
+  newcomers = careers.filter(career => {
+    career.is_available() and career.features.is_empty() and not picked.has(career.book.id)
+  })
+
   prove every career in careers {
     if is_available(site.input, career.book)
+        and not is_picked(site.input, career.book.id)
         and every f in site.input.features { f.book != career.book.id } {
       newcomers.has(career)
     }

@@ -59,6 +59,7 @@ fn why_featured(ground: Ground, level: Str, is_early: Bool) -> Text {
     :pressing_promise =>
       "It's at level {level} for a promise that later weeks may have no room for."
     :trial => "It has a newcomer's trial, at level {level}."
+    :pick => "The editors picked it for level {level}."
     :promotion => "It earned level {level} by the readers that it kept one level down."
     :open_promise => "It's at level {level} because there was room to keep a promise early."
     :rotation => "Its turn came for a spare slot at level {level}."
@@ -148,7 +149,7 @@ fn setbacks_by_book(site: Site, plan: Plan) -> Map<Text, List<Text>> {
 fn why_taken(ground: Ground, place_in_line: Int) -> Text {
   match ground {
     :due_promise => "other promises on their last week took every slot that suits it"
-    :pressing_promise | :open_promise => "every slot that suits it was taken"
+    :pressing_promise | :pick | :open_promise => "every slot that suits it was taken"
     :trial | :promotion | :rotation =>
       "every slot that suits it was taken before its turn, at number {place_in_line} in line"
   }
@@ -158,6 +159,7 @@ fn asked_for(request: Request) -> Text {
   :level(level) = request.target else return "a trial"
   match request.ground {
     :due_promise | :pressing_promise | :open_promise => "its promised slot at level {level}"
+    :pick => "the editors' pick at level {level}"
     :promotion => "its promotion to level {level}"
     :trial => "a trial at level {level}"
     :rotation => "a spare slot at level {level}"

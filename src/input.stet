@@ -21,6 +21,7 @@ pub data Input {
   features: List<Feature> = [],
   closures: List<Closure> = [],
   holds: List<Hold> = [],
+  picks: List<Pick> = [],
   policy: Policy = Policy {},
 }
 
@@ -54,6 +55,9 @@ pub data Closure { slot: Name, first_week: Week, last_week: Week }
 // The weeks in which a book is held back from every slot.
 pub data Hold { book: Name, first_week: Week, last_week: Week }
   where first_week <= last_week, "first_week is after last_week"
+
+// The editors' own choice of a book for a level, in one week.
+pub data Pick { book: Name, level: Name, week: Week }
 
 pub data Policy {
   active_weeks: Count = 4,       // how old a book's latest chapter may be

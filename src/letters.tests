@@ -23,6 +23,12 @@ test "each book is told all that happened to it, and nothing else" (seed: u32) {
     expect report.blocked_promises == unkept.filter(
       promise => promise.last_week > input.week and not model.can_wait(input, promise)
     )
+    expect report.unmet_picks == input.picks.filter(pick => {
+      pick.week == input.week
+        and not report.lineup.any(
+          entry => entry.holder?.book == pick.book and entry.level == pick.level
+        )
+    })
 
     for told in report.explanations.flat_map(explanation => explanation.books) {
       book = book_named(input, told.book)
@@ -62,6 +68,7 @@ fn placing(input: Input, lineup: [Entry], unkept: [Promise], book: Book) -> List
     :due_promise => "a promise was on its last eligible week"
     :pressing_promise => "later weeks may have no room"
     :trial => "a newcomer's trial"
+    :pick => "The editors picked it"
     :promotion => "It earned"
     :open_promise => "keep a promise early"
     :rotation => "a spare slot"
@@ -136,6 +143,7 @@ fn setbacks(input: Input, queue: Queue, book: Book) -> List<Sentence> {
     level = ask.level else ""
     wanted: Text = match ask.ground {
       :trial => "a trial"
+      :pick => "the editors' pick at level {level}"
       :promotion => "its promotion to level {level}"
       :rotation => "a spare slot at level {level}"
       :due_promise | :pressing_promise | :open_promise => "its promised slot at level {level}"
@@ -151,7 +159,7 @@ fn setbacks(input: Input, queue: Queue, book: Book) -> List<Sentence> {
       :at_cap => "your cap of {queue.cap} slot"
       :slots_taken => match ask.ground {
         :due_promise => "other promises on their last week"
-        :pressing_promise | :open_promise => "every slot that suits it was taken."
+        :pressing_promise | :pick | :open_promise => "every slot that suits it was taken."
         :rotation if model.goes_last(input, book, model.rung(input, level)) =>
           "at number {ahead + 1} in line, where weak results go last."
         :trial | :promotion | :rotation => "at number {ahead + 1} in line."

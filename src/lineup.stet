@@ -5,7 +5,14 @@ import graph
 import ./input { Book, Feature, Positive, Slot, Week }
 
 // Why a book is asking for a slot, from the strongest ground to the weakest.
-pub type Ground = due_promise | pressing_promise | trial | promotion | open_promise | rotation
+pub type Ground =
+  | due_promise
+  | pressing_promise
+  | trial
+  | pick
+  | promotion
+  | open_promise
+  | rotation
 
 // The slots that it's asking for. All the slots of a level count as equally good.
 pub type Target = level(Text) | trial_slot

@@ -39,7 +39,9 @@ pub fn is_available(input: Input, book: Book) -> Bool {
 }
 
 pub fn wants_a_trial(input: Input, book: Book) -> Bool {
-  is_available(input, book) and history(input, book.id).is_empty()
+  is_available(input, book)
+    and history(input, book.id).is_empty()
+    and not input.picks.any(pick => pick.book == book.id and pick.week == input.week)
 }
 
 fn is_blocked(input: Input, slots: [Slot], promise: Promise, week: Week) -> Bool {
@@ -242,6 +244,7 @@ pub fn whole_week(input: Input, lineup: [Entry]) -> Queue {
     .filter(book => is_available(input, book))
     .sorted_by(book => (waiting_since(input, book), book.id[..]))
   queue.serve_trials(trials(input, waiting))
+  queue.serve(picks(input))
   for level in reverse 0..input.levels.size { queue.serve(promotions(input, waiting, level)) }
   queue.serve(open_promises(input))
   for level in reverse 0..input.levels.size { queue.serve(rotation(input, waiting, level)) }
@@ -338,6 +341,13 @@ fn trials(input: Input, waiting: [Book]) -> List<Ask> {
   (newcomers.filter(b => not known.has(b.author)) + newcomers.filter(b => known.has(b.author))).map(
     book => Ask { book, ground: :trial, level: none }
   )
+}
+
+fn picks(input: Input) -> List<Ask> {
+  input.picks
+    .filter(pick => pick.week == input.week)
+    .map(pick => Ask { book: book_named(input, pick.book), ground: :pick, level: Text(pick.level) })
+    .filter(ask => is_available(input, ask.book))
 }
 
 fn promotions(input: Input, waiting: [Book], level: Int) -> List<Ask> {

@@ -69,12 +69,13 @@ test "the promises left to wait have room later, in slots as good as this week's
   }
 }
 
-// The same site with no genres or holds, one promise to a book, and no author with more books than
-// the cap. Only the slots are then scarce, and there the look-ahead has to be exact.
+// The same site with no genres, holds or picks, one promise to a book, and no author with more
+// books than the cap. Only the slots are then scarce, and there the look-ahead has to be exact.
 fn with_only_slots_scarce(take input: Input) -> Input {
   for edit each_slot in input.slots { each_slot.genres = [] }
   input.books.clear()
   input.holds.clear()
+  input.picks.clear()
   for at, edit each_promise in input.promises {
     each_promise.book = "book{at}"
     input.books.push(Book { id: each_promise.book, author: "author{at / input.weekly_cap}" })

@@ -8,6 +8,7 @@ import ./input { Input, Promise }
 import ./ladder
 import ./lineup { Ground, Lineup, Refusal, Request }
 import ./outlook
+import ./picks
 import ./promises
 import ./site { Site }
 
@@ -30,6 +31,7 @@ pub spec fn is_founded(input: Input, owed: [Promise], request: Request) -> Bool 
     :due_promise => promises.is_for_a_due_promise(input, owed, request)
     :pressing_promise => outlook.is_for_a_pressing_promise(input, owed, request)
     :trial => careers.is_due_a_trial(input, request)
+    :pick => picks.is_for_a_pick(input, request)
     :promotion => ladder.is_due_a_promotion(input, request)
     :open_promise => promises.is_for_an_open_promise(input, owed, request)
     :rotation => ladder.is_due_a_spare_slot(input, request)
@@ -109,6 +111,17 @@ pub fn plan(site: Site) -> Plan {
     }
   }
 
+  // A pick only loses to another that's listed before it.
+  claim every loser: Request {
+    every winner: Request {
+      if picks.is_for_a_pick(site.input, loser)
+          and winner.ground == :pick
+          and result.lineup.prefers(winner, loser) {
+        picks.is_listed_before(site.input, winner, loser)
+      }
+    }
+  }
+
   // A climber only loses to another whose result, one level down, was at least as good.
   claim every loser: Request {
     every winner: Request {
@@ -155,6 +168,10 @@ pub fn plan(site: Site) -> Plan {
   prove every request in due { draft.lineup.respects(request) }
   prove draft.is_founded(site.input, owed)
 
+  picked = picks.requests(site, waiting)
+  draft.run_round(:pick, picked)
+  prove draft.lineup.serves_in_order(picked)
+
   climbers = ladder.promotion_requests(site, waiting, assessments)
   draft.run_round(:promotion, climbers)
   prove draft.lineup.serves_in_order(climbers)
@@ -172,6 +189,7 @@ pub fn plan(site: Site) -> Plan {
   proof first_trials_stay_first(after_trials, draft, newcomers)
   prove every request in due { draft.lineup.respects(request) }
   prove draft.lineup.serves_in_order(climbers) and draft.lineup.serves_in_order(open)
+  prove draft.lineup.serves_in_order(picked)
   proof weaker_climbers_never_win(site.input, draft.lineup, climbers)
 
   outcomes = promises.outcomes(site, owed, draft.lineup)

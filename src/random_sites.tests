@@ -1,7 +1,9 @@
 // Small, crowded sites for the tests to plan. Every setting varies, so that code which ignores one
 // can't pass, and chapters and features fall on both sides of each of the policy's limits.
 import random
-import ./input { Book, Closure, Feature, Hold, Input, Name, Policy, Promise, Readers, Slot, Week }
+import ./input {
+  Book, Closure, Feature, Hold, Input, Name, Pick, Policy, Promise, Readers, Slot, Week,
+}
 import ./samples { week_20 }
 
 // These aren't in alphabetical order, forward or backward.
@@ -185,8 +187,14 @@ fn with_calendar(edit rng: random.Rng, take input: Input) -> Input {
       (first_week, last_week) = random_span(edit rng, input.week)
       input.holds.push(Hold { book: book.id, first_week, last_week })
     }
+
+    for week in input.week - 1..=input.week + 1 {
+      if rng.below(4) > 0 { continue }
+      input.picks.push(Pick { book: book.id, level: pick(edit rng, input.levels), week })
+    }
   }
 
+  rng.shuffle(edit input.picks)
   input
 }
 

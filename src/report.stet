@@ -3,18 +3,20 @@ import json { Json }
 import printf
 import unicode
 import ./explanations { Explanation }
-import ./input { Promise, Slot }
+import ./input { Pick, Promise, Slot }
 import ./lineup { Ground, Lineup }
+import ./picks
 import ./planner { Plan }
 import ./promises { Status }
 import ./site { Site }
 
 pub data Report {
   week: Int,
-  lineup: List<Entry>,              // in the order of the input's slots
-  missed_promises: List<Promise>,   // their last week is this one, and they have no slot
-  lapsed_promises: List<Promise>,   // their last week has passed, and no feature kept them
+  lineup: List<Entry>,  // in the order of the input's slots
+  missed_promises: List<Promise>,  // their last week is this one, and they have no slot
+  lapsed_promises: List<Promise>,  // their last week has passed, and no feature kept them
   blocked_promises: List<Promise>,  // they end later, but all their remaining weeks are blocked
+  unmet_picks: List<Pick>,  // they're for this week, and their books have no slot at that level
   explanations: List<Explanation>,
 }
 
@@ -51,12 +53,15 @@ pub fn Report.new(site: Site, plan: Plan) -> Report {
     if outcome.status == :blocked { result.blocked_promises.has(outcome.promise) }
   }
 
+  claim result.unmet_picks == picks.unmet(site.input, plan.lineup)
+
   Report {
     week: site.input.week,
     lineup: site.input.slots.map(slot => entry(slot, plan.lineup)),
     missed_promises: promises_that_are(plan, :missed),
     lapsed_promises: promises_that_are(plan, :lapsed),
     blocked_promises: promises_that_are(plan, :blocked),
+    unmet_picks: picks.unmet(site.input, plan.lineup),
     explanations: explanations.explain(site, plan),
   }
 }
@@ -81,6 +86,7 @@ pub fn Report.text(self) -> Text {
   warnings = @missed_promises.map(promise => warning("MISSED", promise))
     + @lapsed_promises.map(promise => warning("LAPSED", promise))
     + @blocked_promises.map(promise => warning("BLOCKED", promise))
+    + @unmet_picks.map(pick => "UNMET: pick of {pick.level} for {pick.book}")
   if not warnings.is_empty() { text.add("\n" + safe_lines(warnings)) }
   for explanation in @explanations { text.add("\n" + letter(@week, explanation)) }
   text

@@ -120,6 +120,26 @@ test "a missed promise couldn't have had the place of one that opened later" (se
   }
 }
 
+test "picks make no difference to the promises that are due or pressing" (seed: u32) {
+  for input in with_calendars(random_sites(seed) + booked_sites(seed), seed) {
+    expect urgent_promises(input) == urgent_promises(Input { ..input, picks: [] })
+  }
+}
+
+// The books that have slots for such promises, and their levels.
+fn urgent_promises(input: Input) -> List<(Text, Text)> {
+  report_for(input).lineup
+    .filter_map(entry => {
+      holder = try entry.holder
+      if holder.ground is :due_promise | :pressing_promise {
+        (holder.book, entry.level)
+      } else {
+        none
+      }
+    })
+    .sorted()
+}
+
 test "only newcomers have trials, and only a promise takes a trial slot from one" (seed: u32) {
   input = each_site(seed)
   report = report_for(input)
@@ -188,6 +208,8 @@ fn check_grounds(input: Input) {
         p.book == book.id and p.level == entry.level and p.first_week <= input.week <= p.last_week
       })
       :trial => history(input, book.id).is_empty()
+      :pick =>
+        input.picks.any(p => p.book == book.id and p.level == entry.level and p.week == input.week)
       :promotion => earning_rate(input, book, level) is not none
       :rotation => may_rotate(input, book, level)
     }
@@ -405,11 +427,19 @@ test "the order in which books, promises and features are listed changes nothing
 }
 
 // So that the tests above can't pass for want of cases.
-test "the random sites reach every ground, and miss some promises" {
+test "the random sites reach every ground but picks, and miss some promises" {
   reports = List.filled_by(300, seed => report_for(random_site(u32(seed))))
-  for ground in Ground.all {
+  for ground in Ground.all.filter(ground => ground != :pick) {
     expect reports.count(report => report.holders().any(holder => holder.ground == ground)) >= 10
   }
 
   expect reports.count(report => not report.missed_promises.is_empty()) >= 10
+}
+
+test "the random calendars give and refuse picks, block promises and make others due early" {
+  reports = with_calendars(random_sites(0, 300), 0).map(report_for)
+  expect reports.count(report => report.holders().any(holder => holder.ground == :pick)) >= 10
+  expect reports.count(report => not report.unmet_picks.is_empty()) >= 10
+  expect reports.count(report => not report.blocked_promises.is_empty()) >= 10
+  expect reports.count(report => report.text().contains("last eligible week")) >= 10
 }

@@ -1,5 +1,5 @@
 // Short ways to write the inputs of tests.
-import ./input { Book, Closure, Feature, Hold, Input, Name, Promise, Readers, Slot, Week }
+import ./input { Book, Closure, Feature, Hold, Input, Name, Pick, Promise, Readers, Slot, Week }
 
 // Week 20 of a site that has three levels, two genres and a cap of 1.
 pub fn week_20(
@@ -46,3 +46,5 @@ pub fn closure(slot: Name, first_week: Week, last_week: Week) -> Closure {
 pub fn hold(book: Name, first_week: Week, last_week: Week) -> Hold {
   Hold { book, first_week, last_week }
 }
+
+pub fn pick(book: Name, level: Name, week: Week = 20) -> Pick { Pick { book, level, week } }

@@ -27,7 +27,7 @@ pub type Site {
 // Something wrong in the input. `place` is a path into it, such as "slots[2].level".
 pub data Mistake { place: Text, problem: Problem }
 
-pub type Problem = repeated(Text) | unknown(Text) | not_in_the_past | featured_twice
+pub type Problem = repeated(Text) | unknown(Text) | not_in_the_past | featured_twice | picked_twice
 
 pub Mistake is Shown {
   fn text(self) -> Text {
@@ -36,6 +36,7 @@ pub Mistake is Shown {
       :unknown(name) => "{@place}: \"{name}\" isn't listed"
       :not_in_the_past => "{@place}: must be before the week that's being planned"
       :featured_twice => "{@place}: this book already has a feature in that week"
+      :picked_twice => "{@place}: this book already has a pick in that week"
     }
   }
 }
@@ -46,6 +47,7 @@ pub fn Site.new(take input: Input) -> Site {
 
   check_names(input)
   check_history(input)
+  check_picks(input)
   books = Map.of(input.books, book => (Text(book.id), Frozen.of(book)))
   closures = Timetable(input.closures.map(c => booking(c.slot, c.first_week, c.last_week)))
   holds = Timetable(input.holds.map(h => booking(h.book, h.first_week, h.last_week)))
@@ -114,6 +116,10 @@ fn check_names(input: Input) {
 
   for at, closure in input.closures { check_listed("closures[{at}].slot", closure.slot, slots) }
   for at, hold in input.holds { check_listed("holds[{at}].book", hold.book, books) }
+  for at, pick in input.picks {
+    check_listed("picks[{at}].book", pick.book, books)
+    check_listed("picks[{at}].level", pick.level, levels)
+  }
 }
 
 // A feature that's recorded twice would keep two promises, and one in the week that's being planned
@@ -131,6 +137,15 @@ fn check_history(input: Input) {
 
     if not seen.add((feature.book, feature.week)) {
       fail Mistake { place: "features[{at}]", problem: :featured_twice }
+    }
+  }
+}
+
+fn check_picks(input: Input) {
+  var seen = Set<(Text, Int)>()
+  for at, pick in input.picks {
+    if not seen.add((pick.book, pick.week)) {
+      fail Mistake { place: "picks[{at}]", problem: :picked_twice }
     }
   }
 }

@@ -1,4 +1,4 @@
-import ./samples { book, closure, feature, hold, promise, slot, week_20 }
+import ./samples { book, closure, feature, hold, pick, promise, slot, week_20 }
 
 fn mistake_in(input: Input) -> Text {
   _ = Site(input) catch mistake { return mistake.text() }
@@ -50,4 +50,17 @@ test "the calendar can only name what's listed, in any week" {
     == `closures[0].slot: "a" isn't listed`
   expect mistake_in(Input { ..input, holds: [hold("s", 1, 2)] })
     == `holds[0].book: "s" isn't listed`
+  expect mistake_in(Input { ..input, picks: [pick("x", "low", 1)] })
+    == `picks[0].book: "x" isn't listed`
+  expect mistake_in(Input { ..input, picks: [pick("a", "x", 30)] })
+    == `picks[0].level: "x" isn't listed`
+}
+
+test "a book has at most one pick in a week" {
+  week = each(19, 20, 21)
+  input = week_20(books: [book("a"), book("b")])
+  picks = [pick("a", "low", week), pick("b", "low", week), pick("a", "low", 30)]
+  expect mistake_in(Input { ..input, picks }) == "none"
+  expect mistake_in(Input { ..input, picks: picks + [pick("a", each("low", "top"), week)] })
+    == "picks[3]: this book already has a pick in that week"
 }
