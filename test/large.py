@@ -1,5 +1,5 @@
 #!/usr/bin/env python3
-"""Plans a week for a large site with the built program, and checks the lineup.
+"""Plans a week for a large site with the built program, without a calendar and with one, and checks it.
 
 To time another size, pass the numbers of books, slots, promises and past weeks.
 """
@@ -43,17 +43,48 @@ site = {
     "slots": slots, "books": books, "promises": promises, "features": features,
 }
 
-source = json.dumps(site)
-started = time.monotonic()
-run = subprocess.run([os.environ["PROGRAM"], "--json"], input=source, capture_output=True, text=True)
-print(f"{len(source) // 1_000_000} MB planned in {time.monotonic() - started:.1f} s")
-assert run.returncode == 0, run.stderr
 
-report = json.loads(run.stdout)
-holders = [entry["holder"] for entry in report["lineup"]]
-assert len({holder["book"] for holder in holders}) == slot_count
-assert max(collections.Counter(holder["author"] for holder in holders).values()) <= 2
-assert sum(len(explanation["books"]) for explanation in report["explanations"]) == book_count
+def plan(site, exit_code):
+    source = json.dumps(site)
+    started = time.monotonic()
+    run = subprocess.run([os.environ["PROGRAM"], "--json"], input=source, capture_output=True, text=True)
+    print(f"{len(source) // 1_000_000} MB planned in {time.monotonic() - started:.1f} s")
+    assert run.returncode == exit_code, run.stderr
 
-placed = {(entry["holder"]["book"], entry["level"]) for entry in report["lineup"]}
-assert all((p["book"], p["level"]) in placed for p in promises if p["last_week"] == week)
+    report = json.loads(run.stdout)
+    holders = [entry["holder"] for entry in report["lineup"] if "closed" not in entry]
+    assert len({holder["book"] for holder in holders}) == len(holders)
+    assert max(collections.Counter(holder["author"] for holder in holders).values()) <= 2
+    assert sum(len(explanation["books"]) for explanation in report["explanations"]) == book_count
+    return report
+
+
+def placed(report):
+    return {(entry["holder"]["book"], entry["level"]) for entry in report["lineup"] if "holder" in entry}
+
+
+kept = placed(plan(site, 0))
+assert len(kept) == slot_count
+assert all((p["book"], p["level"]) in kept for p in promises if p["last_week"] == week)
+
+# The same site with a calendar. Every slot closes for a billion weeks, half of the promises run to
+# the end of that, and one book in ten is held for as long.
+far = week + 1_000_000_000
+closed = {slot["id"] for slot in slots[::10]}
+held = {book["id"] for book in books[::10]}
+for promise in promises[1::2]:
+    promise["last_week"] = far
+site["closures"] = [{"slot": slot, "first_week": week, "last_week": week} for slot in sorted(closed)] + [
+    {"slot": slot["id"], "first_week": week + 26 + n, "last_week": far - n} for slot in slots for n in range(100)
+]
+site["holds"] = [{"book": book, "first_week": week, "last_week": far} for book in sorted(held)]
+site["picks"] = [{"book": book["id"], "level": rng.choice(levels), "week": week} for book in books[::99]]
+
+report = plan(site, 1)
+kept = placed(report)
+assert {entry["slot"] for entry in report["lineup"] if "closed" in entry} == closed
+assert len(kept) == slot_count - len(closed) and not any(book in held for book, _ in kept)
+assert {p["id"] for p in report["missed_promises"] + report["blocked_promises"]} == {
+    p["id"] for p in promises if p["book"] in held
+}
+assert report["unmet_picks"] == [p for p in site["picks"] if (p["book"], p["level"]) not in kept]
