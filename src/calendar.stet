@@ -113,7 +113,22 @@ fn blocked_around(site: Site, slots: [Slot], promise: Promise, week: Week) -> Sp
 
   book = site.book(promise.book)
   var all_closed: Span? = none
-  for slot in slots {
+  prove every slot in slots {
+    suits(site.input, slot, promise) == (slot.level == promise.level and slot.takes(book))
+  }
+
+  for done, slot in slots {
+    invariant (all_closed is not none) == any s in slots[..done] { suits(site.input, s, promise) }
+    invariant if all_closed is some(span) {
+      span.first <= week <= span.last and every s in slots[..done] {
+        every other: Int {
+          if suits(site.input, s, promise) and span.first <= other <= span.last {
+            is_closed(site.input, s.id, other)
+          }
+        }
+      }
+    }
+
     if slot.level != promise.level or not slot.takes(book) { continue }
     closed = try site.closures.around(slot.id, week)
     all_closed = closed.overlap(all_closed else closed)

@@ -96,6 +96,10 @@ pub fn trial_requests(site: Site, careers: [Career]) -> List<Request> {
   }))
 
   picked = Set.of(site.input.picks.filter(p => p.week == site.input.week).map(p => p.book))
+  prove every career in careers {
+    picked.has(career.book.id) == is_picked(site.input, career.book.id)
+  }
+
   newcomers = careers.filter(career => {
     career.is_available() and career.features.is_empty() and not picked.has(career.book.id)
   })

@@ -196,7 +196,13 @@ fn left_over(site: Site, slots: [Slot], owed: [Promise], pending: [Pending]) -> 
     }
 
     for at in line {
+      invariant chances.size == pending.size and every other in queue {
+        is_scheduled[other]
+          or is_last_chance(chances[other], site.input, slots, owed, pending[other])
+      }
+
       chances[at] = calendar.last_chance(site, slots, pending[at].promise, week - 1)
+      prove is_scheduled[at] or is_last_chance(chances[at], site.input, slots, owed, pending[at])
     }
 
     queue.retain(at => not is_scheduled[at] and chances[at] is not none)

@@ -1,7 +1,7 @@
 // The books that the editors have chosen for this week.
 import ./careers { Career, are_true, is_available }
 import ./input { Input, Pick }
-import ./lineup { Lineup, Request, is_ahead }
+import ./lineup { Lineup, Request }
 import ./site { Site }
 
 // Whether this asks for what the editors picked for this week.
@@ -18,10 +18,15 @@ pub spec fn is_for_a_pick(input: Input, request: Request) -> Bool {
 
 // Whether the first's pick is listed before the second's.
 pub spec fn is_listed_before(input: Input, first: Request, second: Request) -> Bool {
-  every turn, later in input.picks {
-    if asks_for(input, second, later) {
-      any earlier in input.picks[..turn] { asks_for(input, first, earlier) }
-    }
+  any turn, later in input.picks {
+    asks_for(input, second, later)
+      and any earlier in input.picks[..turn] { asks_for(input, first, earlier) }
+  }
+}
+
+pub spec fn is_as_listed(input: Input, line: [Request]) -> Bool {
+  every turn, later in line {
+    every earlier in line[..turn] { is_listed_before(input, earlier, later) }
   }
 }
 
@@ -34,16 +39,34 @@ pub fn requests(site: Site, careers: [Career]) -> List<Request> {
     if is_for_a_pick(site.input, request) { result.has(request) }
   }
 
-  claim every first in result {
-    every second in result {
-      if is_ahead(result, first, second) { is_listed_before(site.input, first, second) }
+  claim is_as_listed(site.input, result)
+
+  available = Set.of(careers.filter(career => career.is_available()).map(career => career.book.id))
+  prove every book in site.input.books { available.has(book.id) == is_available(site.input, book) }
+
+  var line = List<Request>()
+  for done, pick in site.input.picks {
+    invariant every request in line {
+      is_for_a_pick(site.input, request)
+        and any earlier in site.input.picks[..done] { asks_for(site.input, request, earlier) }
+    }
+
+    invariant every request: Request {
+      every earlier in site.input.picks[..done] {
+        if is_for_a_pick(site.input, request) and asks_for(site.input, request, earlier) {
+          line.has(request)
+        }
+      }
+    }
+
+    invariant is_as_listed(site.input, line)
+
+    if pick.week == site.input.week and available.has(pick.book) {
+      line.push(Request { book: site.book(pick.book), ground: :pick, target: :level(pick.level) })
     }
   }
 
-  available = Set.of(careers.filter(career => career.is_available()).map(career => career.book.id))
-  site.input.picks
-    .filter(pick => pick.week == site.input.week and available.has(pick.book))
-    .map(pick => Request { book: site.book(pick.book), ground: :pick, target: :level(pick.level) })
+  line
 }
 
 // This week's picks whose books have no slot at that level, on any ground.
@@ -51,8 +74,17 @@ pub fn unmet(input: Input, lineup: Lineup) -> List<Pick> {
   claim result
     == input.picks.filter(p => p.week == input.week and not lineup.has_at_level(p.book, p.level))
 
-  input.picks.filter(pick => {
-    pick.week == input.week
-      and not (lineup.find_book(pick.book) is some(at) and lineup.slots[at].level == pick.level)
-  })
+  input.picks.filter(pick => pick.week == input.week and not is_met(pick, lineup))
+}
+
+fn is_met(pick: Pick, lineup: Lineup) -> Bool {
+  claim result == lineup.has_at_level(pick.book, pick.level)
+
+  for at, holder in lineup.holders {
+    if holder is some(r) and r.book.id == pick.book and lineup.slots[at].level == pick.level {
+      return true
+    }
+  }
+
+  false
 }

@@ -6,7 +6,7 @@ import ./careers
 import ./contest
 import ./input { Input, Promise }
 import ./ladder
-import ./lineup { Ground, Lineup, Refusal, Request }
+import ./lineup { Ground, Lineup, Refusal, Request, is_ahead }
 import ./outlook
 import ./picks
 import ./promises
@@ -63,9 +63,14 @@ pub fn plan(site: Site) -> Plan {
 
   // A promise on its last eligible week can only lose to other promises that are due.
   claim every promise in promises.owed(site) {
-    if promises.is_due(site.input, promise)
-        and not calendar.is_held(site.input, promise.book, site.input.week) {
-      result.lineup.respects(promises.request_for(site, promise, :due_promise))
+    every request: Request {
+      if promises.is_due(site.input, promise)
+          and not calendar.is_held(site.input, promise.book, site.input.week)
+          and site.input.books.has(request.book)
+          and request.ground == :due_promise
+          and promises.asks_for(request, promise) {
+        result.lineup.respects(request)
+      }
     }
   }
 
@@ -190,7 +195,12 @@ pub fn plan(site: Site) -> Plan {
   prove every request in due { draft.lineup.respects(request) }
   prove draft.lineup.serves_in_order(climbers) and draft.lineup.serves_in_order(open)
   prove draft.lineup.serves_in_order(picked)
+  proof later_picks_never_win(site.input, draft.lineup, picked)
+  proof later_deadlines_never_win(site.input, owed, draft.lineup, open)
   proof weaker_climbers_never_win(site.input, draft.lineup, climbers)
+  prove every request: Request {
+    if promises.is_for_a_due_promise(site.input, owed, request) { draft.lineup.respects(request) }
+  }
 
   outcomes = promises.outcomes(site, owed, draft.lineup)
   Plan {

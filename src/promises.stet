@@ -183,6 +183,7 @@ pub fn open_requests(site: Site, owed: [Promise], careers: [Career]) -> List<Req
     }
   }
 
+  proof nearer_deadlines_go_first(site.input, owed, open, requests)
   requests
 }
 

@@ -135,6 +135,19 @@ proof fn fitting_no_slot(input: Input, slots: [Slot], owed: [Promise], own: Pend
   require every slot in slots { not own.request.fits(slot) }
 
   claim is_shut_out_after(input.week, input, slots, owed, own)
+
+  prove every week: Week {
+    if own.promise.first_week <= week <= own.promise.last_week
+        and not is_held(input, own.promise.book, week) {
+      is_crowded(input, slots, owed, own.request, week)
+    }
+  } by {
+    prove open_in(input, slots, week).count(slot => own.request.fits(slot)) == 0
+    if own.promise.first_week <= week <= own.promise.last_week
+        and not is_held(input, own.promise.book, week) {
+      prove rivals_in(input, owed, week).has(own.promise)
+    }
+  }
 }
 
 // Those in one week's line are different promises, and each is owed, open and not held in that

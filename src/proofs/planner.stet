@@ -20,6 +20,36 @@ proof fn weaker_climbers_never_win(input: Input, lineup: Lineup, line: [Request]
   }
 }
 
+proof fn later_picks_never_win(input: Input, lineup: Lineup, line: [Request]) {
+  require lineup.serves_in_order(line), picks.is_as_listed(input, line)
+  require every request in line { request.ground == :pick }
+
+  claim every loser in line {
+    every winner: Request {
+      if winner.ground == :pick and lineup.prefers(winner, loser) {
+        picks.is_listed_before(input, winner, loser)
+      }
+    }
+  }
+}
+
+proof fn later_deadlines_never_win(input: Input, owed: [Promise], lineup: Lineup, line: [Request]) {
+  require lineup.serves_in_order(line), every request in line { request.ground == :open_promise }
+  require every first in line {
+    every second in line {
+      if is_ahead(line, first, second) { promises.ends_no_later(input, owed, first, second) }
+    }
+  }
+
+  claim every loser in line {
+    every winner: Request {
+      if winner.ground == :open_promise and lineup.prefers(winner, loser) {
+        promises.ends_no_later(input, owed, winner, loser)
+      }
+    }
+  }
+}
+
 proof fn weak_books_never_win(input: Input, earlier: Lineup, lineup: Lineup, line: [Request]) {
   require earlier.has_none_weaker(:open_promise), ladder.is_weak_last(input, line)
   require every turn in 0..line.size { lineup.has_served(earlier, line, turn) }

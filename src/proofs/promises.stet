@@ -61,3 +61,27 @@ proof fn filters_commute(left: [Promise], id: Text, key: (Name, Name)) {
 spec fn group_of(promises: [Promise], key: (Name, Name)) -> [Promise] {
   promises.filter(promise => (promise.book, promise.level) == key)
 }
+
+// The requests in `line` are for the promises in `open`, one for one.
+proof fn nearer_deadlines_go_first(
+  input: Input,
+  owed: [Promise],
+  open: [Promise],
+  line: [Request],
+) {
+  require is_by_deadline(open), line.size == open.size
+  require every at, request in line { owed.has(open[at]) and asks_early(input, request, open[at]) }
+  require every request in line {
+    every promise in owed {
+      if asks_early(input, request, promise) {
+        any at, p in open { p == promise and line[at] == request }
+      }
+    }
+  }
+
+  claim every first in line {
+    every second in line {
+      if is_ahead(line, first, second) { ends_no_later(input, owed, first, second) }
+    }
+  }
+}
