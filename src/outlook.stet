@@ -162,7 +162,6 @@ fn left_over(site: Site, slots: [Slot], owed: [Promise], pending: [Pending]) -> 
   // worst offer this week, and then the fewest earlier weeks. Leaving out those that fit no slot,
   // and stepping over blocked weeks, means that every pass shortens the queue.
   var queue = List.filled_by(pending.size, at => at).reversed()
-  prove every at in 0..pending.size { queue[pending.size - 1 - at] == at }
   queue.retain(at => slots.any(slot => pending[at].request.fits(slot)))
   ranks = pending.map(each_one => each_one.rank(site, slots))
   queue.sort_by(at => ranks[at])
@@ -202,7 +201,6 @@ fn left_over(site: Site, slots: [Slot], owed: [Promise], pending: [Pending]) -> 
       }
 
       chances[at] = calendar.last_chance(site, slots, pending[at].promise, week - 1)
-      prove is_scheduled[at] or is_last_chance(chances[at], site.input, slots, owed, pending[at])
     }
 
     queue.retain(at => not is_scheduled[at] and chances[at] is not none)

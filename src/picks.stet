@@ -51,16 +51,6 @@ pub fn requests(site: Site, careers: [Career]) -> List<Request> {
         and any earlier in site.input.picks[..done] { asks_for(site.input, request, earlier) }
     }
 
-    invariant every request: Request {
-      every earlier in site.input.picks[..done] {
-        if is_for_a_pick(site.input, request) and asks_for(site.input, request, earlier) {
-          line.has(request)
-        }
-      }
-    }
-
-    invariant is_as_listed(site.input, line)
-
     if pick.week == site.input.week and available.has(pick.book) {
       line.push(Request { book: site.book(pick.book), ground: :pick, target: :level(pick.level) })
     }

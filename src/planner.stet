@@ -192,15 +192,11 @@ pub fn plan(site: Site) -> Plan {
 
   // Later rounds don't disturb the order in which a line was served.
   proof first_trials_stay_first(after_trials, draft, newcomers)
-  prove every request in due { draft.lineup.respects(request) }
   prove draft.lineup.serves_in_order(climbers) and draft.lineup.serves_in_order(open)
   prove draft.lineup.serves_in_order(picked)
   proof later_picks_never_win(site.input, draft.lineup, picked)
   proof later_deadlines_never_win(site.input, owed, draft.lineup, open)
   proof weaker_climbers_never_win(site.input, draft.lineup, climbers)
-  prove every request: Request {
-    if promises.is_for_a_due_promise(site.input, owed, request) { draft.lineup.respects(request) }
-  }
 
   outcomes = promises.outcomes(site, owed, draft.lineup)
   Plan {

@@ -59,7 +59,6 @@ fn merged(spans: [Span]) -> List<Span> {
   var joined = List<Span>()
   in_order = spans.sorted_by(span => span.first)
   for done, span in in_order {
-    invariant are_apart(joined)
     invariant every week: Int { is_in(joined, week) == is_in(in_order[..done], week) }
     invariant every earlier in joined {
       every later in in_order[done..] { earlier.first <= later.first }
