@@ -1,8 +1,8 @@
 # feature-slots
 
 Shares a fiction site's few featured slots among its serial novels. Editors supply the slots, the
-books and their chapter updates, the contracts' promises, and the readers that books kept after
-earlier features. It returns the week's lineup, and an explanation for each author.
+books and their chapter updates, the contracts' promises, the readers that books kept after earlier
+features, and their own calendar. It returns the week's lineup, and an explanation for each author.
 
 Build it with `stet build`, which writes tmp/main. Then:
 
@@ -10,18 +10,19 @@ Build it with `stet build`, which writes tmp/main. Then:
     tmp/main demo/week.json --author ann   # one explanation, ready to send
     tmp/main demo/week.json --json         # the same as data, with or without --author
 
-With no file it reads standard input. It exits with 1 if a promise on its last week can't be kept
+With no file it reads standard input. It exits with 1 if a promise is missed or blocked
 (the plan is still printed), with 2 for bad input, and with 3 if output was lost.
 
 ## How slots are given out
-Books ask for slots in six rounds. A book that's placed may be moved to an equal slot to make room
+Books ask for slots in seven rounds. A book that's placed may be moved to an equal slot to make room
 for another, but is never dropped.
 
 | Round | Who asks | In what order |
 |-|-|-|
-| due promise | promises on their last week | so as to keep the most, favoring those that opened first |
+| due promise | open promises with no later week that isn't blocked | so as to keep the most, favoring those that opened first |
 | pressing promise | promises that the later weeks seem to have no room for | nearest deadline |
-| trial | books that have never been featured, for the trial slots | authors with the fewest trials so far this week, then those who have never been featured, then longest wait |
+| trial | books that have never been featured and aren't picked this week, for the trial slots | authors with the fewest trials so far this week, then those who have never been featured, then longest wait |
+| pick | the editors' picks for this week, for any slot at that level | as listed |
 | promotion | strong books, for the next level up | top level first, then the share of readers kept |
 | open promise | promises that could still wait | nearest deadline |
 | rotation | any book, for spare slots at the lowest level, or up to the highest that it was recently at | top level first, weak results last (except at the lowest level), then longest wait |
@@ -29,7 +30,7 @@ for another, but is never dropped.
 A book's result at a level is the share of readers that its latest compared feature there kept. It's
 *strong* if it beats or ties with at least half of the other books there, and beats at least one.
 It's *weak* if it isn't strong and another book there kept a larger share. Shares are compared
-exactly. Only the first two rounds take a book that has no recent chapter.
+exactly. Only the first two rounds take a book that has no recent chapter, and none takes a held one.
 
 ## The input
 demo/week.json is a whole example. Weeks are consecutive whole numbers, such as weeks since launch.
@@ -43,10 +44,54 @@ demo/week.json is a whole example. Weeks are consecutive whole numbers, such as 
 | `books` | `id`, `author`, `genres` and `chapter_weeks` |
 | `promises` | `id`, `book`, `level`, `first_week` and `last_week` |
 | `features` | earlier weeks' `book`, `level`, `week`, and once they're counted, `readers` with `reached` and `kept` |
+| `closures` | optional: `slot`, `first_week` and `last_week` |
+| `holds` | optional: `book`, `first_week` and `last_week` |
+| `picks` | optional: `book`, `level` and `week` |
 | `policy` | optional: `active_weeks` (4), the oldest that a latest chapter may be; `lookback_weeks` (12), how long a feature counts on the ladder; `min_readers` (100), the fewest reached that are compared; `strong_percent` (50), how many of the others a strong book beats or ties with |
 
 Nothing is saved. Add each week's lineup to `features`, which is how it knows who has had a trial
 and which promises were kept.
+
+## The calendar
+Editors can close a slot, hold a book back, or pick a book for a level. Spans include both ends, and
+may overlap or be of any length. demo/calendar.json is demo/week.json with these lists added:
+
+    "closures": [
+      {"slot": "sidebar", "first_week": 20, "last_week": 21},
+      {"slot": "fantasy-pick", "first_week": 21, "last_week": 26}
+    ],
+    "holds": [{"book": "paper-moons", "first_week": 19, "last_week": 22}],
+    "picks": [
+      {"book": "tea-and-ash", "level": "genre-shelf", "week": 20},
+      {"book": "salt-crown", "level": "front-page", "week": 20}
+    ]
+
+Its plan for week 20 begins:
+
+    SLOT          LEVEL        BOOK         AUTHOR  WHY
+    banner        front-page   night-ferry  bo      due promise
+    fantasy-pick  genre-shelf  ninth-tide   flo     due promise
+    romance-pick  genre-shelf  tea-and-ash  ed      pick
+    debut         new-voices   salt-heir    ann     trial
+    sidebar       new-voices   (closed)
+
+    UNMET: pick of front-page for salt-crown
+
+A week is *blocked* for a promise if its book is held, or if some slots suit it and all of those are
+closed. The promise to ninth-tide runs to week 24, but its only slot closes next week, so it's due
+now. paper-moons has a strong result, and its author is told that it's on hold. A pick needs a recent
+chapter but no result, so tea-and-ash skips a rung. Genres and the cap still apply, and salt-crown's
+author has reached the cap.
+
+Warnings come in this order. In JSON they're four lists of the input's entries, which are always
+there, and a closed slot has `"closed": true`.
+
+| Warning | In JSON | What it means | Exit code |
+|-|-|-|-|
+| MISSED | `missed_promises` | a promise's `last_week` is this one, and it wasn't kept | 1 |
+| LAPSED | `lapsed_promises` | its `last_week` has passed, and it wasn't kept | 0 |
+| BLOCKED | `blocked_promises` | it's still owed and ends later, but has only blocked weeks left, even if it isn't open yet | 1 |
+| UNMET | `unmet_picks` | a book that's picked for this week has no slot at that level, for any reason | 0 |
 
 ## As a library
 Its callers stay within this project. From a module in src/:
@@ -62,33 +107,42 @@ Its callers stay within this project. From a module in src/:
       Report(site, planner.plan(site))
     }
 
-An `Input` can also be built directly. A `Plan` has the lineup, each attempt and each comparison as
-data, and `plan.lineup.features(week)` gives the features to add to the next week's input.
+An `Input` can also be built directly. A `Plan` has the lineup of the open slots, each attempt and
+each comparison as data, and `plan.lineup.features(week)` gives the features to add to the next
+week's input.
 
 ## What's proved
-For every plan that the planner returns, whatever the policy and the ladder:
+For every plan that the planner returns, whatever the policy, the ladder and the calendar:
+- A held book is never featured, and a closed slot is never filled. Below, "slot" means an open one.
 - A slot holds at most one book, of a genre that it takes, and no book is in two slots.
 - No author has more slots than the cap.
 - The promises that are owed are those left when each past feature, in order of week, keeps the one
   with the nearest deadline that it can. None is dropped without such a feature.
-- An owed promise on its last week gets a slot, unless no slot suits it, or other promises on their
-  last week have taken its book, its author's cap or every slot that suits it.
-- If its book gets no slot at that level, such a promise is reported as missed. No promise is called
-  kept this week unless its book has a slot at its level.
-- Every book's ground is true of the input, so nobody skips a rung:
+- An owed promise on its last eligible week gets a slot, unless no slot suits it, or other due
+  promises have taken its book, its author's cap or every slot that suits it. So it never loses to a
+  pick or any other discretionary choice.
+- An owed promise on its `last_week` is reported as missed if its book gets no slot at that level.
+  No promise is called kept this week unless its book has a slot at its level.
+- An owed promise that ends later, and has only blocked weeks left, is reported as blocked if it
+  isn't open yet or its book gets no slot at that level. None is called blocked while it has a later
+  week that isn't.
+- The unmet picks are exactly this week's picks whose books have no slot at that level, as listed.
+- Every book's ground is true of the input, so nobody skips a rung without a promise, a trial or a
+  pick:
 
   | Ground | The book has |
   |-|-|
-  | due promise | an owed promise of that level, on its last week |
-  | pressing promise | an owed, open promise of that level, whose later weeks are all *crowded* |
-  | trial | a trial slot, a recent chapter and no earlier feature |
+  | due promise | an owed, open promise of that level, whose later weeks, if any, are all blocked |
+  | pressing promise | an owed, open promise of that level that isn't due, whose later weeks are all blocked or *crowded* |
+  | trial | a trial slot, a recent chapter, no earlier feature and no pick this week |
+  | pick | a recent chapter, and a pick for that level and this week |
   | promotion | a recent chapter, a strong result one level down, and no feature above that since |
-  | open promise | a recent chapter, and an owed, open promise of that level |
+  | open promise | a recent chapter, and an owed, open promise of that level that isn't due |
   | rotation | a recent chapter, and either the lowest level or a recent feature at least as high |
 
-- A book that has any of those grounds, other than a pressing promise, never loses to a later round.
-  If it has no slot by the end of its round, then its author's cap is used up, or every slot that
-  suits it is held from that round or an earlier one.
+- A book that isn't held and has any of those grounds, other than a pressing promise, never loses to
+  a later round. If it has no slot by the end of its round, then its author's cap is used up, or
+  every slot that suits it was taken in that round or an earlier one.
 - While an author has no trial, nobody's second trial has a slot that suits one of their waiting
   newcomers, unless promises had already placed that book or used up their cap. Which trial is the
   second goes by the plan's own record of turns.
@@ -98,17 +152,19 @@ For every plan that the planner returns, whatever the policy and the ladder:
   anyone.
 - Unless its author's cap or another slot of its own is in the way, a climber loses a slot to
   another climber only if that one beat at least as many books there. Likewise, an open promise
-  loses a slot to another only if that one's deadline is at least as near.
+  loses a slot to another only if that one's deadline is at least as near, and a pick only to one
+  that's listed earlier.
 - Above the lowest level, a book with a weak result there never has a spare slot that a book without
-  one could have had. If the slot suits such a book, then that book has a slot already, or its
-  author's cap is used up. Spare slots at lower levels don't count for that, and nor do those that
-  weak books hold at this one.
-- The `Report` has the plan's lineup.
+  one could have had. If the slot suits such a book, and it isn't held, then it has a slot already,
+  or its author's cap is used up. Spare slots at lower levels don't count for that, and nor do those
+  that weak books hold at this one.
+- The `Report` has the plan's lineup, and marks every other slot as closed.
 
 A week is *crowded* for a promise if too many owed promises are open in it, counting that one: two
 for its book, more than the cap for its author, or more at its level than there are ordinary slots
-that suit it (or trial slots, if no ordinary one does). That's a loose limit on the look-ahead, since
-one rival can crowd many weeks. That it brings forward the promises that need it is only tested.
+that suit it (or trial slots, if no ordinary one does). Rivals that are held in that week, and slots
+that are closed in it, don't count. That's a loose limit on the look-ahead, since one rival can crowd
+many weeks. That it brings forward the promises that need it is only tested.
 
 Features at other levels can still matter in ways that aren't comparisons of readers. They set how
 long a book has waited, they use up a strong result, and they can earn a book a different level.
@@ -118,31 +174,35 @@ say that the planner never panics or always finishes.
 
 ## What's only tested
 On random sites, some with every setting varied, and some crowded with contracts, newcomers or
-results:
+results, and each without a calendar and with one:
 - By brute force: that as many due promises are kept as any lineup could keep, and that none is
   missed for one that opened later.
 - That an author with no trial couldn't have had one if every second trial were taken away, even by
   moving the other books.
 - By trying every schedule: that the promises which could have run now, but were left to wait, all
-  have room later, and in ordinary slots if they could have had one now. And where genres, the cap
-  and repeated books don't come into it, that no promise is pressing if all could wait.
-- Over whole seasons with three promises: that all are kept if any schedule could keep them, and
-  that no newcomer loses a trial to one if the ordinary slots could keep them all.
+  have room later, and in ordinary slots if they could have had one now. And where genres, holds,
+  the cap and repeated books don't come into it, that no promise is pressing if all could wait.
+- Over whole seasons with three promises, and no calendar or one that takes a whole week off: that
+  all are kept if any schedule could keep them, and that no newcomer loses a trial to one if the
+  ordinary slots could keep them all. With any calendar: that two are kept if any schedule could.
+- That picks make no difference to which promises are placed as due or pressing.
 - Against a plain model of the week (src/model.tests): exactly which promises are pressing, the
   whole order of the trials and of the rotation, how ties in a line are broken, and that books are
   moved whenever that makes room, so that a promise keeps a newcomer out of a trial slot only if it
   has nowhere else to go that week.
-- That a promise which has its slot isn't reported as missed, that one of this week's slots keeps
-  only one promise, and that lapsed ones are reported.
+- That a promise which has its slot isn't reported as missed or blocked, that one of this week's
+  slots keeps only one promise, and that lapsed ones are reported.
 - That each sentence of an explanation is true, that none is left out, and that none names another
   author's book.
 
 Reading and checking the input, the printed text and JSON, and the exit codes are tested by
 examples. Each move of a book between slots is checked at run time.
 
-The look-ahead is a quick estimate, which supposes that later weeks have this week's slots. When as
-few as four promises compete for the same slots, books or caps, it can miss one that a perfect
-schedule would have kept. The miss is only reported in that promise's last week. It can also bring a
-promise forward, or give it a trial slot, when a perfect schedule wouldn't have.
+The look-ahead is a quick estimate, which supposes that later weeks have the site's slots, apart from
+those that are closed, and ignores picks. When as few as four promises compete for the same slots,
+books or caps, or rarely three with a calendar, it can miss one that a perfect schedule would have
+kept. The miss is only reported in that promise's last eligible week. It can also bring a promise
+forward, or give it a trial slot, when a perfect schedule wouldn't have.
 
-A site of 100,000 books, 200 slots and ten years of history takes about a second (test/large.py).
+A site of 100,000 books, 200 slots and ten years of history takes about a second, with or without a
+calendar whose spans last a billion weeks (test/large.py).

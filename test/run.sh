@@ -27,6 +27,12 @@ expect_text out 'banner        front-page   night-ferry  bo      due promise'
 expect_exit 0 "$PROGRAM" "$demo" --author ann
 expect_text out 'salt-crown: featured in fantasy-pick'
 
+expect_exit 0 "$PROGRAM" "$(dirname "$0")/../demo/calendar.json"
+expect_text out 'fantasy-pick  genre-shelf  ninth-tide   flo     due promise'
+expect_text out 'romance-pick  genre-shelf  tea-and-ash  ed      pick'
+expect_text out 'sidebar       new-voices   (closed)'
+expect_text out 'UNMET: pick of front-page for salt-crown'
+
 expect_exit 2 "$PROGRAM" missing
 expect_text err 'no such file or folder'
 
