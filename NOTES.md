@@ -1,9 +1,9 @@
 # Notes
 
 ## Open questions
-- A due promise that loses to others is told that "other promises on their last week" took its slots,
-  even if the calendar made those due early. The ticket gives no new words for that, so they stay.
-  Should it say "last eligible week"?
+- A due promise that loses to others is told that "other promises on their last week" took its
+  slots, even if the calendar made those due early. The ticket gives no new words for that, so they
+  stay. Should it say "last eligible week"?
 - A picked newcomer doesn't ask for a trial even when its pick is refused, as the ticket says. So it
   can end up with nothing, or a later newcomer can have its trial. Should it rejoin that line?
 
@@ -68,5 +68,6 @@
 - A stalled book's result is still compared with the others'.
 - A chapter in a later week than the planned one doesn't count yet.
 - Names are compared exactly, so two spellings of an author are two authors, with a cap each.
-- The input is refused for an unknown field, an unlisted or repeated name, a backward span, a feature
-  that isn't in the past, or two features or two picks of one book in one week, whichever week it is.
+- The input is refused for an unknown field, an unlisted or repeated name, a backward span, a
+  feature that isn't in the past, or two features or two picks of one book in one week, whichever
+  week it is.

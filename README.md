@@ -30,7 +30,8 @@ for another, but is never dropped.
 A book's result at a level is the share of readers that its latest compared feature there kept. It's
 *strong* if it beats or ties with at least half of the other books there, and beats at least one.
 It's *weak* if it isn't strong and another book there kept a larger share. Shares are compared
-exactly. Only the first two rounds take a book that has no recent chapter, and none takes a held one.
+exactly. Only the first two rounds take a book that has no recent chapter, and none takes a held
+one.
 
 ## The input
 demo/week.json is a whole example. Weeks are consecutive whole numbers, such as weeks since launch.
@@ -79,9 +80,9 @@ Its plan for week 20 begins:
 
 A week is *blocked* for a promise if its book is held, or if some slots suit it and all of those are
 closed. The promise to ninth-tide runs to week 24, but its only slot closes next week, so it's due
-now. paper-moons has a strong result, and its author is told that it's on hold. A pick needs a recent
-chapter but no result, so tea-and-ash skips a rung. Genres and the cap still apply, and salt-crown's
-author has reached the cap.
+now. paper-moons has a strong result, and its author is told that it's on hold. A pick needs a
+recent chapter but no result, so tea-and-ash skips a rung. Genres and the cap still apply, and
+salt-crown's author has reached the cap.
 
 Warnings come in this order. In JSON they're four lists of the input's entries, which are always
 there, and a closed slot has `"closed": true`.
@@ -163,8 +164,8 @@ For every plan that the planner returns, whatever the policy, the ladder and the
 A week is *crowded* for a promise if too many owed promises are open in it, counting that one: two
 for its book, more than the cap for its author, or more at its level than there are ordinary slots
 that suit it (or trial slots, if no ordinary one does). Rivals that are held in that week, and slots
-that are closed in it, don't count. That's a loose limit on the look-ahead, since one rival can crowd
-many weeks. That it brings forward the promises that need it is only tested.
+that are closed in it, don't count. That's a loose limit on the look-ahead, since one rival can
+crowd many weeks. That it brings forward the promises that need it is only tested.
 
 Features at other levels can still matter in ways that aren't comparisons of readers. They set how
 long a book has waited, they use up a strong result, and they can earn a book a different level.
@@ -198,11 +199,11 @@ results, and each without a calendar and with one:
 Reading and checking the input, the printed text and JSON, and the exit codes are tested by
 examples. Each move of a book between slots is checked at run time.
 
-The look-ahead is a quick estimate, which supposes that later weeks have the site's slots, apart from
-those that are closed, and ignores picks. When as few as four promises compete for the same slots,
-books or caps, or rarely three with a calendar, it can miss one that a perfect schedule would have
-kept. The miss is only reported in that promise's last eligible week. It can also bring a promise
-forward, or give it a trial slot, when a perfect schedule wouldn't have.
+The look-ahead is a quick estimate, which supposes that later weeks have the site's slots, apart
+from those that are closed, and ignores picks. When as few as four promises compete for the same
+slots, books or caps, or rarely three with a calendar, it can miss one that a perfect schedule would
+have kept. The miss is only reported in that promise's last eligible week. It can also bring a
+promise forward, or give it a trial slot, when a perfect schedule wouldn't have.
 
 A site of 100,000 books, 200 slots and ten years of history takes about a second, with or without a
 calendar whose spans last a billion weeks (test/large.py).
