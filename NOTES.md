@@ -1,17 +1,17 @@
 # Notes
 
 ## Open questions
-- A due promise that loses to others is told that "other promises on their last week" took its
-  slots, even if the calendar made those due early. The ticket gives no new words for that, so they
-  stay. Should it say "last eligible week"?
-- A picked newcomer doesn't ask for a trial even when its pick is refused, as the ticket says. So it
-  can end up with nothing, or a later newcomer can have its trial. Should it rejoin that line?
+- Should a due promise interrupt a rest? The ticket on rests says that a resting book sits the week
+  out, but SPEC.md and rule 3 put a promise on its last eligible week before any discretionary
+  choice. The ticket doesn't name that rule, so it stands, and the book is featured.
+- Should a pressing promise interrupt a rest too? No rule requires that, so it doesn't. Resting
+  books' promises can then fall due together, and one can be missed that would otherwise be kept.
 
 ## Rules that must always hold
 1. A slot holds one book, of a genre that it takes, and no book is in two slots.
 2. No author has more slots in a week than the cap.
 3. My promised feature, on its last eligible week, never loses its place to a pick or any other
-   discretionary choice.
+   discretionary choice, even if my book is resting.
 4. My book's performance is only compared with books that were featured at the same level.
 5. A trial slot goes to a waiting newcomer before any other book, unless a promise that's due or
    pressing has nowhere else to go that week. A book that's held or picked that week isn't waiting.
@@ -26,6 +26,8 @@
     without one could have had.
 11. No author's second trial takes a slot that another author's first trial could have had.
 12. A held book is never featured, and a closed slot is never filled.
+13. My book only rests in the `rest_weeks` weeks after one of its own features.
+14. With no rest set, every lineup is as it was before books could rest.
 
 ## Other rules
 - When due promises clash, the cap and one book to a slot still hold. As many as possible are kept,
@@ -33,6 +35,8 @@
 - A due promise that's refused doesn't ask again as a pressing or an open one.
 - If a book has several due promises of one level, it competes as the one that its feature would
   keep. That one also decides whether its letter says "last week" or "last eligible week".
+- A due promise that loses is told of "other promises on their last eligible week", whether or not
+  those were due early.
 - A promise that no slot suits is only blocked in the weeks when its book is held.
 - A promise with no eligible week left is reported as blocked every week until its last, and is
   counted with the missed ones in the command's message that promises can't be kept.
@@ -49,6 +53,15 @@
 - Letters treat a closed slot as not existing that week. A held book takes no number in any line.
 - A held book's results are compared and expire as usual, and past features count whatever the
   calendar says. A book that's both held and stalled is told both.
+- A resting book asks for nothing but a due promise, even if a slot would stay empty, and takes no
+  number in any line. Its results are compared and expire as usual.
+- A rest doesn't block a promise's weeks, so it never makes one due early or BLOCKED.
+- A resting book's letter begins by saying so, after any hold, even if a due promise places it.
+  That feature starts a new rest, and meets a pick of its level. Any other pick of it is unmet.
+- If a strong book can't ask for its promotion, the sentence on its result gives the first of these
+  that applies: it has stalled, it's held, or it's resting.
+- A picked newcomer gets no trial that week, even if its pick is refused. Editors see UNMET, and can
+  withdraw the pick.
 - A pick is met by any slot at its level, whichever round gave it. A book that a promise has placed
   at another level stays there: its pick is reported as unmet, and its letter doesn't mention it.
 - Neither a refused turn nor a slot that's given for a promise counts as one of an author's trials.
