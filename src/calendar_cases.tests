@@ -6,7 +6,7 @@ import ./input { Input, Promise }
 import ./main
 import ./samples { closure, feature, hold, pick, slot }
 
-fn expect_printed(input: Input, options: Str, exit_code: Int, printed: Str) {
+pub fn expect_printed(input: Input, options: Str, exit_code: Int, printed: Str) {
   scenarios.run(main.main, autostart: false, () => {
     run = run_command(options, input: json.encode(input))
     expect run.stdout == printed and run.exit_code == exit_code

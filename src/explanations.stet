@@ -148,7 +148,7 @@ fn setbacks_by_book(site: Site, plan: Plan) -> Map<Text, List<Text>> {
 // A place in a line of promises would give away how many contracts there are.
 fn why_taken(ground: Ground, place_in_line: Int) -> Text {
   match ground {
-    :due_promise => "other promises on their last week took every slot that suits it"
+    :due_promise => "other promises on their last eligible week took every slot that suits it"
     :pressing_promise | :pick | :open_promise => "every slot that suits it was taken"
     :trial | :promotion | :rotation =>
       "every slot that suits it was taken before its turn, at number {place_in_line} in line"

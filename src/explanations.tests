@@ -82,7 +82,7 @@ test "a missed promise has its reason" {
   reasons = reasons_for("b", input)
   expect reasons[0]
     == "It didn't get its promised slot at level top: "
-      + "other promises on their last week took every slot that suits it."
+      + "other promises on their last eligible week took every slot that suits it."
   expect reasons.last()
     == "Promise b/top/2-20, of level top, ends this week, and couldn't be kept. "
       + "Please contact the editors."

@@ -158,7 +158,7 @@ fn setbacks(input: Input, queue: Queue, book: Book) -> List<Sentence> {
       :no_such_slot => "no such slot"
       :at_cap => "your cap of {queue.cap} slot"
       :slots_taken => match ask.ground {
-        :due_promise => "other promises on their last week"
+        :due_promise => "other promises on their last eligible week"
         :pressing_promise | :pick | :open_promise => "every slot that suits it was taken."
         :rotation if model.goes_last(input, book, model.rung(input, level)) =>
           "at number {ahead + 1} in line, where weak results go last."
