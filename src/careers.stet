@@ -2,6 +2,7 @@
 import ./calendar { is_held, is_picked }
 import ./input { Book, Feature, Input, Week }
 import ./lineup { Request }
+import ./rests { is_resting }
 import ./site { Site }
 
 pub data Career {
@@ -14,9 +15,10 @@ pub data Career {
 
   is_active: Bool,
   is_held: Bool,
+  is_resting: Bool,
 }
 
-pub fn Career.is_available(self) -> Bool { @is_active and not @is_held }
+pub fn Career.is_available(self) -> Bool { @is_active and not @is_held and not @is_resting }
 
 // Whether the book has a chapter that's out, and that's no older than the policy allows.
 pub spec fn is_active(input: Input, book: Book) -> Bool {
@@ -25,7 +27,9 @@ pub spec fn is_active(input: Input, book: Book) -> Bool {
 
 // Only an available book is chosen without a promise that's due or pressing.
 pub spec fn is_available(input: Input, book: Book) -> Bool {
-  is_active(input, book) and not is_held(input, book.id, input.week)
+  is_active(input, book)
+    and not is_held(input, book.id, input.week)
+    and not is_resting(input, book.id)
 }
 
 // Whether this is a newcomer's request for a trial.
@@ -47,6 +51,7 @@ pub spec fn are_true(careers: [Career], input: Input) -> Bool {
       input.books.has(career.book)
         and career.is_active == is_active(input, career.book)
         and career.is_held == is_held(input, career.book.id, input.week)
+        and career.is_resting == is_resting(input, career.book.id)
         and career.features == input.features.filter(feature => feature.book == career.book.id)
     }
 }
@@ -65,6 +70,7 @@ fn career_of(site: Site, book: Book, features: [Feature]) -> Career {
   claim if site.input.books.has(book) { result.book == book }
   claim result.features == features and result.is_active == is_active(site.input, book)
   claim result.is_held == is_held(site.input, book.id, site.input.week)
+  claim result.is_resting == is_resting(site.input, book.id)
 
   week = site.input.week
 
@@ -78,6 +84,7 @@ fn career_of(site: Site, book: Book, features: [Feature]) -> Career {
     waiting_since: features.map(feature => feature.week).max() else published.min(),
     is_active: latest_chapter is some(latest) and week - latest <= site.input.policy.active_weeks,
     is_held: calendar.is_held_now(site, book.id),
+    is_resting: site.resting.has(book.id),
   }
 }
 

@@ -2,7 +2,7 @@
 // planner's own attempts, and names no other author's book, figures or contract.
 import json { Json }
 import ./careers { Career }
-import ./input { Feature, Input, Policy, Readers }
+import ./input { Feature, Input, Policy, Readers, Week }
 import ./ladder { Assessment }
 import ./lineup { Ground, Refusal, Request, Target }
 import ./planner { Plan }
@@ -26,6 +26,7 @@ pub fn explain(site: Site, plan: Plan) -> List<Explanation> {
     id = career.book.id
     var slot: Text? = none, reasons = List<Text>()
     if career.is_held { reasons.push("The editors are holding it back this week.") }
+    if site.resting.get(id) is some(week) { reasons.push(why_resting(week, site.input.policy)) }
     if plan.lineup.find_book(id) is some(at) and plan.lineup.holders[at] is some(request) {
       slot = plan.lineup.slots[at].id
       is_early = (outcomes.get(id) else []).any(
@@ -66,6 +67,11 @@ fn why_featured(ground: Ground, level: Str, is_early: Bool) -> Text {
   }
 }
 
+fn why_resting(featured: Week, policy: Policy) -> Text {
+  last_week = i128(featured) + policy.rest_weeks  // The sum may not fit in an Int.
+  "It's resting through week {last_week}, after its feature in week {featured}."
+}
+
 fn why_inactive(career: Career, policy: Policy) -> Text {
   latest =
     career.latest_chapter else return "It has no chapters yet, so only a promise can place it."
@@ -86,6 +92,7 @@ fn comparison(assessment: Assessment, career: Career) -> Text {
     :earned(level) if not career.is_active =>
       "That's a strong result, but it needs a new chapter to ask for level {level}."
     :earned(_) if career.is_held => "That's a strong result, but it's on hold."
+    :earned(_) if career.is_resting => "That's a strong result, but it's resting."
     :earned(level) => "That earns it a place in line for level {level}."
     :rewarded => "It has been featured higher up since."
     :at_the_top => "That's a strong result, and there's no higher level."

@@ -64,6 +64,7 @@ pub data Policy {
   lookback_weeks: Count = 12,    // how long a feature counts on the ladder
   min_readers: Positive = 100,   // a feature that reached fewer isn't compared
   strong_percent: Percent = 50,  // how many of the others at its level a strong book beats or ties
+  rest_weeks: Count = 0,         // how long a book sits out after a feature
 }
 
 // Whether a feature still counts on the ladder in this week.

@@ -1,10 +1,13 @@
 // Checks every sentence that an author is told against the plain model of the week.
 import ./input { Book, Input, Promise }
 import ./model {
-  Queue, book_named, compared, counted, history, is_active, is_held, is_recent, keep_one,
+  Queue, book_named, compared, counted, history, is_active, is_held, is_recent, is_resting,
+  keep_one,
 }
 import ./planner
-import ./random_sites { booked_sites, newcomer_sites, random_sites, veteran_sites, with_calendars }
+import ./random_sites {
+  booked_sites, newcomer_sites, random_sites, resting_sites, veteran_sites, with_calendars,
+}
 import ./report { Entry, Report }
 import ./site { Site }
 
@@ -12,7 +15,11 @@ import ./site { Site }
 type Sentence = List<Text>
 
 test "each book is told all that happened to it, and nothing else" (seed: u32) {
-  sites = random_sites(seed, 10) + booked_sites(seed) + veteran_sites(seed) + newcomer_sites(seed)
+  sites = random_sites(seed, 10)
+    + booked_sites(seed)
+    + veteran_sites(seed)
+    + newcomer_sites(seed)
+    + resting_sites(seed)
   for input in with_calendars(sites, seed) {
     site = Site(input)
     report = Report(site, planner.plan(site))
@@ -33,6 +40,7 @@ test "each book is told all that happened to it, and nothing else" (seed: u32) {
     for told in report.explanations.flat_map(explanation => explanation.books) {
       book = book_named(input, told.book)
       expected = holding(input, book)
+        + resting(input, book)
         + placing(input, report.lineup, unkept, book)
         + stalling(input, book)
         + results(input, book)
@@ -58,6 +66,13 @@ fn unkept_promises(input: Input, lineup: [Entry]) -> List<Promise> {
 
 fn holding(input: Input, book: Book) -> List<Sentence> {
   if is_held(input, book.id, input.week) { [["The editors are holding it back"]] } else { [] }
+}
+
+fn resting(input: Input, book: Book) -> List<Sentence> {
+  if not is_resting(input, book.id, input.week) { return [] }
+  latest = history(input, book.id).map(feature => feature.week).max() else panic("no feature")
+  end = i128(latest) + input.policy.rest_weeks
+  [["It's resting through week {end}, after its feature in week {latest}."]]
 }
 
 fn placing(input: Input, lineup: [Entry], unkept: [Promise], book: Book) -> List<Sentence> {
@@ -110,6 +125,8 @@ fn results(input: Input, book: Book) -> List<Sentence> {
         "a new chapter to ask for level {input.levels[rung + 1]}."
       } else if is_held(input, book.id, input.week) {
         "a strong result, but it's on hold."
+      } else if is_resting(input, book.id, input.week) {
+        "a strong result, but it's resting."
       } else {
         "in line for level {input.levels[rung + 1]}."
       }

@@ -34,8 +34,15 @@ pub fn is_held(input: Input, id: Str, week: Week) -> Bool {
   input.holds.any(hold => hold.book == id and hold.first_week <= week <= hold.last_week)
 }
 
+pub fn is_resting(input: Input, id: Str, week: Week) -> Bool {
+  latest = history(input, id).max_by(feature => feature.week) else return false
+  week - latest.week <= input.policy.rest_weeks
+}
+
 pub fn is_available(input: Input, book: Book) -> Bool {
-  is_active(input, book) and not is_held(input, book.id, input.week)
+  is_active(input, book)
+    and not is_held(input, book.id, input.week)
+    and not is_resting(input, book.id, input.week)
 }
 
 pub fn wants_a_trial(input: Input, book: Book) -> Bool {
@@ -276,6 +283,7 @@ pub fn still_to_keep(input: Input, queue: Queue) -> List<Promise> {
 pub fn can_run_now(input: Input, queue: Queue, promise: Promise) -> Bool {
   promise.first_week <= input.week
     and not is_held(input, promise.book, input.week)
+    and not is_resting(input, promise.book, input.week)
     and queue.refusal(ask_for(input, promise, :pressing_promise)) is none
 }
 

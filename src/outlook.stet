@@ -9,6 +9,7 @@ import ./calendar { is_blocked, is_held, open_in }
 import ./input { Input, Promise, Slot, Week }
 import ./lineup { Lineup, Request }
 import ./promises { asks_early, asks_for }
+import ./rests { is_resting }
 import ./site { Site }
 
 // What this week's lineup could still give a promise, from the worst to the best.
@@ -50,6 +51,7 @@ pub spec fn is_for_a_pressing_promise(input: Input, owed: [Promise], request: Re
   ordinary = input.slots.filter(slot => not slot.is_trial)
   request.ground == :pressing_promise
     and not is_held(input, request.book.id, input.week)
+    and not is_resting(input, request.book.id)
     and (cannot_wait_for(input, input.slots, owed, request)
       or (ordinary.any(slot => request.fits(slot))
         and cannot_wait_for(input, ordinary, owed, request)))
@@ -79,7 +81,9 @@ pub fn pressing_requests(site: Site, owed: [Promise], lineup: Lineup) -> List<Re
     .filter(promise => calendar.can_wait(site, promise))
     .map(promise => {
       request = promises.request_for(site, promise, :pressing_promise)
-      may_ask = promise.first_week <= week and not calendar.is_held_now(site, promise.book)
+      may_ask = promise.first_week <= week
+        and not calendar.is_held_now(site, promise.book)
+        and not site.resting.has(promise.book)
       offer = if may_ask { room.offer(request) } else { Offer.no_slot }
       Pending { promise, request, offer }
     })

@@ -130,7 +130,8 @@ pub fn request_for(site: Site, promise: Promise, ground: Ground) -> Request {
   Request { book: site.book(promise.book), ground, target: :level(promise.level) }
 }
 
-// The promises that are due, unless their books are held. Those that opened first go first.
+// The promises that are due, unless their books are held. A rest doesn't stop one, since it has no
+// other week. Those that opened first go first.
 pub fn due_requests(site: Site, owed: [Promise]) -> List<Request> {
   claim every request in result { is_for_a_due_promise(site.input, owed, request) }
   claim every request: Request {

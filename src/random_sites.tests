@@ -25,6 +25,7 @@ pub fn random_site(seed: u32) -> Input {
     lookback_weeks: pick(edit rng, [0, 2, 12, 12, 30]),
     min_readers: pick(edit rng, [1, 100, 100, 200]),
     strong_percent: pick(edit rng, [0, 34, 50, 50, 100]),
+    rest_weeks: pick(edit rng, [0, 0, 0, 0, 0, 1, 1, 2, 3, Int.max_value()]),
   }
 
   for number in 0..rng.below(9) {
@@ -72,6 +73,27 @@ fn booked_site(edit rng: random.Rng) -> Input {
       level: pick(edit rng, levels),
       first_week: last_week - rng.below(5),
       last_week,
+    })
+  }
+
+  input
+}
+
+// Booked sites where half of the books had a feature lately, at a level that keeps no promise, so
+// that their rests end before, among or after the promises' weeks.
+pub fn resting_sites(seed: u32) -> List<Input> {
+  var rng = random.new(seed)
+  List.filled_by(20, _ => with_rests(edit rng, booked_site(edit rng)))
+}
+
+fn with_rests(edit rng: random.Rng, take input: Input) -> Input {
+  input.policy.rest_weeks = 1 + rng.below(4)
+  for book in input.books {
+    if rng.below(2) == 0 { continue }
+    input.features.push(Feature {
+      book: book.id,
+      level: "top",
+      week: input.week - 1 - rng.below(3),
     })
   }
 

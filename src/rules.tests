@@ -5,13 +5,13 @@ import ./input { Book, Input, Promise, Readers, Slot }
 import ./lineup { Ground }
 import ./model {
   Ask, Queue, book_named, due_promises, earning_rate, goes_last, history, is_available, is_closed,
-  is_held, may_rotate, nearest_twin, owed, rung, suits, this_week, waiting_since, wants_a_trial,
-  whole_week,
+  is_held, is_resting, may_rotate, nearest_twin, owed, rung, suits, this_week, waiting_since,
+  wants_a_trial, whole_week,
 }
 import ./planner
 import ./random_sites {
-  booked_sites, newcomer_sites, random_site, random_sites, three_promise_sites, veteran_sites,
-  with_calendars,
+  booked_sites, newcomer_sites, random_site, random_sites, resting_sites, three_promise_sites,
+  veteran_sites, with_calendars,
 }
 import ./report { Holder, Report, letter }
 import ./site { Site }
@@ -65,6 +65,31 @@ test "a closed slot is never filled, and no other is said to be closed" (seed: u
 test "a held book is never featured" (seed: u32) {
   for input in with_calendars(random_sites(seed) + booked_sites(seed), seed) {
     expect not report_for(input).holders().any(holder => is_held(input, holder.book, input.week))
+  }
+}
+
+// The grounds on which resting books have slots.
+fn interruptions(input: Input) -> List<Ground> {
+  report_for(input).holders().filter(h => is_resting(input, h.book, input.week)).map(h => h.ground)
+}
+
+test "a resting book is only featured for a due promise" (seed: u32) {
+  for input in with_calendars(random_sites(seed) + resting_sites(seed), seed) {
+    expect interruptions(input).all(ground => ground == :due_promise)
+  }
+}
+
+test "the resting sites often have a due promise that interrupts a rest" {
+  sites = List.filled_by(10, seed => resting_sites(u32(seed))).flat_map(some_sites => some_sites)
+  expect sites.flat_map(interruptions).size >= 10
+}
+
+test "a rest makes no difference to the promises that are missed or blocked that week" (seed: u32) {
+  for input in with_calendars(random_sites(seed) + resting_sites(seed), seed) {
+    var restless = copy input
+    restless.policy.rest_weeks = 0
+    expect report_for(input).missed_promises == report_for(restless).missed_promises
+    expect report_for(input).blocked_promises == report_for(restless).blocked_promises
   }
 }
 
@@ -333,7 +358,8 @@ test "every round goes as it does in the plain model" (seed: u32) {
       + booked_sites(seed)
       + three_promise_sites(seed)
       + veteran_sites(seed)
-      + newcomer_sites(seed),
+      + newcomer_sites(seed)
+      + resting_sites(seed),
     seed,
   ) {
     report = report_for(input)

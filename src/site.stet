@@ -1,12 +1,14 @@
 // The editors' input, once it's known that every name in it means exactly one thing.
 import ./calendar { is_closed, is_held }
 import ./input { Book, Input, Name, Week }
+import ./rests { is_resting }
 import ./timetable { Booking, Span, Timetable }
 
 pub type Site {
   pub readonly input: Input,
-  pub readonly closures: Timetable,  // by slot
-  pub readonly holds: Timetable,     // by book
+  pub readonly closures: Timetable,       // by slot
+  pub readonly holds: Timetable,          // by book
+  pub readonly resting: Map<Text, Week>,  // the week of each resting book's latest feature
   books: Map<Text, Frozen<Book>>,
 }
   claim every id, book in @books { book.id == id and @input.books.any(listed => listed == book) }
@@ -23,6 +25,7 @@ pub type Site {
   claim every book: Text {
     every week: Int { @holds.covers(book, week) == is_held(@input, book, week) }
   }
+  claim every book: Text { @resting.has(book) == is_resting(@input, book) }
 
 // Something wrong in the input. `place` is a path into it, such as "slots[2].level".
 pub data Mistake { place: Text, problem: Problem }
@@ -51,7 +54,8 @@ pub fn Site.new(take input: Input) -> Site {
   books = Map.of(input.books, book => (Text(book.id), Frozen.of(book)))
   closures = Timetable(input.closures.map(c => booking(c.slot, c.first_week, c.last_week)))
   holds = Timetable(input.holds.map(h => booking(h.book, h.first_week, h.last_week)))
-  Site { input, closures, holds, books }
+  resting = rests.by_book(input)
+  Site { input, closures, holds, resting, books }
 }
 
 fn booking(name: Text, first: Week, last: Week) -> Booking {
@@ -127,6 +131,7 @@ fn check_names(input: Input) {
 fn check_history(input: Input) {
   claim if succeeds {
     input.features.all_distinct(feature => (feature.book, feature.week))
+      and every feature in input.features { feature.week < input.week }
   }
 
   var seen = Set<(Text, Int)>()
