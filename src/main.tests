@@ -58,6 +58,8 @@ test "a mistake in the input is refused, with its place" with scenarios {
     expect complaint(`"promises"`, `"promisses"`)
       == "line 5: promisses isn't allowed here. Did you mean promises?"
     expect complaint(`"weekly_cap": 1`, `"weekly_cap": 0`) == `"weekly_cap": must be at least 1`
+    expect complaint(`"week": 20`, `"week": 20, "policy": {"rest_weeks": -1}`)
+      == `"policy.rest_weeks": must be at least 0`
     expect complaint(`"kept": 50`, `"kept": 201`)
       == `"features[0].readers": kept is more than reached`
     expect complaint(`"first_week": 18`, `"first_week": 21`)

@@ -1,13 +1,296 @@
 // The owner's examples from the ticket on rests, each with all that the command prints for it.
 import server/scenarios
 import ./calendar_cases { expect_printed }
-import ./fair_turns { empty_site }
-import ./input { Book, Input, Name, Promise, Week }
-import ./samples { closure, slot }
+import ./fair_turns { debut, empty_site, novel }
+import ./input { Book, Feature, Input, Name, Policy, Promise, Week }
+import ./samples { closure, feature, hold, pick, slot }
 
 // A book whose author has the same name.
 fn tree(id: Name, chapter_week: Week = 19) -> Book {
   Book { id, author: id, chapter_weeks: [chapter_week] }
+}
+
+test "a resting book sits out, even if a slot stays empty" with scenarios {
+  input = Input {
+    ..empty_site(),
+    slots: [slot("side1", "new"), slot("side2", "new")],
+    books: [tree("ash"), tree("elm"), tree("oak")],
+    features: [
+      Feature { book: "ash", level: "new", week: 18 },
+      Feature { book: "elm", level: "new", week: 17 },
+      Feature { book: "oak", level: "new", week: 5 },
+      Feature { book: "oak", level: "front", week: 19 },
+    ],
+    policy: Policy { rest_weeks: 2 },
+  }
+
+  expect_printed(input, "", 0, """
+    Week 20
+
+    SLOT   LEVEL  BOOK     AUTHOR  WHY
+    side1  new    elm      elm     rotation
+    side2  new    (empty)
+
+    For ash, week 20
+      ash: not featured
+        It's resting through week 20, after its feature in week 18.
+        Its feature in week 18 isn't compared, since its readers haven't been counted.
+
+    For elm, week 20
+      elm: featured in side1
+        Its turn came for a spare slot at level new.
+        Its feature in week 17 isn't compared, since its readers haven't been counted.
+
+    For oak, week 20
+      oak: not featured
+        It's resting through week 21, after its feature in week 19.
+        Its feature in week 19 isn't compared, since its readers haven't been counted.
+
+    """)
+}
+
+fn five_results() -> Input {
+  Input {
+    ..empty_site(),
+    slots: [slot("shelf1", "shelf")],
+    books: [tree("ash"), tree("elm"), tree("fir"), tree("oak"), tree("yew")],
+    features: [
+      feature("ash", "new", 19, 400),
+      feature("elm", "new", 18, 300),
+      feature("fir", "new", 17, 300),
+      feature("oak", "new", 16, 200),
+      feature("yew", "new", 15, 100),
+    ],
+    policy: Policy { rest_weeks: 1 },
+  }
+}
+
+test "a resting book takes no number in line, but is still compared" with scenarios {
+  expect_printed(five_results(), "", 0, """
+    Week 20
+
+    SLOT    LEVEL  BOOK  AUTHOR  WHY
+    shelf1  shelf  fir   fir     promotion
+
+    For ash, week 20
+      ash: not featured
+        It's resting through week 20, after its feature in week 19.
+        At level new in week 19, it kept 400 of 1,000 readers (40.0%), beating 4 of 4 other books there. That's a strong result, but it's resting.
+
+    For elm, week 20
+      elm: not featured
+        At level new in week 18, it kept 300 of 1,000 readers (30.0%), beating 2 and tying with 1 of 4 other books there. That earns it a place in line for level shelf.
+        It didn't get its promotion to level shelf: every slot that suits it was taken before its turn, at number 2 in line.
+        It didn't get a spare slot at level new: there's no such slot for its genres this week.
+
+    For fir, week 20
+      fir: featured in shelf1
+        It earned level shelf by the readers that it kept one level down.
+        At level new in week 17, it kept 300 of 1,000 readers (30.0%), beating 2 and tying with 1 of 4 other books there. That earns it a place in line for level shelf.
+
+    For oak, week 20
+      oak: not featured
+        At level new in week 16, it kept 200 of 1,000 readers (20.0%), beating 1 of 4 other books there. That isn't a strong result.
+        It didn't get a spare slot at level new: there's no such slot for its genres this week.
+
+    For yew, week 20
+      yew: not featured
+        At level new in week 15, it kept 100 of 1,000 readers (10.0%), beating 0 of 4 other books there. That isn't a strong result.
+        It didn't get a spare slot at level new: there's no such slot for its genres this week.
+
+    """)
+}
+
+test "a strong result earns its promotion once the rest is over" with scenarios {
+  var input = Input { ..five_results(), week: 21 }
+  input.features.push(Feature { book: "fir", level: "shelf", week: 20 })
+
+  expect_printed(input, "", 0, """
+    Week 21
+
+    SLOT    LEVEL  BOOK  AUTHOR  WHY
+    shelf1  shelf  ash   ash     promotion
+
+    For ash, week 21
+      ash: featured in shelf1
+        It earned level shelf by the readers that it kept one level down.
+        At level new in week 19, it kept 400 of 1,000 readers (40.0%), beating 4 of 4 other books there. That earns it a place in line for level shelf.
+
+    For elm, week 21
+      elm: not featured
+        At level new in week 18, it kept 300 of 1,000 readers (30.0%), beating 2 and tying with 1 of 4 other books there. That earns it a place in line for level shelf.
+        It didn't get its promotion to level shelf: every slot that suits it was taken before its turn, at number 2 in line.
+        It didn't get a spare slot at level new: there's no such slot for its genres this week.
+
+    For fir, week 21
+      fir: not featured
+        It's resting through week 21, after its feature in week 20.
+        At level new in week 17, it kept 300 of 1,000 readers (30.0%), beating 2 and tying with 1 of 4 other books there. It has been featured higher up since.
+        Its feature in week 20 isn't compared, since its readers haven't been counted.
+
+    For oak, week 21
+      oak: not featured
+        At level new in week 16, it kept 200 of 1,000 readers (20.0%), beating 1 of 4 other books there. That isn't a strong result.
+        It didn't get a spare slot at level new: there's no such slot for its genres this week.
+
+    For yew, week 21
+      yew: not featured
+        At level new in week 15, it kept 100 of 1,000 readers (10.0%), beating 0 of 4 other books there. That isn't a strong result.
+        It didn't get a spare slot at level new: there's no such slot for its genres this week.
+
+    """)
+}
+
+test "a resting book may also be picked, held or stalled" with scenarios {
+  input = Input {
+    ..empty_site(),
+    slots: [slot("banner", "front"), slot("shelf1", "shelf")],
+    books: [tree("ash"), tree("elm"), tree("fir", 10), tree("oak"), tree("yew")],
+    features: [
+      feature("ash", "new", 17, 300),
+      feature("elm", "new", 18, 300),
+      feature("fir", "new", 19, 300),
+      feature("oak", "new", 16, 100),
+    ],
+    holds: [hold("elm", 20, 20)],
+    picks: [pick("ash", "front"), pick("yew", "front")],
+    policy: Policy { rest_weeks: 3 },
+  }
+
+  expect_printed(input, "", 0, """
+    Week 20
+
+    SLOT    LEVEL  BOOK     AUTHOR  WHY
+    banner  front  yew      yew     pick
+    shelf1  shelf  (empty)
+
+    UNMET: pick of front for ash
+
+    For ash, week 20
+      ash: not featured
+        It's resting through week 20, after its feature in week 17.
+        At level new in week 17, it kept 300 of 1,000 readers (30.0%), beating 1 and tying with 2 of 3 other books there. That's a strong result, but it's resting.
+
+    For elm, week 20
+      elm: not featured
+        The editors are holding it back this week.
+        It's resting through week 21, after its feature in week 18.
+        At level new in week 18, it kept 300 of 1,000 readers (30.0%), beating 1 and tying with 2 of 3 other books there. That's a strong result, but it's on hold.
+
+    For fir, week 20
+      fir: not featured
+        It's resting through week 22, after its feature in week 19.
+        Its latest chapter, in week 10, is more than 4 weeks old, so only a promise can place it.
+        At level new in week 19, it kept 300 of 1,000 readers (30.0%), beating 1 and tying with 2 of 3 other books there. That's a strong result, but it needs a new chapter to ask for level shelf.
+
+    For oak, week 20
+      oak: not featured
+        At level new in week 16, it kept 100 of 1,000 readers (10.0%), beating 0 of 3 other books there. That isn't a strong result.
+        It didn't get a spare slot at level new: there's no such slot for its genres this week.
+
+    For yew, week 20
+      yew: featured in banner
+        The editors picked it for level front.
+
+    """)
+}
+
+test "a rest outlasts the look-back, delays an open promise and spares the author" with scenarios {
+  input = Input {
+    ..empty_site(),
+    slots: [slot("banner", "front"), debut("debut")],
+    books: [
+      novel("ash"),
+      Book { ..tree("elm"), author: "ann" },
+      Book { ..tree("oak"), author: "bo" },
+    ],
+    promises: [Promise { id: "p1", book: "oak", level: "front", first_week: 18, last_week: 40 }],
+    features: [feature("ash", "new", 15, 300), feature("oak", "new", 16, 20, 50)],
+    policy: Policy { rest_weeks: 5, lookback_weeks: 2 },
+  }
+
+  expect_printed(input, "--json", 0, """
+    \{
+      "week": 20,
+      "lineup": [
+        \{
+          "slot": "banner",
+          "level": "front"
+        },
+        \{
+          "slot": "debut",
+          "level": "new",
+          "holder": \{
+            "book": "elm",
+            "author": "ann",
+            "ground": "trial"
+          }
+        }
+      ],
+      "missed_promises": [],
+      "lapsed_promises": [],
+      "blocked_promises": [],
+      "unmet_picks": [],
+      "explanations": [
+        \{
+          "author": "ann",
+          "books": [
+            \{
+              "book": "ash",
+              "reasons": [
+                "It's resting through week 20, after its feature in week 15.",
+                "Its feature in week 15 isn't compared, since it's more than 2 weeks old."
+              ]
+            },
+            \{
+              "book": "elm",
+              "slot": "debut",
+              "reasons": [
+                "It has a newcomer's trial, at level new."
+              ]
+            }
+          ]
+        },
+        \{
+          "author": "bo",
+          "books": [
+            \{
+              "book": "oak",
+              "reasons": [
+                "It's resting through week 21, after its feature in week 16.",
+                "Its feature in week 16 isn't compared, since it's more than 2 weeks old.",
+                "Promise p1, of level front, is still owed, by week 40."
+              ]
+            }
+          ]
+        }
+      ]
+    }
+
+    """)
+}
+
+test "with a rest of 0, a book may be featured two weeks running" with scenarios {
+  input = Input {
+    ..empty_site(),
+    slots: [slot("banner", "front")],
+    books: [tree("ash")],
+    features: [feature("ash", "front", 19, 300)],
+    policy: Policy { rest_weeks: 0 },
+  }
+
+  expect_printed(input, "", 0, """
+    Week 20
+
+    SLOT    LEVEL  BOOK  AUTHOR  WHY
+    banner  front  ash   ash     rotation
+
+    For ash, week 20
+      ash: featured in banner
+        Its turn came for a spare slot at level front.
+        At level front in week 19, it kept 300 of 1,000 readers (30.0%). No other book there has a result to compare with.
+
+    """)
 }
 
 test "a promise that loses to one that's due early is told so truly" with scenarios {
