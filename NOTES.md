@@ -50,6 +50,8 @@
 - The look-ahead gives later weeks this week's cap, and ignores picks. It doesn't count on a slot
   while it's closed, or on a book while it's held. A promise that would need a trial slot later is
   brought forward if it can have an ordinary slot now.
+- The look-ahead doesn't count on a resting book until its rest is over or its promise is due. It
+  ignores the rests that this week's features, or later ones, will start.
 - Letters treat a closed slot as not existing that week. A held book takes no number in any line.
 - A held book's results are compared and expire as usual, and past features count whatever the
   calendar says. A book that's both held and stalled is told both.

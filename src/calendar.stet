@@ -89,9 +89,9 @@ pub fn last_chance(site: Site, slots: [Slot], promise: Promise, limit: Week) -> 
   none
 }
 
-// The promise's first week, after this one, that isn't blocked.
-pub fn next_chance(site: Site, slots: [Slot], promise: Promise) -> Week? {
-  var passed: Int = max(site.input.week, promise.first_week - 1)
+// The promise's first week, after this one and no earlier than `start`, that isn't blocked.
+pub fn next_chance(site: Site, slots: [Slot], promise: Promise, start: Week) -> Week? {
+  var passed: Int = max(site.input.week, max(promise.first_week, start) - 1)
   while passed < promise.last_week {
     blocked = blocked_around(site, slots, promise, passed + 1) else return passed + 1
     passed = blocked.last

@@ -71,6 +71,15 @@ pub fn can_wait(input: Input, promise: Promise) -> Bool {
   next_chance(input, input.slots, promise) is not none
 }
 
+fn waits_for_rest(input: Input, promise: Promise, week: Week) -> Bool {
+  is_resting(input, promise.book, week) and can_wait(Input { ..input, week }, promise)
+}
+
+// Whether the promise's book is held in this week, or is still resting and the promise isn't due.
+pub fn sits_out(input: Input, promise: Promise, week: Week) -> Bool {
+  is_held(input, promise.book, week) or waits_for_rest(input, promise, week)
+}
+
 // The promises that ask for a slot in the first round, with the nearest deadline first.
 pub fn due_promises(input: Input) -> List<Promise> {
   owed(input).filter(p => {
@@ -315,6 +324,13 @@ fn pressing(input: Input, queue: Queue) -> List<Ask> {
   if rescued.size == crowded_out.size or at_risk.is_empty() { rescued } else { at_risk }
 }
 
+// The promise without its past weeks, or those that it has to spend waiting for a rest to end.
+fn after_rest(input: Input, promise: Promise) -> Promise {
+  var week = max(promise.first_week, input.week)
+  while waits_for_rest(input, promise, week) { week += 1 }
+  Promise { ..promise, first_week: week }
+}
+
 // Fills these slots in the later weeks, from the last week back. In each, the promises that can't
 // run now go first, then those that would need a trial slot now, then those whose next chance is
 // latest, then those that open latest, and then those that end latest.
@@ -324,10 +340,10 @@ fn left_over(input: Input, queue: Queue, slots: [Slot]) -> List<Promise> {
   for week in reverse input.week + 1..=last_week {
     var later = empty_week(input, slots, week)
     line = left
-      .filter(p => p.first_week <= week <= p.last_week and not is_held(input, p.book, week))
+      .filter(p => p.first_week <= week <= p.last_week and not sits_out(input, p, week))
       .reversed()
-      .sorted_by(p => -max(p.first_week, input.week))
-      .sorted_by(p => -(next_chance(input, slots, p) else 0))
+      .sorted_by(p => -after_rest(input, p).first_week)
+      .sorted_by(p => -(next_chance(input, slots, after_rest(input, p)) else 0))
       .sorted_by(p => (can_run_now(input, queue, p), can_run_in_ordinary_slot(input, queue, p)))
     later.serve(line.map(promise => ask_for(input, promise, :pressing_promise)))
     for at, turn in later.turns {

@@ -1,8 +1,8 @@
 // Finds the promises that can't safely wait, so that they don't pile up on one last week.
 //
 // It schedules the promises into the weeks to come, each as late as it can, supposing that those
-// weeks have this week's cap, and the site's slots unless they're closed. It ignores picks. It's a
-// quick schedule, and not always the best one.
+// weeks have this week's cap, and the site's slots unless they're closed. It ignores picks, and
+// rests that haven't begun. It's a quick schedule, and not always the best one.
 part proofs/outlook
 
 import ./calendar { is_blocked, is_held, open_in }
@@ -15,7 +15,7 @@ import ./site { Site }
 // What this week's lineup could still give a promise, from the worst to the best.
 type Offer = no_slot | trial_slot | ordinary_slot
 
-type Pending { promise: Promise, request: Request, offer: Offer }
+type Pending { promise: Promise, earliest: Week, request: Request, offer: Offer }
 
 // Whether these promises, the request's own among them, are more than one week could keep: too many
 // for its book, for its author's cap, or for those of these slots that suit it.
@@ -81,11 +81,10 @@ pub fn pressing_requests(site: Site, owed: [Promise], lineup: Lineup) -> List<Re
     .filter(promise => calendar.can_wait(site, promise))
     .map(promise => {
       request = promises.request_for(site, promise, :pressing_promise)
-      may_ask = promise.first_week <= week
-        and not calendar.is_held_now(site, promise.book)
-        and not site.resting.has(promise.book)
+      earliest = earliest_week(site, promise)
+      may_ask = earliest <= week and not calendar.is_held_now(site, promise.book)
       offer = if may_ask { room.offer(request) } else { Offer.no_slot }
-      Pending { promise, request, offer }
+      Pending { promise, earliest, request, offer }
     })
 
   // It's best if the ordinary slots, now and later, keep every promise, so that no trial is lost.
@@ -98,6 +97,16 @@ pub fn pressing_requests(site: Site, owed: [Promise], lineup: Lineup) -> List<Re
   at_risk =
     left_over(site, site.input.slots, owed, pending).filter(each_one => each_one.offer != :no_slot)
   if at_risk.is_empty() { rescued } else { at_risk.map(each_one => each_one.request) }
+}
+
+// The first week in which a promise that can wait could run. If its book is resting, it has to wait
+// until the rest is over, or until it's due.
+fn earliest_week(site: Site, promise: Promise) -> Week {
+  featured = site.resting.get(promise.book) else return promise.first_week
+  due = calendar.last_chance(site, site.input.slots, promise, promise.last_week)
+    else panic("the promise can wait")
+  rest = site.input.policy.rest_weeks
+  if due - featured <= rest { due } else { max(featured + rest + 1, promise.first_week) }
 }
 
 // This week's lineup, and beside it the same books in the ordinary slots alone, as far as they go.
@@ -142,8 +151,14 @@ fn Room.fit_in_ordinary_slots(take self, pending: [Pending]) -> List<Request> {
 
 // The lowest rank is served first. One that has no later week is never served, whatever its rank.
 fn Pending.rank(self, site: Site, slots: [Slot]) -> (Int, Int, Int) {
-  next = calendar.next_chance(site, slots, @promise) else @promise.last_week
-  (Int(@offer), -next, -max(@promise.first_week, site.input.week))
+  next = calendar.next_chance(site, slots, @promise, @earliest) else @promise.last_week
+  (Int(@offer), -next, -max(@earliest, site.input.week))
+}
+
+// The latest week that it could have, up to this limit.
+fn Pending.last_chance(self, site: Site, slots: [Slot], limit: Week) -> Week? {
+  week = try calendar.last_chance(site, slots, @promise, limit)
+  if week >= @earliest { week } else { none }
 }
 
 // Returns those that get none of these slots after this week, in the order that they were given.
@@ -158,9 +173,8 @@ fn left_over(site: Site, slots: [Slot], owed: [Promise], pending: [Pending]) -> 
   var is_scheduled = List.filled(pending.size, false)
 
   // The latest week that each could still have.
-  var chances = pending.map(each_one => {
-    calendar.last_chance(site, slots, each_one.promise, each_one.promise.last_week)
-  })
+  var chances =
+    pending.map(each_one => each_one.last_chance(site, slots, each_one.promise.last_week))
 
   // Going backward in time, the first to be served are those with the least to fall back on: the
   // worst offer this week, and then the fewest earlier weeks. Leaving out those that fit no slot,
@@ -204,7 +218,7 @@ fn left_over(site: Site, slots: [Slot], owed: [Promise], pending: [Pending]) -> 
           or is_last_chance(chances[other], site.input, slots, owed, pending[other])
       }
 
-      chances[at] = calendar.last_chance(site, slots, pending[at].promise, week - 1)
+      chances[at] = pending[at].last_chance(site, slots, week - 1)
     }
 
     queue.retain(at => not is_scheduled[at] and chances[at] is not none)

@@ -8,7 +8,9 @@ import ./model {
   still_to_keep, this_week,
 }
 import ./planner { Plan }
-import ./random_sites { booked_sites, three_promise_sites, with_calendars }
+import ./random_sites {
+  booked_sites, resting_sites, three_promise_sites, three_resting_sites, with_calendars,
+}
 import ./samples { book, closure, feature, hold, promise, slot, trial_slot, week_20 }
 
 // The books that the planner placed on this ground.
@@ -47,7 +49,7 @@ fn can_add(input: Input, promises: [Promise], start: Week, weeks: [Queue]) -> Bo
   first = promises.first() else return true
   ask = ask_for(input, first, :open_promise)
   for at, queue in weeks {
-    if model.is_held(input, first.book, start + at) { continue }
+    if model.sits_out(input, first, start + at) { continue }
     if first.first_week <= start + at <= first.last_week and queue.refusal(ask) is none {
       var fuller = copy weeks
       fuller[at].serve([ask])
@@ -59,7 +61,7 @@ fn can_add(input: Input, promises: [Promise], start: Week, weeks: [Queue]) -> Bo
 }
 
 test "the promises left to wait have room later, in slots as good as this week's" (seed: u32) {
-  for input in with_calendars(booked_sites(seed), seed) {
+  for input in with_calendars(booked_sites(seed) + resting_sites(seed), seed) {
     queue = queue_of(input, placed_as(:due_promise, input) + placed_as(:pressing_promise, input))
     waiting = still_to_keep(input, queue).filter(p => can_run_now(input, queue, p))
     expect can_all_wait(input, input.slots, waiting)
@@ -194,6 +196,41 @@ test "three promises that some schedule could keep are all kept, week by week" (
   for input in with_holidays(three_promise_sites(seed)) {
     expect season(input).any(misses_a_promise) == not can_all_be_kept(input, input.slots)
   }
+}
+
+test "three books' promises that some schedule could keep are kept, despite rests" (seed: u32) {
+  for input in three_resting_sites(seed) {
+    expect season(input).any(misses_a_promise) == not can_all_be_kept(input, input.slots)
+  }
+}
+
+test "the look-ahead doesn't count on a book before its rest is over" {
+  var input = week_20(
+    [slot("s1", "low"), slot("s2", "mid")],
+    ["a1", "a2", "b"].map(id => book(id, chapter_weeks: [])),
+    [promise("a1", "low", 19, 21), promise("a2", "mid", 21, 22), promise("b", "mid", 19, 22)],
+    [feature("b", "top", 19)],
+  )
+
+  input.policy.rest_weeks = each(2, 3, Int.max_value())
+  expect pressing_books(input) == "a1" and not season(input).any(misses_a_promise)
+
+  input.policy.rest_weeks = 1
+  expect pressing_books(input) == "" and not season(input).any(misses_a_promise)
+}
+
+test "when rests make two promises fall due together, the one that's missed is reported" {
+  var input = week_20(
+    [slot("s", "low")],
+    [book("a"), book("b")],
+    ["a", "b"].map(id => promise(id, "low", 20, 21)),
+    ["a", "b"].map(id => feature(id, "top", 19)),
+  )
+
+  expect season(input).map(misses_a_promise) == [false, false]
+
+  input.policy.rest_weeks = 1
+  expect season(input).map(misses_a_promise) == [false, true]
 }
 
 test "two promises that some schedule could keep are both kept, whatever the calendar" (seed: u32) {

@@ -4,6 +4,7 @@ spec fn Pending.is_sound(self, input: Input) -> Bool {
   @request.ground == :pressing_promise
     and input.books.has(@request.book)
     and asks_for(@request, @promise)
+    and @earliest >= @promise.first_week
 }
 
 spec fn are_sound(pending: [Pending], input: Input, owed: [Promise]) -> Bool {
@@ -21,7 +22,7 @@ spec fn promises_at(pending: [Pending], line: [Int]) -> [Promise] {
   line.map(at => pending[at].promise)
 }
 
-// Whether each of its weeks after this one is blocked or crowded.
+// Whether each week that it could run in, after this one, is blocked or crowded.
 spec fn is_shut_out_after(
   start: Int,
   input: Input,
@@ -30,7 +31,7 @@ spec fn is_shut_out_after(
   pending: Pending,
 ) -> Bool {
   every week: Week {
-    if start < week and pending.promise.first_week <= week <= pending.promise.last_week {
+    if start < week and pending.earliest <= week <= pending.promise.last_week {
       is_blocked(input, slots, pending.promise, week)
         or is_crowded(input, slots, owed, pending.request, week)
     }
