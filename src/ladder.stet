@@ -206,6 +206,14 @@ pub fn promotion_requests(
     }
   }
 
+  // Without these steps, the proof of the order needs a long search.
+  prove every climber in line { climber.is_true(site.input) }
+  prove every turn, later in line {
+    every earlier in line[..turn] {
+      if earlier.level == later.level { earlier.beaten >= later.beaten }
+    }
+  }
+
   line.map(climber => Request {
     book: climber.book,
     ground: :promotion,

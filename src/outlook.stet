@@ -102,6 +102,9 @@ pub fn pressing_requests(site: Site, owed: [Promise], lineup: Lineup) -> List<Re
 // The first week in which a promise that can wait could run. If its book is resting, it has to wait
 // until the rest is over, or until it's due.
 fn earliest_week(site: Site, promise: Promise) -> Week {
+  claim result >= promise.first_week
+  claim if is_resting(site.input, promise.book) { result > site.input.week }
+
   featured = site.resting.get(promise.book) else return promise.first_week
   due = calendar.last_chance(site, site.input.slots, promise, promise.last_week)
     else panic("the promise can wait")

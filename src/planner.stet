@@ -10,6 +10,7 @@ import ./lineup { Ground, Lineup, Refusal, Request, is_ahead }
 import ./outlook
 import ./picks
 import ./promises
+import ./rests
 import ./site { Site }
 
 // A request that was made, and its answer. It has no refusal if the book was placed.
@@ -61,7 +62,26 @@ pub fn plan(site: Site) -> Plan {
     }
   }
 
-  // A promise on its last eligible week can only lose to other promises that are due.
+  // A resting book is only featured for a promise that's due.
+  claim every holder in result.lineup.holders {
+    if holder is some(request) and rests.is_resting(site.input, request.book.id) {
+      request.ground == :due_promise
+    }
+  }
+
+  // No book is made to rest, except in the weeks after one of its own features. So with no rest
+  // set, none is.
+  claim every career in result.careers {
+    if career.is_resting {
+      any feature in site.input.features {
+        feature.book == career.book.id
+          and 1 <= site.input.week - feature.week <= site.input.policy.rest_weeks
+      }
+    }
+  }
+
+  // A promise on its last eligible week can only lose to other promises that are due, even if its
+  // book is resting.
   claim every promise in promises.owed(site) {
     every request: Request {
       if promises.is_due(site.input, promise)

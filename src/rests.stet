@@ -13,6 +13,7 @@ pub fn by_book(input: Input) -> Map<Text, Week> {
   proved require every feature in input.features { feature.week < input.week }
 
   claim every book: Text { result.has(book) == is_resting(input, book) }
+  claim every _, featured in result { input.week - featured <= input.policy.rest_weeks }
 
   var latest = Map<Text, Week>()
   for feature in input.features {

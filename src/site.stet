@@ -26,6 +26,7 @@ pub type Site {
     every week: Int { @holds.covers(book, week) == is_held(@input, book, week) }
   }
   claim every book: Text { @resting.has(book) == is_resting(@input, book) }
+  claim every _, featured in @resting { @input.week - featured <= @input.policy.rest_weeks }
 
 // Something wrong in the input. `place` is a path into it, such as "slots[2].level".
 pub data Mistake { place: Text, problem: Problem }
