@@ -200,10 +200,7 @@ pub fn promotion_requests(
       }
     }
   } by {
-    if request.target is :level(level) {
-      prove site.input.levels.has(level)
-      prove records(assessments, request.book.id, level)
-    }
+    if request.target is :level(level) { prove records(assessments, request.book.id, level) }
   }
 
   // Without these steps, the proof of the order needs a long search.
