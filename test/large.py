@@ -1,5 +1,5 @@
 #!/usr/bin/env python3
-"""Plans a week for a large site with the built program, without a calendar and with one, and checks it.
+"""Plans a week for a large site with the built program, alone, with rests and with a calendar, and checks it.
 
 To time another size, pass the numbers of books, slots, promises and past weeks.
 """
@@ -52,7 +52,7 @@ def plan(site, exit_code):
     assert run.returncode == exit_code, run.stderr
 
     report = json.loads(run.stdout)
-    holders = [entry["holder"] for entry in report["lineup"] if "closed" not in entry]
+    holders = [entry["holder"] for entry in report["lineup"] if "holder" in entry]
     assert len({holder["book"] for holder in holders}) == len(holders)
     assert max(collections.Counter(holder["author"] for holder in holders).values()) <= 2
     assert sum(len(explanation["books"]) for explanation in report["explanations"]) == book_count
@@ -66,6 +66,13 @@ def placed(report):
 kept = placed(plan(site, 0))
 assert len(kept) == slot_count
 assert all((p["book"], p["level"]) in kept for p in promises if p["last_week"] == week)
+
+# The same site with a rest of a billion weeks, which only a due promise interrupts.
+resting = {feature["book"] for feature in features}
+due = {(p["book"], p["level"]) for p in promises if p["last_week"] == week}
+kept = placed(plan({**site, "policy": {"rest_weeks": 1_000_000_000}}, 0))
+assert due <= kept and not any(book in resting for book, _ in kept - due)
+assert any(book in resting for book, _ in due)
 
 # The same site with a calendar. Every slot closes for a billion weeks, half of the promises run to
 # the end of that, and one book in ten is held for as long.
