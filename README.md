@@ -30,8 +30,8 @@ for another, but is never dropped.
 A book's result at a level is the share of readers that its latest compared feature there kept. It's
 *strong* if it beats or ties with at least half of the other books there, and beats at least one.
 It's *weak* if it isn't strong and another book there kept a larger share. Shares are compared
-exactly. Only the first two rounds take a book that has no recent chapter, and none takes a held
-one.
+exactly. Only the first two rounds take a book that has no recent chapter, only the first takes a
+resting one, and none takes a held one.
 
 ## The input
 demo/week.json is a whole example. Weeks are consecutive whole numbers, such as weeks since launch.
@@ -48,10 +48,23 @@ demo/week.json is a whole example. Weeks are consecutive whole numbers, such as 
 | `closures` | optional: `slot`, `first_week` and `last_week` |
 | `holds` | optional: `book`, `first_week` and `last_week` |
 | `picks` | optional: `book`, `level` and `week` |
-| `policy` | optional: `active_weeks` (4), the oldest that a latest chapter may be; `lookback_weeks` (12), how long a feature counts on the ladder; `min_readers` (100), the fewest reached that are compared; `strong_percent` (50), how many of the others a strong book beats or ties with |
+| `policy` | optional: `active_weeks` (4), the oldest that a latest chapter may be; `lookback_weeks` (12), how long a feature counts on the ladder; `min_readers` (100), the fewest reached that are compared; `strong_percent` (50), how many of the others a strong book beats or ties with; `rest_weeks` (0), how long a book sits out after a feature |
 
 Nothing is saved. Add each week's lineup to `features`, which is how it knows who has had a trial
 and which promises were kept.
+
+## Rests
+A book is *resting* if its latest feature, at any level, is at most `rest_weeks` old. With
+`"policy": {"rest_weeks": 2}` added to demo/week.json, ann's letter says of salt-crown:
+
+    It's resting through week 20, after its feature in week 18.
+
+It sits the week out, even if a slot stays empty, and a pick of it is UNMET. Its results are still
+compared and expire as usual, and its author's other books don't rest with it.
+
+The one exception is a promise on its last eligible week, which is placed even if its book is
+resting. No earlier week of a promise interrupts a rest, so resting books' promises can fall due
+together, and one may then be missed.
 
 ## The calendar
 Editors can close a slot, hold a book back, or pick a book for a level. Spans include both ends, and
@@ -117,11 +130,13 @@ For every plan that the planner returns, whatever the policy, the ladder and the
 - A held book is never featured, and a closed slot is never filled. Below, "slot" means an open one.
 - A slot holds at most one book, of a genre that it takes, and no book is in two slots.
 - No author has more slots than the cap.
+- A book only rests in the `rest_weeks` weeks after one of its own features, so with no rest set,
+  none does. In those weeks it has no slot, except for a due promise.
 - The promises that are owed are those left when each past feature, in order of week, keeps the one
   with the nearest deadline that it can. None is dropped without such a feature.
 - An owed promise on its last eligible week gets a slot, unless no slot suits it, or other due
   promises have taken its book, its author's cap or every slot that suits it. So it never loses to a
-  pick or any other discretionary choice.
+  pick or any other discretionary choice. That holds for a resting book too, but not a held one.
 - An owed promise on its `last_week` is reported as missed if its book gets no slot at that level.
   No promise is called kept this week unless its book has a slot at its level.
 - An owed promise that ends later, and has only blocked weeks left, is reported as blocked if it
@@ -141,9 +156,9 @@ For every plan that the planner returns, whatever the policy, the ladder and the
   | open promise | a recent chapter, and an owed, open promise of that level that isn't due |
   | rotation | a recent chapter, and either the lowest level or a recent feature at least as high |
 
-- A book that isn't held and has any of those grounds, other than a pressing promise, never loses to
-  a later round. If it has no slot by the end of its round, then its author's cap is used up, or
-  every slot that suits it was taken in that round or an earlier one.
+- A book that isn't held or resting and has any of those grounds, other than a pressing promise,
+  never loses to a later round. If it has no slot by the end of its round, then its author's cap is
+  used up, or every slot that suits it was taken in that round or an earlier one.
 - While an author has no trial, nobody's second trial has a slot that suits one of their waiting
   newcomers, unless promises had already placed that book or used up their cap. Which trial is the
   second goes by the plan's own record of turns.
@@ -151,14 +166,14 @@ For every plan that the planner returns, whatever the policy, the ladder and the
   only on the comparisons one level down.
 - Equal shares at a level are judged alike. A book that nobody beat there is strong, if it beat
   anyone.
-- Unless its author's cap or another slot of its own is in the way, a climber loses a slot to
-  another climber only if that one beat at least as many books there. Likewise, an open promise
-  loses a slot to another only if that one's deadline is at least as near, and a pick only to one
-  that's listed earlier.
+- Unless its author's cap or another slot of its own is in the way, or it's held or resting, a
+  climber loses a slot to another climber only if that one beat at least as many books there.
+  Likewise, an open promise loses a slot to another only if that one's deadline is at least as near,
+  and a pick only to one that's listed earlier.
 - Above the lowest level, a book with a weak result there never has a spare slot that a book without
-  one could have had. If the slot suits such a book, and it isn't held, then it has a slot already,
-  or its author's cap is used up. Spare slots at lower levels don't count for that, and nor do those
-  that weak books hold at this one.
+  one could have had. If the slot suits such a book, and it isn't held or resting, then it has a
+  slot already, or its author's cap is used up. Spare slots at lower levels don't count for that,
+  and nor do those that weak books hold at this one.
 - The `Report` has the plan's lineup, and marks every other slot as closed.
 
 A week is *crowded* for a promise if too many owed promises are open in it, counting that one: two
@@ -168,24 +183,28 @@ that are closed in it, don't count. That's a loose limit on the look-ahead, sinc
 crowd many weeks. That it brings forward the promises that need it is only tested.
 
 Features at other levels can still matter in ways that aren't comparisons of readers. They set how
-long a book has waited, they use up a strong result, and they can earn a book a different level.
+long a book has waited, they start a rest, they use up a strong result, and they can earn a book a
+different level.
 
 The proofs start from a `Site` and end at the `Report`. They cover the calls that return, and don't
 say that the planner never panics or always finishes.
 
 ## What's only tested
-On random sites, some with every setting varied, and some crowded with contracts, newcomers or
-results, and each without a calendar and with one:
+On random sites, some with every setting varied, and some crowded with contracts, newcomers, rests
+or results, and each without a calendar and with one:
 - By brute force: that as many due promises are kept as any lineup could keep, and that none is
   missed for one that opened later.
 - That an author with no trial couldn't have had one if every second trial were taken away, even by
   moving the other books.
 - By trying every schedule: that the promises which could have run now, but were left to wait, all
   have room later, and in ordinary slots if they could have had one now. And where genres, holds,
-  the cap and repeated books don't come into it, that no promise is pressing if all could wait.
-- Over whole seasons with three promises, and no calendar or one that takes a whole week off: that
-  all are kept if any schedule could keep them, and that no newcomer loses a trial to one if the
-  ordinary slots could keep them all. With any calendar: that two are kept if any schedule could.
+  rests, the cap and repeated books don't come into it, that no promise is pressing if all could
+  wait.
+- Over whole seasons with three promises, no rests, and no calendar or one that takes a whole week
+  off: that all are kept if any schedule could keep them, and that no newcomer loses a trial to one
+  if the ordinary slots could keep them all. With any calendar: that two are kept if any schedule
+  could. With rests that have begun and no calendar: that three different books' promises are kept
+  if any schedule that respects the rests could.
 - That picks make no difference to which promises are placed as due or pressing.
 - Against a plain model of the week (src/model.tests): exactly which promises are pressing, the
   whole order of the trials and of the rotation, how ties in a line are broken, and that books are
@@ -194,7 +213,7 @@ results, and each without a calendar and with one:
 - That a promise which has its slot isn't reported as missed or blocked, that one of this week's
   slots keeps only one promise, and that lapsed ones are reported.
 - That each sentence of an explanation is true, that none is left out, and that none names another
-  author's book.
+  author's book. That includes the weeks that it gives for a rest, and the numbers in line.
 
 Reading and checking the input, the printed text and JSON, and the exit codes are tested by
 examples. Each move of a book between slots is checked at run time.
@@ -202,8 +221,9 @@ examples. Each move of a book between slots is checked at run time.
 The look-ahead is a quick estimate, which supposes that later weeks have the site's slots, apart
 from those that are closed, and ignores picks. When as few as four promises compete for the same
 slots, books or caps, or rarely three with a calendar, it can miss one that a perfect schedule would
-have kept. The miss is only reported in that promise's last eligible week. It can also bring a
+have kept. It only knows of rests that have already begun, so with a rest set, that can happen to
+just two. The miss is only reported in that promise's last eligible week. It can also bring a
 promise forward, or give it a trial slot, when a perfect schedule wouldn't have.
 
 A site of 100,000 books, 200 slots and ten years of history takes about a second, with or without a
-calendar whose spans last a billion weeks (test/large.py).
+calendar or rests that last a billion weeks (test/large.py).
