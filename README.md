@@ -126,68 +126,76 @@ each comparison as data, and `plan.lineup.features(week)` gives the features to 
 week's input.
 
 ## What's proved
-For every plan that the planner returns, whatever the policy, the ladder and the calendar:
-- A held book is never featured, and a closed slot is never filled. Below, "slot" means an open one.
+These hold for every plan, whatever the policy, the ladder and the calendar. "Slot" means one that
+isn't closed. A book is *available* if it has a recent chapter, and isn't held or resting.
+
+**The lineup**
+- A held book is never featured, and a closed slot is never filled.
 - A slot holds at most one book, of a genre that it takes, and no book is in two slots.
 - No author has more slots than the cap.
 - A book only rests in the `rest_weeks` weeks after one of its own features, so with no rest set,
   none does. In those weeks it has no slot, except for a due promise.
-- The promises that are owed are those left when each past feature, in order of week, keeps the one
-  with the nearest deadline that it can. None is dropped without such a feature.
-- An owed promise on its last eligible week gets a slot, unless no slot suits it, or other due
-  promises have taken its book, its author's cap or every slot that suits it. So it never loses to a
-  pick or any other discretionary choice. That holds for a resting book too, but not a held one.
+
+**Promises and picks**
+- A promise is owed until a feature keeps it. Past features are taken in order of week, and each
+  keeps one promise if it can: the one with the nearest deadline.
+- An owed promise on its last eligible week never loses to a pick or any other discretionary choice,
+  even if its book is resting. It gets a slot unless its book is held, no slot suits it, or other
+  due promises have taken its book, its author's cap or every slot that suits it.
 - An owed promise on its `last_week` is reported as missed if its book gets no slot at that level.
-  No promise is called kept this week unless its book has a slot at its level.
 - An owed promise that ends later, and has only blocked weeks left, is reported as blocked if it
-  isn't open yet or its book gets no slot at that level. None is called blocked while it has a later
-  week that isn't.
-- The unmet picks are exactly this week's picks whose books have no slot at that level, as listed.
-- Every book's ground is true of the input, so nobody skips a rung without a promise, a trial or a
-  pick:
+  isn't open yet or its book gets no slot at that level.
+- The `Plan` never calls a promise kept this week unless its book has a slot at its level, or
+  blocked while it has a later week that isn't.
+- The unmet picks are exactly this week's picks whose books have no slot at that level.
 
-  | Ground | The book has |
-  |-|-|
-  | due promise | an owed, open promise of that level, whose later weeks, if any, are all blocked |
-  | pressing promise | an owed, open promise of that level that isn't due, whose later weeks are all blocked or *crowded* |
-  | trial | a trial slot, a recent chapter, no earlier feature and no pick this week |
-  | pick | a recent chapter, and a pick for that level and this week |
-  | promotion | a recent chapter, a strong result one level down, and no feature above that since |
-  | open promise | a recent chapter, and an owed, open promise of that level that isn't due |
-  | rotation | a recent chapter, and either the lowest level or a recent feature at least as high |
-
-- A book that isn't held or resting and has any of those grounds, other than a pressing promise,
-  never loses to a later round. If it has no slot by the end of its round, then its author's cap is
-  used up, or every slot that suits it was taken in that round or an earlier one.
-- While an author has no trial, nobody's second trial has a slot that suits one of their waiting
-  newcomers, unless promises had already placed that book or used up their cap. Which trial is the
-  second goes by the plan's own record of turns.
-- Features at other levels make no difference to the comparisons at a level, and a promotion rests
-  only on the comparisons one level down.
+**Results**
+- Books are only compared with those at the same level, and a promotion rests only on the
+  comparisons one level down. Features at other levels can still set how long a book has waited,
+  start a rest, use up a strong result, or earn a different level.
 - Equal shares at a level are judged alike. A book that nobody beat there is strong, if it beat
   anyone.
-- Unless its author's cap or another slot of its own is in the way, or it's held or resting, a
-  climber loses a slot to another climber only if that one beat at least as many books there.
-  Likewise, an open promise loses a slot to another only if that one's deadline is at least as near,
-  and a pick only to one that's listed earlier.
-- Above the lowest level, a book with a weak result there never has a spare slot that a book without
-  one could have had. If the slot suits such a book, and it isn't held or resting, then it has a
-  slot already, or its author's cap is used up. Spare slots at lower levels don't count for that,
-  and nor do those that weak books hold at this one.
-- The `Report` has the plan's lineup, and marks every other slot as closed.
+
+**Why a book has its slot.** The *ground* in the lineup's WHY column is always true, so nobody skips
+a rung without a promise, a trial or a pick.
+
+| Ground | The book |
+|-|-|
+| due promise | has an owed, open promise of that level, whose later weeks, if any, are all blocked |
+| pressing promise | has an owed, open promise of that level that isn't due, whose later weeks are all blocked or *crowded* |
+| trial | is available, has never been featured, isn't picked this week, and is in a trial slot |
+| pick | is available, and is picked for that level and this week |
+| promotion | is available, has a strong result one level down, and hasn't been above that level since |
+| open promise | is available, and has an owed, open promise of that level that isn't due |
+| rotation | is available, and is at the lowest level or was recently featured at least as high |
 
 A week is *crowded* for a promise if too many owed promises are open in it, counting that one: two
-for its book, more than the cap for its author, or more at its level than there are ordinary slots
-that suit it (or trial slots, if no ordinary one does). Rivals that are held in that week, and slots
-that are closed in it, don't count. That's a loose limit on the look-ahead, since one rival can
-crowd many weeks. That it brings forward the promises that need it is only tested.
+or more for its book, more than the cap for its author, or more at its level than there are ordinary
+slots that suit it (or trial slots, if no ordinary one does). Books that are held in that week, and
+slots that are closed in it, don't count. That's a loose limit, since one rival can crowd many
+weeks. That the promises which need it are brought forward is only tested.
 
-Features at other levels can still matter in ways that aren't comparisons of readers. They set how
-long a book has waited, they start a rest, they use up a strong result, and they can earn a book a
-different level.
+**Who goes first**
+- A book with any of those grounds, other than a pressing promise, is never left out for a later
+  round. If its round ends without a slot for it, then its author's cap was used up, or every slot
+  that suits it was taken.
+- While an author has no trial, nobody's second trial has a slot that suits one of their waiting
+  newcomers. "Second" goes by the plan's own record of turns.
+- A pick never loses a slot to one that's listed later.
+- A promotion never loses a slot to one whose book beat fewer books one level down.
+- An open promise never loses a slot to one with a later deadline.
+- Above the lowest level, a book with a weak result there never takes a spare slot from one that
+  isn't weak there, and was recently featured at least as high.
 
-The proofs start from a `Site` and end at the `Report`. They cover the calls that return, and don't
-say that the planner never panics or always finishes.
+The last five protect an available book that has no slot when its round ends, and whose author is
+still under the cap. They don't stop a book that has a slot from losing a better one: a newcomer's
+trial can be at a lower level than it was promised. And which of an author's books get the places
+under their cap in one round is only tested, apart from the rule on weak results.
+
+**Where the proofs stop.** They start from a `Site`, after the input has been read. The `Report` is
+proved to have the plan's lineup, with every other slot marked as closed, and to list each promise
+that the plan calls missed or blocked. That it lists no others is only tested, and so is everything
+in the authors' letters. The proofs don't say that the planner never panics or always finishes.
 
 ## What's only tested
 On random sites, some with every setting varied, and some crowded with contracts, newcomers, rests
