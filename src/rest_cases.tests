@@ -1,4 +1,4 @@
-// The owner's examples from the ticket on rests, each with all that the command prints for it.
+// The owner's examples of rests, each with all that the command prints for it.
 import server/scenarios
 import ./calendar_cases { expect_printed }
 import ./fair_turns { debut, empty_site, novel }
@@ -324,6 +324,37 @@ test "a promise that loses to one that's due early is told so truly" with scenar
         It didn't get a trial: there's no such slot for its genres this week.
         It didn't get a spare slot at level new: there's no such slot for its genres this week.
         Promise p2, of level front, ends this week, and couldn't be kept. Please contact the editors.
+
+    """)
+}
+
+test "a book whose rest is interrupted is told so, and isn't said to be resting" with scenarios {
+  input = Input {
+    ..empty_site(),
+    slots: [slot("banner", "front")],
+    books: [novel("ash"), novel("birch")],
+    promises: [Promise { id: "p1", book: "ash", level: "front", first_week: 20, last_week: 20 }],
+    features: [feature("ash", "new", 19, 500), feature("birch", "new", 18, 100)],
+    policy: Policy { rest_weeks: 3 },
+  }
+
+  expect_printed(input, "", 0, """
+    Week 20
+
+    SLOT    LEVEL  BOOK  AUTHOR  WHY
+    banner  front  ash   ann     due promise
+
+    For ann, week 20
+      ash: featured in banner
+        A promise interrupts its rest, which followed its feature in week 19.
+        It's at level front because a promise was on its last week.
+        At level new in week 19, it kept 500 of 1,000 readers (50.0%), beating 1 of 1 other book there. That earns it a place in line for level shelf.
+        Promise p1, of level front, is kept this week.
+
+    For bo, week 20
+      birch: not featured
+        It's resting through week 21, after its feature in week 18.
+        At level new in week 18, it kept 100 of 1,000 readers (10.0%), beating 0 of 1 other book there. That isn't a strong result.
 
     """)
 }
