@@ -1,4 +1,5 @@
 // Checks every sentence that an author is told against the plain model of the week.
+import ./explanations { BookExplanation }
 import ./input { Book, Input, Promise }
 import ./model {
   Queue, book_named, compared, counted, history, is_active, is_held, is_recent, is_resting,
@@ -237,6 +238,35 @@ test "the author of a missed promise is told why" (seed: u32) {
         }
 
         expect told.reasons.any(reason => reason.contains(why))
+      }
+    }
+  }
+}
+
+fn all_told(input: Input) -> List<BookExplanation> {
+  site = Site(input)
+  Report(site, planner.plan(site)).explanations.flat_map(explanation => explanation.books)
+}
+
+test "no book is told both that it's featured and that it's sitting out" (seed: u32) {
+  for input in with_calendars(random_sites(seed) + resting_sites(seed), seed) {
+    for told in all_told(input).filter(each_one => each_one.slot is not none) {
+      for excuse in ["resting", "on hold", "holding it back"] {
+        expect not told.reasons.any(reason => reason.contains(excuse))
+      }
+    }
+  }
+}
+
+test "after its first sentence, a due promise's letter is the same with no rest" (seed: u32) {
+  for input in with_calendars(random_sites(seed) + resting_sites(seed), seed) {
+    var restless = copy input
+    restless.policy.rest_weeks = 0
+    usual = all_told(restless)
+    for at, told in all_told(input) {
+      is_due = told.reasons.any(reason => reason.contains("because a promise was on its last"))
+      if is_due and is_resting(input, told.book, input.week) {
+        expect told.reasons[1..] == usual[at].reasons
       }
     }
   }
