@@ -58,8 +58,9 @@
 - A resting book asks for nothing but a due promise, even if a slot would stay empty, and takes no
   number in any line. Its results are compared and expire as usual.
 - A rest doesn't block a promise's weeks, so it never makes one due early or BLOCKED.
-- A resting book's letter begins by saying so, after any hold, even if a due promise places it.
-  That feature starts a new rest, and meets a pick of its level. Any other pick of it is unmet.
+- A resting book's letter begins by saying so, after any hold. If a promise places it, it's told
+  instead that its rest is interrupted, and the remainder is as for a book that isn't resting. That
+  feature starts a new rest, and meets a pick of its level. Any other pick of it is unmet.
 - If a strong book can't ask for its promotion, the sentence on its result gives the first of these
   that applies: it has stalled, it's held, or it's resting.
 - A picked newcomer gets no trial that week, even if its pick is refused. Editors see UNMET, and can

@@ -24,10 +24,14 @@ pub fn explain(site: Site, plan: Plan) -> List<Explanation> {
   var by_author = Map<Text, List<BookExplanation>>()
   for career in plan.careers.sorted_by(career => (career.book.author[..], career.book.id[..])) {
     id = career.book.id
+    position = plan.lineup.find_book(id)
     var slot: Text? = none, reasons = List<Text>()
     if career.is_held { reasons.push("The editors are holding it back this week.") }
-    if site.resting.get(id) is some(week) { reasons.push(why_resting(week, site.input.policy)) }
-    if plan.lineup.find_book(id) is some(at) and plan.lineup.holders[at] is some(request) {
+    if site.resting.get(id) is some(week) {
+      reasons.push(rest_news(week, site.input.policy, is_interrupted: position is not none))
+    }
+
+    if position is some(at) and plan.lineup.holders[at] is some(request) {
       slot = plan.lineup.slots[at].id
       is_early = (outcomes.get(id) else []).any(
         outcome => outcome.status == :kept and outcome.promise.last_week > site.input.week
@@ -37,7 +41,7 @@ pub fn explain(site: Site, plan: Plan) -> List<Explanation> {
 
     if not career.is_active { reasons.push(why_inactive(career, site.input.policy)) }
     for assessment in plan.assessments.get(id) else [] {
-      reasons.push(comparison(assessment, career))
+      reasons.push(comparison(assessment, career, is_featured: position is not none))
     }
 
     if why_not_compared(career, site.input) is some(reason) { reasons.push(reason) }
@@ -67,7 +71,11 @@ fn why_featured(ground: Ground, level: Str, is_early: Bool) -> Text {
   }
 }
 
-fn why_resting(featured: Week, policy: Policy) -> Text {
+fn rest_news(featured: Week, policy: Policy, is_interrupted: Bool) -> Text {
+  if is_interrupted {
+    return "A promise interrupts its rest, which followed its feature in week {featured}."
+  }
+
   last_week = i128(featured) + policy.rest_weeks  // The sum may not fit in an Int.
   "It's resting through week {last_week}, after its feature in week {featured}."
 }
@@ -79,7 +87,7 @@ fn why_inactive(career: Career, policy: Policy) -> Text {
   "Its latest chapter, in week {latest}, is more than {limit} old, so only a promise can place it."
 }
 
-fn comparison(assessment: Assessment, career: Career) -> Text {
+fn comparison(assessment: Assessment, career: Career, is_featured: Bool) -> Text {
   standing = assessment.standing
   score = standing.score
   result = "At level {score.level} in week {score.week}, it kept {share(score.readers)}"
@@ -92,7 +100,8 @@ fn comparison(assessment: Assessment, career: Career) -> Text {
     :earned(level) if not career.is_active =>
       "That's a strong result, but it needs a new chapter to ask for level {level}."
     :earned(_) if career.is_held => "That's a strong result, but it's on hold."
-    :earned(_) if career.is_resting => "That's a strong result, but it's resting."
+    :earned(_) if career.is_resting and not is_featured =>
+      "That's a strong result, but it's resting."
     :earned(level) => "That earns it a place in line for level {level}."
     :rewarded => "It has been featured higher up since."
     :at_the_top => "That's a strong result, and there's no higher level."

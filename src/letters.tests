@@ -40,11 +40,12 @@ test "each book is told all that happened to it, and nothing else" (seed: u32) {
 
     for told in report.explanations.flat_map(explanation => explanation.books) {
       book = book_named(input, told.book)
+      is_featured = report.lineup.any(entry => entry.holder?.book == book.id)
       expected = holding(input, book)
-        + resting(input, book)
+        + resting(input, book, is_featured)
         + placing(input, report.lineup, unkept, book)
         + stalling(input, book)
-        + results(input, book)
+        + results(input, book, is_featured)
         + uncounted(input, book)
         + setbacks(input, queue, book)
         + promise_news(input, unkept, book)
@@ -69,9 +70,13 @@ fn holding(input: Input, book: Book) -> List<Sentence> {
   if is_held(input, book.id, input.week) { [["The editors are holding it back"]] } else { [] }
 }
 
-fn resting(input: Input, book: Book) -> List<Sentence> {
+fn resting(input: Input, book: Book, is_featured: Bool) -> List<Sentence> {
   if not is_resting(input, book.id, input.week) { return [] }
   latest = history(input, book.id).map(feature => feature.week).max() else panic("no feature")
+  if is_featured {
+    return [["A promise interrupts its rest, which followed its feature in week {latest}."]]
+  }
+
   end = i128(latest) + input.policy.rest_weeks
   [["It's resting through week {end}, after its feature in week {latest}."]]
 }
@@ -99,7 +104,7 @@ fn stalling(input: Input, book: Book) -> List<Sentence> {
   [["chapter, in week {latest}, is more than {input.policy.active_weeks} week"]]
 }
 
-fn results(input: Input, book: Book) -> List<Sentence> {
+fn results(input: Input, book: Book, is_featured: Bool) -> List<Sentence> {
   var sentences = List<Sentence>()
   for rung, level in input.levels {
     own = counted(input, book.id, rung) else continue
@@ -126,7 +131,7 @@ fn results(input: Input, book: Book) -> List<Sentence> {
         "a new chapter to ask for level {input.levels[rung + 1]}."
       } else if is_held(input, book.id, input.week) {
         "a strong result, but it's on hold."
-      } else if is_resting(input, book.id, input.week) {
+      } else if is_resting(input, book.id, input.week) and not is_featured {
         "a strong result, but it's resting."
       } else {
         "in line for level {input.levels[rung + 1]}."

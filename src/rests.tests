@@ -45,7 +45,7 @@ test "a promise on its last week interrupts a rest, and the letter tells of both
   input = rested_site(2, [promise("a", "low", 19, 20)])
   expect ground_of(input) == "due_promise"
   expect reasons_of(input)[..2] == [
-    "It's resting through week 20, after its feature in week 18.",
+    "A promise interrupts its rest, which followed its feature in week 18.",
     "It's at level low because a promise was on its last week.",
   ]
 }
