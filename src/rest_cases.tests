@@ -358,3 +358,90 @@ test "a book whose rest is interrupted is told so, and isn't said to be resting"
 
     """)
 }
+
+test "a pressing promise interrupts a rest" with scenarios {
+  input = Input {
+    ..empty_site(),
+    week: 21,
+    slots: [slot("banner", "front")],
+    books: [novel("ash"), novel("birch")],
+    promises: [
+      Promise { id: "p1", book: "ash", level: "front", first_week: 20, last_week: 22 },
+      Promise { id: "p2", book: "birch", level: "front", first_week: 22, last_week: 22 },
+    ],
+    features: [Feature { book: "ash", level: "new", week: 20 }],
+    policy: Policy { rest_weeks: 2 },
+  }
+
+  expect_printed(input, "", 0, """
+    Week 21
+
+    SLOT    LEVEL  BOOK  AUTHOR  WHY
+    banner  front  ash   ann     pressing promise
+
+    For ann, week 21
+      ash: featured in banner
+        A promise interrupts its rest, which followed its feature in week 20.
+        It's at level front for a promise that later weeks may have no room for.
+        Its feature in week 20 isn't compared, since its readers haven't been counted.
+        Promise p1, of level front, is kept this week.
+
+    For bo, week 21
+      birch: not featured
+        It didn't get a trial: there's no such slot for its genres this week.
+        It didn't get a spare slot at level new: there's no such slot for its genres this week.
+        Promise p2, of level front, is for weeks 22 to 22.
+
+    """)
+}
+
+test "a rest goes on while a later week has room, or a rival can go first" with scenarios {
+  input = Input {
+    ..empty_site(),
+    slots: [slot("banner", "front"), slot("row", "shelf")],
+    books: [novel("ash"), novel("birch"), novel("cedar"), novel("elm")],
+    promises: [
+      Promise { id: "p1", book: "ash", level: "front", first_week: 20, last_week: 22 },
+      Promise { id: "p2", book: "birch", level: "front", first_week: 22, last_week: 22 },
+      Promise { id: "p3", book: "cedar", level: "shelf", first_week: 20, last_week: 21 },
+      Promise { id: "p4", book: "elm", level: "shelf", first_week: 20, last_week: 21 },
+    ],
+    features: [
+      Feature { book: "ash", level: "new", week: 19 },
+      Feature { book: "cedar", level: "new", week: 19 },
+    ],
+    policy: Policy { rest_weeks: 3 },
+  }
+
+  expect_printed(input, "", 0, """
+    Week 20
+
+    SLOT    LEVEL  BOOK     AUTHOR  WHY
+    banner  front  (empty)
+    row     shelf  elm      ed      pressing promise
+
+    For ann, week 20
+      ash: not featured
+        It's resting through week 22, after its feature in week 19.
+        Its feature in week 19 isn't compared, since its readers haven't been counted.
+        Promise p1, of level front, is still owed, by week 22.
+
+    For bo, week 20
+      birch: not featured
+        It didn't get a trial: there's no such slot for its genres this week.
+        It didn't get a spare slot at level new: there's no such slot for its genres this week.
+        Promise p2, of level front, is for weeks 22 to 22.
+
+    For cy, week 20
+      cedar: not featured
+        It's resting through week 22, after its feature in week 19.
+        Its feature in week 19 isn't compared, since its readers haven't been counted.
+        Promise p3, of level shelf, is still owed, by week 21.
+
+    For ed, week 20
+      elm: featured in row
+        It's at level shelf for a promise that later weeks may have no room for.
+        Promise p4, of level shelf, is kept this week.
+
+    """)
+}
