@@ -8,9 +8,7 @@ import ./model {
   still_to_keep, this_week,
 }
 import ./planner { Plan }
-import ./random_sites {
-  booked_sites, resting_sites, three_promise_sites, three_resting_sites, with_calendars,
-}
+import ./random_sites { booked_sites, rested, resting_sites, three_promise_sites, with_calendars }
 import ./samples { book, closure, feature, hold, promise, slot, trial_slot, week_20 }
 
 // The books that the planner placed on this ground.
@@ -198,10 +196,66 @@ test "three promises that some schedule could keep are all kept, week by week" (
   }
 }
 
-test "three books' promises that some schedule could keep are kept, despite rests" (seed: u32) {
-  for input in three_resting_sites(seed) {
-    expect season(input).any(misses_a_promise) == not can_all_be_kept(input, input.slots)
+fn without_rests(take input: Input) -> Input {
+  input.policy.rest_weeks = 0
+  input
+}
+
+// The same site with new chapters, so that trials and spare slots start rests too.
+fn with_chapters(take input: Input) -> Input {
+  for edit each_book in input.books { each_book.chapter_weeks = [input.week] }
+  input
+}
+
+test "no rest costs one of three promises that some schedule could keep" (seed: u32) {
+  sites = rested(three_promise_sites(seed), seed)
+  for input in sites + sites.map(with_chapters) {
+    expect season(input).any(misses_a_promise)
+      == not can_all_be_kept(without_rests(input), input.slots)
   }
+}
+
+test "no rest costs one of two promises, whatever the calendar" (seed: u32) {
+  for site in with_calendars(rested(three_promise_sites(seed), seed), seed) {
+    input = with_chapters(Input { ..site, promises: copy site.promises[..2] })
+    expect season(input).any(misses_a_promise)
+      == not can_all_be_kept(without_rests(input), input.slots)
+  }
+}
+
+// Whether the promises can all be kept, rests aside, if this week only adds some of the `choices`.
+fn can_spare_rests(input: Input, queue: Queue, choices: [Promise]) -> Bool {
+  first = choices.first()
+    else return can_all_wait(without_rests(input), input.slots, still_to_keep(input, queue))
+  var fuller = copy queue
+  fuller.serve([ask_for(input, first, :pressing_promise)])
+  can_spare_rests(input, queue, choices[1..]) or can_spare_rests(input, fuller, choices[1..])
+}
+
+// Returns whether a pressing promise interrupts a rest.
+fn check_interruptions(input: Input) -> Bool {
+  is_resting =
+    placed_as(:pressing_promise, input).map(ask => model.is_resting(input, ask.book.id, input.week))
+  if not is_resting.has(true) { return false }
+
+  queue = queue_of(input, placed_as(:due_promise, input))
+  choices = still_to_keep(input, queue)
+    .filter(p => can_run_now(input, queue, p) and not model.is_resting(input, p.book, input.week))
+  expect not can_spare_rests(input, queue, choices)
+  true
+}
+
+fn sites_short_of_slots(seed: u32) -> List<Input> {
+  rested(with_calendars(booked_sites(seed), seed).map(with_only_slots_scarce), seed)
+}
+
+test "where only slots are scarce, a rest only gives way when it has to" (seed: u32) {
+  for input in sites_short_of_slots(seed) { _ = check_interruptions(input) }
+}
+
+test "those sites often have a pressing promise that interrupts a rest" {
+  sites = List.filled_by(10, seed => sites_short_of_slots(u32(seed))).flat_map(batch => batch)
+  expect sites.count(check_interruptions) >= 20
 }
 
 test "the look-ahead doesn't count on a book before its rest is over" {

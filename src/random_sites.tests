@@ -86,12 +86,10 @@ pub fn resting_sites(seed: u32) -> List<Input> {
   List.filled_by(20, _ => with_rests(edit rng, booked_site(edit rng)))
 }
 
-// Sites with three promises, to different books, some of which are resting.
-pub fn three_resting_sites(seed: u32) -> List<Input> {
+// These sites with a rest set, which half of their books have begun.
+pub fn rested(sites: [Input], seed: u32) -> List<Input> {
   var rng = random.new(seed)
-  three_promise_sites(seed)
-    .filter(input => Set.of(input.promises.map(promise => promise.book)).size == 3)
-    .map(input => with_rests(edit rng, input))
+  sites.map(input => with_rests(edit rng, input))
 }
 
 fn with_rests(edit rng: random.Rng, take input: Input) -> Input {
