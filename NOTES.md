@@ -1,11 +1,7 @@
 # Notes
 
 ## Open questions
-- Should a due promise interrupt a rest? The ticket on rests says that a resting book sits the week
-  out, but SPEC.md and rule 3 put a promise on its last eligible week before any discretionary
-  choice. The ticket doesn't name that rule, so it stands, and the book is featured.
-- Should a pressing promise interrupt a rest too? No rule requires that, so it doesn't. Resting
-  books' promises can then fall due together, and one can be missed that would otherwise be kept.
+None.
 
 ## Rules that must always hold
 1. A slot holds one book, of a genre that it takes, and no book is in two slots.
@@ -28,6 +24,7 @@
 12. A held book is never featured, and a closed slot is never filled.
 13. My book only rests in the `rest_weeks` weeks after one of its own features.
 14. With no rest set, every lineup is as it was before books could rest.
+15. Only a due or pressing promise interrupts my book's rest.
 
 ## Other rules
 - When due promises clash, the cap and one book to a slot still hold. As many as possible are kept,
@@ -50,13 +47,15 @@
 - The look-ahead gives later weeks this week's cap, and ignores picks. It doesn't count on a slot
   while it's closed, or on a book while it's held. A promise that would need a trial slot later is
   brought forward if it can have an ordinary slot now.
-- The look-ahead doesn't count on a resting book until its rest is over or its promise is due. It
-  ignores the rests that this week's features, or later ones, will start.
+- At first the look-ahead doesn't count on a resting book until its rest is over or its promise is
+  due. If that leaves a promise with no room, and no other book can be brought forward, it looks
+  again with the rests aside. It ignores the rests that this week's features, or later ones, start.
+- A rest only gives way to keep a contract, and not to save a later trial slot.
 - Letters treat a closed slot as not existing that week. A held book takes no number in any line.
 - A held book's results are compared and expire as usual, and past features count whatever the
   calendar says. A book that's both held and stalled is told both.
-- A resting book asks for nothing but a due promise, even if a slot would stay empty, and takes no
-  number in any line. Its results are compared and expire as usual.
+- A resting book asks for nothing but a due or pressing promise, even if a slot would stay empty,
+  and takes no number in any line. Its results are compared and expire as usual.
 - A rest doesn't block a promise's weeks, so it never makes one due early or BLOCKED.
 - A resting book's letter begins by saying so, after any hold. If a promise places it, it's told
   instead that its rest is interrupted, and the remainder is as for a book that isn't resting. That

@@ -1,6 +1,6 @@
 // A slow, plain version of the rules in README.md and NOTES.md. It calls none of the planner's
 // code.
-import ./input { Book, Feature, Input, Promise, Slot, Week }
+import ./input { Book, Feature, Input, Name, Promise, Slot, Week }
 import ./lineup { Ground, Refusal }
 import ./report { Entry }
 
@@ -305,8 +305,14 @@ pub fn can_run_in_ordinary_slot(input: Input, queue: Queue, promise: Promise) ->
   can_run_now(input, queue, promise) and can_run_now(input, ordinary, promise)
 }
 
+pub fn without_rests(take input: Input) -> Input {
+  input.policy.rest_weeks = 0
+  input
+}
+
 // The promises that the later weeks have no ordinary slot for, and this week has. Unless that's all
-// of them, those that the later weeks have no slot for at all go first.
+// of them, those that the later weeks have no slot for at all go first. If some have no slot, and
+// none of those can run now, it looks again with the rests aside.
 fn pressing(input: Input, queue: Queue) -> List<Ask> {
   crowded_out = left_over(input, queue, ordinary_slots(input))
   var now = copy queue, rescued = List<Ask>()
@@ -318,10 +324,20 @@ fn pressing(input: Input, queue: Queue) -> List<Ask> {
     }
   }
 
-  at_risk = left_over(input, queue, input.slots)
-    .filter(promise => can_run_now(input, queue, promise))
-    .map(promise => ask_for(input, promise, :pressing_promise))
-  if rescued.size == crowded_out.size or at_risk.is_empty() { rescued } else { at_risk }
+  left = left_over(input, queue, input.slots)
+  if rescued.size == crowded_out.size or left.is_empty() { return rescued }
+
+  resting = input.books.map(book => book.id).filter(id => is_resting(input, id, input.week))
+  rests_aside = left_over(without_rests(input), queue, input.slots, resting)
+  for choice in [
+    left.filter(promise => can_run_now(input, queue, promise)),
+    rests_aside.filter(promise => can_run_now(input, queue, promise)),
+    rests_aside.filter(promise => can_run_now(without_rests(input), queue, promise)),
+  ] {
+    if not choice.is_empty() { return choice.map(p => ask_for(input, p, :pressing_promise)) }
+  }
+
+  rescued
 }
 
 // The promise without its past weeks, or those that it has to spend waiting for a rest to end.
@@ -332,9 +348,10 @@ fn after_rest(input: Input, promise: Promise) -> Promise {
 }
 
 // Fills these slots in the later weeks, from the last week back. In each, the promises that can't
-// run now go first, then those that would need a trial slot now, then those whose next chance is
-// latest, then those that open latest, and then those that end latest.
-fn left_over(input: Input, queue: Queue, slots: [Slot]) -> List<Promise> {
+// run now go first, then those of the `spared` books, then those that would need a trial slot now,
+// then those whose next chance is latest, then those that open latest, and then those that end
+// latest.
+fn left_over(input: Input, queue: Queue, slots: [Slot], spared: List<Name> = []) -> List<Promise> {
   var left = still_to_keep(input, queue)
   last_week = left.map(promise => promise.last_week).max() else return []
   for week in reverse input.week + 1..=last_week {
@@ -344,7 +361,15 @@ fn left_over(input: Input, queue: Queue, slots: [Slot]) -> List<Promise> {
       .reversed()
       .sorted_by(p => -after_rest(input, p).first_week)
       .sorted_by(p => -(next_chance(input, slots, after_rest(input, p)) else 0))
-      .sorted_by(p => (can_run_now(input, queue, p), can_run_in_ordinary_slot(input, queue, p)))
+      .sorted_by(p => can_run_in_ordinary_slot(input, queue, p))
+      .sorted_by(p => if not can_run_now(input, queue, p) {
+        0
+      } else if spared.has(p.book) {
+        1
+      } else {
+        2
+      })
+
     later.serve(line.map(promise => ask_for(input, promise, :pressing_promise)))
     for at, turn in later.turns {
       if turn.refusal is none { left.retain(promise => promise != line[at]) }

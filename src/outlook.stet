@@ -2,7 +2,8 @@
 //
 // It schedules the promises into the weeks to come, each as late as it can, supposing that those
 // weeks have this week's cap, and the site's slots unless they're closed. It ignores picks, and
-// rests that haven't begun. It's a quick schedule, and not always the best one.
+// rests that haven't begun, and sets the others aside if it has to. It's a quick schedule, and not
+// always the best one.
 part proofs/outlook
 
 import ./calendar { is_blocked, is_held, open_in }
@@ -46,14 +47,14 @@ spec fn rivals_in(input: Input, owed: [Promise], week: Int) -> [Promise] {
 }
 
 // A promise may only be called pressing if every week that it has left is blocked or crowded. The
-// later trial slots count as room for it, unless an ordinary slot suits it.
+// later trial slots count as room for it, unless an ordinary slot suits it and it isn't resting.
 pub spec fn is_for_a_pressing_promise(input: Input, owed: [Promise], request: Request) -> Bool {
   ordinary = input.slots.filter(slot => not slot.is_trial)
   request.ground == :pressing_promise
     and not is_held(input, request.book.id, input.week)
-    and not is_resting(input, request.book.id)
     and (cannot_wait_for(input, input.slots, owed, request)
-      or (ordinary.any(slot => request.fits(slot))
+      or (not is_resting(input, request.book.id)
+        and ordinary.any(slot => request.fits(slot))
         and cannot_wait_for(input, ordinary, owed, request)))
 }
 
@@ -77,30 +78,44 @@ pub fn pressing_requests(site: Site, owed: [Promise], lineup: Lineup) -> List<Re
   week = site.input.week
   ordinary_slots = site.input.slots.filter(slot => not slot.is_trial)
   room = Room(lineup, calendar.open_slots(site, ordinary_slots, week))
-  pending = promises.owed_after(owed, lineup, week)
-    .filter(promise => calendar.can_wait(site, promise))
-    .map(promise => {
-      request = promises.request_for(site, promise, :pressing_promise)
-      earliest = earliest_week(site, promise)
-      may_ask = earliest <= week and not calendar.is_held_now(site, promise.book)
-      offer = if may_ask { room.offer(request) } else { Offer.no_slot }
-      Pending { promise, earliest, request, offer }
-    })
+  waiting = promises.owed_after(owed, lineup, week).filter(p => calendar.can_wait(site, p))
+  pending = waiting.map(promise => Pending(site, room, promise, earliest_week(site, promise)))
 
   // It's best if the ordinary slots, now and later, keep every promise, so that no trial is lost.
   crowded_out = left_over(site, ordinary_slots, owed, pending)
-  rescued = room.fit_in_ordinary_slots(crowded_out)
+  rescued = (copy room).fit_in_ordinary_slots(crowded_out)
   if rescued.size == crowded_out.size { return rescued }
 
   // Otherwise the contracts come first. A promise that will need a trial slot uses up its book and
   // its author's cap like any other, so the schedule is made again with all the slots.
-  at_risk =
-    left_over(site, site.input.slots, owed, pending).filter(each_one => each_one.offer != :no_slot)
-  if at_risk.is_empty() { rescued } else { at_risk.map(each_one => each_one.request) }
+  left = left_over(site, site.input.slots, owed, pending)
+  at_risk = requests_with_offers(left)
+  if not at_risk.is_empty() { return at_risk }
+  if left.is_empty() or not waiting.any(promise => site.resting.has(promise.book)) {
+    return rescued
+  }
+
+  // Even that isn't enough, so the rests are set aside. A resting book is still the last resort.
+  restless = waiting.map(promise => Pending(site, room, promise, promise.first_week))
+  urgent = requests_with_offers(left_over(site, site.input.slots, owed, restless))
+  if urgent.is_empty() { return rescued }
+  not_resting = urgent.filter(request => not site.resting.has(request.book.id))
+  if not_resting.is_empty() { urgent } else { not_resting }
 }
 
-// The first week in which a promise that can wait could run. If its book is resting, it has to wait
-// until the rest is over, or until it's due.
+fn Pending.new(site: Site, room: Room, promise: Promise, earliest: Week) -> Pending {
+  request = promises.request_for(site, promise, :pressing_promise)
+  may_ask = earliest <= site.input.week and not calendar.is_held_now(site, promise.book)
+  offer = if may_ask { room.offer(request) } else { Offer.no_slot }
+  Pending { promise, earliest, request, offer }
+}
+
+fn requests_with_offers(pending: [Pending]) -> List<Request> {
+  pending.filter(each_one => each_one.offer != :no_slot).map(each_one => each_one.request)
+}
+
+// The first week in which a promise that can wait could run without pressing. If its book is
+// resting, that's when the rest is over, or when the promise is due.
 fn earliest_week(site: Site, promise: Promise) -> Week {
   claim result >= promise.first_week
   claim if is_resting(site.input, promise.book) { result > site.input.week }
@@ -153,9 +168,10 @@ fn Room.fit_in_ordinary_slots(take self, pending: [Pending]) -> List<Request> {
 }
 
 // The lowest rank is served first. One that has no later week is never served, whatever its rank.
-fn Pending.rank(self, site: Site, slots: [Slot]) -> (Int, Int, Int) {
+fn Pending.rank(self, site: Site, slots: [Slot]) -> (Bool, Int, Int, Int) {
   next = calendar.next_chance(site, slots, @promise, @earliest) else @promise.last_week
-  (Int(@offer), -next, -max(@earliest, site.input.week))
+  is_free_now = @offer != :no_slot and not site.resting.has(@promise.book)
+  (is_free_now, Int(@offer), -next, -max(@earliest, site.input.week))
 }
 
 // The latest week that it could have, up to this limit.
@@ -179,9 +195,10 @@ fn left_over(site: Site, slots: [Slot], owed: [Promise], pending: [Pending]) -> 
   var chances =
     pending.map(each_one => each_one.last_chance(site, slots, each_one.promise.last_week))
 
-  // Going backward in time, the first to be served are those with the least to fall back on: the
-  // worst offer this week, and then the fewest earlier weeks. Leaving out those that fit no slot,
-  // and stepping over blocked weeks, means that every pass shortens the queue.
+  // Going backward in time, the first to be served are those with the least to fall back on: no
+  // slot this week, or only one that breaks a rest, then the worst offer, and then the fewest
+  // earlier weeks. Leaving out those that fit no slot, and stepping over blocked weeks, means that
+  // every pass shortens the queue.
   var queue = List.filled_by(pending.size, at => at).reversed()
   queue.retain(at => slots.any(slot => pending[at].request.fits(slot)))
   ranks = pending.map(each_one => each_one.rank(site, slots))

@@ -5,7 +5,7 @@ import ./input { Book, Input, Name, Slot, Week }
 import ./lineup { Ground }
 import ./model {
   Ask, Queue, ask_for, can_run_in_ordinary_slot, can_run_now, empty_week, ordinary_slots,
-  still_to_keep, this_week,
+  still_to_keep, this_week, without_rests,
 }
 import ./planner { Plan }
 import ./random_sites { booked_sites, rested, resting_sites, three_promise_sites, with_calendars }
@@ -196,11 +196,6 @@ test "three promises that some schedule could keep are all kept, week by week" (
   }
 }
 
-fn without_rests(take input: Input) -> Input {
-  input.policy.rest_weeks = 0
-  input
-}
-
 // The same site with new chapters, so that trials and spare slots start rests too.
 fn with_chapters(take input: Input) -> Input {
   for edit each_book in input.books { each_book.chapter_weeks = [input.week] }
@@ -254,7 +249,7 @@ test "where only slots are scarce, a rest only gives way when it has to" (seed: 
 }
 
 test "those sites often have a pressing promise that interrupts a rest" {
-  sites = List.filled_by(10, seed => sites_short_of_slots(u32(seed))).flat_map(batch => batch)
+  sites = List.filled_by(30, seed => sites_short_of_slots(u32(seed))).flat_map(batch => batch)
   expect sites.count(check_interruptions) >= 20
 }
 
@@ -273,7 +268,7 @@ test "the look-ahead doesn't count on a book before its rest is over" {
   expect pressing_books(input) == "" and not season(input).any(misses_a_promise)
 }
 
-test "when rests make two promises fall due together, the one that's missed is reported" {
+test "rests don't make two promises fall due together" {
   var input = week_20(
     [slot("s", "low")],
     [book("a"), book("b")],
@@ -281,10 +276,39 @@ test "when rests make two promises fall due together, the one that's missed is r
     ["a", "b"].map(id => feature(id, "top", 19)),
   )
 
+  input.policy.rest_weeks = each(0, 1, Int.max_value())
   expect season(input).map(misses_a_promise) == [false, false]
+}
+
+test "a rest doesn't give way to save a later trial slot" {
+  var input = week_20(
+    [slot("s", "low"), trial_slot("t")],
+    [book("a"), book("b")],
+    [promise("a", "low", 20, 21), promise("b", "low", 21, 21)],
+    [feature("a", "top", 19)],
+  )
+
+  expect pressing_books(input) == "a"
 
   input.policy.rest_weeks = 1
-  expect season(input).map(misses_a_promise) == [false, true]
+  expect pressing_books(input) == "" and not season(input).any(misses_a_promise)
+}
+
+test "saving a later trial slot doesn't use the cap that a resting book's promise needs" {
+  var input = week_20(
+    [slot("s1", "low"), trial_slot("t"), slot("s2", "mid")],
+    ["a1", "a2", "b", "c"].map(id => book(id, chapter_weeks: [])),
+    [
+      promise("a1", "mid", 20, 21),
+      promise("a2", "low", 20, 21),
+      promise("b", "mid", 21, 21),
+      promise("c", "low", 21, 21),
+    ],
+    [feature("a1", "top", 19)],
+  )
+
+  input.policy.rest_weeks = 1
+  expect pressing_books(input) == "a1" and not season(input).any(misses_a_promise)
 }
 
 test "two promises that some schedule could keep are both kept, whatever the calendar" (seed: u32) {

@@ -62,10 +62,10 @@ pub fn plan(site: Site) -> Plan {
     }
   }
 
-  // A resting book is only featured for a promise that's due.
+  // A resting book is only featured for a promise that's due or pressing.
   claim every holder in result.lineup.holders {
     if holder is some(request) and rests.is_resting(site.input, request.book.id) {
-      request.ground == :due_promise
+      request.ground is :due_promise | :pressing_promise
     }
   }
 

@@ -1,4 +1,4 @@
-// A book rests after each feature. Only a promise that's due can interrupt that.
+// A book rests after each feature. Only a promise that's due or pressing can interrupt that.
 import ./input { Input, Week }
 
 // Whether the week that's being planned is one of the `rest_weeks` after a feature of this book.

@@ -57,7 +57,7 @@ test "a promise whose weeks all fall in a rest waits for the last eligible one" 
   expect ground_of(Input { ..input, closures: [closure("s", 21, 22)] }) == "due_promise"
 }
 
-test "a resting book's promise is never pressing, so its rival's is" {
+test "a resting book's promise is only pressing if its rival is resting too" {
   input = Input {
     ..rested_site(2, ["a", "b"].map(id => promise(id, "low", 19, 21))),
     books: [book("a"), book("b")],
@@ -66,7 +66,7 @@ test "a resting book's promise is never pressing, so its rival's is" {
   expect report_for(input).lineup[0].holder?.book == "b" and ground_of(input) == "pressing_promise"
 
   features = ["a", "b"].map(id => feature(id, "top", 18))
-  expect ground_of(Input { ..input, features }) == "-"
+  expect ground_of(Input { ..input, features }) == "pressing_promise"
 }
 
 test "a pick of a resting book is unmet, unless a due promise gives it that level" {

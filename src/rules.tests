@@ -73,15 +73,15 @@ fn interruptions(input: Input) -> List<Ground> {
   report_for(input).holders().filter(h => is_resting(input, h.book, input.week)).map(h => h.ground)
 }
 
-test "a resting book is only featured for a due promise" (seed: u32) {
+test "a resting book is only featured for a due or pressing promise" (seed: u32) {
   for input in with_calendars(random_sites(seed) + resting_sites(seed), seed) {
-    expect interruptions(input).all(ground => ground == :due_promise)
+    expect interruptions(input).all(ground => ground is :due_promise | :pressing_promise)
   }
 }
 
 test "the resting sites often have a due promise that interrupts a rest" {
   sites = List.filled_by(10, seed => resting_sites(u32(seed))).flat_map(some_sites => some_sites)
-  expect sites.flat_map(interruptions).size >= 10
+  expect sites.flat_map(interruptions).count(ground => ground == :due_promise) >= 10
 }
 
 test "a rest makes no difference to the promises that are missed or blocked that week" (seed: u32) {

@@ -67,11 +67,13 @@ kept = placed(plan(site, 0))
 assert len(kept) == slot_count
 assert all((p["book"], p["level"]) in kept for p in promises if p["last_week"] == week)
 
-# The same site with a rest of a billion weeks, which only a due promise interrupts.
+# The same site with a rest of a billion weeks, which only a due or pressing promise interrupts.
 resting = {feature["book"] for feature in features}
 due = {(p["book"], p["level"]) for p in promises if p["last_week"] == week}
-kept = placed(plan({**site, "policy": {"rest_weeks": 1_000_000_000}}, 0))
-assert due <= kept and not any(book in resting for book, _ in kept - due)
+report = plan({**site, "policy": {"rest_weeks": 1_000_000_000}}, 0)
+kept = placed(report)
+pressing = placed({"lineup": [e for e in report["lineup"] if e.get("holder", {}).get("ground") == "pressing_promise"]})
+assert due <= kept and not any(book in resting for book, _ in kept - due - pressing)
 assert any(book in resting for book, _ in due)
 
 # The same site with a calendar. Every slot closes for a billion weeks, half of the promises run to
