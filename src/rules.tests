@@ -219,6 +219,30 @@ test "the newcomer sites often give one author two trials and another none" {
   expect List.filled_by(30, seed => newcomer_sites(u32(seed)).sum(check_first_trials)).sum() >= 20
 }
 
+// The books that have trials, and their levels.
+fn trial_levels(input: Input) -> List<(Text, Text)> {
+  report_for(input).lineup
+    .filter_map(entry => {
+      holder = try entry.holder
+      if holder.ground == :trial { (holder.book, entry.level) } else { none }
+    })
+    .sorted()
+}
+
+test "no later round changes the level of a trial" (seed: u32) {
+  for input in with_calendars(random_sites(seed) + newcomer_sites(seed), seed) {
+    trials = trial_levels(input)
+
+    // Once every other book has stalled, the later rounds have nobody to place.
+    var alone = copy input
+    for edit book in alone.books {
+      if not trials.any(((id, _)) => id == book.id) { book.chapter_weeks = [] }
+    }
+
+    expect trial_levels(alone) == trials
+  }
+}
+
 test "nobody skips a rung" (seed: u32) {
   for input in with_calendars(random_sites(seed), seed) { check_grounds(input) }
 }
