@@ -23,8 +23,8 @@ None.
 11. No author's second trial takes a slot that another author's first trial could have had.
 12. A held book is never featured, and a closed slot is never filled.
 13. My book only rests in the `rest_weeks` weeks after one of its own features.
-14. With no rest set, every lineup is as it was before books could rest.
-15. Only a due or pressing promise interrupts my book's rest.
+14. Only a due or pressing promise interrupts my book's rest.
+15. No later round changes the level of my trial.
 
 ## Other rules
 - When due promises clash, the cap and one book to a slot still hold. As many as possible are kept,
@@ -70,7 +70,8 @@ None.
   Numbers in line follow the order in which the turns were taken.
 - An author may have several trials, up to the cap, in slots that no author without one could use.
   That holds even if their own first trial took the only slot that suited another author.
-- A trial slot that no waiting newcomer can use goes to the later rounds.
+- A trial slot that no waiting newcomer can use goes to the later rounds. They only move a trial
+  between trial slots of one level, even if a request is then refused while a slot stays empty.
 - Any feature counts as a book's first chance, so a newcomer that gets a spare slot has no trial.
 - A book waits from its latest feature, or else from its first chapter. Remaining ties go by id, and
   the order in which books, promises and features are listed never matters.

@@ -1,6 +1,6 @@
 // One week's slots, and the books that hold them. Books are admitted one at a time, so the order of
 // admission is the order of priority. An admitted book may be moved to make room for a later one,
-// but it's never dropped.
+// but it's never dropped. Only a trial can be moved to another level, and only for another trial.
 import graph
 import ./input { Book, Feature, Positive, Slot, Week }
 
@@ -274,7 +274,7 @@ fn Lineup.make_room(edit self, request: Request) -> Size? {
     if at == start {
       edges.add_all(choices)
     } else if @holders[at] is some(holder) {
-      edges.add_all(@choices(holder))
+      edges.add_all(@choices(holder).filter(to => @may_move(at, to, request.ground)))
     }
   })
 
@@ -295,7 +295,7 @@ fn Lineup.make_room(edit self, request: Request) -> Size? {
   for step in reverse 2..path.size {
     invariant @rearranges(old self)
 
-    @move(path[step - 1], path[step])
+    @move(path[step - 1], path[step], request.ground)
   }
 
   choices.first_where(at => @holders[at] is none) else panic("the moves free one of the choices")
@@ -316,10 +316,18 @@ fn Lineup.choices(self, request: Request) -> List<Int> {
   choices
 }
 
-fn Lineup.move(edit self, from: Int, to: Int) {
+// Whether a request on this ground may send a slot's holder to another slot that it fits.
+fn Lineup.may_move(self, from: Int, to: Int, ground: Ground) -> Bool {
+  ground == :trial or @slots[from].level == @slots[to].level
+}
+
+fn Lineup.move(edit self, from: Int, to: Int, ground: Ground) {
   claim @rearranges(old self)
 
-  is_legal = @holders[from] is some(holder) and holder.fits(@slots[to]) and @holders[to] is none
+  is_legal = @holders[from] is some(holder)
+    and holder.fits(@slots[to])
+    and @holders[to] is none
+    and @may_move(from, to, ground)
   if not is_legal or @is_settled[from] { panic("the search only finds legal moves") }
   @holders.swap(from, to)
 }

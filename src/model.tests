@@ -181,11 +181,13 @@ pub fn goes_last(input: Input, book: Book, level: Int) -> Bool {
   level > 0 and counted(input, book.id, level) is some(own) and compared(input, own).is_weak
 }
 
-// A book's request for a level, or if it has none, for a trial slot.
+// A book's request for a level. A trial's is for a trial slot, and has no level at first.
 pub data Ask { book: Book, ground: Ground, level: Text? }
 
 pub fn Ask.fits(self, slot: Slot) -> Bool {
-  suits(slot, @book) and if @level is some(level) { slot.level == level } else { slot.is_trial }
+  suits(slot, @book)
+    and (@ground != :trial or slot.is_trial)
+    and (@level is none or @level == slot.level)
 }
 
 // Everyone can have a slot unless some set of slots is all that more books than that could use.
@@ -204,31 +206,27 @@ fn can_all_fit(asks: [Ask], slots: [Slot]) -> Bool {
 pub data Turn { ask: Ask, refusal: Refusal? }
 
 // One week's requests, and their answers. It doesn't say which book is in which slot.
-pub data Queue { slots: List<Slot>, cap: Int, turns: List<Turn> = [] }
-
-pub fn Queue.placed(self) -> List<Ask> {
-  @turns.filter(turn => turn.refusal is none).map(turn => turn.ask)
-}
+pub data Queue { slots: List<Slot>, cap: Int, turns: List<Turn> = [], placed: List<Ask> = [] }
 
 pub fn Queue.refusal(self, ask: Ask) -> Refusal? {
-  placed = @placed()
-  if placed.any(other => other.book == ask.book) { return :already_placed }
+  if @placed.any(other => other.book == ask.book) { return :already_placed }
   if not @slots.any(slot => ask.fits(slot)) { return :no_such_slot }
-  if placed.count(other => other.book.author == ask.book.author) >= @cap { return :at_cap }
-  if can_all_fit(placed + [ask], @slots) { none } else { :slots_taken }
+  if @placed.count(other => other.book.author == ask.book.author) >= @cap { return :at_cap }
+  if can_all_fit(@placed + [ask], @slots) { none } else { :slots_taken }
 }
 
 pub fn Queue.serve(edit self, asks: [Ask]) {
   for ask in asks {
     refusal = @refusal(ask)
     @turns.push(Turn { ask, refusal })
+    if refusal is none { @placed.push(ask) }
   }
 }
 
 // Each turn goes to the first book whose author has been given the fewest trials.
 fn Queue.serve_trials(edit self, take line: List<Ask>) {
   while not line.is_empty() {
-    given = @placed().filter(ask => ask.ground == :trial).map(ask => ask.book.author)
+    given = @placed.filter(ask => ask.ground == :trial).map(ask => ask.book.author)
     counts = line.map(ask => given.count(author => author == ask.book.author))
     next = counts.find_where(count => count == counts.min()) else panic("the line isn't empty")
     @serve([line.remove(next)])
@@ -239,8 +237,8 @@ pub fn ask_for(input: Input, promise: Promise, ground: Ground) -> Ask {
   Ask { book: book_named(input, promise.book), ground, level: Text(promise.level) }
 }
 
-// The whole week. Which of the due promises win is taken from the planner's `lineup`, since
-// rules.tests checks that by brute force.
+// The whole week. Which of the due promises win, and which level each trial has, are taken from the
+// planner's `lineup`, since rules.tests checks those in other ways.
 pub fn whole_week(input: Input, lineup: [Entry]) -> Queue {
   var queue = this_week(input)
   due = due_promises(input)
@@ -260,6 +258,12 @@ pub fn whole_week(input: Input, lineup: [Entry]) -> Queue {
     .filter(book => is_available(input, book))
     .sorted_by(book => (waiting_since(input, book), book.id[..]))
   queue.serve_trials(trials(input, waiting))
+  for edit ask in queue.placed {
+    if ask.ground == :trial {
+      ask.level = lineup.first_where(entry => entry.holder?.book == ask.book.id)?.level
+    }
+  }
+
   queue.serve(picks(input))
   for level in reverse 0..input.levels.size { queue.serve(promotions(input, waiting, level)) }
   queue.serve(open_promises(input))
@@ -282,7 +286,7 @@ fn wins(promise: Promise, due: [Promise], lineup: [Entry]) -> Bool {
 // The promises that could wait, and that aren't kept by the promises in this queue.
 pub fn still_to_keep(input: Input, queue: Queue) -> List<Promise> {
   var left = owed(input)
-  for ask in queue.placed() {
+  for ask in queue.placed {
     if ask.level is some(level) { keep_one(edit left, ask.book.id, level, input.week) }
   }
 
@@ -301,7 +305,7 @@ pub fn ordinary_slots(input: Input) -> List<Slot> { input.slots.filter(slot => n
 // Whether it can run now without leaving the newcomers fewer trial slots.
 pub fn can_run_in_ordinary_slot(input: Input, queue: Queue, promise: Promise) -> Bool {
   var ordinary = empty_week(input, ordinary_slots(input), input.week)
-  ordinary.serve(queue.placed())
+  ordinary.serve(queue.placed)
   can_run_now(input, queue, promise) and can_run_now(input, ordinary, promise)
 }
 

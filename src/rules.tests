@@ -387,7 +387,7 @@ test "every round goes as it does in the plain model" (seed: u32) {
     seed,
   ) {
     report = report_for(input)
-    expected = whole_week(input, report.lineup).placed()
+    expected = whole_week(input, report.lineup).placed
     expect report.holders().size == expected.size
     for ask in expected {
       holder = Holder { book: ask.book.id, author: ask.book.author, ground: ask.ground }
