@@ -4,6 +4,7 @@ import server/scenarios
 import ./calendar_cases { expect_printed }
 import ./fair_turns { debut, empty_site, novel }
 import ./input { Feature, Input, Promise, Slot }
+import ./samples { feature, slot }
 
 test "a spare slot doesn't push a trial down the ladder" with scenarios {
   input = Input {
@@ -32,6 +33,126 @@ test "a spare slot doesn't push a trial down the ladder" with scenarios {
         Its turn came for a spare slot at level new.
         Its feature in week 15 isn't compared, since its readers haven't been counted.
         It didn't get a spare slot at level front: every slot that suits it was taken before its turn, at number 1 in line.
+
+    """)
+}
+
+// birch did better than ash at the front, and then again at the lowest level.
+fn two_veterans() -> Input {
+  Input {
+    ..empty_site(),
+    slots: [slot("banner", "front"), slot("row", "shelf")],
+    books: [novel("ash"), novel("birch")],
+    features: [
+      feature("ash", "front", 15, 1),
+      feature("birch", "front", 16, 500),
+      feature("ash", "new", 17, 100),
+      feature("birch", "new", 18, 500),
+    ],
+  }
+}
+
+test "a promoted book keeps its turn for a higher spare slot" with scenarios {
+  expect_printed(two_veterans(), "", 0, """
+    Week 20
+
+    SLOT    LEVEL  BOOK   AUTHOR  WHY
+    banner  front  birch  bo      rotation
+    row     shelf  ash    ann     rotation
+
+    For ann, week 20
+      ash: featured in row
+        Its turn came for a spare slot at level shelf.
+        At level new in week 17, it kept 100 of 1,000 readers (10.0%), beating 0 of 1 other book there. That isn't a strong result.
+        At level front in week 15, it kept 1 of 1,000 readers (0.1%), beating 0 of 1 other book there. That isn't a strong result.
+        It didn't get a spare slot at level front: every slot that suits it was taken before its turn, at number 2 in line, where weak results go last.
+
+    For bo, week 20
+      birch: featured in banner
+        Its turn came for a spare slot at level front.
+        At level new in week 18, it kept 500 of 1,000 readers (50.0%), beating 1 of 1 other book there. That earns it a place in line for level shelf.
+        At level front in week 16, it kept 500 of 1,000 readers (50.0%), beating 1 of 1 other book there. That's a strong result, and there's no higher level.
+
+    """)
+}
+
+test "the slot that a promoted book leaves goes to the next promotion" with scenarios {
+  input = Input {
+    ..empty_site(),
+    slots: [slot("banner", "front"), slot("row1", "shelf"), slot("row2", "shelf")],
+    books: [novel("ash"), novel("birch"), novel("cedar"), novel("elm"), novel("fir")],
+    features: [
+      Feature { book: "ash", level: "front", week: 10 },
+      Feature { book: "birch", level: "front", week: 11 },
+      feature("birch", "new", 15, 400),
+      feature("ash", "new", 16, 500),
+      feature("cedar", "new", 17, 300),
+      feature("elm", "new", 18, 200),
+      feature("fir", "new", 19, 100),
+    ],
+  }
+
+  expect_printed(input, "", 0, """
+    Week 20
+
+    SLOT    LEVEL  BOOK   AUTHOR  WHY
+    banner  front  birch  bo      rotation
+    row1    shelf  ash    ann     promotion
+    row2    shelf  cedar  cy      promotion
+
+    For ann, week 20
+      ash: featured in row1
+        It earned level shelf by the readers that it kept one level down.
+        At level new in week 16, it kept 500 of 1,000 readers (50.0%), beating 4 of 4 other books there. That earns it a place in line for level shelf.
+
+    For bo, week 20
+      birch: featured in banner
+        Its turn came for a spare slot at level front.
+        At level new in week 15, it kept 400 of 1,000 readers (40.0%), beating 3 of 4 other books there. That earns it a place in line for level shelf.
+
+    For cy, week 20
+      cedar: featured in row2
+        It earned level shelf by the readers that it kept one level down.
+        At level new in week 17, it kept 300 of 1,000 readers (30.0%), beating 2 of 4 other books there. That earns it a place in line for level shelf.
+
+    For ed, week 20
+      elm: not featured
+        At level new in week 18, it kept 200 of 1,000 readers (20.0%), beating 1 of 4 other books there. That isn't a strong result.
+        It didn't get a spare slot at level new: there's no such slot for its genres this week.
+
+    For flo, week 20
+      fir: not featured
+        At level new in week 19, it kept 100 of 1,000 readers (10.0%), beating 0 of 4 other books there. That isn't a strong result.
+        It didn't get a spare slot at level new: there's no such slot for its genres this week.
+
+    """)
+}
+
+test "a book whose promotion keeps a promise doesn't move up" with scenarios {
+  input = Input {
+    ..two_veterans(),
+    promises: [Promise { id: "p1", book: "birch", level: "shelf", first_week: 20, last_week: 24 }],
+  }
+
+  expect_printed(input, "", 0, """
+    Week 20
+
+    SLOT    LEVEL  BOOK   AUTHOR  WHY
+    banner  front  ash    ann     rotation
+    row     shelf  birch  bo      promotion
+
+    For ann, week 20
+      ash: featured in banner
+        Its turn came for a spare slot at level front.
+        At level new in week 17, it kept 100 of 1,000 readers (10.0%), beating 0 of 1 other book there. That isn't a strong result.
+        At level front in week 15, it kept 1 of 1,000 readers (0.1%), beating 0 of 1 other book there. That isn't a strong result.
+
+    For bo, week 20
+      birch: featured in row
+        It earned level shelf by the readers that it kept one level down.
+        At level new in week 18, it kept 500 of 1,000 readers (50.0%), beating 1 of 1 other book there. That earns it a place in line for level shelf.
+        At level front in week 16, it kept 500 of 1,000 readers (50.0%), beating 1 of 1 other book there. That's a strong result, and there's no higher level.
+        Promise p1, of level shelf, is kept this week.
 
     """)
 }
