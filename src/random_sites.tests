@@ -170,6 +170,44 @@ fn veteran_site(edit rng: random.Rng) -> Input {
   input
 }
 
+// Sites where many books have earned a low level, and were also featured higher up before that. A
+// few have open promises.
+pub fn climber_sites(seed: u32) -> List<Input> {
+  var rng = random.new(seed)
+  List.filled_by(10, _ => climber_site(edit rng))
+}
+
+fn climber_site(edit rng: random.Rng) -> Input {
+  var input = week_20()
+  input.weekly_cap = 1 + rng.below(2)
+  input.levels = copy ladder[..3 + rng.below(2)]
+  input.policy.strong_percent = pick(edit rng, [0, 0, 50])
+  for number in 0..3 + rng.below(5) {
+    level = input.levels[max(rng.below(input.levels.size), rng.below(2))]
+    genres = pick(edit rng, genre_sets)
+    input.slots.push(Slot { id: "s{number}", level, genres, is_trial: rng.below(8) == 0 })
+  }
+
+  for number in 0..4 + rng.below(6) {
+    book = Book { ..random_book(edit rng, input, "book{number.zero_pad(2)}"), chapter_weeks: [19] }
+    for rung, level in input.levels {
+      if rng.below(3) < min(rung, 2) { continue }
+      readers = Readers { reached: 100, kept: 10 * rng.below(5) }
+      week = 19 - 2 * rung - rng.below(2)
+      input.features.push(Feature { book: book.id, level, week, readers })
+    }
+
+    if rng.below(4) == 0 {
+      promise = random_promise(edit rng, input, book)
+      input.promises.push(Promise { ..promise, last_week: promise.last_week + 4 })
+    }
+
+    input.books.push(book)
+  }
+
+  input
+}
+
 // Sites where three authors have many newcomers, and a few promises, for slots that are mostly
 // trial slots.
 pub fn newcomer_sites(seed: u32) -> List<Input> {

@@ -10,8 +10,8 @@ import ./model {
 }
 import ./planner
 import ./random_sites {
-  booked_sites, newcomer_sites, random_site, random_sites, resting_sites, three_promise_sites,
-  veteran_sites, with_calendars,
+  booked_sites, climber_sites, newcomer_sites, random_site, random_sites, resting_sites,
+  three_promise_sites, veteran_sites, with_calendars,
 }
 import ./report { Holder, Report, letter }
 import ./site { Site }
@@ -299,6 +299,78 @@ fn check_climbers(input: Input) {
   }
 }
 
+// The promotions that were given at any point in the week, as books and rungs.
+fn promotions_given(input: Input) -> List<(Text, Int)> {
+  planner.plan(Site(input)).attempts.filter_map(attempt => {
+    :level(level) = attempt.request.target else return none
+    if attempt.request.ground != :promotion or attempt.refusal is not none { return none }
+    (Text(attempt.request.book.id), rung(input, level))
+  })
+}
+
+fn keeps_a_promise(input: Input, book: Str, level: Str) -> Bool {
+  owed(input)
+    .any(p => p.book == book and p.level == level and p.first_week <= input.week <= p.last_week)
+}
+
+// Whether this book has a promotion below this rung, which keeps no promise.
+fn is_free_to_rise(input: Input, report: Report, book: Book, level: Int) -> Bool {
+  report.lineup.any(entry => {
+    entry.holder == Holder { book: book.id, author: book.author, ground: :promotion }
+      and rung(input, entry.level) < level
+      and not keeps_a_promise(input, book.id, entry.level)
+  })
+}
+
+fn place_in_rotation(input: Input, book: Book, level: Int) -> (Bool, Int, Text) {
+  (goes_last(input, book, level), waiting_since(input, book), book.id)
+}
+
+test "a promotion never costs a book a higher spare slot" (seed: u32) {
+  for input in with_calendars(veteran_sites(seed) + climber_sites(seed), seed) {
+    report = report_for(input)
+    for at, slot in input.slots {
+      level = rung(input, slot.level)
+      for book in input.books.filter(book => is_free_to_rise(input, report, book, level)) {
+        if not may_rotate(input, book, level) or not could_take(input, slot, book) { continue }
+        expect report.lineup[at].holder is some(h)
+          and (h.ground != :rotation
+            or place_in_rotation(input, book_named(input, h.book), level)
+              < place_in_rotation(input, book, level))
+      }
+    }
+  }
+}
+
+// Returns how many books gave up a promotion.
+fn check_promotions(input: Input) -> Int {
+  report = report_for(input)
+  var given_up = 0
+  for (book, level) in promotions_given(input) {
+    entry = report.lineup.first_where(each_entry => each_entry.holder?.book == book)
+      else panic("a promoted book was dropped")
+    if entry.holder?.ground == :promotion {
+      expect rung(input, entry.level) == level
+    } else {
+      expect entry.holder?.ground == :rotation and rung(input, entry.level) > level
+      expect not keeps_a_promise(input, book, input.levels[level])
+      given_up += 1
+    }
+  }
+
+  given_up
+}
+
+test "a book only gives up its promotion for a higher slot, and never a promise" (seed: u32) {
+  for input in with_calendars(veteran_sites(seed) + climber_sites(seed), seed) {
+    _ = check_promotions(input)
+  }
+}
+
+test "the climber sites often have a book that gives up its promotion" {
+  expect List.filled_by(30, seed => climber_sites(u32(seed)).sum(check_promotions)).sum() >= 100
+}
+
 // Returns how many times a weak book has a spare slot that suits a book which isn't weak there.
 fn check_weak_books(input: Input) -> Int {
   report = report_for(input)
@@ -325,6 +397,7 @@ fn check_weak_books(input: Input) -> Int {
     for book in input.books.filter(book => may_rotate(input, book, level) and suits(slot, book)) {
       if goes_last(input, book, level) { continue }
       contests += 1
+      expect not is_free_to_rise(input, report, book, level)
       expect earlier.any(h => h.book == book.id)
         or earlier.count(h => h.author == book.author) == input.weekly_cap
     }
@@ -334,7 +407,10 @@ fn check_weak_books(input: Input) -> Int {
 }
 
 test "a weak book never has a spare slot that another book could have had" (seed: u32) {
-  for input in with_calendars(random_sites(seed) + veteran_sites(seed), seed) {
+  for input in with_calendars(
+    random_sites(seed) + veteran_sites(seed) + climber_sites(seed),
+    seed,
+  ) {
     _ = check_weak_books(input)
   }
 }
