@@ -19,12 +19,14 @@ None.
 9. Whether my result is strong or weak depends only on the results at its own level, and equal
    shares there are judged alike.
 10. Above the lowest level, a book with a weak result there never takes a spare slot that a book
-    without one could have had.
+    without one could have had, even by giving up a lower promotion. The exceptions are a book that
+    a promise or a pick placed, and one whose promotion keeps a promise, since those don't move up.
 11. No author's second trial takes a slot that another author's first trial could have had.
 12. A held book is never featured, and a closed slot is never filled.
 13. My book only rests in the `rest_weeks` weeks after one of its own features.
 14. Only a due or pressing promise interrupts my book's rest.
 15. No later round changes the level of my trial.
+16. My book never gives up its promotion except for a higher slot.
 
 ## Other rules
 - When due promises clash, the cap and one book to a slot still hold. As many as possible are kept,
@@ -77,6 +79,13 @@ None.
   the order in which books, promises and features are listed never matters.
 - A letter says how many books a result ties with, if there are any, even if it beats none.
 - A strong result earns one feature higher up, and expires with the look-back. Nobody is demoted.
+- A book that moves up keeps the number that it took in line for its promotion. It takes none at
+  a level where it got nothing, and isn't told of that turn.
+- The slot that it leaves is offered under the cap as it then stands, and other books may be moved
+  within that level so that one can use it. A book that has any slot by then isn't offered it.
+- A book that's promoted into such a slot can move up in a turn that's still to come. Its letter,
+  and the rotation's numbers in line, leave out the turns that it had already lost there.
+- A refusal that a letter gives was true at the book's turn, even if a slot was left later.
 - A weak book still takes a spare slot that would otherwise stay empty. If it loses one because the
   slots were taken, its letter says that weak results go last, except at the lowest level.
 - A result stays weak until it expires or the comparison changes. A later feature replaces it only

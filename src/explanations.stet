@@ -134,12 +134,22 @@ fn why_not_compared(career: Career, input: Input) -> Text? {
 }
 
 // A sentence for each request that was refused while its book still had no slot, and for each
-// due promise that was refused.
+// due promise that was refused. A book isn't told that it was refused a level that it was given
+// later. If it was promoted, a turn that it lost in the rotation isn't told of, or counted.
 fn setbacks_by_book(site: Site, plan: Plan) -> Map<Text, List<Text>> {
   cap = site.input.weekly_cap
   var setbacks = Map<Text, List<Text>>(), line_lengths = Map<(Ground, Target), Int>()
+  granted = plan.attempts.filter(attempt => attempt.refusal is none).map(attempt => attempt.request)
+  promoted = Set.of(granted.filter(r => r.ground == :promotion).map(r => r.book.id))
+  given = Set.of(granted.map(r => (r.book.id, r.target)))
   for attempt in plan.attempts {
     request = attempt.request
+    if request.ground == :rotation
+        and attempt.refusal is not none
+        and promoted.has(request.book.id) {
+      continue
+    }
+
     edit place_in_line = line_lengths.get_or_insert((request.ground, request.target), 0)
     if attempt.refusal is none or attempt.refusal == :slots_taken { place_in_line += 1 }
 
@@ -147,6 +157,7 @@ fn setbacks_by_book(site: Site, plan: Plan) -> Map<Text, List<Text>> {
       :already_placed if request.ground == :due_promise =>
         "a book can only have one slot a week, and it has one for another promise"
       :already_placed => continue
+      :slots_taken if given.has((request.book.id, request.target)) => continue
       :no_such_slot => "there's no such slot for its genres this week"
       :at_cap => "your other books had reached your cap of {cap.with_noun("slot")} a week"
       :slots_taken if ladder.goes_last(site, plan.assessments, request) =>

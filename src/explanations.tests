@@ -105,3 +105,27 @@ test "a book's missed promises are explained in the order that they opened" {
   reasons = reasons_for("a", week_20([slot("s", "mid")], [book("a")], promises))
   expect reasons[1].contains("slot at level top: ") and reasons[2].contains("slot at level mid: ")
 }
+
+test "a book that's promoted late, into a slot that was left, is told as if it had been at once" {
+  input = week_20(
+    [slot("s1", "top", ["fantasy"]), slot("s2", "top", ["romance"]), slot("s3", "mid")],
+    [
+      book("a", ["romance"]),
+      book("b", ["fantasy"]),
+      book("c", ["fantasy"]),
+      book("d", ["fantasy"]),
+    ],
+    features: ["a", "b", "c", "d"].map(id => feature(id, "top", 10)) + [
+      feature("c", "low", 15, 1),
+      feature("b", "low", 16, 3),
+      feature("a", "low", 17, 4),
+      feature("d", "low", 18, 1),
+    ],
+  )
+
+  expect reasons_for("b", input)[0].starts_with("It earned level mid")
+  expect not reasons_for("b", input).any(reason => reason.starts_with("It didn't get"))
+
+  // c and a have the top slots, and b's turn came between theirs.
+  expect reasons_for("d", input).any(reason => reason.ends_with("at number 3 in line."))
+}

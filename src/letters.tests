@@ -2,12 +2,13 @@
 import ./explanations { BookExplanation }
 import ./input { Book, Input, Promise }
 import ./model {
-  Queue, book_named, compared, counted, history, is_active, is_held, is_recent, is_resting,
+  Queue, Turn, book_named, compared, counted, history, is_active, is_held, is_recent, is_resting,
   keep_one,
 }
 import ./planner
 import ./random_sites {
-  booked_sites, newcomer_sites, random_sites, resting_sites, veteran_sites, with_calendars,
+  booked_sites, climber_sites, newcomer_sites, random_sites, resting_sites, veteran_sites,
+  with_calendars,
 }
 import ./report { Entry, Report }
 import ./site { Site }
@@ -19,6 +20,7 @@ test "each book is told all that happened to it, and nothing else" (seed: u32) {
   sites = random_sites(seed, 10)
     + booked_sites(seed)
     + veteran_sites(seed)
+    + climber_sites(seed)
     + newcomer_sites(seed)
     + resting_sites(seed)
   for input in with_calendars(sites, seed) {
@@ -158,11 +160,25 @@ fn uncounted(input: Input, book: Book) -> List<Sentence> {
   [["week {latest.week} isn't compared", cause]]
 }
 
+// The turns that count. Those that a promoted book lost in the rotation don't.
+fn counted_turns(queue: Queue) -> List<Turn> {
+  promoted =
+    queue.turns.filter(t => t.ask.ground == :promotion and t.refusal is none).map(t => t.ask.book)
+  queue.turns.filter(
+    t => t.refusal is none or t.ask.ground != :rotation or not promoted.has(t.ask.book)
+  )
+}
+
 fn setbacks(input: Input, queue: Queue, book: Book) -> List<Sentence> {
   var sentences = List<Sentence>()
-  for at, turn in queue.turns {
+  turns = counted_turns(queue)
+  for at, turn in turns {
     ask = turn.ask
     if ask.book != book { continue }
+    is_given_later = turns[at + 1..].any(
+      t => t.ask.book == book and t.ask.level == ask.level and t.refusal is none
+    )
+    if is_given_later { continue }
     level = ask.level else ""
     wanted: Text = match ask.ground {
       :trial => "a trial"
@@ -172,7 +188,7 @@ fn setbacks(input: Input, queue: Queue, book: Book) -> List<Sentence> {
       :due_promise | :pressing_promise | :open_promise => "its promised slot at level {level}"
     }
 
-    ahead = queue.turns[..at]
+    ahead = turns[..at]
       .filter(other => other.ask.ground == ask.ground and other.ask.level == ask.level)
       .count(other => other.refusal is none or other.refusal == :slots_taken)
     cause: Text = match turn.refusal else continue {

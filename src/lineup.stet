@@ -32,15 +32,15 @@ pub type Lineup {
   pub readonly holders: List<Request?>,  // one for each slot
 
   // A slot is settled once a search has found that no moves can free it. Its holder then stays put,
-  // and later searches skip it.
-  is_settled: List<Bool>,
+  // and later searches skip it. This has the ground of the request that the search was for.
+  settled_by: List<Ground?>,
 }
-  claim @holders.size == @slots.size and @is_settled.size == @slots.size
+  claim @holders.size == @slots.size and @settled_by.size == @slots.size
   claim every at, holder in @holders {
     if holder is some(request) { request.fits(@slots[at]) }
   }
   claim every at, holder in @holders {
-    if @is_settled[at] { holder is not none }
+    if @settled_by[at] is not none { holder is not none }
   }
 
   // No book is in two slots, and no author exceeds the cap.
@@ -74,7 +74,7 @@ pub fn Lineup.new(slots: [Slot], cap: Positive) -> Lineup {
     slots: copy slots,
     cap,
     holders: List.filled(slots.size, none),
-    is_settled: List.filled(slots.size, false),
+    settled_by: List.filled(slots.size, none),
   }
 }
 
@@ -96,7 +96,7 @@ pub spec fn Lineup.respects(self, request: Request) -> Bool {
     or @author_slots(request.book.author, request.ground) >= @cap
     or every at, slot in @slots {
       if request.fits(slot) {
-        @is_settled[at] and is_as_strong(@holders[at], request.ground)
+        @settled_by[at] is not none and is_as_strong(@holders[at], request.ground)
       }
     }
 }
@@ -109,7 +109,9 @@ pub spec fn Lineup.yields_only_to(self, request: Request, allowed: fn(Request) -
       holder => holder is some(r) and allowed(r) and r.book.author == request.book.author
     ) >= @cap
     or every at, slot in @slots {
-      if request.fits(slot) { @is_settled[at] and @holders[at] is some(r) and allowed(r) }
+      if request.fits(slot) {
+        @settled_by[at] is not none and @holders[at] is some(r) and allowed(r)
+      }
     }
 }
 
@@ -163,7 +165,9 @@ spec fn Lineup.rearranges(self, earlier: Lineup) -> Bool {
     and @cap == earlier.cap
     and is_permutation(@holders, earlier.holders)
     and every at in 0..@slots.size {
-      if earlier.is_settled[at] { @is_settled[at] and @holders[at] == earlier.holders[at] }
+      if earlier.settled_by[at] is not none {
+        @settled_by[at] == earlier.settled_by[at] and @holders[at] == earlier.holders[at]
+      }
     }
 }
 
@@ -174,7 +178,9 @@ pub spec fn Lineup.adds_at_most(self, request: Request, earlier: Lineup) -> Bool
     and (is_permutation(@holders, earlier.holders)
       or is_permutation(@holders + [none], earlier.holders + [request]))
     and every at in 0..@slots.size {
-      if earlier.is_settled[at] { @is_settled[at] and @holders[at] == earlier.holders[at] }
+      if earlier.settled_by[at] is not none {
+        @settled_by[at] == earlier.settled_by[at] and @holders[at] == earlier.holders[at]
+      }
     }
 }
 
@@ -245,6 +251,33 @@ pub fn Lineup.admit(edit self, request: Request) -> Refusal? {
   none
 }
 
+// Moves a book out of the slot that it has by `promotion`, and into one for its `request`. If
+// there's no room for that, it stays where it is.
+pub fn Lineup.move_up(edit self, promotion: Request, request: Request) -> Refusal? {
+  proved require @holders.has(promotion) and promotion.ground == :promotion
+  proved require request.book == promotion.book
+
+  if not @slots.any(slot => request.fits(slot)) { return :no_such_slot }
+  to = @make_room(request) else return :slots_taken
+  from = @holders.find(promotion) else panic("making room drops nobody")
+
+  // A search that failed at this level may succeed now, unless it came before any promotion.
+  for at, slot in @slots {
+    if at == from
+        or (slot.level == @slots[from].level and not is_before_promotions(@settled_by[at])) {
+      @settled_by[at] = none
+    }
+  }
+
+  @holders[from] = none
+  @holders[to] = request
+  none
+}
+
+fn is_before_promotions(ground: Ground?) -> Bool {
+  ground is some(g) and Int(g) < Int(Ground.promotion)
+}
+
 pub fn Lineup.could_admit(self, request: Request) -> Bool {
   var scratch = copy self
   scratch.admit(request) is none
@@ -260,7 +293,7 @@ fn Lineup.make_room(edit self, request: Request) -> Size? {
 
   claim if result is none {
     every at, slot in @slots {
-      if request.fits(slot) { @is_settled[at] }
+      if request.fits(slot) { @settled_by[at] is not none }
     }
   }
 
@@ -282,11 +315,11 @@ fn Lineup.make_room(edit self, request: Request) -> Size? {
     is_reached = moves.reached([start])
     for at in 0..start {
       invariant every done in 0..at {
-        if choices.has(done) { @is_settled[done] }
+        if choices.has(done) { @settled_by[done] is not none }
       }
 
       // Every choice is reached. Naming them spares the proof from following the graph.
-      if choices.has(at) or is_reached[at] { @settle(at) }
+      if choices.has(at) or is_reached[at] { @settle(at, request.ground) }
     }
 
     return none
@@ -305,12 +338,12 @@ fn Lineup.make_room(edit self, request: Request) -> Size? {
 fn Lineup.choices(self, request: Request) -> List<Int> {
   claim every at in result { 0 <= at < @slots.size and request.fits(@slots[at]) }
   claim every at, slot in @slots {
-    if request.fits(slot) and not @is_settled[at] { result.has(at) }
+    if request.fits(slot) and @settled_by[at] is none { result.has(at) }
   }
 
   var choices = List<Int>()
   for at, slot in @slots {
-    if not @is_settled[at] and request.fits(slot) { choices.push(at) }
+    if @settled_by[at] is none and request.fits(slot) { choices.push(at) }
   }
 
   choices
@@ -328,12 +361,12 @@ fn Lineup.move(edit self, from: Int, to: Int, ground: Ground) {
     and holder.fits(@slots[to])
     and @holders[to] is none
     and @may_move(from, to, ground)
-  if not is_legal or @is_settled[from] { panic("the search only finds legal moves") }
+  if not is_legal or @settled_by[from] is not none { panic("the search only finds legal moves") }
   @holders.swap(from, to)
 }
 
-fn Lineup.settle(edit self, at: Int) {
+fn Lineup.settle(edit self, at: Int, ground: Ground) {
   require @holders[at] is not none
 
-  @is_settled[at] = true
+  @settled_by[at] = @settled_by[at] else ground
 }

@@ -267,8 +267,39 @@ pub fn whole_week(input: Input, lineup: [Entry]) -> Queue {
   queue.serve(picks(input))
   for level in reverse 0..input.levels.size { queue.serve(promotions(input, waiting, level)) }
   queue.serve(open_promises(input))
-  for level in reverse 0..input.levels.size { queue.serve(rotation(input, waiting, level)) }
+  for level in reverse 0..input.levels.size {
+    for ask in rotation(input, waiting, level) { queue.rotate(input, waiting, ask) }
+  }
+
   queue
+}
+
+// One turn in the rotation, for which a promoted book is taken out of its lower slot.
+fn Queue.rotate(edit self, input: Input, waiting: [Book], ask: Ask) {
+  at = @placed.find_where(held => held.book == ask.book and may_rise(input, held, ask))
+    else return @serve([ask])
+  var without = copy self
+  left = without.placed.remove(at).level else panic("a promotion has a level")
+  if without.refusal(ask) is not none { return }
+  self = without
+  @serve([ask])
+
+  reserves = promotions(input, waiting, rung(input, left)) + open_promises(input)
+  heir = reserves.first_where(other => other.level == left and @refusal(other) is none) else return
+  @serve([heir])
+}
+
+fn may_rise(input: Input, held: Ask, ask: Ask) -> Bool {
+  held.ground == :promotion
+    and held.level is some(own)
+    and ask.level is some(wanted)
+    and rung(input, own) < rung(input, wanted)
+    and not keeps_a_promise(input, held.book.id, own)
+}
+
+pub fn keeps_a_promise(input: Input, book: Str, level: Str) -> Bool {
+  owed(input)
+    .any(p => p.book == book and p.level == level and p.first_week <= input.week <= p.last_week)
 }
 
 fn opening(promise: Promise) -> (Int, Text) { (promise.first_week, promise.id) }

@@ -205,11 +205,6 @@ pub fn plan(site: Site) -> Plan {
   draft.run_round(:open_promise, open)
   prove draft.lineup.serves_in_order(open)
 
-  rotation = ladder.rotation_requests(site, waiting, assessments)
-  spec before_rotation = draft.lineup
-  draft.run_round(:rotation, rotation)
-  proof weak_books_never_win(site.input, before_rotation, draft.lineup, rotation)
-
   // Later rounds don't disturb the order in which a line was served.
   proof first_trials_stay_first(after_trials, draft, newcomers)
   prove draft.lineup.serves_in_order(climbers) and draft.lineup.serves_in_order(open)
@@ -217,6 +212,9 @@ pub fn plan(site: Site) -> Plan {
   proof later_picks_never_win(site.input, draft.lineup, picked)
   proof later_deadlines_never_win(site.input, owed, draft.lineup, open)
   proof weaker_climbers_never_win(site.input, draft.lineup, climbers)
+
+  rotation = ladder.rotation_requests(site, waiting, assessments)
+  draft.run_rotation(site, owed, rotation, climbers + open)
 
   outcomes = promises.outcomes(site, owed, draft.lineup)
   Plan {
@@ -305,6 +303,48 @@ fn Draft.run_trial_lap(edit self, line: [Request]) -> List<Request> {
   }
 
   next_lap
+}
+
+// A promoted book keeps its turn at the higher levels. The slot that it leaves is offered to the
+// `reserves`, and since the line has the top level first, the rotation can still have it if they
+// don't.
+fn Draft.run_rotation(
+  edit self,
+  site: Site,
+  owed: [Promise],
+  line: [Request],
+  reserves: [Request],
+) {
+  for request in line {
+    promotion = promotion_to_leave(site, owed, @lineup, request) else {
+      _ = @take_turn(request)
+      continue
+    }
+
+    refusal = @lineup.move_up(promotion, request)
+    @attempts.push(Attempt { request, refusal })
+    if refusal is none {
+      @offer_again(reserves.filter(other => other.target == promotion.target))
+    }
+  }
+}
+
+// The promotion that this request's book holds, if it's at a lower level and keeps no promise.
+fn promotion_to_leave(site: Site, owed: [Promise], lineup: Lineup, request: Request) -> Request? {
+  held = try lineup.holders[try lineup.find_book(request.book.id)]
+  :level(own) = held.target else return none
+  :level(wanted) = request.target else return none
+  may_leave = held.ground == :promotion
+    and site.rung(own) < site.rung(wanted)
+    and not promises.would_keep_one(owed, held, site.input.week)
+  if may_leave { held } else { none }
+}
+
+// These have all been answered once, so a second refusal isn't recorded.
+fn Draft.offer_again(edit self, line: [Request]) {
+  for request in line {
+    if @lineup.admit(request) is none { @attempts.push(Attempt { request, refusal: none }) }
+  }
 }
 
 fn Draft.run_round(edit self, ground: Ground, requests: [Request]) {

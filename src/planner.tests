@@ -1,5 +1,5 @@
 import ./input { Input, Slot }
-import ./samples { book, closure, feature, hold, promise, slot, trial_slot, week_20 }
+import ./samples { book, closure, feature, hold, pick, promise, slot, trial_slot, week_20 }
 
 // Each slot's book and ground, or "-" if it's empty.
 fn lineup_of(input: Input) -> Text {
@@ -274,4 +274,54 @@ test "a promise that no slot suits is only blocked while its book is held" {
 
   expect statuses_of(input) == "a:open"
   expect statuses_of(Input { ..input, holds: [hold("a", 21, 30)] }) == "a:blocked"
+}
+
+// a and b have earned the middle level, in that order, and a was at the top before that.
+fn with_a_veteran(slots: List<Slot>, promises: List<Promise> = []) -> Input {
+  week_20(slots, ["a", "b", "c"].map(id => book(id)), promises, [
+    feature("a", "top", 10),
+    feature("a", "low", 17, 3),
+    feature("b", "low", 18, 2),
+    feature("c", "low", 19, 1),
+  ])
+}
+
+test "a slot that's left goes to a promotion, then an open promise, and then the rotation" {
+  var input = with_a_veteran([slot("s1", "top"), slot("s2", "mid")], [promise("c", "mid", 20, 30)])
+  input.features.push(feature("c", "mid", 11))
+  expect lineup_of(input) == "a:rotation b:promotion"
+
+  input.holds = [hold("b", 20, 20)]
+  expect lineup_of(input) == "a:rotation c:open_promise"
+  expect lineup_of(Input { ..input, promises: [] }) == "a:rotation c:rotation"
+}
+
+test "a slot that's left isn't offered to a book that has one, even a lower one" {
+  slots = [slot("s1", "top"), slot("s2", "mid"), slot("s3", "low")]
+  expect lineup_of(with_a_veteran(slots, [promise("b", "low", 20, 30)]))
+    == "a:rotation - b:open_promise"
+}
+
+test "a book that a pick or a promise placed doesn't move up" {
+  input = with_a_veteran([slot("s1", "top"), slot("s2", "mid")])
+  expect lineup_of(Input { ..input, picks: [pick("a", "mid")] }) == "- a:pick"
+  expect lineup_of(Input { ..input, promises: [promise("a", "mid", 1, 20)] }) == "- a:due_promise"
+  expect lineup_of(
+    with_a_veteran([slot("s1", "top"), slot("s2", "low")], [promise("a", "low", 20, 30)])
+  ) == "- a:open_promise"
+}
+
+test "a promise that isn't open, or was kept, doesn't stop a book from moving up" {
+  var input = with_a_veteran([slot("s1", "top"), slot("s2", "mid")])
+  input.promises = [
+    each(promise("a", "mid", 21, 30), promise("a", "mid", 1, 19), promise("a", "mid", 11, 30)),
+  ]
+  if input.promises[0].first_week == 11 { input.features.push(feature("a", "mid", 11)) }
+  expect lineup_of(input) == "a:rotation b:promotion"
+}
+
+test "a picked book moves over, so that a promotion can use the slot that was left" {
+  var input = with_a_veteran([slot("s1", "top"), slot("s2", "mid"), slot("s3", "mid", ["romance"])])
+  input.books = [book("a", ["romance"]), book("b"), book("c", ["romance"])]
+  expect lineup_of(Input { ..input, picks: [pick("c", "mid")] }) == "a:rotation b:promotion c:pick"
 }

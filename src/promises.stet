@@ -83,6 +83,15 @@ pub fn owed_after(owed: [Promise], lineup: Lineup, week: Week) -> List<Promise> 
   not_kept_by(owed, lineup.features(week))
 }
 
+// Whether a slot for this request, in this week, keeps one of the `owed` promises.
+pub fn would_keep_one(owed: [Promise], request: Request, week: Week) -> Bool {
+  claim result == any promise in owed {
+    asks_for(request, promise) and promise.first_week <= week <= promise.last_week
+  }
+
+  owed.any(p => p.book == request.book.id and request.target == :level(p.level) and p.is_open(week))
+}
+
 // Whether this asks for the promised level, for the promised book.
 pub spec fn asks_for(request: Request, promise: Promise) -> Bool {
   request.book.id == promise.book and request.target == :level(promise.level)

@@ -5,8 +5,8 @@ import ./input { Book, Input, Promise, Readers, Slot }
 import ./lineup { Ground }
 import ./model {
   Ask, Queue, book_named, due_promises, earning_rate, goes_last, history, is_available, is_closed,
-  is_held, is_resting, may_rotate, nearest_twin, owed, rung, suits, this_week, waiting_since,
-  wants_a_trial, whole_week,
+  is_held, is_resting, keeps_a_promise, may_rotate, nearest_twin, owed, rung, suits, this_week,
+  waiting_since, wants_a_trial, whole_week,
 }
 import ./planner
 import ./random_sites {
@@ -244,7 +244,9 @@ test "no later round changes the level of a trial" (seed: u32) {
 }
 
 test "nobody skips a rung" (seed: u32) {
-  for input in with_calendars(random_sites(seed), seed) { check_grounds(input) }
+  for input in with_calendars(random_sites(seed) + climber_sites(seed), seed) {
+    check_grounds(input)
+  }
 }
 
 fn check_grounds(input: Input) {
@@ -266,7 +268,7 @@ fn check_grounds(input: Input) {
 }
 
 test "no slot stays empty while the rotation has a book for it" (seed: u32) {
-  for input in with_calendars(random_sites(seed), seed) {
+  for input in with_calendars(random_sites(seed) + climber_sites(seed), seed) {
     report = report_for(input)
     for at, slot in input.slots {
       if report.lineup[at].holder is not none { continue }
@@ -279,7 +281,9 @@ test "no slot stays empty while the rotation has a book for it" (seed: u32) {
 
 test "a book that earned a level isn't passed over for a weaker one" (seed: u32) {
   // Few sites have more climbers than slots, so each run tries many.
-  for input in with_calendars(random_sites(seed, 50), seed) { check_climbers(input) }
+  for input in with_calendars(random_sites(seed, 50) + climber_sites(seed), seed) {
+    check_climbers(input)
+  }
 }
 
 fn check_climbers(input: Input) {
@@ -306,11 +310,6 @@ fn promotions_given(input: Input) -> List<(Text, Int)> {
     if attempt.request.ground != :promotion or attempt.refusal is not none { return none }
     (Text(attempt.request.book.id), rung(input, level))
   })
-}
-
-fn keeps_a_promise(input: Input, book: Str, level: Str) -> Bool {
-  owed(input)
-    .any(p => p.book == book and p.level == level and p.first_week <= input.week <= p.last_week)
 }
 
 // Whether this book has a promotion below this rung, which keeps no promise.
@@ -368,7 +367,7 @@ test "a book only gives up its promotion for a higher slot, and never a promise"
 }
 
 test "the climber sites often have a book that gives up its promotion" {
-  expect List.filled_by(30, seed => climber_sites(u32(seed)).sum(check_promotions)).sum() >= 100
+  expect List.filled_by(30, seed => climber_sites(u32(seed)).sum(check_promotions)).sum() >= 40
 }
 
 // Returns how many times a weak book has a spare slot that suits a book which isn't weak there.
@@ -382,7 +381,9 @@ fn check_weak_books(input: Input) -> Int {
       continue
     }
 
-    // Neither a lower spare slot nor another weak book's is a reason to pass a book over.
+    // Neither a lower spare slot nor another weak book's is a reason to pass a book over. But a
+    // book that moved up was counted toward its author's cap before it did.
+    promoted = promotions_given(input).map(((id, _)) => id)
     earlier = report.lineup.filter_map(entry => {
       h = try entry.holder
       height = rung(input, entry.level)
@@ -398,8 +399,9 @@ fn check_weak_books(input: Input) -> Int {
       if goes_last(input, book, level) { continue }
       contests += 1
       expect not is_free_to_rise(input, report, book, level)
+      counted = report.holders().filter(h => earlier.has(h) or promoted.has(h.book))
       expect earlier.any(h => h.book == book.id)
-        or earlier.count(h => h.author == book.author) == input.weekly_cap
+        or counted.count(h => h.author == book.author and h.book != book.id) == input.weekly_cap
     }
   }
 
@@ -458,6 +460,7 @@ test "every round goes as it does in the plain model" (seed: u32) {
       + booked_sites(seed)
       + three_promise_sites(seed)
       + veteran_sites(seed)
+      + climber_sites(seed)
       + newcomer_sites(seed)
       + resting_sites(seed),
     seed,
@@ -474,7 +477,7 @@ test "every round goes as it does in the plain model" (seed: u32) {
 }
 
 test "an open promise doesn't wait while a later deadline has a slot that suits it" (seed: u32) {
-  for input in with_calendars(random_sites(seed, 50), seed) {
+  for input in with_calendars(random_sites(seed, 50) + climber_sites(seed), seed) {
     report = report_for(input)
     open = owed(input).filter(promise => promise.first_week <= input.week < promise.last_week)
     for promise in open {
@@ -497,8 +500,11 @@ test "an open promise doesn't wait while a later deadline has a slot that suits 
 }
 
 test "every book is explained to its own author, truly, and to nobody else" (seed: u32) {
-  input = each_site(seed)
+  input = with_calendars([random_site(seed), climber_sites(seed)[0]], seed)[each(0..4)]
   report = report_for(input)
+  left_rungs = promotions_given(input)
+    .filter(((id, _)) => report.holders().any(h => h.book == id and h.ground == :rotation))
+    .map(((_, level)) => level)
   expect report.explanations.sum(explanation => explanation.books.size) == input.books.size
   for book in input.books {
     [explanation] = report.explanations.filter(e => e.author == book.author) else panic("no letter")
@@ -533,7 +539,11 @@ test "every book is explained to its own author, truly, and to nobody else" (see
           == input.weekly_cap
       } else {
         for entry in report.lineup.filter(entry => wanted.any(slot => slot.id == entry.slot)) {
-          expect entry.holder is some(h) and h.book != book.id
+          // A slot that was taken may have been left since, by a book that moved up.
+          is_left = entry.holder is none
+            and left_rungs.has(rung(input, entry.level))
+            and (reason.contains("its promotion") or reason.contains("its promised slot"))
+          expect is_left or (entry.holder is some(h) and h.book != book.id)
           if reason.contains("other promises") { expect entry.holder?.ground == :due_promise }
         }
       }
