@@ -1,8 +1,10 @@
 // The owner's examples of rests, each with all that the command prints for it.
-import server/scenarios
+import json
+import server/scenarios { run_command }
 import ./calendar_cases { expect_printed }
 import ./fair_turns { debut, empty_site, novel }
 import ./input { Book, Feature, Input, Name, Policy, Promise, Week }
+import ./main
 import ./samples { closure, feature, hold, pick, slot }
 
 // A book whose author has the same name.
@@ -444,4 +446,52 @@ test "a rest goes on while a later week has room, or a rival can go first" with 
         Promise p4, of level shelf, is kept this week.
 
     """)
+}
+
+// The rest is as long as the look-back.
+fn stopped_ladder() -> Input {
+  Input {
+    ..empty_site(),
+    slots: [slot("row", "shelf"), slot("side", "new")],
+    books: [novel("ash"), novel("birch"), novel("cedar")],
+    features: [
+      feature("ash", "new", 8, 500),
+      feature("birch", "new", 9, 100),
+      feature("cedar", "new", 7, 600),
+    ],
+    policy: Policy { rest_weeks: 12 },
+  }
+}
+
+test "a rest that stops the ladder doesn't change the plan" with scenarios {
+  expect_printed(stopped_ladder(), "", 0, """
+    Week 20
+
+    SLOT  LEVEL  BOOK     AUTHOR  WHY
+    row   shelf  (empty)
+    side  new    cedar    cy      rotation
+
+    For ann, week 20
+      ash: not featured
+        It's resting through week 20, after its feature in week 8.
+        At level new in week 8, it kept 500 of 1,000 readers (50.0%), beating 1 of 1 other book there. That's a strong result, but it's resting.
+
+    For bo, week 20
+      birch: not featured
+        It's resting through week 21, after its feature in week 9.
+        At level new in week 9, it kept 100 of 1,000 readers (10.0%), beating 0 of 1 other book there. That isn't a strong result.
+
+    For cy, week 20
+      cedar: featured in side
+        Its turn came for a spare slot at level new.
+        Its feature in week 7 isn't compared, since it's more than 12 weeks old.
+
+    """)
+}
+
+test "the editors are warned of a rest that stops the ladder" with scenarios {
+  scenarios.run(main.main, autostart: false, () => {
+    expect run_command("", input: json.encode(stopped_ladder())).stderr
+      == "feature-slots: no book can be promoted, since rest_weeks isn't less than lookback_weeks\n"
+  })
 }
