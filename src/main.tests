@@ -1,6 +1,8 @@
 // These tests run the real main on a simulated machine.
 import json
 import server/scenarios { CommandResult, run_command }
+import ./input { Policy }
+import ./samples { book, feature, slot, week_20 }
 
 const small_site = """
   \{
@@ -135,5 +137,49 @@ test "--author prints one explanation and nothing else" with scenarios {
 
     explanation = json.parse(run_command("week.json --author ann --json").stdout)
     expect explanation.at("books").item(0).at("slot").text() == "banner"
+  })
+}
+
+const ladder_warning =
+  "feature-slots: no book can be promoted, since rest_weeks isn't less than lookback_weeks\n"
+
+// Whether the better of two books is promoted in any of the weeks after their features.
+fn is_ever_promoted(policy: Policy) -> Bool {
+  features = [feature("a", "low", 19, 2), feature("b", "low", 19, 1)]
+  List.filled_by(8, later => 20 + later).any(week => {
+    books = ["a", "b"].map(id => book(id, chapter_weeks: [week]))
+    input = Input { ..week_20([slot("s", "mid")], books, [], features), week, policy }
+    planner.plan(Site(input)).lineup.holders[0]?.ground == :promotion
+  })
+}
+
+test "the editors are warned just when a rest keeps every book from climbing" with scenarios {
+  with_tool(() => {
+    for rest_weeks in [0, 1, 2, 3, 4, Int.max_value()] {
+      for lookback_weeks in 0..5 {
+        policy = Policy { rest_weeks, lookback_weeks }
+        is_stopped = rest_weeks > 0 and not is_ever_promoted(policy)
+        for rungs in 0..=3 {
+          input = Input { ..week_20(), levels: copy week_20().levels[..rungs], policy }
+          run = run_command("", input: json.encode(input))
+          expect run.exit_code == 0
+          expect run.stderr == if is_stopped and rungs >= 2 { ladder_warning } else { "" }
+        }
+      }
+    }
+  })
+}
+
+test "that warning comes first, whatever the options, unless the input is refused" with scenarios {
+  with_tool(() => {
+    options = each("", "--json", "--author ann", "--author ann --json", "--author bo")
+    site = each(small_site, small_site.replace(`"level": "top"}`, `"level": "low"}`))
+    usual = run_command(options, input: site)
+    stopped = site.replace(`"week": 20`, `"week": 20, "policy": {"rest_weeks": 12}`)
+    run = run_command(options, input: stopped)
+    expect run.stderr == ladder_warning + usual.stderr and run.exit_code == usual.exit_code
+
+    expect run_command(options, input: stopped.replace(`"id": "salt"`, `"id": "sand"`)).stderr
+      == "feature-slots: promises[0].book: \"salt\" isn't listed\n"
   })
 }
