@@ -58,6 +58,8 @@ None.
   calendar says. A book that's both held and stalled is told both.
 - A resting book asks for nothing but a due or pressing promise, even if a slot would stay empty,
   and takes no number in any line. Its results are compared and expire as usual.
+- The warning that a rest stops the ladder goes by the policy and the number of levels alone. It's
+  printed even if `--author` then names nobody, since the input itself wasn't refused.
 - A rest doesn't block a promise's weeks, so it never makes one due early or BLOCKED.
 - A resting book's letter begins by saying so, after any hold. If a promise places it, it's told
   instead that its rest is interrupted, and the remainder is as for a book that isn't resting. That

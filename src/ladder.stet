@@ -218,6 +218,14 @@ pub fn promotion_requests(
   })
 }
 
+// Whether there's a level to climb to, but every result expires before its book's rest is over.
+pub fn is_stopped_by_rests(site: Site) -> Bool {
+  policy = site.input.policy
+  site.input.levels.size >= 2
+    and policy.rest_weeks > 0
+    and policy.rest_weeks >= policy.lookback_weeks
+}
+
 type Climber { book: Frozen<Book>, level: Text, beaten: Size }
 
 fn climbers(

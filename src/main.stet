@@ -4,6 +4,7 @@ import io
 import json { Json }
 import system
 import ./input { Input }
+import ./ladder
 import ./planner
 import ./report { Report }
 import ./site { Site }
@@ -42,8 +43,13 @@ fn report_error(exit_code: u8, message: Str) -> u8 {
 fn main() -> u8 {
   options = cli.read<Options>("feature-slots") catch e { return cli.report(e) }
   site = read_site(options.file) catch e { return report_error(2, "{e}") }
-  week = Report(site, planner.plan(site))
+  if ladder.is_stopped_by_rests(site) {
+    Log.line(
+      "feature-slots: no book can be promoted, since rest_weeks isn't less than lookback_weeks"
+    )
+  }
 
+  week = Report(site, planner.plan(site))
   output = render(week, options) else return report_error(2, "no book has that author")
   io.with_stdout(add => add(output)) catch e {
     return report_error(3, "the output is incomplete: {e}")

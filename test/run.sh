@@ -33,6 +33,12 @@ expect_text out 'romance-pick  genre-shelf  tea-and-ash  ed      pick'
 expect_text out 'sidebar       new-voices   (closed)'
 expect_text out 'UNMET: pick of front-page for salt-crown'
 
+echo '{"week": 1, "weekly_cap": 1, "levels": ["a", "b"], "slots": [], "books": [],
+  "policy": {"rest_weeks": 12}}' > in
+expect_exit 0 "$PROGRAM" in
+warning="feature-slots: no book can be promoted, since rest_weeks isn't less than lookback_weeks"
+[ "$(cat err)" = "$warning" ] || { echo "expected the warning, but got: $(cat err)"; exit 1; }
+
 expect_exit 2 "$PROGRAM" missing
 expect_text err 'no such file or folder'
 
