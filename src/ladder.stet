@@ -83,6 +83,12 @@ pub spec fn is_weak_at(input: Input, book: Text, level: Text) -> Bool {
   }
 }
 
+pub spec fn is_below(input: Input, first: Request, second: Request) -> Bool {
+  first.target is :level(own)
+    and second.target is :level(level)
+    and rung_of(input, own) < rung_of(input, level)
+}
+
 // Whether a request may keep another from a spare slot. It has to have a stronger ground, or be for
 // a higher level, or be for the same one. Above the lowest, it may then only be weak if both are.
 pub spec fn may_go_before(input: Input, first: Request, second: Request) -> Bool {
@@ -220,6 +226,10 @@ pub fn promotion_requests(
 
 // Whether there's a level to climb to, but every result expires before its book's rest is over.
 pub fn is_stopped_by_rests(site: Site) -> Bool {
+  claim if result {
+    every request: Request { not is_due_a_promotion(site.input, request) }
+  }
+
   policy = site.input.policy
   site.input.levels.size >= 2
     and policy.rest_weeks > 0

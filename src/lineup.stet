@@ -1,6 +1,8 @@
 // One week's slots, and the books that hold them. Books are admitted one at a time, so the order of
 // admission is the order of priority. An admitted book may be moved to make room for a later one,
 // but it's never dropped. Only a trial can be moved to another level, and only for another trial.
+part proofs/lineup
+
 import graph
 import ./input { Book, Feature, Positive, Slot, Week }
 
@@ -83,9 +85,14 @@ pub spec fn is_as_strong(holder: Request?, ground: Ground) -> Bool {
   holder is some(r) and Int(r.ground) <= Int(ground)
 }
 
-// Whether every slot that's held is held on this ground or a stronger one.
+spec fn Lineup.is_settled_for(self, at: Int, ground: Ground) -> Bool {
+  @settled_by.get(at) is some(some(g)) and Int(g) <= Int(ground)
+}
+
+// Whether every slot that's held or settled is so on this ground or a stronger one.
 pub spec fn Lineup.has_none_weaker(self, ground: Ground) -> Bool {
-  every holder in @holders { holder is none or is_as_strong(holder, ground) }
+  (every holder in @holders { holder is none or is_as_strong(holder, ground) })
+    and every at, search in @settled_by { search is none or @is_settled_for(at, ground) }
 }
 
 // Whether a request has lost nothing to a weaker one. Counting only the slots that are held on its
@@ -96,29 +103,32 @@ pub spec fn Lineup.respects(self, request: Request) -> Bool {
     or @author_slots(request.book.author, request.ground) >= @cap
     or every at, slot in @slots {
       if request.fits(slot) {
-        @settled_by[at] is not none and is_as_strong(@holders[at], request.ground)
+        @is_settled_for(at, request.ground) and is_as_strong(@holders[at], request.ground)
       }
     }
 }
 
-// Whether a request has lost only to those that are `allowed` to go before it. Counting only their
-// slots, either its book has one, or its author's cap is used up, or all that it fits are taken.
+pub spec fn Lineup.has_book(self, id: Text) -> Bool {
+  any holder in @holders { holder is some(r) and r.book.id == id }
+}
+
+pub spec fn Lineup.is_at_cap(self, author: Text) -> Bool {
+  @holders.count(holder => holder is some(r) and r.book.author == author) >= @cap
+}
+
+// Whether every slot that a request fits is settled, and held by one that's `allowed` to have it.
+pub spec fn Lineup.is_full_for(self, request: Request, allowed: fn(Request) -> Bool) -> Bool {
+  every at, slot in @slots {
+    if request.fits(slot) {
+      @settled_by[at] is not none and @holders[at] is some(r) and allowed(r)
+    }
+  }
+}
+
+// Whether a request's book has a slot, or its author is at the cap, or it has lost only to those
+// that are `allowed` to go before it.
 pub spec fn Lineup.yields_only_to(self, request: Request, allowed: fn(Request) -> Bool) -> Bool {
-  @holders.count(holder => holder is some(r) and allowed(r) and r.book.id == request.book.id) >= 1
-    or @holders.count(
-      holder => holder is some(r) and allowed(r) and r.book.author == request.book.author
-    ) >= @cap
-    or every at, slot in @slots {
-      if request.fits(slot) {
-        @settled_by[at] is not none and @holders[at] is some(r) and allowed(r)
-      }
-    }
-}
-
-// Whether this turn in a line has lost only to the turns before it, and to an earlier lineup.
-pub spec fn Lineup.has_served(self, earlier: Lineup, line: [Request], turn: Int) -> Bool {
-  line.get(turn) is some(request)
-    and @yields_only_to(request, other => earlier.holders.has(other) or line[..turn + 1].has(other))
+  @has_book(request.book.id) or @is_at_cap(request.book.author) or @is_full_for(request, allowed)
 }
 
 // Whether the winner holds a slot that the loser fits, though neither the loser's book nor its
@@ -139,12 +149,26 @@ pub spec fn Lineup.serves_in_order(self, line: [Request]) -> Bool {
 }
 
 // Whether the requests that an earlier lineup respected still are, and have lost to nobody new.
-pub spec fn Lineup.builds_on(self, earlier: Lineup) -> Bool {
+// Only those on this ground or a stronger one count.
+pub spec fn Lineup.builds_on(self, earlier: Lineup, ground: Ground) -> Bool {
   every loser: Request {
-    if earlier.respects(loser) {
+    if Int(loser.ground) <= Int(ground) and earlier.respects(loser) {
       @respects(loser) and every winner: Request {
         if @prefers(winner, loser) { earlier.prefers(winner, loser) }
       }
+    }
+  }
+}
+
+spec fn Lineup.holds_at(self, request: Request, level: Text) -> Bool {
+  any at, slot in @slots { @holders[at] == request and slot.level == level }
+}
+
+// Whether each trial in an earlier lineup is still at the level that it had there.
+pub spec fn Lineup.keeps_trials_of(self, earlier: Lineup) -> Bool {
+  every trial: Request {
+    every level: Text {
+      if trial.ground == :trial and earlier.holds_at(trial, level) { @holds_at(trial, level) }
     }
   }
 }
@@ -171,15 +195,39 @@ spec fn Lineup.rearranges(self, earlier: Lineup) -> Bool {
     }
 }
 
-// Whether this is an earlier lineup with at most one more request, and its settled slots untouched.
-pub spec fn Lineup.adds_at_most(self, request: Request, earlier: Lineup) -> Bool {
+// Whether this lineup has only added to an earlier one, and nothing for an author at the cap.
+pub spec fn Lineup.extends(self, earlier: Lineup) -> Bool {
   @slots == earlier.slots
     and @cap == earlier.cap
-    and (is_permutation(@holders, earlier.holders)
-      or is_permutation(@holders + [none], earlier.holders + [request]))
-    and every at in 0..@slots.size {
+    and (every at in 0..@slots.size {
       if earlier.settled_by[at] is not none {
-        @settled_by[at] == earlier.settled_by[at] and @holders[at] == earlier.holders[at]
+        @settled_by[at] is not none and @holders[at] == earlier.holders[at]
+      }
+    })
+    and (every author: Text {
+      if earlier.is_at_cap(author) { @is_at_cap(author) }
+    })
+    and every other: Request {
+      if earlier.holders.has(other) {
+        @holders.has(other)
+      } else {
+        not @holders.has(other) or not earlier.is_at_cap(other.book.author)
+      }
+    }
+}
+
+// Whether this is an earlier lineup with one request in place of another, and its settled slots
+// untouched except at the level that was left.
+pub spec fn Lineup.replaces(self, left: Request, request: Request, earlier: Lineup) -> Bool {
+  @slots == earlier.slots
+    and @cap == earlier.cap
+    and (every other: Request {
+      @holders.has(other) == (other == request or (other != left and earlier.holders.has(other)))
+    })
+    and (every author: Text { @is_at_cap(author) == earlier.is_at_cap(author) })
+    and every at, slot in @slots {
+      if earlier.settled_by[at] is not none and left.target != :level(slot.level) {
+        @settled_by[at] is not none and @holders[at] == earlier.holders[at]
       }
     }
 }
@@ -238,7 +286,16 @@ pub fn Lineup.admit(edit self, request: Request) -> Refusal? {
     if (old self).respects(other) { @respects(other) }
   }
 
-  claim @builds_on(old self) and @adds_at_most(request, old self)
+  claim @builds_on(old self, :rotation)
+  claim @extends(old self) and @yields_only_to(request, _ => true)
+  claim every ground: Ground {
+    if (old self).has_none_weaker(ground) and Int(request.ground) <= Int(ground) {
+      @has_none_weaker(ground)
+    }
+  }
+
+  // Only another trial can change the level of a trial.
+  claim if request.ground != :trial { @keeps_trials_of(old self) }
 
   if @find_book(request.book.id) is not none { return :already_placed }
   if not @slots.any(slot => request.fits(slot)) { return :no_such_slot }
@@ -255,7 +312,22 @@ pub fn Lineup.admit(edit self, request: Request) -> Refusal? {
 // there's no room for that, it stays where it is.
 pub fn Lineup.move_up(edit self, promotion: Request, request: Request) -> Refusal? {
   proved require @holders.has(promotion) and promotion.ground == :promotion
-  proved require request.book == promotion.book
+  proved require request.book == promotion.book and request.ground == :rotation
+  proved require promotion.target is :level(_)
+
+  claim @slots == old @slots and @cap == old @cap
+
+  // Nobody else loses a place or gains one, and the book only gives up its own for the new one.
+  claim if result is none {
+    @replaces(promotion, request, old self)
+  } else {
+    is_permutation(@holders, old @holders)
+      and @extends(old self)
+      and @builds_on(old self, :rotation)
+      and @is_full_for(request, _ => true)
+  }
+
+  claim @builds_on(old self, :pick) and @keeps_trials_of(old self)
 
   if not @slots.any(slot => request.fits(slot)) { return :no_such_slot }
   to = @make_room(request) else return :slots_taken
@@ -271,6 +343,8 @@ pub fn Lineup.move_up(edit self, promotion: Request, request: Request) -> Refusa
 
   @holders[from] = none
   @holders[to] = request
+  prove is_permutation(@holders + [promotion], old @holders + [request])
+  proof exchanging(old self, self, promotion, request)
   none
 }
 
@@ -287,6 +361,11 @@ pub fn Lineup.could_admit(self, request: Request) -> Bool {
 // there can't be one, it settles the slots that it tried.
 fn Lineup.make_room(edit self, request: Request) -> Size? {
   claim @rearranges(old self)
+  claim if request.ground != :trial { @keeps_trials_of(old self) }
+  claim every at, search in @settled_by {
+    search == (old @settled_by)[at] or search == request.ground
+  }
+
   claim if result is some(at) {
     at < @slots.size and @holders[at] is none and request.fits(@slots[at])
   }
@@ -326,7 +405,8 @@ fn Lineup.make_room(edit self, request: Request) -> Size? {
   }
 
   for step in reverse 2..path.size {
-    invariant @rearranges(old self)
+    invariant @rearranges(old self) and @settled_by == old @settled_by
+    invariant if request.ground != :trial { @keeps_trials_of(old self) }
 
     @move(path[step - 1], path[step], request.ground)
   }
@@ -355,7 +435,8 @@ fn Lineup.may_move(self, from: Int, to: Int, ground: Ground) -> Bool {
 }
 
 fn Lineup.move(edit self, from: Int, to: Int, ground: Ground) {
-  claim @rearranges(old self)
+  claim @rearranges(old self) and @settled_by == old @settled_by
+  claim if ground != :trial { @keeps_trials_of(old self) }
 
   is_legal = @holders[from] is some(holder)
     and holder.fits(@slots[to])

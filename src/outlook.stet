@@ -98,12 +98,19 @@ pub fn pressing_requests(site: Site, owed: [Promise], lineup: Lineup) -> List<Re
   // Even that isn't enough, so the rests are set aside. A resting book is still the last resort.
   restless = waiting.map(promise => Pending(site, room, promise, promise.first_week))
   urgent = requests_with_offers(left_over(site, site.input.slots, owed, restless))
+  prove every request in urgent { is_for_a_pressing_promise(site.input, owed, request) }
   if urgent.is_empty() { return rescued }
   not_resting = urgent.filter(request => not site.resting.has(request.book.id))
   if not_resting.is_empty() { urgent } else { not_resting }
 }
 
 fn Pending.new(site: Site, room: Room, promise: Promise, earliest: Week) -> Pending {
+  claim result.promise == promise and result.earliest == earliest
+  claim if earliest >= promise.first_week { result.is_sound(site.input) }
+  claim if result.offer != :no_slot {
+    earliest <= site.input.week and not is_held(site.input, promise.book, site.input.week)
+  }
+
   request = promises.request_for(site, promise, :pressing_promise)
   may_ask = earliest <= site.input.week and not calendar.is_held_now(site, promise.book)
   offer = if may_ask { room.offer(request) } else { Offer.no_slot }
@@ -111,6 +118,10 @@ fn Pending.new(site: Site, room: Room, promise: Promise, earliest: Week) -> Pend
 }
 
 fn requests_with_offers(pending: [Pending]) -> List<Request> {
+  claim every request in result {
+    any each_one in pending { each_one.request == request and each_one.offer != :no_slot }
+  }
+
   pending.filter(each_one => each_one.offer != :no_slot).map(each_one => each_one.request)
 }
 

@@ -18,6 +18,7 @@ pub data Attempt { request: Request, refusal: Refusal? }
 
 pub data Plan {
   lineup: Lineup,           // of the slots that aren't closed
+  before_rotation: Lineup,  // as it was before any promoted book could move up
   attempts: List<Attempt>,  // in the order that they were made
   promises: List<promises.Outcome>,
   careers: List<careers.Career>,
@@ -48,6 +49,72 @@ spec fn trials_in(attempts: [Attempt]) -> [Request] {
 
 spec fn is_first_trial(trials: [Request], request: Request) -> Bool {
   trials.filter(trial => trial.book.author == request.book.author).first() == request
+}
+
+spec fn is_granted(attempts: [Attempt], request: Request) -> Bool {
+  attempts.has(Attempt { request, refusal: none })
+}
+
+spec fn was_promoted(attempts: [Attempt], book: Text) -> Bool {
+  any request: Request {
+    is_granted(attempts, request) and request.ground == :promotion and request.book.id == book
+  }
+}
+
+spec fn has_moved_up(lineup: Lineup, attempts: [Attempt]) -> Bool {
+  any request: Request {
+    lineup.holders.has(request)
+      and request.ground == :rotation
+      and was_promoted(attempts, request.book.id)
+  }
+}
+
+// Whether the first is a promotion that keeps no promise, and the second is its book's turn for a
+// spare slot higher up.
+spec fn may_leave_for(input: Input, owed: [Promise], held: Request, turn: Request) -> Bool {
+  held.ground == :promotion
+    and turn.ground == :rotation
+    and held.book == turn.book
+    and ladder.is_below(input, held, turn)
+    and not promises.keeps_one(owed, held, input.week)
+}
+
+// Whether the lineup has just the requests that were granted, apart from promotions that were given
+// up for a higher slot.
+spec fn honors(input: Input, owed: [Promise], lineup: Lineup, attempts: [Attempt]) -> Bool {
+  every request: Request {
+    if lineup.holders.has(request) {
+      is_granted(attempts, request)
+    } else {
+      not is_granted(attempts, request) or any holder in lineup.holders {
+        holder is some(higher) and may_leave_for(input, owed, request, higher)
+      }
+    }
+  }
+}
+
+// Whether a turn in the rotation has lost only to those that may go before it. Its own book's slot
+// is no reason if the book may leave that. One that was promoted has counted toward the cap since.
+spec fn has_had_its_turn(
+  input: Input,
+  owed: [Promise],
+  lineup: Lineup,
+  attempts: [Attempt],
+  turn: Request,
+) -> Bool {
+  (any holder in lineup.holders {
+    holder is some(own)
+      and own.book.id == turn.book.id
+      and ladder.may_go_before(input, own, turn)
+      and not may_leave_for(input, owed, own, turn)
+  })
+    or (lineup.is_at_cap(turn.book.author) and every other: Request {
+      if lineup.holders.has(other) and other.book.author == turn.book.author {
+        other.book.id != turn.book.id
+          and (ladder.may_go_before(input, other, turn) or was_promoted(attempts, other.book.id))
+      }
+    })
+    or lineup.is_full_for(turn, winner => ladder.may_go_before(input, winner, turn))
 }
 
 pub fn plan(site: Site) -> Plan {
@@ -115,14 +182,31 @@ pub fn plan(site: Site) -> Plan {
     if holder is some(request) { is_founded(site.input, promises.owed(site), request) }
   }
 
+  // Nobody loses a slot that they were given, except a promotion for a higher one.
+  claim honors(site.input, promises.owed(site), result.lineup, result.attempts)
+
   // Nobody with a true ground loses to a weaker one. The look-ahead is only an estimate, so it
-  // needn't bring forward every promise that it may.
+  // needn't bring forward every promise that it may. A slot that's left during the rotation isn't
+  // spare while it suits a promotion or an open promise that's still waiting.
   claim every request: Request {
-    if request.ground != :pressing_promise
-        and is_founded(site.input, promises.owed(site), request) {
-      result.lineup.respects(request)
+    if is_founded(site.input, promises.owed(site), request) {
+      match request.ground {
+        :pressing_promise => true
+        :promotion | :open_promise => result.before_rotation.respects(request)
+          and result.lineup.yields_only_to(request, winner => winner.ground != :rotation)
+        :due_promise | :trial | :pick | :rotation => result.lineup.respects(request)
+      }
     }
   }
+
+  // The lineup before the rotation is on record. Unless a book moves up, what's claimed of it still
+  // holds afterward.
+  claim every request: Request {
+    if result.before_rotation.holders.has(request) { is_granted(result.attempts, request) }
+  }
+
+  claim result.lineup.builds_on(result.before_rotation, :rotation)
+    or has_moved_up(result.lineup, result.attempts)
 
   // No author's second trial has a slot that another author's first could have had.
   claim every loser: Request {
@@ -152,7 +236,7 @@ pub fn plan(site: Site) -> Plan {
     every winner: Request {
       if ladder.is_due_a_promotion(site.input, loser)
           and winner.ground == :promotion
-          and result.lineup.prefers(winner, loser) {
+          and result.before_rotation.prefers(winner, loser) {
         ladder.is_no_weaker(site.input, winner, loser)
       }
     }
@@ -163,16 +247,17 @@ pub fn plan(site: Site) -> Plan {
     every winner: Request {
       if promises.is_for_an_open_promise(site.input, promises.owed(site), loser)
           and winner.ground == :open_promise
-          and result.lineup.prefers(winner, loser) {
+          and result.before_rotation.prefers(winner, loser) {
         promises.ends_no_later(site.input, promises.owed(site), winner, loser)
       }
     }
   }
 
-  // Above the lowest level, no weak book has a spare slot that one which isn't could have had.
+  // No spare slot is empty that a book could have had, even by giving up a lower promotion. Above
+  // the lowest level, no weak book has one that a book which isn't could have had.
   claim every loser: Request {
     if ladder.is_due_a_spare_slot(site.input, loser) {
-      result.lineup.yields_only_to(loser, winner => ladder.may_go_before(site.input, winner, loser))
+      has_had_its_turn(site.input, promises.owed(site), result.lineup, result.attempts, loser)
     }
   }
 
@@ -214,11 +299,26 @@ pub fn plan(site: Site) -> Plan {
   proof weaker_climbers_never_win(site.input, draft.lineup, climbers)
 
   rotation = ladder.rotation_requests(site, waiting, assessments)
-  draft.run_rotation(site, owed, rotation, climbers + open)
+  reserves = climbers + open
+  before_rotation = copy draft.lineup
+  prove draft.is_founded(site.input, owed)
+  prove are_served_first(reserves, draft.lineup) by {
+    prove every request in reserves { draft.lineup.respects(request) }
+    respected_are_served(reserves, draft.lineup)
+  }
+
+  spec earlier = draft
+  draft.run_rotation(site, owed, rotation, reserves)
+  proof first_trials_stay_first(earlier, draft, newcomers)
+  prove draft.is_founded(site.input, owed)
+  prove every request in rotation { draft.lineup.respects(request) } by {
+    a_turn_is_respected(site.input, owed, draft, request)
+  }
 
   outcomes = promises.outcomes(site, owed, draft.lineup)
   Plan {
     lineup: take draft.lineup,
+    before_rotation,
     attempts: take draft.attempts,
     promises: outcomes,
     careers: waiting,
@@ -235,6 +335,7 @@ fn Draft.run_pressing_rounds(edit self, site: Site, owed: [Promise]) {
   claim @lineup.slots == old @lineup.slots and @lineup.cap == old @lineup.cap
   claim @lineup.has_none_weaker(:pressing_promise)
   claim trials_in(@attempts) == trials_in(old @attempts)
+  claim if (old self).is_recorded() { @is_recorded() }
   claim every other: Request {
     if @lineup.holders.has(other) {
       (old @lineup).holders.has(other) or outlook.is_for_a_pressing_promise(site.input, owed, other)
@@ -315,34 +416,111 @@ fn Draft.run_rotation(
   line: [Request],
   reserves: [Request],
 ) {
-  for request in line {
-    promotion = promotion_to_leave(site, owed, @lineup, request) else {
-      _ = @take_turn(request)
-      continue
-    }
+  spec input = site.input
 
-    refusal = @lineup.move_up(promotion, request)
-    @attempts.push(Attempt { request, refusal })
-    if refusal is none {
-      @offer_again(reserves.filter(other => other.target == promotion.target))
-    }
+  proved require @lineup.has_none_weaker(:open_promise) and @is_recorded()
+  proved require ladder.is_weak_last(input, line)
+    and every request in line { ladder.is_due_a_spare_slot(input, request) }
+  proved require are_reserves(reserves) and are_served_first(reserves, @lineup)
+
+  claim @rotates(old self, line + reserves) and honors(input, owed, @lineup, @attempts)
+  claim are_served_first(reserves, @lineup)
+  claim every request in line { has_had_its_turn(input, owed, @lineup, @attempts, request) }
+
+  for done, request in line {
+    invariant @rotates(old self, line[..done] + reserves)
+      and honors(input, owed, @lineup, @attempts)
+    invariant are_served_first(reserves, @lineup)
+    invariant every turn in line[..done] { has_had_its_turn(input, owed, @lineup, @attempts, turn) }
+
+    @take_rotation_turn(site, owed, request, reserves)
+  }
+}
+
+fn Draft.take_rotation_turn(
+  edit self,
+  site: Site,
+  owed: [Promise],
+  request: Request,
+  reserves: [Request],
+) {
+  spec input = site.input
+
+  proved require ladder.is_due_a_spare_slot(input, request)
+    and honors(input, owed, @lineup, @attempts)
+  proved require are_reserves(reserves) and are_served_first(reserves, @lineup)
+  proved require every other: Request {
+    if @lineup.holders.has(other) { ladder.may_go_before(input, other, request) }
+  }
+
+  claim @rotates(old self, [request] + reserves) and honors(input, owed, @lineup, @attempts)
+  claim are_served_first(reserves, @lineup)
+  claim has_had_its_turn(input, owed, @lineup, @attempts, request)
+  claim @keeps_turns_from(request, input, owed, old self)
+
+  spec start = self
+  promotion = promotion_to_leave(site, owed, @lineup, request) else {
+    _ = @take_turn(request)
+    proof growing_keeps_turns(input, owed, start, self, request, reserves)
+    return
+  }
+
+  refusal = @lineup.move_up(promotion, request)
+  @attempts.push(Attempt { request, refusal })
+  if refusal is not none {
+    proof growing_keeps_turns(input, owed, start, self, request, reserves)
+    return
+  }
+
+  spec moved = self
+  proof moving_keeps_turns(input, owed, start, moved, promotion, request)
+  @offer_again(reserves.filter(other => other.target == promotion.target))
+  proof growing_keeps_turns(input, owed, moved, self, request, reserves)
+  prove every other in reserves {
+    @lineup.yields_only_to(other, winner => winner.ground != :rotation)
+  } by {
+    left_slot_is_not_spare(input, start.lineup, moved.lineup, @lineup, promotion, request, other)
   }
 }
 
 // The promotion that this request's book holds, if it's at a lower level and keeps no promise.
 fn promotion_to_leave(site: Site, owed: [Promise], lineup: Lineup, request: Request) -> Request? {
-  held = try lineup.holders[try lineup.find_book(request.book.id)]
-  :level(own) = held.target else return none
+  proved require request.ground == :rotation
+
+  claim if result is some(held) {
+    lineup.holders.has(held) and may_leave_for(site.input, owed, held, request)
+  }
+
+  claim if result is none {
+    every held: Request {
+      if lineup.holders.has(held) { not may_leave_for(site.input, owed, held, request) }
+    }
+  }
+
   :level(wanted) = request.target else return none
-  may_leave = held.ground == :promotion
-    and site.rung(own) < site.rung(wanted)
-    and not promises.would_keep_one(owed, held, site.input.week)
-  if may_leave { held } else { none }
+  try lineup.holders.first_where(holder => {
+    holder is some(held)
+      and held.ground == :promotion
+      and held.book == request.book
+      and held.target is :level(own)
+      and site.rung(own) < site.rung(wanted)
+      and not promises.would_keep_one(owed, held, site.input.week)
+  })
 }
 
 // These have all been answered once, so a second refusal isn't recorded.
 fn Draft.offer_again(edit self, line: [Request]) {
-  for request in line {
+  proved require are_reserves(line)
+
+  claim @follows(old self, line) and @grows_from(old self)
+  claim @lineup.keeps_trials_of(old @lineup)
+  claim every request in line { @lineup.yields_only_to(request, _ => true) }
+
+  for done, request in line {
+    invariant @follows(old self, line) and @grows_from(old self)
+    invariant @lineup.keeps_trials_of(old @lineup)
+    invariant every earlier in line[..done] { @lineup.yields_only_to(earlier, _ => true) }
+
     if @lineup.admit(request) is none { @attempts.push(Attempt { request, refusal: none }) }
   }
 }
@@ -359,9 +537,10 @@ fn Draft.run_round(edit self, ground: Ground, requests: [Request]) {
     @lineup.serves_in_order(requests)
   }
 
-  claim every turn in 0..requests.size { @lineup.has_served(old @lineup, requests, turn) }
+  claim if ground != :trial { @lineup.keeps_trials_of(old @lineup) }
 
   for done, request in requests {
+    invariant @lineup.has_none_weaker(ground)
     invariant every other: Request {
       if @lineup.holders.has(other) {
         (old @lineup).holders.has(other) or requests[..done].has(other)
@@ -376,23 +555,19 @@ fn Draft.run_round(edit self, ground: Ground, requests: [Request]) {
       }
     }
 
-    // A later turn can't undo the reason that an earlier one was refused.
-    invariant every turn in 0..done { @lineup.has_served(old @lineup, requests, turn) }
-
-    spec before = @lineup
     _ = @take_turn(request)
-    prove every turn in 0..done { @lineup.has_served(old @lineup, requests, turn) } by {
-      stays_served(old @lineup, before, @lineup, request, requests, turn)
-    }
-
-    proof is_served(old @lineup, @lineup, requests, done)
   }
 }
 
 // Returns whether the book was placed.
 fn Draft.take_turn(edit self, request: Request) -> Bool {
-  claim @follows(old self, [request]) and @lineup.adds_at_most(request, old @lineup)
-  claim if (old @lineup).has_none_weaker(request.ground) { @lineup.respects(request) }
+  claim @follows(old self, [request])
+  claim if (old @lineup).has_none_weaker(request.ground) {
+    @lineup.respects(request) and @lineup.has_none_weaker(request.ground)
+  }
+
+  claim @grows_from(old self) and @lineup.yields_only_to(request, _ => true)
+  claim if request.ground != :trial { @lineup.keeps_trials_of(old @lineup) }
   claim @lineup.holders.has(request) == (result or (old @lineup).holders.has(request))
   claim trials_in(@attempts)
     == if result and request.ground == :trial {

@@ -84,10 +84,14 @@ pub fn owed_after(owed: [Promise], lineup: Lineup, week: Week) -> List<Promise> 
 }
 
 // Whether a slot for this request, in this week, keeps one of the `owed` promises.
-pub fn would_keep_one(owed: [Promise], request: Request, week: Week) -> Bool {
-  claim result == any promise in owed {
+pub spec fn keeps_one(owed: [Promise], request: Request, week: Week) -> Bool {
+  any promise in owed {
     asks_for(request, promise) and promise.first_week <= week <= promise.last_week
   }
+}
+
+pub fn would_keep_one(owed: [Promise], request: Request, week: Week) -> Bool {
+  claim result == keeps_one(owed, request, week)
 
   owed.any(p => p.book == request.book.id and request.target == :level(p.level) and p.is_open(week))
 }

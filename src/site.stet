@@ -17,6 +17,7 @@ pub type Site {
   claim @input.books.all_distinct(book => book.id)
   claim @input.promises.all_distinct(promise => promise.id)
   claim @input.features.all_distinct(feature => (feature.book, feature.week))
+  claim every feature in @input.features { feature.week < @input.week }
   claim every slot: Text {
     every week: Int {
       @closures.covers(slot, week) == is_closed(@input, slot, week)
