@@ -1,5 +1,5 @@
 // Plans a week. Books ask for slots in rounds, one round for each Ground, strongest first.
-part proofs/planner
+part rotation, proofs/planner
 
 import ./calendar
 import ./careers
@@ -49,72 +49,6 @@ spec fn trials_in(attempts: [Attempt]) -> [Request] {
 
 spec fn is_first_trial(trials: [Request], request: Request) -> Bool {
   trials.filter(trial => trial.book.author == request.book.author).first() == request
-}
-
-spec fn is_granted(attempts: [Attempt], request: Request) -> Bool {
-  attempts.has(Attempt { request, refusal: none })
-}
-
-spec fn was_promoted(attempts: [Attempt], book: Text) -> Bool {
-  any request: Request {
-    is_granted(attempts, request) and request.ground == :promotion and request.book.id == book
-  }
-}
-
-spec fn has_moved_up(lineup: Lineup, attempts: [Attempt]) -> Bool {
-  any request: Request {
-    lineup.holders.has(request)
-      and request.ground == :rotation
-      and was_promoted(attempts, request.book.id)
-  }
-}
-
-// Whether the first is a promotion that keeps no promise, and the second is its book's turn for a
-// spare slot higher up.
-spec fn may_leave_for(input: Input, owed: [Promise], held: Request, turn: Request) -> Bool {
-  held.ground == :promotion
-    and turn.ground == :rotation
-    and held.book == turn.book
-    and ladder.is_below(input, held, turn)
-    and not promises.keeps_one(owed, held, input.week)
-}
-
-// Whether the lineup has just the requests that were granted, apart from promotions that were given
-// up for a higher slot.
-spec fn honors(input: Input, owed: [Promise], lineup: Lineup, attempts: [Attempt]) -> Bool {
-  every request: Request {
-    if lineup.holders.has(request) {
-      is_granted(attempts, request)
-    } else {
-      not is_granted(attempts, request) or any holder in lineup.holders {
-        holder is some(higher) and may_leave_for(input, owed, request, higher)
-      }
-    }
-  }
-}
-
-// Whether a turn in the rotation has lost only to those that may go before it. Its own book's slot
-// is no reason if the book may leave that. One that was promoted has counted toward the cap since.
-spec fn has_had_its_turn(
-  input: Input,
-  owed: [Promise],
-  lineup: Lineup,
-  attempts: [Attempt],
-  turn: Request,
-) -> Bool {
-  (any holder in lineup.holders {
-    holder is some(own)
-      and own.book.id == turn.book.id
-      and ladder.may_go_before(input, own, turn)
-      and not may_leave_for(input, owed, own, turn)
-  })
-    or (lineup.is_at_cap(turn.book.author) and every other: Request {
-      if lineup.holders.has(other) and other.book.author == turn.book.author {
-        other.book.id != turn.book.id
-          and (ladder.may_go_before(input, other, turn) or was_promoted(attempts, other.book.id))
-      }
-    })
-    or lineup.is_full_for(turn, winner => ladder.may_go_before(input, winner, turn))
 }
 
 pub fn plan(site: Site) -> Plan {
@@ -404,125 +338,6 @@ fn Draft.run_trial_lap(edit self, line: [Request]) -> List<Request> {
   }
 
   next_lap
-}
-
-// A promoted book keeps its turn at the higher levels. The slot that it leaves is offered to the
-// `reserves`, and since the line has the top level first, the rotation can still have it if they
-// don't.
-fn Draft.run_rotation(
-  edit self,
-  site: Site,
-  owed: [Promise],
-  line: [Request],
-  reserves: [Request],
-) {
-  spec input = site.input
-
-  proved require @lineup.has_none_weaker(:open_promise) and @is_recorded()
-  proved require ladder.is_weak_last(input, line)
-    and every request in line { ladder.is_due_a_spare_slot(input, request) }
-  proved require are_reserves(reserves) and are_served_first(reserves, @lineup)
-
-  claim @rotates(old self, line + reserves) and honors(input, owed, @lineup, @attempts)
-  claim are_served_first(reserves, @lineup)
-  claim every request in line { has_had_its_turn(input, owed, @lineup, @attempts, request) }
-
-  for done, request in line {
-    invariant @rotates(old self, line[..done] + reserves)
-      and honors(input, owed, @lineup, @attempts)
-    invariant are_served_first(reserves, @lineup)
-    invariant every turn in line[..done] { has_had_its_turn(input, owed, @lineup, @attempts, turn) }
-
-    @take_rotation_turn(site, owed, request, reserves)
-  }
-}
-
-fn Draft.take_rotation_turn(
-  edit self,
-  site: Site,
-  owed: [Promise],
-  request: Request,
-  reserves: [Request],
-) {
-  spec input = site.input
-
-  proved require ladder.is_due_a_spare_slot(input, request)
-    and honors(input, owed, @lineup, @attempts)
-  proved require are_reserves(reserves) and are_served_first(reserves, @lineup)
-  proved require every other: Request {
-    if @lineup.holders.has(other) { ladder.may_go_before(input, other, request) }
-  }
-
-  claim @rotates(old self, [request] + reserves) and honors(input, owed, @lineup, @attempts)
-  claim are_served_first(reserves, @lineup)
-  claim has_had_its_turn(input, owed, @lineup, @attempts, request)
-  claim @keeps_turns_from(request, input, owed, old self)
-
-  spec start = self
-  promotion = promotion_to_leave(site, owed, @lineup, request) else {
-    _ = @take_turn(request)
-    proof growing_keeps_turns(input, owed, start, self, request, reserves)
-    return
-  }
-
-  refusal = @lineup.move_up(promotion, request)
-  @attempts.push(Attempt { request, refusal })
-  if refusal is not none {
-    proof growing_keeps_turns(input, owed, start, self, request, reserves)
-    return
-  }
-
-  spec moved = self
-  proof moving_keeps_turns(input, owed, start, moved, promotion, request)
-  @offer_again(reserves.filter(other => other.target == promotion.target))
-  proof growing_keeps_turns(input, owed, moved, self, request, reserves)
-  prove every other in reserves {
-    @lineup.yields_only_to(other, winner => winner.ground != :rotation)
-  } by {
-    left_slot_is_not_spare(input, start.lineup, moved.lineup, @lineup, promotion, request, other)
-  }
-}
-
-// The promotion that this request's book holds, if it's at a lower level and keeps no promise.
-fn promotion_to_leave(site: Site, owed: [Promise], lineup: Lineup, request: Request) -> Request? {
-  proved require request.ground == :rotation
-
-  claim if result is some(held) {
-    lineup.holders.has(held) and may_leave_for(site.input, owed, held, request)
-  }
-
-  claim if result is none {
-    every held: Request {
-      if lineup.holders.has(held) { not may_leave_for(site.input, owed, held, request) }
-    }
-  }
-
-  :level(wanted) = request.target else return none
-  try lineup.holders.first_where(holder => {
-    holder is some(held)
-      and held.ground == :promotion
-      and held.book == request.book
-      and held.target is :level(own)
-      and site.rung(own) < site.rung(wanted)
-      and not promises.would_keep_one(owed, held, site.input.week)
-  })
-}
-
-// These have all been answered once, so a second refusal isn't recorded.
-fn Draft.offer_again(edit self, line: [Request]) {
-  proved require are_reserves(line)
-
-  claim @follows(old self, line) and @grows_from(old self)
-  claim @lineup.keeps_trials_of(old @lineup)
-  claim every request in line { @lineup.yields_only_to(request, _ => true) }
-
-  for done, request in line {
-    invariant @follows(old self, line) and @grows_from(old self)
-    invariant @lineup.keeps_trials_of(old @lineup)
-    invariant every earlier in line[..done] { @lineup.yields_only_to(earlier, _ => true) }
-
-    if @lineup.admit(request) is none { @attempts.push(Attempt { request, refusal: none }) }
-  }
 }
 
 fn Draft.run_round(edit self, ground: Ground, requests: [Request]) {
