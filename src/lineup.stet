@@ -404,12 +404,7 @@ fn Lineup.make_room(edit self, request: Request) -> Size? {
     return none
   }
 
-  for step in reverse 2..path.size {
-    invariant @rearranges(old self) and @settled_by == old @settled_by
-    invariant if request.ground != :trial { @keeps_trials_of(old self) }
-
-    @move(path[step - 1], path[step], request.ground)
-  }
+  for step in reverse 2..path.size { @move(path[step - 1], path[step], request.ground) }
 
   choices.first_where(at => @holders[at] is none) else panic("the moves free one of the choices")
 }

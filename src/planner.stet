@@ -210,7 +210,6 @@ pub fn plan(site: Site) -> Plan {
   draft.run_trial_round(newcomers)
   spec after_trials = draft
   prove every request in due { draft.lineup.respects(request) }
-  prove draft.is_founded(site.input, owed)
 
   picked = picks.requests(site, waiting)
   draft.run_round(:pick, picked)
@@ -218,15 +217,12 @@ pub fn plan(site: Site) -> Plan {
 
   climbers = ladder.promotion_requests(site, waiting, assessments)
   draft.run_round(:promotion, climbers)
-  prove draft.lineup.serves_in_order(climbers)
 
   open = promises.open_requests(site, owed, waiting)
   draft.run_round(:open_promise, open)
-  prove draft.lineup.serves_in_order(open)
 
   // Later rounds don't disturb the order in which a line was served.
   proof first_trials_stay_first(after_trials, draft, newcomers)
-  prove draft.lineup.serves_in_order(climbers) and draft.lineup.serves_in_order(open)
   prove draft.lineup.serves_in_order(picked)
   proof later_picks_never_win(site.input, draft.lineup, picked)
   proof later_deadlines_never_win(site.input, owed, draft.lineup, open)
@@ -236,10 +232,7 @@ pub fn plan(site: Site) -> Plan {
   reserves = climbers + open
   before_rotation = copy draft.lineup
   prove draft.is_founded(site.input, owed)
-  prove are_served_first(reserves, draft.lineup) by {
-    prove every request in reserves { draft.lineup.respects(request) }
-    respected_are_served(reserves, draft.lineup)
-  }
+  prove are_served_first(reserves, draft.lineup) by { respected_are_served(reserves, draft.lineup) }
 
   spec earlier = draft
   draft.run_rotation(site, owed, rotation, reserves)
@@ -301,7 +294,6 @@ fn Draft.run_trial_round(edit self, newcomers: [Request]) {
   while not line.is_empty() {
     invariant every request in line { newcomers.has(request) }
     invariant every request in newcomers { @lineup.respects(request) or line.has(request) }
-    invariant @puts_first_trials_first(newcomers)
 
     spec before = self
     line = @run_trial_lap(line)

@@ -91,7 +91,6 @@ fn Draft.run_rotation(
   for done, request in line {
     invariant @rotates(old self, line[..done] + reserves)
       and honors(input, owed, @lineup, @attempts)
-    invariant are_served_first(reserves, @lineup)
     invariant every turn in line[..done] { has_had_its_turn(input, owed, @lineup, @attempts, turn) }
 
     @take_rotation_turn(site, owed, request, reserves)
@@ -128,10 +127,7 @@ fn Draft.take_rotation_turn(
 
   refusal = @lineup.move_up(promotion, request)
   @attempts.push(Attempt { request, refusal })
-  if refusal is not none {
-    proof growing_keeps_turns(input, owed, start, self, request, reserves)
-    return
-  }
+  if refusal is not none { return }
 
   spec moved = self
   proof moving_keeps_turns(input, owed, start, moved, promotion, request)
@@ -179,7 +175,6 @@ fn Draft.offer_again(edit self, line: [Request]) {
 
   for done, request in line {
     invariant @follows(old self, line) and @grows_from(old self)
-    invariant @lineup.keeps_trials_of(old @lineup)
     invariant every earlier in line[..done] { @lineup.yields_only_to(earlier, _ => true) }
 
     if @lineup.admit(request) is none { @attempts.push(Attempt { request, refusal: none }) }

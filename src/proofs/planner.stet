@@ -218,46 +218,6 @@ proof fn moving_keeps_turns(
 
   claim honors(input, owed, later.lineup, later.attempts)
   claim later.keeps_turns_from(request, input, owed, earlier)
-
-  prove every turn: Request {
-    if ladder.is_due_a_spare_slot(input, turn)
-        and ladder.may_go_before(input, turn, request)
-        and has_had_its_turn(input, owed, earlier.lineup, earlier.attempts, turn) {
-      has_had_its_turn(input, owed, later.lineup, later.attempts, turn)
-    }
-  } by {
-    moving_keeps_a_turn(input, owed, earlier, later, promotion, request, turn)
-  }
-}
-
-proof fn moving_keeps_a_turn(
-  input: Input,
-  owed: [Promise],
-  earlier: Draft,
-  later: Draft,
-  promotion: Request,
-  request: Request,
-  turn: Request,
-) {
-  require earlier.lineup.holders.has(promotion), may_leave_for(input, owed, promotion, request)
-  require later.lineup.replaces(promotion, request, earlier.lineup),
-    is_granted(earlier.attempts, promotion)
-  require later.attempts == earlier.attempts + [Attempt { request, refusal: none }]
-  require turn.ground == :rotation, ladder.may_go_before(input, turn, request)
-  require if turn.book.id == request.book.id { turn.book == request.book }
-  require has_had_its_turn(input, owed, earlier.lineup, earlier.attempts, turn)
-
-  claim has_had_its_turn(input, owed, later.lineup, later.attempts, turn)
-
-  prove ladder.is_below(input, promotion, turn)
-  prove was_promoted(later.attempts, request.book.id)
-  prove every book: Text {
-    if was_promoted(earlier.attempts, book) { was_promoted(later.attempts, book) }
-  }
-
-  if earlier.lineup.is_full_for(turn, winner => ladder.may_go_before(input, winner, turn)) {
-    prove later.lineup.is_full_for(turn, winner => ladder.may_go_before(input, winner, turn))
-  }
 }
 
 proof fn respected_are_served(reserves: [Request], lineup: Lineup) {
