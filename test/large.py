@@ -55,7 +55,7 @@ def plan(site, exit_code):
     holders = [entry["holder"] for entry in report["lineup"] if "holder" in entry]
     assert len({holder["book"] for holder in holders}) == len(holders)
     assert max(collections.Counter(holder["author"] for holder in holders).values()) <= 2
-    assert sum(len(explanation["books"]) for explanation in report["explanations"]) == book_count
+    assert sum(len(explanation["books"]) for explanation in report["explanations"]) == len(site["books"])
     return report
 
 
@@ -97,3 +97,16 @@ assert {p["id"] for p in report["missed_promises"] + report["blocked_promises"]}
     p["id"] for p in promises if p["book"] in held
 }
 assert report["unmet_picks"] == [p for p in site["picks"] if (p["book"], p["level"]) not in kept]
+
+# A site where every book has a result, and half of the slots are left by promoted books that move up.
+half = slot_count // 2
+climbers = [{"id": book["id"], "author": book["id"], "chapter_weeks": [week]} for book in books[::10]]
+report = plan({
+    "week": week, "weekly_cap": 1, "levels": levels, "books": climbers,
+    "slots": [{"id": f"{level}{n}", "level": level} for level in ["shelf", "front"] for n in range(half)],
+    "features": [{"book": book["id"], "level": "front", "week": week - 2} for book in climbers[:half]] + [
+        {"book": book["id"], "level": "new", "week": week - 1, "readers": {"reached": book_count, "kept": book_count - n}}
+        for n, book in enumerate(climbers)
+    ],
+}, 0)
+assert placed(report) == {(book["id"], "front" if n < half else "shelf") for n, book in enumerate(climbers[:2 * half])}
