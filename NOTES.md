@@ -1,7 +1,10 @@
 # Notes
 
 ## Open questions
-None.
+- Should a rest give way to save a later trial slot? Other books are brought forward for that, but
+  a rest "only gives way when it has to", so it doesn't, and the promise takes the trial slot.
+- A book can lose a turn in the rotation, and then be promoted into a slot that's left. Should it be
+  told of that turn? It isn't, and takes no number for it, like any other promoted book.
 
 ## Rules that must always hold
 1. A slot holds one book, of a genre that it takes, and no book is in two slots.
@@ -52,7 +55,6 @@ None.
 - At first the look-ahead doesn't count on a resting book until its rest is over or its promise is
   due. If that leaves a promise with no room, and no other book can be brought forward, it looks
   again with the rests aside. It ignores the rests that this week's features, or later ones, start.
-- A rest only gives way to keep a contract, and not to save a later trial slot.
 - Letters treat a closed slot as not existing that week. A held book takes no number in any line.
 - A held book's results are compared and expire as usual, and past features count whatever the
   calendar says. A book that's both held and stalled is told both.
@@ -85,8 +87,9 @@ None.
   a level where it got nothing, and isn't told of that turn.
 - The slot that it leaves is offered under the cap as it then stands, and other books may be moved
   within that level so that one can use it. A book that has any slot by then isn't offered it.
-- A book that's promoted into such a slot can move up in a turn that's still to come. Its letter,
-  and the rotation's numbers in line, leave out the turns that it had already lost there.
+- A book that's promoted into such a slot can move up in a turn that's still to come.
+- A promoted book keeps its place under the cap, so it can move up to a level where it's weak while
+  its author's other books are refused for the cap.
 - A refusal that a letter gives was true at the book's turn, even if a slot was left later.
 - A weak book still takes a spare slot that would otherwise stay empty. If it loses one because the
   slots were taken, its letter says that weak results go last, except at the lowest level.

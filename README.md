@@ -14,8 +14,9 @@ With no file it reads standard input. It exits with 1 if a promise is missed or 
 (the plan is still printed), with 2 for bad input, and with 3 if output was lost.
 
 ## How slots are given out
-Books ask for slots in seven rounds. A book that's placed may be moved to an equal slot to make room
-for another, but is never dropped.
+Books ask for slots in seven rounds. A book that's placed may be moved within its level to make room
+for another, but is never dropped. While trials are being given out, one may also be moved to a
+trial slot at another level.
 
 | Round | Who asks | In what order |
 |-|-|-|
@@ -30,8 +31,13 @@ for another, but is never dropped.
 A book's result at a level is the share of readers that its latest compared feature there kept. It's
 *strong* if it beats or ties with at least half of the other books there, and beats at least one.
 It's *weak* if it isn't strong and another book there kept a larger share. Shares are compared
-exactly. Only the first two rounds take a book that has no recent chapter, only the first takes a
-resting one, and none takes a held one.
+exactly. Only the first two rounds take a book that has no recent chapter or is resting, and none
+takes a held one.
+
+A promoted book keeps its turn in the rotation at each level above its promotion, unless that keeps
+a promise. If the turn gets it a slot, it *moves up*, and is there by rotation. The slot that it
+leaves is offered at once to the books that have none: to promotions, then to open promises, each in
+their usual order. Failing those, it's spare. A book that a promise or a pick placed stays put.
 
 ## The input
 demo/week.json is a whole example. Weeks are consecutive whole numbers, such as weeks since launch.
@@ -62,9 +68,15 @@ A book is *resting* if its latest feature, at any level, is at most `rest_weeks`
 It sits the week out, even if a slot stays empty, and a pick of it is UNMET. Its results are still
 compared and expire as usual, and its author's other books don't rest with it.
 
-The one exception is a promise on its last eligible week, which is placed even if its book is
-resting. No earlier week of a promise interrupts a rest, so resting books' promises can fall due
-together, and one may then be missed.
+Only a due or pressing promise interrupts a rest, and the letter then says so instead. Books that
+aren't resting are brought forward first, and a resting one only when the later weeks, rests aside,
+seem to have no room, even in a trial slot.
+
+If a rest is at least as long as the look-back, every result expires before its book may use it. On
+a site with two or more levels, the command then begins its messages on standard error with this,
+and plans the week as usual:
+
+    feature-slots: no book can be promoted, since rest_weeks isn't less than lookback_weeks
 
 ## The calendar
 Editors can close a slot, hold a book back, or pick a book for a level. Spans include both ends, and
@@ -123,7 +135,7 @@ Its callers stay within this project. From a module in src/:
 
 An `Input` can also be built directly. A `Plan` has the lineup of the open slots, each attempt and
 each comparison as data, and `plan.lineup.features(week)` gives the features to add to the next
-week's input.
+week's input. `ladder.is_stopped_by_rests(site)` says whether to warn of a long rest.
 
 ## What's proved
 These hold for every plan, whatever the policy, the ladder and the calendar. "Slot" means one that
@@ -134,7 +146,12 @@ isn't closed. A book is *available* if it has a recent chapter, and isn't held o
 - A slot holds at most one book, of a genre that it takes, and no book is in two slots.
 - No author has more slots than the cap.
 - A book only rests in the `rest_weeks` weeks after one of its own features, so with no rest set,
-  none does. In those weeks it has no slot, except for a due promise.
+  none does. In those weeks it has no slot, except for a due or pressing promise.
+- No book loses a slot that it was given, except by moving up from a promotion that keeps no promise
+  to a higher level. What it was given goes by the plan's own record of turns.
+- No round after the trials changes the level of a trial.
+- When the library says that rests stop the ladder, no book is due a promotion. That it always says
+  so, and that the command prints it, is only tested.
 
 **Promises and picks**
 - A promise is owed until a feature keeps it. Past features are taken in order of week, and each
@@ -171,26 +188,32 @@ a rung without a promise, a trial or a pick.
 
 A week is *crowded* for a promise if too many owed promises are open in it, counting that one: two
 or more for its book, more than the cap for its author, or more at its level than there are ordinary
-slots that suit it (or trial slots, if no ordinary one does). Books that are held in that week, and
-slots that are closed in it, don't count. That's a loose limit, since one rival can crowd many
-weeks. That the promises which need it are brought forward is only tested.
+slots that suit it (or trial slots, if no ordinary one does). For a resting book, both kinds of slot
+count. Books that are held in that week, and slots that are closed in it, don't. That's a loose
+limit, since one rival can crowd many weeks. That the promises which need it are brought forward,
+and resting books last, is only tested.
 
 **Who goes first**
 - A book with any of those grounds, other than a pressing promise, is never left out for a later
-  round. If its round ends without a slot for it, then its author's cap was used up, or every slot
-  that suits it was taken.
+  round, except from a slot that a book leaves by moving up. If its round ends without a slot for
+  it, then its author's cap was used up, or every slot that suits it was taken.
 - While an author has no trial, nobody's second trial has a slot that suits one of their waiting
   newcomers. "Second" goes by the plan's own record of turns.
 - A pick never loses a slot to one that's listed later.
-- A promotion never loses a slot to one whose book beat fewer books one level down.
-- An open promise never loses a slot to one with a later deadline.
+- In their own round, a promotion never loses a slot to one whose book beat fewer books one level
+  down, nor an open promise to one with a later deadline.
+- A slot that's left by a book that moves up is never empty, or given by rotation, while it suits a
+  promotion or an open promise. Which of those gets it is only tested.
 - Above the lowest level, a book with a weak result there never takes a spare slot from one that
   isn't weak there, and was recently featured at least as high.
 
 The last five protect an available book that has no slot when its round ends, and whose author is
-still under the cap. They don't stop a book that has a slot from losing a better one: a newcomer's
-trial can be at a lower level than it was promised. And which of an author's books get the places
-under their cap in one round is only tested, apart from the rule on weak results.
+still under the cap. For a slot that's left, that's at the end of the rotation. The last also
+protects a promoted book that may move up, and no slot that such a book could move up to stays
+empty. Otherwise they don't stop a book that has a slot from losing a better one: a newcomer's trial
+can be at a lower level than it was promised. And which of an author's books get the places under
+their cap in one round is only tested, apart from the rule on weak results. There a book that moves
+up has had its place since its promotion.
 
 **Where the proofs stop.** They start from a `Site`, after the input has been read. The `Report` is
 proved to have the plan's lineup, with every other slot marked as closed, and to list each promise
@@ -207,17 +230,18 @@ or results, and each without a calendar and with one:
 - By trying every schedule: that the promises which could have run now, but were left to wait, all
   have room later, and in ordinary slots if they could have had one now. And where genres, holds,
   rests, the cap and repeated books don't come into it, that no promise is pressing if all could
-  wait.
+  wait. With rests but none of the others, that none is interrupted by a pressing promise if
+  bringing other books forward would do.
 - Over whole seasons with three promises, no rests, and no calendar or one that takes a whole week
   off: that all are kept if any schedule could keep them, and that no newcomer loses a trial to one
   if the ordinary slots could keep them all. With any calendar: that two are kept if any schedule
-  could. With rests that have begun and no calendar: that three different books' promises are kept
-  if any schedule that respects the rests could.
+  could. With a rest set: that three promises are kept if any schedule could, rests aside, or two
+  with any calendar.
 - That picks make no difference to which promises are placed as due or pressing.
 - Against a plain model of the week (src/model.tests): exactly which promises are pressing, the
-  whole order of the trials and of the rotation, how ties in a line are broken, and that books are
-  moved whenever that makes room, so that a promise keeps a newcomer out of a trial slot only if it
-  has nowhere else to go that week.
+  whole order of the trials and of the rotation, who gets a slot that's left, how ties in a line are
+  broken, and that books are moved whenever they may be to make room, so that a promise keeps a
+  newcomer out of a trial slot only if it has nowhere else to go that week.
 - That a promise which has its slot isn't reported as missed or blocked, that one of this week's
   slots keeps only one promise, and that lapsed ones are reported.
 - That each sentence of an explanation is true, that none is left out, and that none names another
@@ -229,9 +253,10 @@ examples. Each move of a book between slots is checked at run time.
 The look-ahead is a quick estimate, which supposes that later weeks have the site's slots, apart
 from those that are closed, and ignores picks. When as few as four promises compete for the same
 slots, books or caps, or rarely three with a calendar, it can miss one that a perfect schedule would
-have kept. It only knows of rests that have already begun, so with a rest set, that can happen to
-just two. The miss is only reported in that promise's last eligible week. It can also bring a
-promise forward, or give it a trial slot, when a perfect schedule wouldn't have.
+have kept. The miss is only reported in that promise's last eligible week. It can also bring a
+promise forward, give it a trial slot or interrupt a rest, when a perfect schedule wouldn't have.
 
 A site of 100,000 books, 200 slots and ten years of history takes about a second, with or without a
-calendar or rests that last a billion weeks (test/large.py).
+calendar or rests that last a billion weeks (test/large.py). Each book that moves up costs another
+pass over those in line for the level that it leaves, so 500 of them, with 10,000 in line and 1,000
+slots, take about 14 seconds.

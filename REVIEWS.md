@@ -1,4 +1,5 @@
 # Reviews
+Both bugs below have since been fixed, and gaps 1, 4, 8 and 9 settled. The other gaps stand.
 
 ## 2027-01-09, of 41bc22b
 One small bug, which needs trial slots at two levels.

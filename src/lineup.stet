@@ -1,6 +1,7 @@
 // One week's slots, and the books that hold them. Books are admitted one at a time, so the order of
 // admission is the order of priority. An admitted book may be moved to make room for a later one,
 // but it's never dropped. Only a trial can be moved to another level, and only for another trial.
+// A promoted book may also give up its slot for another.
 part proofs/lineup
 
 import graph
