@@ -1,11 +1,5 @@
 # Notes
 
-## Open questions
-- Should a rest give way to save a later trial slot? Other books are brought forward for that, but
-  a rest "only gives way when it has to", so it doesn't, and the promise takes the trial slot.
-- A book can lose a turn in the rotation, and then be promoted into a slot that's left. Should it be
-  told of that turn? It isn't, and takes no number for it, like any other promoted book.
-
 ## Rules that must always hold
 1. A slot holds one book, of a genre that it takes, and no book is in two slots.
 2. No author has more slots in a week than the cap.
@@ -62,6 +56,8 @@
   and takes no number in any line. Its results are compared and expire as usual.
 - The warning that a rest stops the ladder goes by the policy and the number of levels alone. It's
   printed even if `--author` then names nobody, since the input itself wasn't refused.
+- A rest doesn't give way just to save a later trial slot, though other books are brought forward
+  for that.
 - A rest doesn't block a promise's weeks, so it never makes one due early or BLOCKED.
 - A resting book's letter begins by saying so, after any hold. If a promise places it, it's told
   instead that its rest is interrupted, and the remainder is as for a book that isn't resting. That
@@ -85,6 +81,8 @@
 - A strong result earns one feature higher up, and expires with the look-back. Nobody is demoted.
 - A book that moves up keeps the number that it took in line for its promotion. It takes none at
   a level where it got nothing, and isn't told of that turn.
+- A book that loses a turn in the rotation, and is then promoted into a slot that was left, isn't
+  told of that turn and takes no number for it.
 - The slot that it leaves is offered under the cap as it then stands, and other books may be moved
   within that level so that one can use it. A book that has any slot by then isn't offered it.
 - A book that's promoted into such a slot can move up in a turn that's still to come.
