@@ -1,5 +1,5 @@
 // Plans a week. Books ask for slots in rounds, one round for each Ground, strongest first.
-part rotation, proofs/planner
+part rotation, proofs/planner, proofs/rotation
 
 import ./calendar
 import ./careers

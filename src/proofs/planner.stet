@@ -132,127 +132,3 @@ spec fn Draft.grows_from(self, earlier: Draft) -> Bool {
         or (@lineup.holders.has(request) and not earlier.lineup.holders.has(request)))
   }
 }
-
-// Whether it has added nobody from outside this line, and undone nothing of the rounds up to the
-// picks, or of any round unless a book has moved up.
-spec fn Draft.rotates(self, earlier: Draft, line: [Request]) -> Bool {
-  @lineup.slots == earlier.lineup.slots
-    and @lineup.cap == earlier.lineup.cap
-    and @keeps(earlier, :pick)
-    and @lineup.keeps_trials_of(earlier.lineup)
-    and (every other: Request {
-      if @lineup.holders.has(other) { earlier.lineup.holders.has(other) or line.has(other) }
-    })
-    and (every other: Request {
-      if other.ground == :rotation and earlier.lineup.holders.has(other) {
-        @lineup.holders.has(other)
-      }
-    })
-    and (every other: Request {
-      if is_granted(earlier.attempts, other) { is_granted(@attempts, other) }
-    })
-    and (@lineup.builds_on(earlier.lineup, :rotation) or has_moved_up(@lineup, @attempts))
-}
-
-spec fn are_reserves(line: [Request]) -> Bool {
-  every request in line {
-    request.ground is :promotion | :open_promise and request.target is :level(_)
-  }
-}
-
-spec fn are_served_first(reserves: [Request], lineup: Lineup) -> Bool {
-  every request in reserves {
-    lineup.yields_only_to(request, winner => winner.ground != :rotation)
-  }
-}
-
-// Whether the turns that had been had, at this request's level or above, still have.
-spec fn Draft.keeps_turns_from(
-  self,
-  request: Request,
-  input: Input,
-  owed: [Promise],
-  earlier: Draft,
-) -> Bool {
-  every turn: Request {
-    if ladder.is_due_a_spare_slot(input, turn)
-        and ladder.may_go_before(input, turn, request)
-        and has_had_its_turn(input, owed, earlier.lineup, earlier.attempts, turn) {
-      has_had_its_turn(input, owed, @lineup, @attempts, turn)
-    }
-  }
-}
-
-proof fn growing_keeps_turns(
-  input: Input,
-  owed: [Promise],
-  earlier: Draft,
-  later: Draft,
-  request: Request,
-  reserves: [Request],
-) {
-  require later.grows_from(earlier), honors(input, owed, earlier.lineup, earlier.attempts)
-
-  claim honors(input, owed, later.lineup, later.attempts)
-  claim later.keeps_turns_from(request, input, owed, earlier)
-  claim every other in reserves {
-    if earlier.lineup.yields_only_to(other, winner => winner.ground != :rotation) {
-      later.lineup.yields_only_to(other, winner => winner.ground != :rotation)
-    }
-  }
-}
-
-proof fn moving_keeps_turns(
-  input: Input,
-  owed: [Promise],
-  earlier: Draft,
-  later: Draft,
-  promotion: Request,
-  request: Request,
-) {
-  require input.books.all_distinct(book => book.id), input.books.has(request.book)
-  require honors(input, owed, earlier.lineup, earlier.attempts)
-  require earlier.lineup.holders.has(promotion), may_leave_for(input, owed, promotion, request)
-  require later.lineup.replaces(promotion, request, earlier.lineup)
-  require later.attempts == earlier.attempts + [Attempt { request, refusal: none }]
-
-  claim honors(input, owed, later.lineup, later.attempts)
-  claim later.keeps_turns_from(request, input, owed, earlier)
-}
-
-proof fn respected_are_served(reserves: [Request], lineup: Lineup) {
-  require are_reserves(reserves), every request in reserves { lineup.respects(request) }
-
-  claim are_served_first(reserves, lineup)
-}
-
-proof fn a_turn_is_respected(input: Input, owed: [Promise], draft: Draft, turn: Request) {
-  require turn.ground == :rotation,
-    has_had_its_turn(input, owed, draft.lineup, draft.attempts, turn)
-
-  claim draft.lineup.respects(turn)
-}
-
-// The rotation hasn't reached the level that was left, so it has no slot there.
-proof fn left_slot_is_not_spare(
-  input: Input,
-  start: Lineup,
-  moved: Lineup,
-  offered: Lineup,
-  promotion: Request,
-  request: Request,
-  reserve: Request,
-) {
-  require start.holders.has(promotion),
-    promotion.book == request.book,
-    ladder.is_below(input, promotion, request)
-  require moved.replaces(promotion, request, start), offered.extends(moved)
-  require reserve.target is :level(_),
-    start.yields_only_to(reserve, winner => winner.ground != :rotation)
-  require if reserve.target == promotion.target { offered.yields_only_to(reserve, _ => true) }
-  require every other: Request {
-    if offered.holders.has(other) { ladder.may_go_before(input, other, request) }
-  }
-
-  claim offered.yields_only_to(reserve, winner => winner.ground != :rotation)
-}
