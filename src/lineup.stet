@@ -17,6 +17,8 @@ pub type Ground =
   | open_promise
   | rotation
 
+pub const weakest_ground = Ground.rotation
+
 // The slots that it's asking for. All the slots of a level count as equally good.
 pub type Target = level(Text) | trial_slot
 
@@ -149,31 +151,6 @@ pub spec fn Lineup.serves_in_order(self, line: [Request]) -> Bool {
   }
 }
 
-// Whether the requests that an earlier lineup respected still are, and have lost to nobody new.
-// Only those on this ground or a stronger one count.
-pub spec fn Lineup.builds_on(self, earlier: Lineup, ground: Ground) -> Bool {
-  every loser: Request {
-    if Int(loser.ground) <= Int(ground) and earlier.respects(loser) {
-      @respects(loser) and every winner: Request {
-        if @prefers(winner, loser) { earlier.prefers(winner, loser) }
-      }
-    }
-  }
-}
-
-spec fn Lineup.holds_at(self, request: Request, level: Text) -> Bool {
-  any at, slot in @slots { @holders[at] == request and slot.level == level }
-}
-
-// Whether each trial in an earlier lineup is still at the level that it had there.
-pub spec fn Lineup.keeps_trials_of(self, earlier: Lineup) -> Bool {
-  every trial: Request {
-    every level: Text {
-      if trial.ground == :trial and earlier.holds_at(trial, level) { @holds_at(trial, level) }
-    }
-  }
-}
-
 pub spec fn Lineup.book_slots(self, id: Text, ground: Ground) -> Int {
   @holders.count(holder => is_as_strong(holder, ground) and holder is some(r) and r.book.id == id)
 }
@@ -184,8 +161,11 @@ pub spec fn Lineup.author_slots(self, author: Text, ground: Ground) -> Int {
   )
 }
 
-// Whether this lineup has the same books as an earlier one, with none moved out of a settled slot.
-spec fn Lineup.rearranges(self, earlier: Lineup) -> Bool {
+// A claim compares a lineup with an earlier one in two ways. Each `only_` function says which kind
+// of change was made, and each `keeps_` function says what came through it unharmed.
+
+// Whether the same books have slots, with none moved out of a settled one.
+spec fn Lineup.only_reorders(self, earlier: Lineup) -> Bool {
   @slots == earlier.slots
     and @cap == earlier.cap
     and is_permutation(@holders, earlier.holders)
@@ -196,8 +176,8 @@ spec fn Lineup.rearranges(self, earlier: Lineup) -> Bool {
     }
 }
 
-// Whether this lineup has only added to an earlier one, and nothing for an author at the cap.
-pub spec fn Lineup.extends(self, earlier: Lineup) -> Bool {
+// Whether no book has lost its slot or left a settled one, and no author at the cap has gained one.
+pub spec fn Lineup.only_adds_to(self, earlier: Lineup) -> Bool {
   @slots == earlier.slots
     and @cap == earlier.cap
     and (every at in 0..@slots.size {
@@ -217,9 +197,9 @@ pub spec fn Lineup.extends(self, earlier: Lineup) -> Bool {
     }
 }
 
-// Whether this is an earlier lineup with one request in place of another, and its settled slots
-// untouched except at the level that was left.
-pub spec fn Lineup.replaces(self, left: Request, request: Request, earlier: Lineup) -> Bool {
+// Whether `request` has a slot in place of `left`, and the settled slots are untouched except at
+// the level that was left.
+pub spec fn Lineup.only_moves_up(self, earlier: Lineup, left: Request, request: Request) -> Bool {
   @slots == earlier.slots
     and @cap == earlier.cap
     and (every other: Request {
@@ -231,6 +211,35 @@ pub spec fn Lineup.replaces(self, left: Request, request: Request, earlier: Line
         @settled_by[at] is not none and @holders[at] == earlier.holders[at]
       }
     }
+}
+
+// Whether the requests that were respected still are, and have lost to nobody new.
+pub spec fn Lineup.keeps_priorities_of(self, earlier: Lineup) -> Bool {
+  @keeps_priorities_down_to(weakest_ground, earlier)
+}
+
+// Whether that's so for the requests on this ground or a stronger one.
+pub spec fn Lineup.keeps_priorities_down_to(self, ground: Ground, earlier: Lineup) -> Bool {
+  every loser: Request {
+    if Int(loser.ground) <= Int(ground) and earlier.respects(loser) {
+      @respects(loser) and every winner: Request {
+        if @prefers(winner, loser) { earlier.prefers(winner, loser) }
+      }
+    }
+  }
+}
+
+// Whether each trial is still at the level that it had.
+pub spec fn Lineup.keeps_trials_of(self, earlier: Lineup) -> Bool {
+  every trial: Request {
+    every level: Text {
+      if trial.ground == :trial and earlier.holds_at(trial, level) { @holds_at(trial, level) }
+    }
+  }
+}
+
+spec fn Lineup.holds_at(self, request: Request, level: Text) -> Bool {
+  any at, slot in @slots { @holders[at] == request and slot.level == level }
 }
 
 // The position of the slot that this book holds.
@@ -283,12 +292,9 @@ pub fn Lineup.admit(edit self, request: Request) -> Refusal? {
 
   // A request that comes in its turn is respected, whatever is admitted afterward.
   claim if (old self).has_none_weaker(request.ground) { @respects(request) }
-  claim every other: Request {
-    if (old self).respects(other) { @respects(other) }
-  }
+  claim @keeps_priorities_of(old self)
 
-  claim @builds_on(old self, :rotation)
-  claim @extends(old self) and @yields_only_to(request, _ => true)
+  claim @only_adds_to(old self) and @yields_only_to(request, _ => true)
   claim every ground: Ground {
     if (old self).has_none_weaker(ground) and Int(request.ground) <= Int(ground) {
       @has_none_weaker(ground)
@@ -320,15 +326,15 @@ pub fn Lineup.move_up(edit self, promotion: Request, request: Request) -> Refusa
 
   // Nobody else loses a place or gains one, and the book only gives up its own for the new one.
   claim if result is none {
-    @replaces(promotion, request, old self)
+    @only_moves_up(old self, promotion, request)
   } else {
     is_permutation(@holders, old @holders)
-      and @extends(old self)
-      and @builds_on(old self, :rotation)
+      and @only_adds_to(old self)
+      and @keeps_priorities_of(old self)
       and @is_full_for(request, _ => true)
   }
 
-  claim @builds_on(old self, :pick) and @keeps_trials_of(old self)
+  claim @keeps_priorities_down_to(:pick, old self) and @keeps_trials_of(old self)
 
   if not @slots.any(slot => request.fits(slot)) { return :no_such_slot }
   to = @make_room(request) else return :slots_taken
@@ -361,7 +367,7 @@ pub fn Lineup.could_admit(self, request: Request) -> Bool {
 // Returns an empty slot that the request fits, after moving as few other books as possible. If
 // there can't be one, it settles the slots that it tried.
 fn Lineup.make_room(edit self, request: Request) -> Size? {
-  claim @rearranges(old self)
+  claim @only_reorders(old self)
   claim if request.ground != :trial { @keeps_trials_of(old self) }
   claim every at, search in @settled_by {
     search == (old @settled_by)[at] or search == request.ground
@@ -431,7 +437,7 @@ fn Lineup.may_move(self, from: Int, to: Int, ground: Ground) -> Bool {
 }
 
 fn Lineup.move(edit self, from: Int, to: Int, ground: Ground) {
-  claim @rearranges(old self) and @settled_by == old @settled_by
+  claim @only_reorders(old self) and @settled_by == old @settled_by
   claim if ground != :trial { @keeps_trials_of(old self) }
 
   is_legal = @holders[from] is some(holder)

@@ -139,7 +139,7 @@ pub fn plan(site: Site) -> Plan {
     if result.before_rotation.holders.has(request) { is_granted(result.attempts, request) }
   }
 
-  claim result.lineup.builds_on(result.before_rotation, :rotation)
+  claim result.lineup.keeps_priorities_of(result.before_rotation)
     or has_moved_up(result.lineup, result.attempts)
 
   // No author's second trial has a slot that another author's first could have had.

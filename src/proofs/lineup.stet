@@ -13,7 +13,7 @@ proof fn exchanging(before: Lineup, after: Lineup, left: Request, request: Reque
 
   claim not after.holders.has(left) and after.holders.has(request)
   claim every author: Text { after.is_at_cap(author) == before.is_at_cap(author) }
-  claim after.builds_on(before, :pick)
+  claim after.keeps_priorities_down_to(:pick, before)
 
   has_one_slot(before, left.book.id)
   same_counts(before, after, left, request, left.book.id, :promotion)

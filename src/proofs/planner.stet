@@ -65,7 +65,7 @@ spec fn Draft.puts_first_trials_first(self, newcomers: [Request]) -> Bool {
 
 // Whether this draft has undone nothing of an earlier one, on this ground or a stronger one.
 spec fn Draft.keeps(self, earlier: Draft, ground: Ground) -> Bool {
-  @lineup.builds_on(earlier.lineup, ground)
+  @lineup.keeps_priorities_down_to(ground, earlier.lineup)
     and trials_in(earlier.attempts).is_prefix_of(trials_in(@attempts))
     and every other: Request {
       if Int(other.ground) <= Int(ground) and earlier.lineup.holders.has(other) {
@@ -126,7 +126,7 @@ proof fn first_trials_stay_first(earlier: Draft, later: Draft, newcomers: [Reque
 
 // Whether this draft has only added to an earlier one, and recorded what it added.
 spec fn Draft.grows_from(self, earlier: Draft) -> Bool {
-  @lineup.extends(earlier.lineup) and every request: Request {
+  @lineup.only_adds_to(earlier.lineup) and every request: Request {
     is_granted(@attempts, request)
       == (is_granted(earlier.attempts, request)
         or (@lineup.holders.has(request) and not earlier.lineup.holders.has(request)))

@@ -18,7 +18,7 @@ spec fn Draft.rotates(self, earlier: Draft, line: [Request]) -> Bool {
     and (every other: Request {
       if is_granted(earlier.attempts, other) { is_granted(@attempts, other) }
     })
-    and (@lineup.builds_on(earlier.lineup, :rotation) or has_moved_up(@lineup, @attempts))
+    and (@lineup.keeps_priorities_of(earlier.lineup) or has_moved_up(@lineup, @attempts))
 }
 
 spec fn are_reserves(line: [Request]) -> Bool {
@@ -80,7 +80,7 @@ proof fn moving_keeps_turns(
   require input.books.all_distinct(book => book.id), input.books.has(request.book)
   require honors(input, owed, earlier.lineup, earlier.attempts)
   require earlier.lineup.holders.has(promotion), may_leave_for(input, owed, promotion, request)
-  require later.lineup.replaces(promotion, request, earlier.lineup)
+  require later.lineup.only_moves_up(earlier.lineup, promotion, request)
   require later.attempts == earlier.attempts + [Attempt { request, refusal: none }]
 
   claim honors(input, owed, later.lineup, later.attempts)
@@ -113,7 +113,7 @@ proof fn left_slot_is_not_spare(
   require start.holders.has(promotion),
     promotion.book == request.book,
     ladder.is_below(input, promotion, request)
-  require moved.replaces(promotion, request, start), offered.extends(moved)
+  require moved.only_moves_up(start, promotion, request), offered.only_adds_to(moved)
   require reserve.target is :level(_),
     start.yields_only_to(reserve, winner => winner.ground != :rotation)
   require if reserve.target == promotion.target { offered.yields_only_to(reserve, _ => true) }
