@@ -119,19 +119,31 @@ pub spec fn Lineup.is_at_cap(self, author: Text) -> Bool {
   @holders.count(holder => holder is some(r) and r.book.author == author) >= @cap
 }
 
-// Whether every slot that a request fits is settled, and held by one that's `allowed` to have it.
-pub spec fn Lineup.is_full_for(self, request: Request, allowed: fn(Request) -> Bool) -> Bool {
+// Whether every slot that a request fits is settled, so that no moves could free one for it.
+pub spec fn Lineup.is_full_for(self, request: Request) -> Bool {
   every at, slot in @slots {
-    if request.fits(slot) {
-      @settled_by[at] is not none and @holders[at] is some(r) and allowed(r)
-    }
+    if request.fits(slot) { @settled_by[at] is not none }
   }
 }
 
-// Whether a request's book has a slot, or its author is at the cap, or it has lost only to those
-// that are `allowed` to go before it.
-pub spec fn Lineup.yields_only_to(self, request: Request, allowed: fn(Request) -> Bool) -> Bool {
-  @has_book(request.book.id) or @is_at_cap(request.book.author) or @is_full_for(request, allowed)
+// Whether a request's book has a slot, or its author is at the cap, or the lineup is full for it.
+pub spec fn Lineup.has_no_room_for(self, request: Request) -> Bool {
+  @has_book(request.book.id) or @is_at_cap(request.book.author) or @is_full_for(request)
+}
+
+// Whether the lineup is full for a request, and only those that are `allowed` have filled it.
+pub spec fn Lineup.is_filled_by(self, request: Request, allowed: fn(Request) -> Bool) -> Bool {
+  @is_full_for(request) and every at, slot in @slots {
+    if request.fits(slot) { @holders[at] is some(r) and allowed(r) }
+  }
+}
+
+// Whether a request's book has a slot, or its author is at the cap, or earlier rounds than the
+// rotation have filled every slot that it fits.
+pub spec fn Lineup.puts_before_rotation(self, request: Request) -> Bool {
+  @has_book(request.book.id)
+    or @is_at_cap(request.book.author)
+    or @is_filled_by(request, winner => winner.ground != :rotation)
 }
 
 // Whether the winner holds a slot that the loser fits, though neither the loser's book nor its
@@ -294,7 +306,7 @@ pub fn Lineup.admit(edit self, request: Request) -> Refusal? {
   claim if (old self).has_none_weaker(request.ground) { @respects(request) }
   claim @keeps_priorities_of(old self)
 
-  claim @only_adds_to(old self) and @yields_only_to(request, _ => true)
+  claim @only_adds_to(old self) and @has_no_room_for(request)
   claim every ground: Ground {
     if (old self).has_none_weaker(ground) and Int(request.ground) <= Int(ground) {
       @has_none_weaker(ground)
@@ -331,7 +343,7 @@ pub fn Lineup.move_up(edit self, promotion: Request, request: Request) -> Refusa
     is_permutation(@holders, old @holders)
       and @only_adds_to(old self)
       and @keeps_priorities_of(old self)
-      and @is_full_for(request, _ => true)
+      and @is_full_for(request)
   }
 
   claim @keeps_priorities_down_to(:pick, old self) and @keeps_trials_of(old self)
@@ -377,11 +389,7 @@ fn Lineup.make_room(edit self, request: Request) -> Size? {
     at < @slots.size and @holders[at] is none and request.fits(@slots[at])
   }
 
-  claim if result is none {
-    every at, slot in @slots {
-      if request.fits(slot) { @settled_by[at] is not none }
-    }
-  }
+  claim if result is none { @is_full_for(request) }
 
   choices = @choices(request)
   if choices.is_empty() { return none }

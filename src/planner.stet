@@ -126,8 +126,8 @@ pub fn plan(site: Site) -> Plan {
     if is_founded(site.input, promises.owed(site), request) {
       match request.ground {
         :pressing_promise => true
-        :promotion | :open_promise => result.before_rotation.respects(request)
-          and result.lineup.yields_only_to(request, winner => winner.ground != :rotation)
+        :promotion | :open_promise =>
+          result.before_rotation.respects(request) and result.lineup.puts_before_rotation(request)
         :due_promise | :trial | :pick | :rotation => result.lineup.respects(request)
       }
     }
@@ -373,7 +373,7 @@ fn Draft.take_turn(edit self, request: Request) -> Bool {
     @lineup.respects(request) and @lineup.has_none_weaker(request.ground)
   }
 
-  claim @grows_from(old self) and @lineup.yields_only_to(request, _ => true)
+  claim @grows_from(old self) and @lineup.has_no_room_for(request)
   claim if request.ground != :trial { @lineup.keeps_trials_of(old @lineup) }
   claim @lineup.holders.has(request) == (result or (old @lineup).holders.has(request))
   claim trials_in(@attempts)

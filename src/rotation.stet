@@ -64,7 +64,7 @@ spec fn has_had_its_turn(
           and (ladder.may_go_before(input, other, turn) or was_promoted(attempts, other.book.id))
       }
     })
-    or lineup.is_full_for(turn, winner => ladder.may_go_before(input, winner, turn))
+    or lineup.is_filled_by(turn, winner => ladder.may_go_before(input, winner, turn))
 }
 
 // A promoted book keeps its turn at the higher levels. The slot that it leaves is offered to the
@@ -133,9 +133,7 @@ fn Draft.take_rotation_turn(
   proof moving_keeps_turns(input, owed, start, moved, promotion, request)
   @offer_again(reserves.filter(other => other.target == promotion.target))
   proof growing_keeps_turns(input, owed, moved, self, request, reserves)
-  prove every other in reserves {
-    @lineup.yields_only_to(other, winner => winner.ground != :rotation)
-  } by {
+  prove every other in reserves { @lineup.puts_before_rotation(other) } by {
     left_slot_is_not_spare(input, start.lineup, moved.lineup, @lineup, promotion, request, other)
   }
 }
@@ -171,11 +169,11 @@ fn Draft.offer_again(edit self, line: [Request]) {
 
   claim @follows(old self, line) and @grows_from(old self)
   claim @lineup.keeps_trials_of(old @lineup)
-  claim every request in line { @lineup.yields_only_to(request, _ => true) }
+  claim every request in line { @lineup.has_no_room_for(request) }
 
   for done, request in line {
     invariant @follows(old self, line) and @grows_from(old self)
-    invariant every earlier in line[..done] { @lineup.yields_only_to(earlier, _ => true) }
+    invariant every earlier in line[..done] { @lineup.has_no_room_for(earlier) }
 
     if @lineup.admit(request) is none { @attempts.push(Attempt { request, refusal: none }) }
   }

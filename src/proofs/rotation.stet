@@ -28,9 +28,7 @@ spec fn are_reserves(line: [Request]) -> Bool {
 }
 
 spec fn are_served_first(reserves: [Request], lineup: Lineup) -> Bool {
-  every request in reserves {
-    lineup.yields_only_to(request, winner => winner.ground != :rotation)
-  }
+  every request in reserves { lineup.puts_before_rotation(request) }
 }
 
 // Whether the turns that had been had, at this request's level or above, still have.
@@ -63,9 +61,7 @@ proof fn growing_keeps_turns(
   claim honors(input, owed, later.lineup, later.attempts)
   claim later.keeps_turns_from(request, input, owed, earlier)
   claim every other in reserves {
-    if earlier.lineup.yields_only_to(other, winner => winner.ground != :rotation) {
-      later.lineup.yields_only_to(other, winner => winner.ground != :rotation)
-    }
+    if earlier.lineup.puts_before_rotation(other) { later.lineup.puts_before_rotation(other) }
   }
 }
 
@@ -114,12 +110,11 @@ proof fn left_slot_is_not_spare(
     promotion.book == request.book,
     ladder.is_below(input, promotion, request)
   require moved.only_moves_up(start, promotion, request), offered.only_adds_to(moved)
-  require reserve.target is :level(_),
-    start.yields_only_to(reserve, winner => winner.ground != :rotation)
-  require if reserve.target == promotion.target { offered.yields_only_to(reserve, _ => true) }
+  require reserve.target is :level(_), start.puts_before_rotation(reserve)
+  require if reserve.target == promotion.target { offered.has_no_room_for(reserve) }
   require every other: Request {
     if offered.holders.has(other) { ladder.may_go_before(input, other, request) }
   }
 
-  claim offered.yields_only_to(reserve, winner => winner.ground != :rotation)
+  claim offered.puts_before_rotation(reserve)
 }
