@@ -6,7 +6,7 @@ import ./careers
 import ./contest
 import ./input { Input, Promise }
 import ./ladder
-import ./lineup { Ground, Lineup, Refusal, Request, is_ahead }
+import ./lineup { Ground, Lineup, Refusal, Request, is_ahead, weakest_ground }
 import ./outlook
 import ./picks
 import ./promises
@@ -286,7 +286,7 @@ fn Draft.run_trial_round(edit self, newcomers: [Request]) {
   proved require @has_no_trials()
   proved require every request in newcomers { request.ground == :trial }
 
-  claim @follows(old self, newcomers) and @lineup.has_none_weaker(:trial)
+  claim @only_adds_to(old self, newcomers) and @lineup.has_none_weaker(:trial)
   claim every request in newcomers { @lineup.respects(request) }
   claim @puts_first_trials_first(newcomers)
 
@@ -306,14 +306,14 @@ fn Draft.run_trial_lap(edit self, line: [Request]) -> List<Request> {
   proved require @lineup.has_none_weaker(:trial)
   proved require every request in line { request.ground == :trial }
 
-  claim @follows(old self, line) and @lineup.has_none_weaker(:trial)
+  claim @only_adds_to(old self, line) and @lineup.has_none_weaker(:trial)
   claim every request in line { @lineup.respects(request) or result.has(request) }
   claim every request in result { line.has(request) and @lineup.has_trial(request.book.author) }
   claim if (old self).has_no_trials() { @has_only_first_trials() }
 
   var served = Set<Text>(), next_lap = List<Request>()
   for done, request in line {
-    invariant @follows(old self, line) and @lineup.has_none_weaker(:trial)
+    invariant @only_adds_to(old self, line) and @lineup.has_none_weaker(:trial)
     invariant every earlier in line[..done] { @lineup.respects(earlier) or next_lap.has(earlier) }
     invariant every author in served { @lineup.has_trial(author) }
     invariant every later in next_lap { line.has(later) and served.has(later.book.author) }
@@ -337,7 +337,7 @@ fn Draft.run_round(edit self, ground: Ground, requests: [Request]) {
   proved require @lineup.has_none_weaker(ground)
   proved require every request in requests { request.ground == ground }
 
-  claim @follows(old self, requests) and @lineup.has_none_weaker(ground)
+  claim @only_adds_to(old self, requests) and @lineup.has_none_weaker(ground)
   claim every request in requests { @lineup.respects(request) }
   claim if ground != :trial { trials_in(@attempts) == trials_in(old @attempts) }
   claim if every holder in old @lineup.holders { holder?.ground != ground } {
@@ -368,12 +368,12 @@ fn Draft.run_round(edit self, ground: Ground, requests: [Request]) {
 
 // Returns whether the book was placed.
 fn Draft.take_turn(edit self, request: Request) -> Bool {
-  claim @follows(old self, [request])
+  claim @only_adds_to(old self, [request])
   claim if (old @lineup).has_none_weaker(request.ground) {
     @lineup.respects(request) and @lineup.has_none_weaker(request.ground)
   }
 
-  claim @grows_from(old self) and @lineup.has_no_room_for(request)
+  claim @lineup.has_no_room_for(request)
   claim if request.ground != :trial { @lineup.keeps_trials_of(old @lineup) }
   claim @lineup.holders.has(request) == (result or (old @lineup).holders.has(request))
   claim trials_in(@attempts)

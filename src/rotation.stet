@@ -84,12 +84,13 @@ fn Draft.run_rotation(
     and every request in line { ladder.is_due_a_spare_slot(input, request) }
   proved require are_reserves(reserves) and are_served_first(reserves, @lineup)
 
-  claim @rotates(old self, line + reserves) and honors(input, owed, @lineup, @attempts)
+  claim @only_adds_or_moves_up(old self, line + reserves)
+    and honors(input, owed, @lineup, @attempts)
   claim are_served_first(reserves, @lineup)
   claim every request in line { has_had_its_turn(input, owed, @lineup, @attempts, request) }
 
   for done, request in line {
-    invariant @rotates(old self, line[..done] + reserves)
+    invariant @only_adds_or_moves_up(old self, line[..done] + reserves)
       and honors(input, owed, @lineup, @attempts)
     invariant every turn in line[..done] { has_had_its_turn(input, owed, @lineup, @attempts, turn) }
 
@@ -113,7 +114,8 @@ fn Draft.take_rotation_turn(
     if @lineup.holders.has(other) { ladder.may_go_before(input, other, request) }
   }
 
-  claim @rotates(old self, [request] + reserves) and honors(input, owed, @lineup, @attempts)
+  claim @only_adds_or_moves_up(old self, [request] + reserves)
+    and honors(input, owed, @lineup, @attempts)
   claim are_served_first(reserves, @lineup)
   claim has_had_its_turn(input, owed, @lineup, @attempts, request)
   claim @keeps_turns_from(request, input, owed, old self)
@@ -121,7 +123,7 @@ fn Draft.take_rotation_turn(
   spec start = self
   promotion = promotion_to_leave(site, owed, @lineup, request) else {
     _ = @take_turn(request)
-    proof growing_keeps_turns(input, owed, start, self, request, reserves)
+    proof adding_keeps_turns(input, owed, start, self, request, reserves)
     return
   }
 
@@ -132,7 +134,7 @@ fn Draft.take_rotation_turn(
   spec moved = self
   proof moving_keeps_turns(input, owed, start, moved, promotion, request)
   @offer_again(reserves.filter(other => other.target == promotion.target))
-  proof growing_keeps_turns(input, owed, moved, self, request, reserves)
+  proof adding_keeps_turns(input, owed, moved, self, request, reserves)
   prove every other in reserves { @lineup.puts_before_rotation(other) } by {
     left_slot_is_not_spare(input, start.lineup, moved.lineup, @lineup, promotion, request, other)
   }
@@ -167,12 +169,12 @@ fn promotion_to_leave(site: Site, owed: [Promise], lineup: Lineup, request: Requ
 fn Draft.offer_again(edit self, line: [Request]) {
   proved require are_reserves(line)
 
-  claim @follows(old self, line) and @grows_from(old self)
+  claim @only_adds_to(old self, line)
   claim @lineup.keeps_trials_of(old @lineup)
   claim every request in line { @lineup.has_no_room_for(request) }
 
   for done, request in line {
-    invariant @follows(old self, line) and @grows_from(old self)
+    invariant @only_adds_to(old self, line)
     invariant every earlier in line[..done] { @lineup.has_no_room_for(earlier) }
 
     if @lineup.admit(request) is none { @attempts.push(Attempt { request, refusal: none }) }

@@ -63,8 +63,9 @@ spec fn Draft.puts_first_trials_first(self, newcomers: [Request]) -> Bool {
   }
 }
 
-// Whether this draft has undone nothing of an earlier one, on this ground or a stronger one.
-spec fn Draft.keeps(self, earlier: Draft, ground: Ground) -> Bool {
+// Whether the rounds down to this ground are as they were: their books still have slots, their
+// priorities are kept, and the record still begins with the same trials.
+spec fn Draft.keeps_rounds_down_to(self, ground: Ground, earlier: Draft) -> Bool {
   @lineup.keeps_priorities_down_to(ground, earlier.lineup)
     and trials_in(earlier.attempts).is_prefix_of(trials_in(@attempts))
     and every other: Request {
@@ -74,21 +75,26 @@ spec fn Draft.keeps(self, earlier: Draft, ground: Ground) -> Bool {
     }
 }
 
+// Whether this draft has undone nothing of an earlier one, has added nobody from outside this line,
+// and has recorded just what it added. That's so of every round but the rotation.
+spec fn Draft.only_adds_to(self, earlier: Draft, line: [Request]) -> Bool {
+  @lineup.only_adds_to(earlier.lineup)
+    and @keeps_rounds_down_to(weakest_ground, earlier)
+    and (every other: Request {
+      if @lineup.holders.has(other) { earlier.lineup.holders.has(other) or line.has(other) }
+    })
+    and every request: Request {
+      is_granted(@attempts, request)
+        == (is_granted(earlier.attempts, request)
+          or (@lineup.holders.has(request) and not earlier.lineup.holders.has(request)))
+    }
+}
+
+// Whether the requests that have slots are just those that the record says were granted.
 spec fn Draft.is_recorded(self) -> Bool {
   every request: Request {
     @lineup.holders.has(request) == is_granted(@attempts, request)
   }
-}
-
-// Whether it has also added nobody from outside this line.
-spec fn Draft.follows(self, earlier: Draft, line: [Request]) -> Bool {
-  @lineup.slots == earlier.lineup.slots
-    and @lineup.cap == earlier.lineup.cap
-    and @keeps(earlier, :rotation)
-    and (not earlier.is_recorded() or @is_recorded())
-    and every other: Request {
-      if @lineup.holders.has(other) { earlier.lineup.holders.has(other) or line.has(other) }
-    }
 }
 
 spec fn Draft.is_founded(self, input: Input, owed: [Promise]) -> Bool {
@@ -110,7 +116,7 @@ spec fn Draft.has_only_first_trials(self) -> Bool {
 }
 
 proof fn first_trials_stay_first(earlier: Draft, later: Draft, newcomers: [Request]) {
-  require earlier.puts_first_trials_first(newcomers), later.keeps(earlier, :trial)
+  require earlier.puts_first_trials_first(newcomers), later.keeps_rounds_down_to(:trial, earlier)
   require every request in newcomers { request.ground == :trial }
 
   claim later.puts_first_trials_first(newcomers)
@@ -122,13 +128,4 @@ proof fn first_trials_stay_first(earlier: Draft, later: Draft, newcomers: [Reque
   spec first = trials_in(earlier.attempts)
   spec all = trials_in(later.attempts)
   prove all == first + all[first.size..]
-}
-
-// Whether this draft has only added to an earlier one, and recorded what it added.
-spec fn Draft.grows_from(self, earlier: Draft) -> Bool {
-  @lineup.only_adds_to(earlier.lineup) and every request: Request {
-    is_granted(@attempts, request)
-      == (is_granted(earlier.attempts, request)
-        or (@lineup.holders.has(request) and not earlier.lineup.holders.has(request)))
-  }
 }

@@ -1,11 +1,12 @@
 part of planner
 
-// Whether it has added nobody from outside this line, and undone nothing of the rounds up to the
-// picks, or of any round unless a book has moved up.
-spec fn Draft.rotates(self, earlier: Draft, line: [Request]) -> Bool {
+// What the rotation claims in place of `only_adds_to`. This draft has added nobody from outside the
+// line, and has undone nothing of the rounds down to the picks, or of the rotation itself. Unless a
+// book has moved up, it has kept every priority.
+spec fn Draft.only_adds_or_moves_up(self, earlier: Draft, line: [Request]) -> Bool {
   @lineup.slots == earlier.lineup.slots
     and @lineup.cap == earlier.lineup.cap
-    and @keeps(earlier, :pick)
+    and @keeps_rounds_down_to(:pick, earlier)
     and @lineup.keeps_trials_of(earlier.lineup)
     and (every other: Request {
       if @lineup.holders.has(other) { earlier.lineup.holders.has(other) or line.has(other) }
@@ -48,7 +49,7 @@ spec fn Draft.keeps_turns_from(
   }
 }
 
-proof fn growing_keeps_turns(
+proof fn adding_keeps_turns(
   input: Input,
   owed: [Promise],
   earlier: Draft,
@@ -56,7 +57,8 @@ proof fn growing_keeps_turns(
   request: Request,
   reserves: [Request],
 ) {
-  require later.grows_from(earlier), honors(input, owed, earlier.lineup, earlier.attempts)
+  require later.only_adds_to(earlier, [request] + reserves)
+  require honors(input, owed, earlier.lineup, earlier.attempts)
 
   claim honors(input, owed, later.lineup, later.attempts)
   claim later.keeps_turns_from(request, input, owed, earlier)
