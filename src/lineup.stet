@@ -36,8 +36,10 @@ pub type Lineup {
   pub readonly cap: Positive,
   pub readonly holders: List<Request?>,  // one for each slot
 
-  // A slot is settled once a search has found that no moves can free it. Its holder then stays put,
-  // and later searches skip it. This has the ground of the request that the search was for.
+  // A slot is settled once a search has found that no moves can free it, and this has the ground of
+  // the request that the search was for. Later searches skip a settled slot, so none of them moves
+  // its holder. But a promoted book can leave one by `move_up`, which unsettles that slot, and any
+  // others at its level that were settled after the picks.
   settled_by: List<Ground?>,
 }
   claim @holders.size == @slots.size and @settled_by.size == @slots.size

@@ -17,8 +17,12 @@ import ./site { Site }
 pub data Attempt { request: Request, refusal: Refusal? }
 
 pub data Plan {
-  lineup: Lineup,           // of the slots that aren't closed
-  before_rotation: Lineup,  // as it was before any promoted book could move up
+  lineup: Lineup,  // of the slots that aren't closed
+
+  // The lineup as it was before any promoted book could move up. Only the claims of `plan` read it,
+  // to state the order in which promotions and open promises were served in their own rounds.
+  before_rotation: Lineup,
+
   attempts: List<Attempt>,  // in the order that they were made
   promises: List<promises.Outcome>,
   careers: List<careers.Career>,
