@@ -6,7 +6,7 @@ import system
 import ./input { Input }
 import ./ladder
 import ./planner
-import ./report { Report }
+import ./report { Report, letter }
 import ./site { Site }
 
 // Plans a week of featured slots, from a JSON file or from standard input.
@@ -28,10 +28,10 @@ fn read_site(file: cli.File?) -> Site {
 }
 
 // Returns none if the options name an author who has no books.
-fn render(week: Report, options: Options) -> Text? {
-  author = options.author else return if options.as_json { as_json(week) } else { week.text() }
-  explanation = try week.explanations.first_where(explanation => explanation.author == author)
-  if options.as_json { as_json(explanation) } else { report.letter(week.week, explanation) }
+fn render(report: Report, options: Options) -> Text? {
+  author = options.author else return if options.as_json { as_json(report) } else { report.text() }
+  explanation = try report.explanations.first_where(explanation => explanation.author == author)
+  if options.as_json { as_json(explanation) } else { letter(report.week, explanation) }
 }
 
 fn as_json<T: Json>(value: T) -> Text { json.pretty(json.encode(value)) + "\n" }
@@ -49,13 +49,13 @@ fn main() -> u8 {
     )
   }
 
-  week = Report(site, planner.plan(site))
-  output = render(week, options) else return report_error(2, "no book has that author")
+  report = Report(site, planner.plan(site))
+  output = render(report, options) else return report_error(2, "no book has that author")
   io.with_stdout(add => add(output)) catch e {
     return report_error(3, "the output is incomplete: {e}")
   }
 
-  unkeepable = week.missed_promises.size + week.blocked_promises.size
+  unkeepable = report.missed_promises.size + report.blocked_promises.size
   if unkeepable > 0 {
     return report_error(1, "{unkeepable.with_noun("promise")} can't be kept")
   }

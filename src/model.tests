@@ -284,8 +284,8 @@ fn Queue.rotate(edit self, input: Input, waiting: [Book], ask: Ask) {
   self = without
   @serve([ask])
 
-  reserves = promotions(input, waiting, rung(input, left)) + open_promises(input)
-  heir = reserves.first_where(other => other.level == left and @refusal(other) is none) else return
+  waitlist = promotions(input, waiting, rung(input, left)) + open_promises(input)
+  heir = waitlist.first_where(other => other.level == left and @refusal(other) is none) else return
   @serve([heir])
 }
 

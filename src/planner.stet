@@ -233,13 +233,15 @@ pub fn plan(site: Site) -> Plan {
   proof weaker_climbers_never_win(site.input, draft.lineup, climbers)
 
   rotation = ladder.rotation_requests(site, waiting, assessments)
-  reserves = climbers + open
+  waitlist = climbers + open
   before_rotation = copy draft.lineup
   prove draft.is_founded(site.input, owed)
-  prove are_served_first(reserves, draft.lineup) by { respected_are_served(reserves, draft.lineup) }
+  prove is_served_first(waitlist, draft.lineup) by {
+    respected_waitlist_is_served(waitlist, draft.lineup)
+  }
 
   spec earlier = draft
-  draft.run_rotation(site, owed, rotation, reserves)
+  draft.run_rotation(site, owed, rotation, waitlist)
   proof first_trials_stay_first(earlier, draft, newcomers)
   prove draft.is_founded(site.input, owed)
   prove every request in rotation { draft.lineup.respects(request) } by {

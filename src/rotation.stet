@@ -68,33 +68,34 @@ spec fn has_had_its_turn(
 }
 
 // A promoted book keeps its turn at the higher levels. The slot that it leaves is offered to the
-// `reserves`, and since the line has the top level first, the rotation can still have it if they
-// don't.
+// `waitlist`, which is every request for a promotion and then for an open promise, in the order of
+// their own rounds. Since the line has the top level first, the rotation can still have the slot if
+// none of those takes it.
 fn Draft.run_rotation(
   edit self,
   site: Site,
   owed: [Promise],
   line: [Request],
-  reserves: [Request],
+  waitlist: [Request],
 ) {
   spec input = site.input
 
   proved require @lineup.has_none_weaker(:open_promise) and @is_recorded()
   proved require ladder.is_weak_last(input, line)
     and every request in line { ladder.is_due_a_spare_slot(input, request) }
-  proved require are_reserves(reserves) and are_served_first(reserves, @lineup)
+  proved require is_waitlist(waitlist) and is_served_first(waitlist, @lineup)
 
-  claim @only_adds_or_moves_up(old self, line + reserves)
+  claim @only_adds_or_moves_up(old self, line + waitlist)
     and honors(input, owed, @lineup, @attempts)
-  claim are_served_first(reserves, @lineup)
+  claim is_served_first(waitlist, @lineup)
   claim every request in line { has_had_its_turn(input, owed, @lineup, @attempts, request) }
 
   for done, request in line {
-    invariant @only_adds_or_moves_up(old self, line[..done] + reserves)
+    invariant @only_adds_or_moves_up(old self, line[..done] + waitlist)
       and honors(input, owed, @lineup, @attempts)
     invariant every turn in line[..done] { has_had_its_turn(input, owed, @lineup, @attempts, turn) }
 
-    @take_rotation_turn(site, owed, request, reserves)
+    @take_rotation_turn(site, owed, request, waitlist)
   }
 }
 
@@ -103,27 +104,27 @@ fn Draft.take_rotation_turn(
   site: Site,
   owed: [Promise],
   request: Request,
-  reserves: [Request],
+  waitlist: [Request],
 ) {
   spec input = site.input
 
   proved require ladder.is_due_a_spare_slot(input, request)
     and honors(input, owed, @lineup, @attempts)
-  proved require are_reserves(reserves) and are_served_first(reserves, @lineup)
+  proved require is_waitlist(waitlist) and is_served_first(waitlist, @lineup)
   proved require every other: Request {
     if @lineup.holders.has(other) { ladder.may_go_before(input, other, request) }
   }
 
-  claim @only_adds_or_moves_up(old self, [request] + reserves)
+  claim @only_adds_or_moves_up(old self, [request] + waitlist)
     and honors(input, owed, @lineup, @attempts)
-  claim are_served_first(reserves, @lineup)
+  claim is_served_first(waitlist, @lineup)
   claim has_had_its_turn(input, owed, @lineup, @attempts, request)
   claim @keeps_turns_from(request, input, owed, old self)
 
   spec start = self
   promotion = promotion_to_leave(site, owed, @lineup, request) else {
     _ = @take_turn(request)
-    proof adding_keeps_turns(input, owed, start, self, request, reserves)
+    proof adding_keeps_turns(input, owed, start, self, request, waitlist)
     return
   }
 
@@ -133,9 +134,9 @@ fn Draft.take_rotation_turn(
 
   spec moved = self
   proof moving_keeps_turns(input, owed, start, moved, promotion, request)
-  @offer_again(reserves.filter(other => other.target == promotion.target))
-  proof adding_keeps_turns(input, owed, moved, self, request, reserves)
-  prove every other in reserves { @lineup.puts_before_rotation(other) } by {
+  @offer_again(waitlist.filter(other => other.target == promotion.target))
+  proof adding_keeps_turns(input, owed, moved, self, request, waitlist)
+  prove every other in waitlist { @lineup.puts_before_rotation(other) } by {
     left_slot_is_not_spare(input, start.lineup, moved.lineup, @lineup, promotion, request, other)
   }
 }
@@ -167,7 +168,7 @@ fn promotion_to_leave(site: Site, owed: [Promise], lineup: Lineup, request: Requ
 
 // These have all been answered once, so a second refusal isn't recorded.
 fn Draft.offer_again(edit self, line: [Request]) {
-  proved require are_reserves(line)
+  proved require is_waitlist(line)
 
   claim @only_adds_to(old self, line)
   claim @lineup.keeps_trials_of(old @lineup)

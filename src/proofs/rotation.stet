@@ -22,14 +22,15 @@ spec fn Draft.only_adds_or_moves_up(self, earlier: Draft, line: [Request]) -> Bo
     and (@lineup.keeps_priorities_of(earlier.lineup) or has_moved_up(@lineup, @attempts))
 }
 
-spec fn are_reserves(line: [Request]) -> Bool {
+// Whether these are all requests that a slot may be offered to when a book leaves it.
+spec fn is_waitlist(line: [Request]) -> Bool {
   every request in line {
     request.ground is :promotion | :open_promise and request.target is :level(_)
   }
 }
 
-spec fn are_served_first(reserves: [Request], lineup: Lineup) -> Bool {
-  every request in reserves { lineup.puts_before_rotation(request) }
+spec fn is_served_first(waitlist: [Request], lineup: Lineup) -> Bool {
+  every request in waitlist { lineup.puts_before_rotation(request) }
 }
 
 // Whether the turns that had been had, at this request's level or above, still have.
@@ -55,14 +56,14 @@ proof fn adding_keeps_turns(
   earlier: Draft,
   later: Draft,
   request: Request,
-  reserves: [Request],
+  waitlist: [Request],
 ) {
-  require later.only_adds_to(earlier, [request] + reserves)
+  require later.only_adds_to(earlier, [request] + waitlist)
   require honors(input, owed, earlier.lineup, earlier.attempts)
 
   claim honors(input, owed, later.lineup, later.attempts)
   claim later.keeps_turns_from(request, input, owed, earlier)
-  claim every other in reserves {
+  claim every other in waitlist {
     if earlier.lineup.puts_before_rotation(other) { later.lineup.puts_before_rotation(other) }
   }
 }
@@ -85,10 +86,10 @@ proof fn moving_keeps_turns(
   claim later.keeps_turns_from(request, input, owed, earlier)
 }
 
-proof fn respected_are_served(reserves: [Request], lineup: Lineup) {
-  require are_reserves(reserves), every request in reserves { lineup.respects(request) }
+proof fn respected_waitlist_is_served(waitlist: [Request], lineup: Lineup) {
+  require is_waitlist(waitlist), every request in waitlist { lineup.respects(request) }
 
-  claim are_served_first(reserves, lineup)
+  claim is_served_first(waitlist, lineup)
 }
 
 proof fn a_turn_is_respected(input: Input, owed: [Promise], draft: Draft, turn: Request) {
@@ -106,17 +107,17 @@ proof fn left_slot_is_not_spare(
   offered: Lineup,
   promotion: Request,
   request: Request,
-  reserve: Request,
+  waiting: Request,
 ) {
   require start.holders.has(promotion),
     promotion.book == request.book,
     ladder.is_below(input, promotion, request)
   require moved.only_moves_up(start, promotion, request), offered.only_adds_to(moved)
-  require reserve.target is :level(_), start.puts_before_rotation(reserve)
-  require if reserve.target == promotion.target { offered.has_no_room_for(reserve) }
+  require waiting.target is :level(_), start.puts_before_rotation(waiting)
+  require if waiting.target == promotion.target { offered.has_no_room_for(waiting) }
   require every other: Request {
     if offered.holders.has(other) { ladder.may_go_before(input, other, request) }
   }
 
-  claim offered.puts_before_rotation(reserve)
+  claim offered.puts_before_rotation(waiting)
 }
