@@ -1,10 +1,9 @@
 // The owner's examples of a calendar in use, each with all that the command prints for it.
 import json
 import server/scenarios { CommandResult, run_command }
-import ./fair_turns { debut, empty_site, novel }
 import ./input { Input, Promise }
 import ./main
-import ./samples { closure, feature, hold, pick, slot }
+import ./samples { closure, debut, empty_site, feature, hold, novel, pick, slot }
 
 pub fn expect_printed(input: Input, options: Str, exit_code: Int, printed: Str) {
   scenarios.run(main.main, autostart: false, () => {

@@ -1,25 +1,9 @@
 // The owner's examples of fair turns, each with all that's printed for it.
-import ./input { Book, Feature, Input, Name, Policy, Promise, Slot, Week }
+import ./input { Feature, Input, Policy, Promise }
 import ./planner
 import ./report { Report }
-import ./samples { feature, slot, week_20 }
+import ./samples { debut, empty_site, feature, novel, slot }
 import ./site { Site }
-
-const authors: List<Name> = ["ann", "bo", "cy", "di", "ed", "flo"]
-
-pub fn empty_site() -> Input {
-  Input { ..week_20(), levels: ["new", "shelf", "front"], genres: ["fantasy", "mystery"] }
-}
-
-pub fn debut(id: Name, genres: List<Name> = []) -> Slot {
-  Slot { id, level: "new", genres, is_trial: true }
-}
-
-// A book by the author who has its initial.
-pub fn novel(id: Name, chapter_weeks: List<Week> = [19], genres: List<Name> = []) -> Book {
-  author = authors.first_where(name => name[0] == id[0]) else panic("no such author")
-  Book { id, author, genres, chapter_weeks }
-}
 
 fn printed(input: Input) -> Text {
   site = Site(input)

@@ -2,9 +2,8 @@
 // the command prints for it.
 import server/scenarios
 import ./calendar_cases { expect_printed }
-import ./fair_turns { debut, empty_site, novel }
 import ./input { Feature, Input, Promise, Slot }
-import ./samples { feature, slot }
+import ./samples { debut, empty_site, feature, novel, slot }
 
 test "a spare slot doesn't push a trial down the ladder" with scenarios {
   input = Input {

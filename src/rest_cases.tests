@@ -2,21 +2,15 @@
 import json
 import server/scenarios { run_command }
 import ./calendar_cases { expect_printed }
-import ./fair_turns { debut, empty_site, novel }
-import ./input { Book, Feature, Input, Name, Policy, Promise, Week }
+import ./input { Feature, Input, Policy, Promise }
 import ./main
-import ./samples { closure, feature, hold, pick, slot }
-
-// A book whose author has the same name.
-fn tree(id: Name, chapter_week: Week = 19) -> Book {
-  Book { id, author: id, chapter_weeks: [chapter_week] }
-}
+import ./samples { closure, debut, empty_site, feature, hold, novel, pick, slot }
 
 test "a resting book sits out, even if a slot stays empty" with scenarios {
   input = Input {
     ..empty_site(),
     slots: [slot("side1", "new"), slot("side2", "new")],
-    books: [tree("ash"), tree("elm"), tree("oak")],
+    books: [novel("ash", author: "ash"), novel("elm", author: "elm"), novel("oak", author: "oak")],
     features: [
       Feature { book: "ash", level: "new", week: 18 },
       Feature { book: "elm", level: "new", week: 17 },
@@ -55,7 +49,13 @@ fn five_results() -> Input {
   Input {
     ..empty_site(),
     slots: [slot("shelf1", "shelf")],
-    books: [tree("ash"), tree("elm"), tree("fir"), tree("oak"), tree("yew")],
+    books: [
+      novel("ash", author: "ash"),
+      novel("elm", author: "elm"),
+      novel("fir", author: "fir"),
+      novel("oak", author: "oak"),
+      novel("yew", author: "yew"),
+    ],
     features: [
       feature("ash", "new", 19, 400),
       feature("elm", "new", 18, 300),
@@ -147,7 +147,13 @@ test "a resting book may also be picked, held or stalled" with scenarios {
   input = Input {
     ..empty_site(),
     slots: [slot("banner", "front"), slot("shelf1", "shelf")],
-    books: [tree("ash"), tree("elm"), tree("fir", 10), tree("oak"), tree("yew")],
+    books: [
+      novel("ash", author: "ash"),
+      novel("elm", author: "elm"),
+      novel("fir", [10], author: "fir"),
+      novel("oak", author: "oak"),
+      novel("yew", author: "yew"),
+    ],
     features: [
       feature("ash", "new", 17, 300),
       feature("elm", "new", 18, 300),
@@ -201,11 +207,7 @@ test "a rest outlasts the look-back, delays an open promise and spares the autho
   input = Input {
     ..empty_site(),
     slots: [slot("banner", "front"), debut("debut")],
-    books: [
-      novel("ash"),
-      Book { ..tree("elm"), author: "ann" },
-      Book { ..tree("oak"), author: "bo" },
-    ],
+    books: [novel("ash"), novel("elm", author: "ann"), novel("oak", author: "bo")],
     promises: [Promise { id: "p1", book: "oak", level: "front", first_week: 18, last_week: 40 }],
     features: [feature("ash", "new", 15, 300), feature("oak", "new", 16, 20, 50)],
     policy: Policy { rest_weeks: 5, lookback_weeks: 2 },
@@ -276,7 +278,7 @@ test "with a rest of 0, a book may be featured two weeks running" with scenarios
   input = Input {
     ..empty_site(),
     slots: [slot("banner", "front")],
-    books: [tree("ash")],
+    books: [novel("ash", author: "ash")],
     features: [feature("ash", "front", 19, 300)],
     policy: Policy { rest_weeks: 0 },
   }
@@ -299,7 +301,7 @@ test "a promise that loses to one that's due early is told so truly" with scenar
   input = Input {
     ..empty_site(),
     slots: [slot("banner", "front")],
-    books: [tree("ash"), tree("elm")],
+    books: [novel("ash", author: "ash"), novel("elm", author: "elm")],
     promises: [
       Promise { id: "p1", book: "ash", level: "front", first_week: 18, last_week: 24 },
       Promise { id: "p2", book: "elm", level: "front", first_week: 19, last_week: 20 },

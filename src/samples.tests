@@ -48,3 +48,27 @@ pub fn hold(book: Name, first_week: Week, last_week: Week) -> Hold {
 }
 
 pub fn pick(book: Name, level: Name, week: Week = 20) -> Pick { Pick { book, level, week } }
+
+// The owner's examples have their own levels, genres and authors, so they start from these.
+pub fn empty_site() -> Input {
+  Input { ..week_20(), levels: ["new", "shelf", "front"], genres: ["fantasy", "mystery"] }
+}
+
+pub fn debut(id: Name, genres: List<Name> = []) -> Slot {
+  Slot { ..trial_slot(id, genres), level: "new" }
+}
+
+const authors: List<Name> = ["ann", "bo", "cy", "di", "ed", "flo"]
+
+// A `book` of the owner's examples. Unless its author is given, it's the one who has its initial.
+pub fn novel(
+  id: Name,
+  chapter_weeks: List<Week> = [19],
+  genres: List<Name> = [],
+  author: Name? = none,
+) -> Book {
+  Book {
+    ..book(id, genres, chapter_weeks),
+    author: author else authors.first_where(name => name[0] == id[0]) else panic("no such author"),
+  }
+}
