@@ -1,16 +1,8 @@
 // The owner's examples of a calendar in use, each with all that the command prints for it.
-import json
-import server/scenarios { CommandResult, run_command }
+import server/scenarios { CommandResult }
 import ./input { Input, Promise }
-import ./main
+import ./runs { command_result, expect_printed }
 import ./samples { closure, debut, empty_site, feature, hold, novel, pick, slot }
-
-pub fn expect_printed(input: Input, options: Str, exit_code: Int, printed: Str) {
-  scenarios.run(main.main, autostart: false, () => {
-    run = run_command(options, input: json.encode(input))
-    expect run.stdout == printed and run.exit_code == exit_code
-  })
-}
 
 test "a closed slot takes no book, and letters treat it as not existing" with scenarios {
   input = Input {
@@ -433,10 +425,8 @@ test "two picks of one book for one week are refused" with scenarios {
     picks: [pick("ash", "front", 22), pick("ash", "shelf", 22)],
   }
 
-  scenarios.run(main.main, autostart: false, () => {
-    expect run_command("", input: json.encode(input)) == CommandResult {
-      exit_code: 2,
-      stderr: "feature-slots: picks[1]: this book already has a pick in that week\n",
-    }
-  })
+  expect command_result(input) == CommandResult {
+    exit_code: 2,
+    stderr: "feature-slots: picks[1]: this book already has a pick in that week\n",
+  }
 }

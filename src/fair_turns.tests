@@ -1,16 +1,10 @@
-// The owner's examples of fair turns, each with all that's printed for it.
+// The owner's examples of fair turns, each with all that the command prints for it.
+import server/scenarios
 import ./input { Feature, Input, Policy, Promise }
-import ./planner
-import ./report { Report }
+import ./runs { expect_printed }
 import ./samples { debut, empty_site, feature, novel, slot }
-import ./site { Site }
 
-fn printed(input: Input) -> Text {
-  site = Site(input)
-  Report(site, planner.plan(site)).text()
-}
-
-test "three books that tie for best are all in line for promotion" {
+test "three books that tie for best are all in line for promotion" with scenarios {
   input = Input {
     ..empty_site(),
     slots: [slot("pick", "shelf")],
@@ -23,7 +17,7 @@ test "three books that tie for best are all in line for promotion" {
     ],
   }
 
-  expect printed(input) == """
+  expect_printed(input, "", 0, """
     Week 20
 
     SLOT  LEVEL  BOOK   AUTHOR  WHY
@@ -51,10 +45,10 @@ test "three books that tie for best are all in line for promotion" {
         At level new in week 14, it kept 10 of 1,000 readers (1.0%), beating 0 of 3 other books there. That isn't a strong result.
         It didn't get a spare slot at level new: there's no such slot for its genres this week.
 
-    """
+    """)
 }
 
-test "ties count toward the whole percentage, but books that all tie aren't strong" {
+test "ties count toward the whole percentage, but books that all tie aren't strong" with scenarios {
   input = Input {
     ..empty_site(),
     slots: [slot("banner", "front"), slot("pick", "shelf")],
@@ -69,7 +63,7 @@ test "ties count toward the whole percentage, but books that all tie aren't stro
     policy: Policy { strong_percent: 100 },
   }
 
-  expect printed(input) == """
+  expect_printed(input, "", 0, """
     Week 20
 
     SLOT    LEVEL  BOOK     AUTHOR  WHY
@@ -104,10 +98,10 @@ test "ties count toward the whole percentage, but books that all tie aren't stro
         At level new in week 13, it kept 100 of 1,000 readers (10.0%), beating 0 of 2 other books there. That isn't a strong result.
         It didn't get a spare slot at level new: there's no such slot for its genres this week.
 
-    """
+    """)
 }
 
-test "a spare slot goes to a good book before a weak one that has waited longer" {
+test "a spare slot goes to a good book before a weak one that has waited longer" with scenarios {
   input = Input {
     ..empty_site(),
     slots: [slot("banner", "front"), slot("sidebar", "new")],
@@ -115,7 +109,7 @@ test "a spare slot goes to a good book before a weak one that has waited longer"
     features: [feature("ash", "front", 17, 1), feature("birch", "front", 18, 500)],
   }
 
-  expect printed(input) == """
+  expect_printed(input, "", 0, """
     Week 20
 
     SLOT     LEVEL  BOOK   AUTHOR  WHY
@@ -134,10 +128,11 @@ test "a spare slot goes to a good book before a weak one that has waited longer"
         Its turn came for a spare slot at level front.
         At level front in week 18, it kept 500 of 1,000 readers (50.0%), beating 1 of 1 other book there. That's a strong result, and there's no higher level.
 
-    """
+    """)
 }
 
-test "a book with no compared result goes before the weak ones, which go by longest wait" {
+test "a book with no compared result goes before the weak ones, which go by longest wait"
+    with scenarios {
   input = Input {
     ..empty_site(),
     slots: [slot("banner", "front"), slot("carousel", "front")],
@@ -151,7 +146,7 @@ test "a book with no compared result goes before the weak ones, which go by long
     ],
   }
 
-  expect printed(input) == """
+  expect_printed(input, "", 0, """
     Week 20
 
     SLOT      LEVEL  BOOK  AUTHOR  WHY
@@ -185,10 +180,10 @@ test "a book with no compared result goes before the weak ones, which go by long
         Its latest chapter, in week 3, is more than 4 weeks old, so only a promise can place it.
         At level front in week 17, it kept 300 of 1,000 readers (30.0%), beating 2 of 3 other books there. That's a strong result, and there's no higher level.
 
-    """
+    """)
 }
 
-test "a weak result doesn't count at another level, or at the lowest" {
+test "a weak result doesn't count at another level, or at the lowest" with scenarios {
   input = Input {
     ..empty_site(),
     slots: [slot("pick", "shelf"), slot("sidebar", "new")],
@@ -201,7 +196,7 @@ test "a weak result doesn't count at another level, or at the lowest" {
     ],
   }
 
-  expect printed(input) == """
+  expect_printed(input, "", 0, """
     Week 20
 
     SLOT     LEVEL  BOOK   AUTHOR  WHY
@@ -231,10 +226,10 @@ test "a weak result doesn't count at another level, or at the lowest" {
         Its latest chapter, in week 3, is more than 4 weeks old, so only a promise can place it.
         At level new in week 13, it kept 400 of 1,000 readers (40.0%), beating 1 of 1 other book there. That's a strong result, but it needs a new chapter to ask for level shelf.
 
-    """
+    """)
 }
 
-test "a weak result doesn't cost a book its promise" {
+test "a weak result doesn't cost a book its promise" with scenarios {
   input = Input {
     ..empty_site(),
     slots: [slot("banner", "front")],
@@ -245,7 +240,7 @@ test "a weak result doesn't cost a book its promise" {
     features: [feature("ash", "front", 17, 1), feature("birch", "front", 18, 500)],
   }
 
-  expect printed(input) == """
+  expect_printed(input, "", 0, """
     Week 20
 
     SLOT    LEVEL  BOOK  AUTHOR  WHY
@@ -264,10 +259,10 @@ test "a weak result doesn't cost a book its promise" {
         It didn't get a spare slot at level shelf: there's no such slot for its genres this week.
         It didn't get a spare slot at level new: there's no such slot for its genres this week.
 
-    """
+    """)
 }
 
-test "two new authors have a trial each before either has two" {
+test "two new authors have a trial each before either has two" with scenarios {
   input = Input {
     ..empty_site(),
     weekly_cap: 2,
@@ -275,7 +270,7 @@ test "two new authors have a trial each before either has two" {
     books: [novel("ash", [16]), novel("aspen", [17]), novel("birch", [18])],
   }
 
-  expect printed(input) == """
+  expect_printed(input, "", 0, """
     Week 20
 
     SLOT     LEVEL  BOOK   AUTHOR  WHY
@@ -293,10 +288,10 @@ test "two new authors have a trial each before either has two" {
       birch: featured in debut-2
         It has a newcomer's trial, at level new.
 
-    """
+    """)
 }
 
-test "a refused turn isn't a trial, and numbers in line follow the turns" {
+test "a refused turn isn't a trial, and numbers in line follow the turns" with scenarios {
   input = Input {
     ..empty_site(),
     weekly_cap: 3,
@@ -319,7 +314,7 @@ test "a refused turn isn't a trial, and numbers in line follow the turns" {
     features: [Feature { book: "cedar", level: "new", week: 2 }],
   }
 
-  expect printed(input) == """
+  expect_printed(input, "", 0, """
     Week 20
 
     SLOT     LEVEL  BOOK   AUTHOR  WHY
@@ -354,5 +349,5 @@ test "a refused turn isn't a trial, and numbers in line follow the turns" {
       clove: featured in debut-3
         It has a newcomer's trial, at level new.
 
-    """
+    """)
 }

@@ -1,8 +1,8 @@
 // The owner's examples of books that keep or change their level within a week, each with all that
 // the command prints for it.
 import server/scenarios
-import ./calendar_cases { expect_printed }
 import ./input { Feature, Input, Promise, Slot }
+import ./runs { expect_printed }
 import ./samples { debut, empty_site, feature, novel, slot }
 
 test "a spare slot doesn't push a trial down the ladder" with scenarios {

@@ -5,13 +5,12 @@ import ./model {
   Queue, Turn, book_named, compared, counted, history, is_active, is_held, is_recent, is_resting,
   keep_one,
 }
-import ./planner
 import ./random_sites {
   booked_sites, climber_sites, newcomer_sites, random_sites, resting_sites, veteran_sites,
   with_calendars,
 }
-import ./report { Entry, Report }
-import ./site { Site }
+import ./report { Entry }
+import ./runs { report_for }
 
 // The phrases that one sentence has to contain.
 type Sentence = List<Text>
@@ -24,8 +23,7 @@ test "each book is told all that happened to it, and nothing else" (seed: u32) {
     + newcomer_sites(seed)
     + resting_sites(seed)
   for input in with_calendars(sites, seed) {
-    site = Site(input)
-    report = Report(site, planner.plan(site))
+    report = report_for(input)
     queue = model.whole_week(input, report.lineup)
     unkept = unkept_promises(input, report.lineup)
     expect report.missed_promises == unkept.filter(promise => promise.last_week == input.week)
@@ -232,10 +230,13 @@ fn promise_news(input: Input, unkept: [Promise], book: Book) -> List<Sentence> {
   })
 }
 
+fn all_told(input: Input) -> List<BookExplanation> {
+  report_for(input).explanations.flat_map(explanation => explanation.books)
+}
+
 test "a book that's said to be in line for a level has a slot, or is told why not" (seed: u32) {
   for input in with_calendars(random_sites(seed), seed) {
-    site = Site(input)
-    for told in Report(site, planner.plan(site)).explanations.flat_map(each_one => each_one.books) {
+    for told in all_told(input) {
       for level in input.levels {
         if told.slot is none
             and told.reasons.any(reason => reason.contains("in line for level {level}.")) {
@@ -248,8 +249,7 @@ test "a book that's said to be in line for a level has a slot, or is told why no
 
 test "the author of a missed promise is told why" (seed: u32) {
   for input in with_calendars(random_sites(seed) + booked_sites(seed), seed) {
-    site = Site(input)
-    report = Report(site, planner.plan(site))
+    report = report_for(input)
     for told in report.explanations.flat_map(explanation => explanation.books) {
       for missed in report.missed_promises.filter(promise => promise.book == told.book) {
         why: Text = if is_held(input, missed.book, input.week) {
@@ -262,11 +262,6 @@ test "the author of a missed promise is told why" (seed: u32) {
       }
     }
   }
-}
-
-fn all_told(input: Input) -> List<BookExplanation> {
-  site = Site(input)
-  Report(site, planner.plan(site)).explanations.flat_map(explanation => explanation.books)
 }
 
 test "no book is told both that it's featured and that it's sitting out" (seed: u32) {

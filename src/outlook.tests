@@ -9,6 +9,7 @@ import ./model {
 }
 import ./planner { Plan }
 import ./random_sites { booked_sites, rested, resting_sites, three_promise_sites, with_calendars }
+import ./runs { season }
 import ./samples { book, closure, feature, hold, promise, slot, trial_slot, week_20 }
 
 // The books that the planner placed on this ground.
@@ -147,20 +148,6 @@ test "a promise that's held next week isn't pressing if its rival could have tha
   promises = ["a", "b"].map(id => promise(id, "low", 1, 22))
   input = week_20([slot("s", "low")], [book("a"), book("b")], promises)
   expect pressing_books(Input { ..input, holds: [hold(each("a", "b"), 21, 21)] }) == ""
-}
-
-// Plans every week up to the last deadline, with each lineup fed back as history.
-fn season(take input: Input) -> List<Plan> {
-  last_week = input.promises.map(each_promise => each_promise.last_week).max() else return []
-  var plans = List<Plan>()
-  while input.week <= last_week {
-    plan = planner.plan(Site(input))
-    input.features.append(plan.lineup.features(input.week))
-    input.week += 1
-    plans.push(plan)
-  }
-
-  plans
 }
 
 fn misses_a_promise(plan: Plan) -> Bool { plan.promises.any(outcome => outcome.status == :missed) }

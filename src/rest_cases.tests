@@ -1,9 +1,7 @@
 // The owner's examples of rests, each with all that the command prints for it.
-import json
-import server/scenarios { run_command }
-import ./calendar_cases { expect_printed }
+import server/scenarios
 import ./input { Feature, Input, Policy, Promise }
-import ./main
+import ./runs { command_result, expect_printed }
 import ./samples { closure, debut, empty_site, feature, hold, novel, pick, slot }
 
 test "a resting book sits out, even if a slot stays empty" with scenarios {
@@ -492,8 +490,6 @@ test "a rest that stops the ladder doesn't change the plan" with scenarios {
 }
 
 test "the editors are warned of a rest that stops the ladder" with scenarios {
-  scenarios.run(main.main, autostart: false, () => {
-    expect run_command("", input: json.encode(stopped_ladder())).stderr
-      == "feature-slots: no book can be promoted, since rest_weeks isn't less than lookback_weeks\n"
-  })
+  expect command_result(stopped_ladder()).stderr
+    == "feature-slots: no book can be promoted, since rest_weeks isn't less than lookback_weeks\n"
 }

@@ -1,8 +1,6 @@
 import ./input { Count, Policy, Promise }
-import ./planner
-import ./report { Report }
+import ./runs { report_for }
 import ./samples { book, closure, feature, pick, promise, slot, week_20 }
-import ./site { Site }
 
 // Book a was featured in week 18, and is the only one that could have the slot.
 fn rested_site(rest_weeks: Count, promises: List<Promise> = []) -> Input {
@@ -10,11 +8,6 @@ fn rested_site(rest_weeks: Count, promises: List<Promise> = []) -> Input {
     ..week_20([slot("s", "low")], [book("a")], promises, [feature("a", "top", 18)]),
     policy: Policy { rest_weeks },
   }
-}
-
-fn report_for(input: Input) -> Report {
-  site = Site(input)
-  Report(site, planner.plan(site))
 }
 
 fn ground_of(input: Input) -> Text {

@@ -14,12 +14,8 @@ import ./random_sites {
   three_promise_sites, veteran_sites, with_calendars,
 }
 import ./report { Holder, Report, letter }
+import ./runs { report_for }
 import ./site { Site }
-
-fn report_for(input: Input) -> Report {
-  site = Site(input)
-  Report(site, planner.plan(site))
-}
 
 // A random site, without a calendar and with one.
 fn each_site(seed: u32) -> Input { with_calendars([random_site(seed)], seed)[each(0, 1)] }
