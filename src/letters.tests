@@ -25,7 +25,7 @@ test "each book is told all that happened to it, and nothing else" (seed: u32) {
   for input in with_calendars(sites, seed) {
     report = report_for(input)
     queue = model.whole_week(input, report.lineup)
-    unkept = unkept_promises(input, report.lineup)
+    unkept = unkept_in_model(input, report.lineup)
     expect report.missed_promises == unkept.filter(promise => promise.last_week == input.week)
     expect report.lapsed_promises == unkept.filter(promise => promise.last_week < input.week)
     expect report.blocked_promises == unkept.filter(
@@ -57,7 +57,8 @@ test "each book is told all that happened to it, and nothing else" (seed: u32) {
   }
 }
 
-fn unkept_promises(input: Input, lineup: [Entry]) -> List<Promise> {
+// The promises that the plain model says are still owed after this lineup.
+fn unkept_in_model(input: Input, lineup: [Entry]) -> List<Promise> {
   var left = model.owed(input)
   for entry in lineup {
     if entry.holder is some(holder) { keep_one(edit left, holder.book, entry.level, input.week) }

@@ -17,20 +17,20 @@ pub fn random_sites(seed: u32, count: Int = 20) -> List<Input> {
 
 pub fn random_site(seed: u32) -> Input {
   var rng = random.new(seed), input = week_20()
-  input.week = pick(edit rng, [3, 20, 20, 500, Int.max_value() - 10])
-  input.weekly_cap = pick(edit rng, [1, 1, 2, 2, 3])
-  input.levels = copy ladder[..pick(edit rng, [1, 2, 3, 3, 3, 4, 5])]
+  input.week = one_of(edit rng, [3, 20, 20, 500, Int.max_value() - 10])
+  input.weekly_cap = one_of(edit rng, [1, 1, 2, 2, 3])
+  input.levels = copy ladder[..one_of(edit rng, [1, 2, 3, 3, 3, 4, 5])]
   input.policy = Policy {
-    active_weeks: pick(edit rng, [0, 2, 4, 4, 9]),
-    lookback_weeks: pick(edit rng, [0, 2, 12, 12, 30]),
-    min_readers: pick(edit rng, [1, 100, 100, 200]),
-    strong_percent: pick(edit rng, [0, 34, 50, 50, 100]),
-    rest_weeks: pick(edit rng, [0, 0, 0, 0, 0, 1, 1, 2, 3, Int.max_value()]),
+    active_weeks: one_of(edit rng, [0, 2, 4, 4, 9]),
+    lookback_weeks: one_of(edit rng, [0, 2, 12, 12, 30]),
+    min_readers: one_of(edit rng, [1, 100, 100, 200]),
+    strong_percent: one_of(edit rng, [0, 34, 50, 50, 100]),
+    rest_weeks: one_of(edit rng, [0, 0, 0, 0, 0, 1, 1, 2, 3, Int.max_value()]),
   }
 
   for number in 0..rng.below(9) {
-    level = pick(edit rng, input.levels)
-    genres = pick(edit rng, genre_sets[..3])
+    level = one_of(edit rng, input.levels)
+    genres = one_of(edit rng, genre_sets[..3])
     input.slots.push(Slot { id: "s{number}", level, genres, is_trial: rng.below(3) == 0 })
   }
 
@@ -55,8 +55,8 @@ fn booked_site(edit rng: random.Rng) -> Input {
   input.weekly_cap = 1 + rng.below(3)
   levels = ladder[..1 + rng.below(2)]
   for number in 0..1 + rng.below(4) {
-    level = pick(edit rng, levels)
-    genres = if rng.below(3) == 0 { pick(edit rng, genre_sets) } else { [] }
+    level = one_of(edit rng, levels)
+    genres = if rng.below(3) == 0 { one_of(edit rng, genre_sets) } else { [] }
     input.slots.push(Slot { id: "s{number}", level, genres, is_trial: rng.below(4) == 0 })
   }
 
@@ -66,11 +66,11 @@ fn booked_site(edit rng: random.Rng) -> Input {
   }
 
   for number in 0..rng.below(8) {
-    last_week = input.week + pick(edit rng, [0, 1, 1, 1, 2, 2, 3])
+    last_week = input.week + one_of(edit rng, [0, 1, 1, 1, 2, 2, 3])
     input.promises.push(Promise {
       id: "p{number}",
-      book: pick(edit rng, input.books).id,
-      level: pick(edit rng, levels),
+      book: one_of(edit rng, input.books).id,
+      level: one_of(edit rng, levels),
       first_week: last_week - rng.below(5),
       last_week,
     })
@@ -115,24 +115,24 @@ pub fn three_promise_sites(seed: u32) -> List<Input> {
 
 fn three_promise_site(edit rng: random.Rng) -> Input {
   var input = week_20()
-  input.weekly_cap = pick(edit rng, [1, 1, 2])
+  input.weekly_cap = one_of(edit rng, [1, 1, 2])
   for number in 0..2 + rng.below(4) {
-    level = pick(edit rng, ladder[..2])
-    genres = if rng.below(3) == 0 { pick(edit rng, genre_sets) } else { [] }
+    level = one_of(edit rng, ladder[..2])
+    genres = if rng.below(3) == 0 { one_of(edit rng, genre_sets) } else { [] }
     input.slots.push(Slot { id: "s{number}", level, genres, is_trial: number % 3 == 1 })
   }
 
   for number in 0..4 {
-    genres = pick(edit rng, genre_sets[1..])
+    genres = one_of(edit rng, genre_sets[1..])
     input.books.push(Book { id: "book{number}", author: "author{rng.below(3)}", genres })
   }
 
   for number in 0..3 {
-    last_week = input.week + pick(edit rng, [0, 1, 1, 1, 2, 2, 3])
+    last_week = input.week + one_of(edit rng, [0, 1, 1, 1, 2, 2, 3])
     input.promises.push(Promise {
       id: "p{number}",
-      book: pick(edit rng, input.books).id,
-      level: pick(edit rng, ladder[..2]),
+      book: one_of(edit rng, input.books).id,
+      level: one_of(edit rng, ladder[..2]),
       first_week: last_week - rng.below(4),
       last_week,
     })
@@ -150,16 +150,16 @@ pub fn veteran_sites(seed: u32) -> List<Input> {
 fn veteran_site(edit rng: random.Rng) -> Input {
   var input = week_20()
   input.weekly_cap = 1 + rng.below(2)
-  input.policy.strong_percent = pick(edit rng, [0, 50, 50, 100])
+  input.policy.strong_percent = one_of(edit rng, [0, 50, 50, 100])
   for number in 0..2 + rng.below(6) {
-    genres = if rng.below(2) == 0 { pick(edit rng, genre_sets) } else { [] }
-    input.slots.push(Slot { id: "s{number}", level: pick(edit rng, input.levels), genres })
+    genres = if rng.below(2) == 0 { one_of(edit rng, genre_sets) } else { [] }
+    input.slots.push(Slot { id: "s{number}", level: one_of(edit rng, input.levels), genres })
   }
 
   for number in 0..3 + rng.below(6) {
     book = random_book(edit rng, input, "book{number.zero_pad(2)}")
     for week in Set.of([10 + rng.below(10), 10 + rng.below(10)]) {
-      level = pick(edit rng, input.levels)
+      level = one_of(edit rng, input.levels)
       readers = Readers { reached: 100 * (1 + rng.below(2)), kept: 10 * rng.below(3) }
       input.features.push(Feature { book: book.id, level, week, readers })
     }
@@ -181,10 +181,10 @@ fn climber_site(edit rng: random.Rng) -> Input {
   var input = week_20()
   input.weekly_cap = 1 + rng.below(2)
   input.levels = copy ladder[..3 + rng.below(2)]
-  input.policy.strong_percent = pick(edit rng, [0, 0, 50])
+  input.policy.strong_percent = one_of(edit rng, [0, 0, 50])
   for number in 0..3 + rng.below(5) {
     level = input.levels[max(rng.below(input.levels.size), rng.below(2))]
-    genres = pick(edit rng, genre_sets)
+    genres = one_of(edit rng, genre_sets)
     input.slots.push(Slot { id: "s{number}", level, genres, is_trial: rng.below(8) == 0 })
   }
 
@@ -219,8 +219,8 @@ fn newcomer_site(edit rng: random.Rng) -> Input {
   var input = week_20()
   input.weekly_cap = 2 + rng.below(3)
   for number in 0..2 + rng.below(6) {
-    level = pick(edit rng, ladder[..2])
-    genres = pick(edit rng, genre_sets[..3])
+    level = one_of(edit rng, ladder[..2])
+    genres = one_of(edit rng, genre_sets[..3])
     input.slots.push(Slot { id: "s{number}", level, genres, is_trial: rng.below(5) > 0 })
   }
 
@@ -256,7 +256,7 @@ fn with_calendar(edit rng: random.Rng, take input: Input) -> Input {
 
     for week in input.week - 1..=input.week + 1 {
       if rng.below(4) > 0 { continue }
-      input.picks.push(Pick { book: book.id, level: pick(edit rng, input.levels), week })
+      input.picks.push(Pick { book: book.id, level: one_of(edit rng, input.levels), week })
     }
   }
 
@@ -266,19 +266,22 @@ fn with_calendar(edit rng: random.Rng, take input: Input) -> Input {
 
 // A span that begins near this week. Most are short, and some never end.
 fn random_span(edit rng: random.Rng, week: Week) -> (Week, Week) {
-  first = week + pick(edit rng, [-2, -1, 0, 0, 1, 1, 1, 2, 2, 3])
-  (first, if rng.below(6) == 0 { Int.max_value() } else { first + pick(edit rng, [0, 0, 0, 1, 2]) })
+  first = week + one_of(edit rng, [-2, -1, 0, 0, 1, 1, 1, 2, 2, 3])
+  (
+    first,
+    if rng.below(6) == 0 { Int.max_value() } else { first + one_of(edit rng, [0, 0, 0, 1, 2]) },
+  )
 }
 
-fn pick<T: Copy>(edit rng: random.Rng, choices: [T]) -> T { choices[rng.below(choices.size)] }
+fn one_of<T: Copy>(edit rng: random.Rng, choices: [T]) -> T { choices[rng.below(choices.size)] }
 
 fn random_book(edit rng: random.Rng, input: Input, id: Name) -> Book {
   limit = input.policy.active_weeks
-  ages = [1 + rng.below(20), pick(edit rng, [-1, 0, 0, rng.below(limit + 1), limit, limit + 1])]
+  ages = [1 + rng.below(20), one_of(edit rng, [-1, 0, 0, rng.below(limit + 1), limit, limit + 1])]
   Book {
     id,
     author: "author{rng.below(7)}",
-    genres: pick(edit rng, genre_sets),
+    genres: one_of(edit rng, genre_sets),
     chapter_weeks: ages.filter_map(age => Week.of(input.week - age)),
   }
 }
@@ -289,11 +292,11 @@ fn random_history(edit rng: random.Rng, input: Input, book: Book) -> List<Featur
   var features = List<Feature>()
   for age in Set.of([limit + 1, limit, 3, 2, 1]) {
     if not (1 <= age <= input.week) or rng.below(4) > 0 { continue }
-    reached = pick(edit rng, [least - 1, least, 2 * least, 2 * least])
+    reached = one_of(edit rng, [least - 1, least, 2 * least, 2 * least])
     readers = Readers { reached, kept: min(10 * rng.below(5), reached) }
     features.push(Feature {
       book: book.id,
-      level: pick(edit rng, input.levels),
+      level: one_of(edit rng, input.levels),
       week: input.week - age,
       readers: if rng.below(10) == 0 { none } else { readers },
     })
@@ -303,11 +306,11 @@ fn random_history(edit rng: random.Rng, input: Input, book: Book) -> List<Featur
 }
 
 fn random_promise(edit rng: random.Rng, input: Input, book: Book) -> Promise {
-  last_week = input.week + pick(edit rng, [-1, 0, 0, 0, 1, 1, 1, 2, 3])
+  last_week = input.week + one_of(edit rng, [-1, 0, 0, 0, 1, 1, 1, 2, 3])
   Promise {
     id: "p{input.promises.size}",
     book: book.id,
-    level: pick(edit rng, input.levels),
+    level: one_of(edit rng, input.levels),
     first_week: max(last_week - rng.below(5), 0),
     last_week,
   }

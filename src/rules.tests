@@ -107,7 +107,8 @@ fn most_keepable(input: Input, promises: [Promise], free: [Slot], placed: [Book]
   most
 }
 
-fn unkept_promises(input: Input) -> List<Promise> {
+// The promises that the planner itself says are still owed after this week.
+fn unkept_in_plan(input: Input) -> List<Promise> {
   planner.plan(Site(input)).promises
     .filter(each_one => each_one.status != :kept)
     .map(each_one => each_one.promise)
@@ -127,7 +128,7 @@ test "as many due promises are kept as any lineup could, and the rest are report
 
 test "a missed promise couldn't have had the place of one that opened later" (seed: u32) {
   for input in with_calendars(random_sites(seed) + booked_sites(seed), seed) {
-    unkept = unkept_promises(input)
+    unkept = unkept_in_plan(input)
     due = due_promises(input)
     kept = due.filter(promise => not unkept.has(promise))
     for missed in due.filter(promise => unkept.has(promise)) {
@@ -141,24 +142,21 @@ test "a missed promise couldn't have had the place of one that opened later" (se
   }
 }
 
-test "picks make no difference to the promises that are due or pressing" (seed: u32) {
-  for input in with_calendars(random_sites(seed) + booked_sites(seed), seed) {
-    expect urgent_promises(input) == urgent_promises(Input { ..input, picks: [] })
-  }
-}
-
-// The books that have slots for such promises, and their levels.
-fn urgent_promises(input: Input) -> List<(Text, Text)> {
+// The books that have slots on any of these grounds, and their levels.
+fn placements(grounds: [Ground], input: Input) -> List<(Text, Text)> {
   report_for(input).lineup
     .filter_map(entry => {
       holder = try entry.holder
-      if holder.ground is :due_promise | :pressing_promise {
-        (holder.book, entry.level)
-      } else {
-        none
-      }
+      if grounds.has(holder.ground) { (holder.book, entry.level) } else { none }
     })
     .sorted()
+}
+
+test "picks make no difference to the promises that are due or pressing" (seed: u32) {
+  urgent: List<Ground> = [:due_promise, :pressing_promise]
+  for input in with_calendars(random_sites(seed) + booked_sites(seed), seed) {
+    expect placements(urgent, input) == placements(urgent, Input { ..input, picks: [] })
+  }
 }
 
 test "only newcomers have trials, and only a promise takes a trial slot from one" (seed: u32) {
@@ -215,19 +213,9 @@ test "the newcomer sites often give one author two trials and another none" {
   expect List.filled_by(30, seed => newcomer_sites(u32(seed)).sum(check_first_trials)).sum() >= 20
 }
 
-// The books that have trials, and their levels.
-fn trial_levels(input: Input) -> List<(Text, Text)> {
-  report_for(input).lineup
-    .filter_map(entry => {
-      holder = try entry.holder
-      if holder.ground == :trial { (holder.book, entry.level) } else { none }
-    })
-    .sorted()
-}
-
 test "no later round changes the level of a trial" (seed: u32) {
   for input in with_calendars(random_sites(seed) + newcomer_sites(seed), seed) {
-    trials = trial_levels(input)
+    trials = placements([:trial], input)
 
     // Once every other book has stalled, the later rounds have nobody to place.
     var alone = copy input
@@ -235,7 +223,7 @@ test "no later round changes the level of a trial" (seed: u32) {
       if not trials.any(((id, _)) => id == book.id) { book.chapter_weeks = [] }
     }
 
-    expect trial_levels(alone) == trials
+    expect placements([:trial], alone) == trials
   }
 }
 
@@ -524,7 +512,7 @@ test "every book is explained to its own author, truly, and to nobody else" (see
 
       if reason.contains("one slot a week") {
         expect report.holders().any(h => h.book == book.id and h.ground == :due_promise)
-        expect unkept_promises(input)
+        expect unkept_in_plan(input)
           .any(p => p.book == book.id and reason.contains("level {p.level}:"))
         continue
       }
