@@ -448,6 +448,40 @@ test "a rest goes on while a later week has room, or a rival can go first" with 
     """)
 }
 
+test "a rest goes on though its promise will then need a trial slot" with scenarios {
+  input = Input {
+    ..empty_site(),
+    slots: [slot("side", "new"), debut("debut")],
+    books: [novel("ash"), novel("birch", [5])],
+    promises: [
+      Promise { id: "p1", book: "ash", level: "new", first_week: 20, last_week: 21 },
+      Promise { id: "p2", book: "birch", level: "new", first_week: 21, last_week: 21 },
+    ],
+    features: [Feature { book: "ash", level: "front", week: 19 }],
+    policy: Policy { rest_weeks: 1 },
+  }
+
+  expect_printed(input, "", 0, """
+    Week 20
+
+    SLOT   LEVEL  BOOK     AUTHOR  WHY
+    side   new    (empty)
+    debut  new    (empty)
+
+    For ann, week 20
+      ash: not featured
+        It's resting through week 20, after its feature in week 19.
+        Its feature in week 19 isn't compared, since its readers haven't been counted.
+        Promise p1, of level new, is still owed, by week 21.
+
+    For bo, week 20
+      birch: not featured
+        Its latest chapter, in week 5, is more than 4 weeks old, so only a promise can place it.
+        Promise p2, of level new, is for weeks 21 to 21.
+
+    """)
+}
+
 // The rest is as long as the look-back.
 fn stopped_ladder() -> Input {
   Input {
