@@ -6,7 +6,7 @@
 // always the best one.
 part proofs/outlook
 
-import ./calendar { is_blocked, is_held, open_in }
+import ./calendar { has_no_later_week, is_blocked, is_held, open_in }
 import ./input { Input, Promise, Slot, Week }
 import ./lineup { Lineup, Request }
 import ./promises { asks_early, asks_for }
@@ -69,7 +69,11 @@ spec fn cannot_wait_for(input: Input, slots: [Slot], owed: [Promise], request: R
 }
 
 // The promises that the later weeks have no room for, with the nearest deadline first. The lineup
-// could admit any one of them.
+// could admit any one of them. It prefers, in this order:
+//
+// 1. Promises that can run now in ordinary slots, if the ordinary slots then keep every promise.
+// 2. Promises that would otherwise have no slot at all, since a contract matters more than a trial.
+// 3. Those of the first kind after all, which still save some of the later trial slots.
 pub fn pressing_requests(site: Site, owed: [Promise], lineup: Lineup) -> List<Request> {
   proved require owed.all_distinct(promise => promise.id)
 
@@ -78,38 +82,64 @@ pub fn pressing_requests(site: Site, owed: [Promise], lineup: Lineup) -> List<Re
   week = site.input.week
   ordinary_slots = site.input.slots.filter(slot => not slot.is_trial)
   room = Room(lineup, calendar.open_slots(site, ordinary_slots, week))
-  waiting = promises.owed_after(owed, lineup, week).filter(p => calendar.can_wait(site, p))
-  pending = waiting.map(promise => Pending(site, room, promise, earliest_week(site, promise)))
+  pending = promises.owed_after(owed, lineup, week)
+    .filter(promise => calendar.can_wait(site, promise))
+    .map(promise => Pending(site, room, promise, earliest_week(site, promise)))
 
-  // It's best if the ordinary slots, now and later, keep every promise, so that no trial is lost.
-  crowded_out = left_over(site, ordinary_slots, owed, pending)
-  rescued = (copy room).fit_in_ordinary_slots(crowded_out)
-  if rescued.size == crowded_out.size { return rescued }
+  without_ordinary_slot = left_over(site, ordinary_slots, owed, pending)
+  saving_trials = (copy room).fit_in_ordinary_slots(without_ordinary_slot)
+  if saving_trials.size == without_ordinary_slot.size { return saving_trials }
 
-  // Otherwise the contracts come first. A promise that will need a trial slot uses up its book and
-  // its author's cap like any other, so the schedule is made again with all the slots.
-  left = left_over(site, site.input.slots, owed, pending)
-  at_risk = requests_with_offers(left)
-  if not at_risk.is_empty() { return at_risk }
-  if left.is_empty() or not waiting.any(promise => site.resting.has(promise.book)) {
-    return rescued
-  }
+  saving_contracts = requests_to_save_contracts(site, owed, room, pending)
+  if saving_contracts.is_empty() { saving_trials } else { saving_contracts }
+}
 
-  // Even that isn't enough, so the rests are set aside. A resting book is still the last resort.
-  restless = waiting.map(promise => Pending(site, room, promise, promise.first_week))
-  urgent = requests_with_offers(left_over(site, site.input.slots, owed, restless))
-  prove every request in urgent { is_for_a_pressing_promise(site.input, owed, request) }
-  if urgent.is_empty() { return rescued }
-  not_resting = urgent.filter(request => not site.resting.has(request.book.id))
-  if not_resting.is_empty() { urgent } else { not_resting }
+// The promises that could run now, and that the later weeks have no slot of either kind for. One
+// that will need a trial slot uses up its book and its author's cap like any other, so they're all
+// scheduled again. The rests are only set aside if some have no slot, and none of those can run.
+fn requests_to_save_contracts(
+  site: Site,
+  owed: [Promise],
+  room: Room,
+  pending: [Pending],
+) -> List<Request> {
+  proved require are_sound(pending, site.input, owed) and have_later_weeks(pending, site.input)
+  proved require every each_one in pending { each_one.may_have_its_offer(site.input) }
+
+  claim every request in result { is_for_a_pressing_promise(site.input, owed, request) }
+
+  without_slot = left_over(site, site.input.slots, owed, pending)
+  requests = requests_with_offers(without_slot)
+  is_stuck = not without_slot.is_empty() and requests.is_empty()
+  if is_stuck { requests_with_rests_aside(site, owed, room, pending) } else { requests }
+}
+
+// The promises that could run now, and would have no later slot, if no book were resting. A resting
+// book is the last resort, so it only asks if no other does.
+fn requests_with_rests_aside(
+  site: Site,
+  owed: [Promise],
+  room: Room,
+  pending: [Pending],
+) -> List<Request> {
+  proved require are_sound(pending, site.input, owed) and have_later_weeks(pending, site.input)
+
+  claim every request in result { is_for_a_pressing_promise(site.input, owed, request) }
+
+  // With no rest to set aside, the schedule would come out as it just did.
+  if not pending.any(each_one => site.resting.has(each_one.promise.book)) { return [] }
+
+  rests_aside =
+    pending.map(each_one => Pending(site, room, each_one.promise, each_one.promise.first_week))
+  requests = requests_with_offers(left_over(site, site.input.slots, owed, rests_aside))
+  not_resting = requests.filter(request => not site.resting.has(request.book.id))
+  if not_resting.is_empty() { requests } else { not_resting }
 }
 
 fn Pending.new(site: Site, room: Room, promise: Promise, earliest: Week) -> Pending {
   claim result.promise == promise and result.earliest == earliest
   claim if earliest >= promise.first_week { result.is_sound(site.input) }
-  claim if result.offer != :no_slot {
-    earliest <= site.input.week and not is_held(site.input, promise.book, site.input.week)
-  }
+  claim result.may_have_its_offer(site.input)
 
   request = promises.request_for(site, promise, :pressing_promise)
   may_ask = earliest <= site.input.week and not calendar.is_held_now(site, promise.book)

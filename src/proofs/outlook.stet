@@ -12,6 +12,15 @@ spec fn are_sound(pending: [Pending], input: Input, owed: [Promise]) -> Bool {
     and every each_one in pending { each_one.is_sound(input) and owed.has(each_one.promise) }
 }
 
+spec fn have_later_weeks(pending: [Pending], input: Input) -> Bool {
+  every each_one in pending { not has_no_later_week(input, each_one.promise) }
+}
+
+// Whether it has no offer of a slot this week unless it could run now, and its book isn't held.
+spec fn Pending.may_have_its_offer(self, input: Input) -> Bool {
+  @offer == :no_slot or (@earliest <= input.week and not is_held(input, @promise.book, input.week))
+}
+
 spec fn are_positions(positions: [Int], size: Int) -> Bool {
   positions.all_distinct(at => at) and every at in positions { 0 <= at < size }
 }
