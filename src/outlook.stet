@@ -13,8 +13,8 @@ import ./promises { asks_early, asks_for }
 import ./rests { is_resting }
 import ./site { Site }
 
-// What this week's lineup could still give a promise, from the worst to the best.
-type Offer = no_slot | trial_slot | ordinary_slot
+// What this week's lineup could still give a promise, from the best to the worst.
+type Offer = ordinary_slot | trial_slot | no_slot
 
 type Pending { promise: Promise, earliest: Week, request: Request, offer: Offer }
 
@@ -208,11 +208,25 @@ fn Room.fit_in_ordinary_slots(take self, pending: [Pending]) -> List<Request> {
   requests
 }
 
-// The lowest rank is served first. One that has no later week is never served, whatever its rank.
-fn Pending.rank(self, site: Site, slots: [Slot]) -> (Bool, Int, Int, Int) {
-  next = calendar.next_chance(site, slots, @promise, @earliest) else @promise.last_week
-  is_free_now = @offer != :no_slot and not site.resting.has(@promise.book)
-  (is_free_now, Int(@offer), -next, -max(@earliest, site.input.week))
+// How little a promise has to fall back on, if it loses a later week. These compare field by field,
+// and the greatest is served first.
+type Need {
+  cannot_run_now: Bool,  // it has no slot this week, or only one that interrupts a rest
+  offer_rank: Int,       // the position of this week's Offer, so a worse one is greater
+  next_chance: Week,     // the later that is, the fewer weeks it has before the one that it loses
+  waits_until: Week,     // when it could first run, whatever the calendar says
+}
+
+Need is Ordered
+
+// One that has no later week is never served, whatever its need.
+fn Pending.need(self, site: Site, slots: [Slot]) -> Need {
+  Need {
+    cannot_run_now: @offer == :no_slot or site.resting.has(@promise.book),
+    offer_rank: Int(@offer),
+    next_chance: calendar.next_chance(site, slots, @promise, @earliest) else @promise.last_week,
+    waits_until: max(@earliest, site.input.week),
+  }
 }
 
 // The latest week that it could have, up to this limit.
@@ -236,14 +250,14 @@ fn left_over(site: Site, slots: [Slot], owed: [Promise], pending: [Pending]) -> 
   var chances =
     pending.map(each_one => each_one.last_chance(site, slots, each_one.promise.last_week))
 
-  // Going backward in time, the first to be served are those with the least to fall back on: no
-  // slot this week, or only one that breaks a rest, then the worst offer, and then the fewest
-  // earlier weeks. Leaving out those that fit no slot, and stepping over blocked weeks, means that
-  // every pass shortens the queue.
-  var queue = List.filled_by(pending.size, at => at).reversed()
+  // Going backward in time, the greatest need is served first, and of equal ones the latest
+  // deadline. Leaving out those that fit no slot, and stepping over blocked weeks, means that every
+  // pass shortens the queue.
+  var queue = List.filled_by(pending.size, at => at)
   queue.retain(at => slots.any(slot => pending[at].request.fits(slot)))
-  ranks = pending.map(each_one => each_one.rank(site, slots))
-  queue.sort_by(at => ranks[at])
+  needs = pending.map(each_one => each_one.need(site, slots))
+  queue.sort_by(at => needs[at])
+  queue.reverse()
 
   prove every at, each_one in pending {
     queue.has(at) or is_shut_out_after(site.input.week, site.input, slots, owed, each_one)
