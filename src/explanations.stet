@@ -4,9 +4,10 @@ import json { Json }
 import ./careers { Career }
 import ./input { Feature, Input, Policy, Readers, Week }
 import ./ladder { Assessment }
-import ./lineup { Ground, Refusal, Request, Target }
+import ./lineup { Ground, Request }
 import ./planner { Plan }
 import ./promises { Outcome }
+import ./setbacks { Setback }
 import ./site { Site }
 
 pub data Explanation { author: Text, books: List<BookExplanation> }
@@ -18,7 +19,7 @@ pub data BookExplanation { book: Text, slot: Text?, reasons: List<Text> }
 
 // One explanation for each author, with the authors and their books in order of id.
 pub fn explain(site: Site, plan: Plan) -> List<Explanation> {
-  setbacks = setbacks_by_book(site, plan)
+  setbacks_by_book = setbacks.by_book(plan)
   outcomes = plan.promises.group_by(outcome => outcome.promise.book)
 
   var by_author = Map<Text, List<BookExplanation>>()
@@ -45,7 +46,12 @@ pub fn explain(site: Site, plan: Plan) -> List<Explanation> {
     }
 
     if why_not_compared(career, site.input) is some(reason) { reasons.push(reason) }
-    reasons.extend(setbacks.get(id) else [])
+
+    // Two promises of one level can be refused in the same words.
+    for setback in setbacks_by_book.get(id) else [] {
+      _ = reasons.push_unique(setback_news(site, plan, setback))
+    }
+
     for outcome in outcomes.get(id) else [] { reasons.push(promise_news(outcome)) }
 
     by_author.get_or_insert(career.book.author, [])
@@ -133,43 +139,19 @@ fn why_not_compared(career: Career, input: Input) -> Text? {
   "Its feature in week {feature.week} isn't compared, since {cause}."
 }
 
-// A sentence for each request that was refused while its book still had no slot, and for each
-// due promise that was refused. A book isn't told that it was refused a level that it was given
-// later. If it was promoted, a turn that it lost in the rotation isn't told of, or counted.
-fn setbacks_by_book(site: Site, plan: Plan) -> Map<Text, List<Text>> {
-  cap = site.input.weekly_cap
-  var setbacks = Map<Text, List<Text>>(), line_lengths = Map<(Ground, Target), Int>()
-  granted = plan.attempts.filter(attempt => attempt.refusal is none).map(attempt => attempt.request)
-  promoted = Set.of(granted.filter(r => r.ground == :promotion).map(r => r.book.id))
-  given = Set.of(granted.map(r => (r.book.id, r.target)))
-  for attempt in plan.attempts {
-    request = attempt.request
-    if request.ground == :rotation
-        and attempt.refusal is not none
-        and promoted.has(request.book.id) {
-      continue
-    }
-
-    edit place_in_line = line_lengths.get_or_insert((request.ground, request.target), 0)
-    if attempt.refusal is none or attempt.refusal == :slots_taken { place_in_line += 1 }
-
-    cause = match attempt.refusal else continue {
-      :already_placed if request.ground == :due_promise =>
-        "a book can only have one slot a week, and it has one for another promise"
-      :already_placed => continue
-      :slots_taken if given.has((request.book.id, request.target)) => continue
-      :no_such_slot => "there's no such slot for its genres this week"
-      :at_cap => "your other books had reached your cap of {cap.with_noun("slot")} a week"
-      :slots_taken if ladder.goes_last(site, plan.assessments, request) =>
-        "{why_taken(request.ground, place_in_line)}, where weak results go last"
-      :slots_taken => why_taken(request.ground, place_in_line)
-    }
-
-    sentence = "It didn't get {asked_for(request)}: {cause}."
-    _ = setbacks.get_or_insert(request.book.id, []).push_unique(sentence)
+fn setback_news(site: Site, plan: Plan, setback: Setback) -> Text {
+  request = setback.request
+  cause = match setback.refusal {
+    :already_placed => "a book can only have one slot a week, and it has one for another promise"
+    :no_such_slot => "there's no such slot for its genres this week"
+    :at_cap =>
+      "your other books had reached your cap of {site.input.weekly_cap.with_noun("slot")} a week"
+    :slots_taken if ladder.goes_last(site, plan.assessments, request) =>
+      "{why_taken(request.ground, setback.place_in_line)}, where weak results go last"
+    :slots_taken => why_taken(request.ground, setback.place_in_line)
   }
 
-  setbacks
+  "It didn't get {asked_for(request)}: {cause}."
 }
 
 // A place in a line of promises would give away how many contracts there are.

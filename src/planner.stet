@@ -6,7 +6,7 @@ import ./careers
 import ./contest
 import ./input { Input, Promise }
 import ./ladder
-import ./lineup { Ground, Lineup, Refusal, Request, is_ahead, weakest_ground }
+import ./lineup { Ground, Lineup, Refusal, Request, Target, is_ahead, weakest_ground }
 import ./outlook
 import ./picks
 import ./promises

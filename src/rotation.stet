@@ -166,7 +166,7 @@ fn promotion_to_leave(site: Site, owed: [Promise], lineup: Lineup, request: Requ
   })
 }
 
-// These have all been answered once, so a second refusal isn't recorded.
+// Gives these an extra turn each. Hindsight says why only one that wins is recorded.
 fn Draft.offer_again(edit self, line: [Request]) {
   proved require is_waitlist(line)
 
@@ -180,4 +180,32 @@ fn Draft.offer_again(edit self, line: [Request]) {
 
     if @lineup.admit(request) is none { @attempts.push(Attempt { request, refusal: none }) }
   }
+}
+
+// What moving up means for the record of turns, once the week is over.
+//
+// It brings two kinds of extra turn: a promoted book's in the rotation, and the waitlist's for a
+// slot that's left. An extra turn only counts if it wins a slot, so one that's lost takes no number
+// in line, and nobody is told of it. `offer_again` doesn't even record the waitlist's. Those in the
+// rotation are all recorded, and are sorted out here, since a book may only be promoted afterward.
+pub type Hindsight { promoted: Set<Text>, given: Set<(Text, Target)> }
+
+pub fn Hindsight.new(attempts: [Attempt]) -> Hindsight {
+  granted = attempts.filter(attempt => attempt.refusal is none).map(attempt => attempt.request)
+  Hindsight {
+    promoted: Set.of(granted.filter(r => r.ground == :promotion).map(r => Text(r.book.id))),
+    given: Set.of(granted.map(r => (Text(r.book.id), r.target))),
+  }
+}
+
+pub fn Hindsight.counts(self, attempt: Attempt) -> Bool {
+  attempt.refusal is none
+    or attempt.request.ground != :rotation
+    or not @promoted.has(attempt.request.book.id)
+}
+
+// Whether a book that lost a turn was given that level after all, in a slot that was left. That
+// turn still counts, but the book isn't told that it was refused.
+pub fn Hindsight.was_made_good(self, request: Request) -> Bool {
+  @given.has((request.book.id, request.target))
 }
