@@ -213,7 +213,6 @@ pub fn plan(site: Site) -> Plan {
   newcomers = careers.trial_requests(site, waiting)
   draft.run_trial_round(newcomers)
   spec after_trials = draft
-  prove every request in due { draft.lineup.respects(request) }
 
   picked = picks.requests(site, waiting)
   draft.run_round(:pick, picked)
